@@ -1,0 +1,182 @@
+// The pack's outline: groups inside groups, with serial numbers at the ends. Each change here says
+// what it does to the number of times that a cell is used, which is what bench.stet relies on.
+
+pub type Wiring = series | parallel
+
+pub type Part = cell(Text) | group(Group)
+
+// A group's `number` tells it from the others, and stays the same when it's moved.
+pub data Group { number: Int, wiring: Wiring, parts: List<Part> = [] }
+
+// Names a part, wherever it is.
+pub type Id = cell(Text) | group(Int)
+
+// The way down to a part, with its index in each group. An empty route leads to the group itself.
+pub type Route = List<Size>
+
+// How many times the cell with this serial number is in `part`.
+pub spec fn uses(part: Part, serial: Text) -> Int {
+  claim result >= 0
+
+  match part {
+    :cell(own) => if own == serial { 1 } else { 0 }
+    :group(group) => group.parts.sum(inner => uses(inner, serial))
+  }
+}
+
+pub spec fn uses_in(parts: [Part], serial: Text) -> Int { parts.sum(part => uses(part, serial)) }
+
+pub fn Wiring.opposite(self) -> Wiring {
+  match self {
+    :series => :parallel
+    :parallel => :series
+  }
+}
+
+pub fn Part.id(self) -> Id {
+  match self {
+    :cell(serial) => :cell(serial)
+    :group(group) => :group(group.number)
+  }
+}
+
+// The serial numbers in this group at any depth, in the outline's order.
+pub fn Group.serials(self) -> List<Text> {
+  claim every serial: Text { result.count_of(serial) == uses_in(@parts, serial) }
+
+  var found = List<Text>()
+  for part in @parts {
+    match part {
+      :cell(serial) => found.push(serial)
+      :group(group) => found.append(group.serials())
+    }
+  }
+
+  found
+}
+
+// The numbers of this group and of all those inside it.
+pub fn Group.numbers(self) -> List<Int> {
+  var found: List<Int> = [@number]
+  for part in @parts {
+    if part is :group(group) { found.append(group.numbers()) }
+  }
+
+  found
+}
+
+pub fn Group.find(self, id: Id) -> Route? {
+  if id == :group(@number) { return [] }
+  for index, part in @parts {
+    if part.id() == id { return [index] }
+    if part is :group(group) and group.find(id) is some(rest) { return [index] + rest }
+  }
+
+  none
+}
+
+pub fn Group.part_at(self, route: [Size]) -> Part? {
+  [index, ..] = route else return :group(self)
+  match try @parts.get(index) {
+    :group(group) => group.part_at(route[1..])
+    :cell(serial) => if route.size == 1 { :cell(serial) } else { none }
+  }
+}
+
+// Takes out the part at the end of `route`, if there is one.
+pub fn Group.take_out(edit self, route: [Size]) -> Part? {
+  claim every serial: Text {
+    spec taken = if result is some(part) { uses(part, serial) } else { 0 }
+    uses_in(@parts, serial) + taken == uses_in(old @parts, serial)
+  }
+
+  [index, ..] = route else return none
+  if index >= @parts.size { return none }
+  if route.size == 1 { return @parts.remove(index) }
+  :group(group) = edit @parts[index] else return none
+  group.take_out(route[1..])
+}
+
+// Puts `parts` in, so that `route` leads to the first of them. Returns false if there's no such
+// place.
+pub fn Group.put_in(edit self, route: [Size], parts: [Part]) -> Bool {
+  claim every serial: Text {
+    spec added = if result { uses_in(parts, serial) } else { 0 }
+    uses_in(@parts, serial) == uses_in(old @parts, serial) + added
+  }
+
+  [index, ..] = route else return false
+  if index > @parts.size { return false }
+  if route.size == 1 {
+    @parts = @parts[..index] + parts + @parts[index..]
+    return true
+  }
+
+  if index == @parts.size { return false }
+  :group(group) = edit @parts[index] else return false
+  group.put_in(route[1..], parts)
+}
+
+// Turns the group at the end of `route` from series to parallel, or back.
+pub fn Group.rewire(edit self, route: [Size]) {
+  claim every serial: Text { uses_in(@parts, serial) == uses_in(old @parts, serial) }
+
+  [index, ..] = route else {
+    @wiring = @wiring.opposite()
+    return
+  }
+
+  if index >= @parts.size { return }
+  :group(group) = edit @parts[index] else return
+  group.rewire(route[1..])
+}
+
+// The cell that stands where `serial` stood, once `a` and `b` have changed places.
+pub fn exchanged(serial: Text, a: Text, b: Text) -> Text {
+  if serial == a { b } else if serial == b { a } else { serial }
+}
+
+pub fn Group.with_swap(self, a: Text, b: Text) -> Group {
+  claim every serial: Text {
+    uses_in(result.parts, serial) == uses_in(@parts, exchanged(serial, a, b))
+  }
+
+  var parts = List<Part>()
+  for part in @parts {
+    match part {
+      :cell(serial) => parts.push(:cell(exchanged(serial, a, b)))
+      :group(group) => parts.push(:group(group.with_swap(a, b)))
+    }
+  }
+
+  Group { number: @number, wiring: @wiring, parts }
+}
+
+// The same groups, with only the cells that are among `kept`.
+pub fn Group.with_only(self, kept: [Text]) -> Group {
+  claim every serial: Text {
+    uses_in(result.parts, serial) == if kept.has(serial) { uses_in(@parts, serial) } else { 0 }
+  }
+
+  var parts = List<Part>()
+  for part in @parts {
+    match part {
+      :cell(serial) => if kept.has(serial) { parts.push(part) }
+      :group(group) => parts.push(:group(group.with_only(kept)))
+    }
+  }
+
+  Group { number: @number, wiring: @wiring, parts }
+}
+
+// A part's position as it's printed. "S2-P3" is the third branch in parallel, inside the second
+// part in series.
+pub fn Group.position(self, route: [Size]) -> Text {
+  [index, ..] = route else return ""
+  step = "{if @wiring == :series { "S" } else { "P" }}{index + 1}"
+  if route.size > 1 and @parts[index] is :group(group) {
+    return "{step}-{group.position(route[1..])}"
+  }
+
+  step
+}
