@@ -83,6 +83,14 @@ pub fn Group.part_at(self, route: [Size]) -> Part? {
   }
 }
 
+// The route for a part that's to go into a group, before one of its parts or else at its end.
+pub fn Group.gap(self, number: Int, before: Id?) -> Route? {
+  route = try @find(:group(number))
+  :group(group) = try @part_at(route) else return none
+  next = before else return route + [group.parts.size]
+  route + [try group.parts.find_where(part => part.id() == next)]
+}
+
 // Takes out the part at the end of `route`, if there is one.
 pub fn Group.take_out(edit self, route: [Size]) -> Part? {
   claim every serial: Text {
