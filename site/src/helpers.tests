@@ -1,6 +1,7 @@
 // Short ways to write a tray and a pack in a test.
 import ./bench { Bench }
 import ./cell { Cell, Tray }
+import ./circuit { Circuit }
 import ./layout { Group, Part }
 
 // Each row has a serial number, mAh, mΩ and mV.
@@ -57,4 +58,12 @@ pub fn sketch(group: Group) -> Text {
 
 pub fn bench_of(tray: Tray, sketch: Str) -> Bench {
   Bench.of(tray, pack_of(sketch)) else panic("the sketch repeats a cell, or has an unknown one")
+}
+
+pub fn circuit_of(tray: Tray, sketch: Str) -> Circuit {
+  Circuit.of(bench_of(tray, sketch)) else panic("the sketch is refused")
+}
+
+pub fn is_near(actual: F64, expected: F64, tolerance: F64) -> Bool {
+  (actual - expected).abs() <= tolerance
 }
