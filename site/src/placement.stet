@@ -1,0 +1,32 @@
+// Where each cell goes.
+import ./bench { Bench }
+import ./layout { Group, Route, uses_in }
+
+pub data Place { serial: Text, route: Route }
+
+// Every cell's place, in the outline's order.
+pub fn places(group: Group) -> List<Place> {
+  claim every serial: Text {
+    result.count(place => place.serial == serial) == uses_in(group.parts, serial)
+  }
+
+  claim every place in result { group.part_at(place.route) == some(:cell(place.serial)) }
+
+  var found = List<Place>()
+  for index, part in group.parts {
+    match part {
+      :cell(serial) => found.push(Place { serial, route: [index] })
+      :group(inner) => found.append(places(inner)
+        .map(place => Place { serial: place.serial, route: [index] + place.route }))
+    }
+  }
+
+  found
+}
+
+// The harm to rule out, for whoever builds the pack: being sent to the tray twice for one cell, or
+// for a cell that isn't there.
+pub proof fn lists_each_cell_once(bench: Bench, serial: Text) {
+  claim places(bench.pack).count(place => place.serial == serial)
+    <= if bench.tray.has(serial) { 1 } else { 0 }
+}
