@@ -1,0 +1,101 @@
+// Makes sense of a spreadsheet's headings and units, in English or Korean.
+import unicode
+
+pub table Field | label: Str {
+  serial        | "serial number"
+  capacity      | "capacity"
+  resistance    | "resistance"
+  nominal       | "nominal voltage"
+}
+
+// `scale` converts a number in this unit to the whole number that a Cell keeps.
+pub table Unit   | field: Field | symbol: Str | scale: F64 | spellings: Str {
+  milliamp_hours | :capacity    | "mAh"       | 1e3        | "mah ㎃h"
+  amp_hours      | :capacity    | "Ah"        | 1e6        | "ah"
+  microohms      | :resistance  | "µΩ"        | 1.0        | "μω uω μohm uohm uohms microohm microohms"
+  milliohms      | :resistance  | "mΩ"        | 1e3        | "mω mohm mohms milliohm milliohms"
+  ohms           | :resistance  | "Ω"         | 1e6        | "ω ohm ohms"
+  millivolts     | :nominal     | "mV"        | 1.0        | "mv ㎷"
+  volts          | :nominal     | "V"         | 1e3        | "v volt volts"
+}
+
+// Where a field is in each row, and the unit that its heading gives, if any.
+pub data Column { index: Size, unit: Unit? = none }
+
+// Two headings fit one field equally well, and a guess could silently pick the wrong measurements.
+pub data Ambiguous { field: Field, first: Text, second: Text }
+
+// A heading that has one of `words` is a clue to `field`. The first clue that fits a heading says
+// what it is, and the heading with the earliest clue gets the field.
+data Clue { field: Field, words: Text }
+
+const clues: List<Clue> = [
+  Clue { field: :capacity, words: "capacity cap mah ah 용량" },
+  Clue { field: :resistance, words: "resistance res ir dcir acir dcr acr esr r mω mohm 저항" },
+  Clue { field: :nominal, words: "nominal vnom 공칭 정격전압" },
+  Clue { field: :nominal, words: "voltage volts 전압" },
+  Clue { field: :serial, words: "serial sn barcode 시리얼 일련 바코드" },
+  Clue { field: :serial, words: "id cell name s 셀" },
+  Clue { field: :nominal, words: "v" },
+]
+
+// A heading with one of these is something else, such as an open-circuit voltage or an energy.
+const other_words = "ocv open wh kwh mwh 개방"
+
+pub fn Unit.named(word: Str) -> Unit? {
+  spelling = unicode.name_key(word)
+  Unit.all.first_where(unit => unit.spellings.words().any(each => each == spelling))
+}
+
+// The columns of a table that has no headings.
+pub fn in_usual_order() -> Map<Field, Column> {
+  Map.of(Field.all, field => (field, Column { index: Int(field) }))
+}
+
+pub fn from_headings(headings: [Text]) -> Map<Field, Column> {
+  fits = headings.map(clue_for)
+  var found = Map<Field, Column>()
+  for rank, clue in clues {
+    if found.has(clue.field) { continue }
+    index = fits.find(rank) else continue
+    if fits[index + 1..].find(rank) is some(further) {
+      fail Ambiguous {
+        field: clue.field,
+        first: headings[index],
+        second: headings[index + 1 + further],
+      }
+    }
+
+    unit =
+      words_in(headings[index]).filter_map(Unit.named).first_where(each => each.field == clue.field)
+    found[clue.field] = Column { index, unit }
+  }
+
+  found
+}
+
+fn clue_for(heading: Str) -> Size? {
+  if mentions(heading, other_words) { return none }
+  clues.find_where(clue => mentions(heading, clue.words))
+}
+
+// Korean joins its words, as in 내부저항, and so do names such as SerialNo. So a word of six bytes
+// or more, which is two Korean syllables, may be part of a longer one.
+fn mentions(heading: Str, words: Str) -> Bool {
+  own = words_in(heading)
+  words.words()
+    .any(word => own.any(each => each == word or (word.size >= 6 and each.contains(word))))
+}
+
+// A word ends at anything but a letter, and where Korean meets another script, as in 용량Ah.
+fn words_in(heading: Str) -> List<Text> {
+  var spaced = "", was_korean = false
+  for letter in unicode.name_key(heading).chars {
+    is_korean = letter is '가'..='힣'
+    if is_korean != was_korean { spaced.push(' ') }
+    spaced.push_char(if unicode.is_letter(letter) or letter is '㎃' | '㎷' { letter } else { ' ' })
+    was_korean = is_korean
+  }
+
+  spaced.words().list().map(word => Text(word))
+}

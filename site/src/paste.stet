@@ -1,0 +1,190 @@
+// Reads a tray of measurements, as they're pasted from a spreadsheet or a tester's export.
+import csv
+import unicode
+import ./cell { Cell, MicroampHours, Microohms, Millivolts, Tray }
+import ./columns { Column, Field, Unit }
+import ./figures { thousandths }
+
+// Beyond this, the page would no longer answer a change at once.
+pub const max_cells = 1000
+
+// What's taken for granted where the text doesn't say.
+pub data Defaults {
+  capacity: Unit = :milliamp_hours,
+  resistance: Unit = :milliohms,
+  nominal: Millivolts = 3600,
+}
+
+// The tray is only to be used if there are no problems. `ignored` has the headings that weren't
+// read.
+pub data Reading { tray: Tray = Tray(), problems: List<Text> = [], ignored: List<Text> = [] }
+
+data Row { line: Size, texts: List<Text> }
+data Problem { message: Text }
+
+// How the rows are laid out. `width` is the most columns that one may have.
+data Sheet { columns: Map<Field, Column>, width: Size, defaults: Defaults }
+
+pub fn read_tray(text: Str, defaults: Defaults) -> Reading {
+  read_rows(rows_of(text), defaults) catch problem { Reading { problems: [problem.message] } }
+}
+
+// Writes a tray so that `read_tray` gives it back.
+pub fn write_tray(tray: Tray) -> Text {
+  var writer = csv.Writer.for_programs('\t', line_ending: :lf)
+  writer.write_row(["Serial", "Capacity (mAh)", "Resistance (mΩ)", "Nominal (V)"])
+  for serial, cell in tray {
+    writer.write_row([
+      serial,
+      thousandths(cell.capacity),
+      thousandths(cell.resistance),
+      thousandths(cell.nominal),
+    ])
+  }
+
+  writer.take_text()
+}
+
+fn read_rows(rows: [Row], defaults: Defaults) -> Reading {
+  first = rows.first() else return Reading {}
+  if first.texts.any(text => measurement(text) is not none) {
+    return read_cells(rows, Sheet { columns: columns.in_usual_order(), width: 4, defaults })
+  }
+
+  sheet = Sheet { columns: headed_columns(first.texts), width: first.texts.size, defaults }
+  var reading = read_cells(rows[1..], sheet)
+  for index, heading in first.texts {
+    is_read = sheet.columns.any((_, column) => column.index == index)
+    if not is_read and not heading.is_empty() { reading.ignored.push(heading) }
+  }
+
+  reading
+}
+
+fn headed_columns(headings: [Text]) -> Map<Field, Column> {
+  found = columns.from_headings(headings) catch twice {
+    fail Problem {
+      message: "Both “{twice.first}” and “{twice.second}” could be the {twice.field.label}. Rename the one that isn't.",
+    }
+  }
+
+  for field in [Field.serial, :capacity, :resistance] {
+    if not found.has(field) {
+      fail Problem {
+        message: "The first line has no numbers, so it's taken for headings, but none of them is the {field.label}.",
+      }
+    }
+  }
+
+  found
+}
+
+fn read_cells(rows: [Row], sheet: Sheet) -> Reading {
+  if rows.size > max_cells {
+    fail Problem {
+      message: "That's {rows.size.with_commas()} cells, and a tray holds up to {max_cells.with_commas()}.",
+    }
+  }
+
+  var reading = Reading {}, first_lines = Map<Text, Size>()
+  for row in rows {
+    (serial, cell) = sheet.read(row) catch problem {
+      reading.problems.push("Line {row.line}: {problem.message}")
+      continue
+    }
+
+    // "a17" and "A17" are surely one cell, which would otherwise get two places in the pack.
+    first_line = first_lines.get_or_insert(unicode.name_key(serial), row.line)
+    if first_line == row.line {
+      reading.tray[serial] = cell
+    } else {
+      reading.problems.push("Line {row.line}: {serial} is already on line {first_line}.")
+    }
+  }
+
+  reading
+}
+
+fn Sheet.read(self, row: Row) -> (Text, Cell) {
+  if row.texts.size > @width {
+    fail Problem { message: "it has {row.texts.size} columns, where {@width} were expected." }
+  }
+
+  serial = @text(row, :serial) else fail Problem { message: "the serial number is missing." }
+  capacity = MicroampHours.of(@amount(row, @defaults.capacity))
+    else fail Problem { message: "the capacity has to be from 1 mAh to 2,000 Ah." }
+  resistance = Microohms.of(@amount(row, @defaults.resistance))
+    else fail Problem { message: "the resistance has to be from 0.01 mΩ to 100 Ω." }
+  millivolts = if @text(row, :nominal) is none { @defaults.nominal } else { @amount(row, :volts) }
+  nominal = Millivolts.of(millivolts)
+    else fail Problem { message: "the nominal voltage has to be from 0.5 V to 100 V." }
+  (serial, Cell { capacity, resistance, nominal })
+}
+
+// What a row has for a field, unless that's blank.
+fn Sheet.text(self, row: Row, field: Field) -> Text? {
+  text = try row.texts.get((try @columns.get(field)).index)
+  if text.is_empty() { none } else { text }
+}
+
+// A unit that's written beside the number counts first, then the heading's, and then the `usual`
+// one.
+fn Sheet.amount(self, row: Row, usual: Unit) -> Int {
+  field = usual.field
+  text = @text(row, field) else fail Problem { message: "the {field.label} is missing." }
+  unreadable = Problem { message: "“{text}” isn't a {field.label}." }
+  (number, own_unit) = measurement(text) else fail unreadable
+  unit = own_unit else @columns[field].unit else usual
+  if unit.field != field { fail unreadable }
+  (number * unit.scale).round().to_int_clamped(0, 1 << 50)
+}
+
+// Reads a number with or without a unit, such as "3,012.4 mAh".
+fn measurement(text: Str) -> (F64, Unit?)? {
+  end = text.skip(0, number_marks)
+  number = try (try without_commas(text[..end])).to_float()
+  unit = unicode.trim(text[end..])
+  (number, if unit.is_empty() { none } else { some(try Unit.named(unit)) })
+}
+
+const number_marks = ascii_set("0123456789.,")
+
+// Commas are only accepted between thousands, so that a decimal comma isn't read as 36 for 3,6.
+fn without_commas(number: Str) -> Text? {
+  (whole, fraction) = number.cut('.')
+  groups = whole.split(',').list()
+  if (fraction else "").has(',') { return none }
+  if groups.size > 1 and (groups[0].size is not 1..=3 or groups[0].starts_with("0")) { return none }
+  if groups[1..].any(group => group.size != 3) { return none }
+  number.replace(",", "")
+}
+
+// Splits the text at its tabs, or else its semicolons, its commas or its spaces.
+fn rows_of(text: Str) -> List<Row> {
+  separator: csv.Separator? = if text.has('\t') {
+    '\t'
+  } else if text.has(';') {
+    ';'
+  } else if text.has(',') {
+    ','
+  } else {
+    none
+  }
+
+  separated = if separator is none {
+    text.lines().map(line => line.words().list().join("\t")).join("\n")
+  } else {
+    Text(text)
+  }
+
+  var reader = csv.reader(separated, separator else '\t'), rows = List<Row>()
+  while (reader.next() catch error {
+    fail Problem { message: "Line {error.line}: {error.kind.message()}." }
+  }) {
+    var texts = reader.row.map(each => Text(unicode.trim(each)))
+    while texts.last() == "" { texts.pop() }
+    if not texts.is_empty() { rows.push(Row { line: reader.line, texts }) }
+  }
+
+  rows
+}

@@ -1,0 +1,69 @@
+import ./helpers { tray_of }
+
+fn read(text: Str) -> Reading { read_tray(text, Defaults {}) }
+
+test "the same two cells are read however they're laid out" {
+  text = each(
+    "A\t3000\t30\nB\t2500\t45\t3.2\n",
+    "\u{feff}A,3000,30,\r\n\r\nB,2500,45,3.2\r\n",
+    "  A   3000 30\nB 2500 45 3.2",
+    "A; 3 Ah; 0.03 ohm\nB; 2,500mAh; 45000 µ\u{2126}; 3200 mV",
+    "No.\tDCIR [Ω]\tCell ID\tcapacity_Ah\tNominal voltage\n1\t0.03\tA\t3\n2\t0.045\tB\t2.5\t3.2",
+    "시리얼번호\t용량Ah\t내부저항(mΩ)\t공칭전압(V)\nA\t3\t30\t3.6\nB\t2.5\t45\t3.2",
+    "S/N,Capacity,IR,V\nA,\"3,000\",30,3.6\nB,\"2,500.0\",45,3.2",
+  )
+
+  expect read(text).problems == []
+  expect read(text).tray == tray_of([("A", 3000, 30, 3600), ("B", 2500, 45, 3200)])
+}
+
+test "the defaults only fill in what the text doesn't say" {
+  defaults = Defaults { capacity: :amp_hours, resistance: :ohms, nominal: 3700 }
+  expect read_tray("A 3 0.03", defaults).tray == tray_of([("A", 3000, 30, 3700)])
+  expect read_tray("Serial,mAh,mΩ,V\nA,3000,30,3.6", defaults).tray
+    == tray_of([("A", 3000, 30, 3600)])
+}
+
+test "a measured voltage isn't taken for the nominal one" {
+  reading = read("Serial,OCV (V),Capacity,Capacity (Wh),IR\nA,3.912,3000,11,30")
+  expect reading.tray == tray_of([("A", 3000, 30, 3600)])
+  expect reading.ignored == ["OCV (V)", "Capacity (Wh)"]
+}
+
+test "each bad line is reported by its number" {
+  lines = [
+    "A\t3000\t30", "", "a\t3100\t31", "B\t3000", "C\t3,6\t30", "D\t3000\t0", "E\t30 V\t30",
+    "\t3000\t30", "F\t1\t2\t3\t4", "G\t-5\t30", "H\t3000\t30\t360",
+  ]
+  expect read(lines.join("\n")).problems == [
+    "Line 3: a is already on line 1.",
+    "Line 4: the resistance is missing.",
+    "Line 5: “3,6” isn't a capacity.",
+    "Line 6: the resistance has to be from 0.01 mΩ to 100 Ω.",
+    "Line 7: “30 V” isn't a capacity.",
+    "Line 8: the serial number is missing.",
+    "Line 9: it has 5 columns, where 4 were expected.",
+    "Line 10: “-5” isn't a capacity.",
+    "Line 11: the nominal voltage has to be from 0.5 V to 100 V.",
+  ]
+}
+
+test "headings that are missing or ambiguous aren't guessed at" {
+  expect read("Serial,Capacity\nA,3000").problems[0].ends_with("none of them is the resistance.")
+  expect read("Serial,Capacity,ACIR,DCIR\nA,3000,18,30").problems
+    == ["Both “ACIR” and “DCIR” could be the resistance. Rename the one that isn't."]
+}
+
+test "a tray holds a thousand cells, and no more" {
+  lines = List.filled_by(1001, index => "C{index} 3000 30")
+  expect read(lines[..1000].join("\n")).tray.size == 1000
+  expect read(lines.join("\n")).problems == ["That's 1,001 cells, and a tray holds up to 1,000."]
+}
+
+test "a tray that's written out reads back the same" (cells: List<Cell>) {
+  var tray = Tray()
+  for index, cell in cells { tray["셀 \"{index}\", 7"] = cell }
+  expect read(write_tray(tray)) == Reading { tray }
+}
+
+test "no text makes the reader panic" (text: Text) { _ = read(text) }
