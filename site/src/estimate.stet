@@ -1,0 +1,93 @@
+// Guesses which swaps would help, by treating a whole discharge as one long step.
+import ./cell { Cell }
+import ./discharge { Run }
+import ./flow { Source, nanoamps }
+
+// About how many cells' currents are worked out for one ranking. It's enough to try every swap in a
+// pack of 40 cells. A larger pack tries its most strained cells against its least.
+const budget = 120_000.0
+
+// Each cell's rate is raised to this power, so the fastest few count for most of the strain.
+const sharpness = 64
+
+pub data Candidate { a: Text, b: Text, strain: F64 }
+
+// The pack's cells in the outline's order, followed by any spares that may be used.
+data Lineup { serials: List<Text>, cells: List<Cell>, sources: List<Source>, placed: Size }
+
+// Returns up to `count` swaps that ease the strain on the pack, with the best first.
+pub fn best_candidates(run: Run, uses_spares: Bool, count: Size) -> List<Candidate> {
+  var lineup = Lineup.of(run, uses_spares)
+  rates = lineup.rates(run)
+  pairs = lineup.pairs_to_try(rates)
+  usual_rate = (1.0 - run.conditions.floor()) / run.end().hours
+
+  // A swap within one group changes nothing but the rounding.
+  to_beat = strain(rates, usual_rate) * (1.0 - 1e-6)
+  var found = List<Candidate>()
+  for (a, b) in pairs {
+    lineup.swap(a, b)
+    after = strain(lineup.rates(run), usual_rate)
+    lineup.swap(a, b)
+    if after < to_beat {
+      found.push(Candidate { a: lineup.serials[a], b: lineup.serials[b], strain: after })
+    }
+  }
+
+  found.sort_by(candidate => candidate.strain.sort_key())
+  found.truncate(count)
+  found
+}
+
+fn strain(rates: [F64], usual_rate: F64) -> F64 {
+  var total = 0.0
+  for rate in rates { total += (rate / usual_rate).powi(sharpness) }
+  total
+}
+
+fn Lineup.of(run: Run, uses_spares: Bool) -> Lineup {
+  bench = run.circuit.bench
+  var serials = bench.pack.serials()
+  placed = serials.size
+  if uses_spares {
+    serials.append(bench.spares().sorted_by(serial => -bench.tray[serial].capacity))
+  }
+
+  cells = serials.map(serial => bench.tray[serial])
+
+  // How far the cells end up apart depends on the curve's slope near the limit.
+  level = run.conditions.floor() + 0.03
+  sources = cells.map(cell => discharge.source(cell, run.conditions.curve, level, run.end().hours))
+  Lineup { serials, cells, sources, placed }
+}
+
+fn Lineup.swap(edit self, a: Size, b: Size) {
+  @cells.swap(a, b)
+  @sources.swap(a, b)
+}
+
+// Each placed cell's mean current for its capacity, in C. The highest is the first to its limit.
+fn Lineup.rates(self, run: Run) -> List<F64> {
+  (divided, _) =
+    flow.solve(run.circuit.bench.pack, @sources[..@placed], nanoamps(run.conditions.load))
+  var rates = divided.cell_amps()
+  for index in 0..@placed { rates[index] /= @cells[index].amp_hours() }
+  rates
+}
+
+// Only cells of one nominal voltage are paired, so that no swap can unbalance a parallel group.
+fn Lineup.pairs_to_try(self, rates: [F64]) -> List<(Size, Size)> {
+  breadth = (budget / F64(@placed)).sqrt().to_int_clamped(1, 1000)
+  by_rate =
+    List.filled_by(@placed, index => Size(index)).sorted_by(index => (-rates[index]).sort_key())
+  spares = List.filled_by(@cells.size - @placed, index => Size(@placed + index))
+  var pairs = List<(Size, Size)>()
+  for rank, strained in by_rate[..min(breadth, @placed)] {
+    for partners in [by_rate[rank + 1..].reversed(), spares] {
+      alike = partners.filter(other => @cells[other].nominal == @cells[strained].nominal)
+      for other in alike[..min(breadth, alike.size)] { pairs.push((strained, other)) }
+    }
+  }
+
+  pairs
+}

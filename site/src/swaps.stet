@@ -1,0 +1,54 @@
+// Looks for swaps that even out the groups. A quick estimate ranks the candidates, and the full
+// model then has to confirm each one, so every runtime that's promised has been calculated.
+import ./circuit { Circuit }
+import ./discharge { Run }
+import ./estimate
+
+pub const max_swaps = 12
+
+// Swaps that add less than this share to the runtime aren't worth the handling.
+pub const worthwhile_gain = 0.001
+
+// When two groups are equally weak, mending one gains nothing until the other is mended too. So a
+// swap may leave the runtime as it was, to within this share.
+pub const level_margin = 0.0001
+
+// How many of the best estimates get a full run before the search gives up.
+const shortlist_size = 8
+
+// `hours` is the runtime after this swap and all those before it.
+pub data Swap { a: Text, b: Text, hours: F64 }
+
+// A search goes a swap at a time, so that the page can answer in between.
+pub type Search { start_hours: F64, latest: Run, uses_spares: Bool, tried: List<Swap> = [] }
+
+pub fn Search.new(run: Run, uses_spares: Bool) -> Search {
+  Search { start_hours: run.end().hours, latest: run, uses_spares }
+}
+
+// Tries to add a swap, and returns false once there are no more to find.
+pub fn Search.advance(edit self) -> Bool {
+  if @tried.size >= max_swaps { return false }
+  for candidate in estimate.best_candidates(@latest, @uses_spares, shortlist_size) {
+    var bench = copy @latest.circuit.bench
+    bench.swap(candidate.a, candidate.b)
+    run = Run.of(Circuit.of(bench) else continue, @latest.conditions)
+    hours = run.end().hours
+    if hours < @latest.end().hours * (1.0 - level_margin) { continue }
+    @tried.push(Swap { a: candidate.a, b: candidate.b, hours })
+    @latest = run
+    return true
+  }
+
+  false
+}
+
+// The swaps to propose, which stop at the last one that made a worthwhile difference.
+pub fn Search.proposal(self) -> List<Swap> {
+  var count: Size = 0, hours = @start_hours
+  for index, swap in @tried {
+    if swap.hours > hours * (1.0 + worthwhile_gain) { (count, hours) = (index + 1, swap.hours) }
+  }
+
+  @tried[..count]
+}

@@ -1,0 +1,74 @@
+import ./cell { Cell, Tray }
+import ./discharge { Conditions }
+import ./helpers { alike, circuit_of, is_near, tray_of }
+
+const gentle = Conditions { load: 0.5 }
+
+fn propose(circuit: Circuit, conditions: Conditions, uses_spares: Bool) -> List<Swap> {
+  var search = Search(Run.of(circuit, conditions), uses_spares)
+  while search.advance() {}
+  search.proposal()
+}
+
+fn sized(capacities: [Int]) -> Tray {
+  tray_of(List.filled_by(capacities.size, at => ("ABCDEFGH"[at..at + 1], capacities[at], 30, 3600)))
+}
+
+test "one swap evens out a weak pair and a strong one" {
+  [swap] = propose(circuit_of(sized([2000, 2200, 3000, 3200]), "([AB][CD])"), gentle, false)
+    else panic("expected one swap")
+
+  // Either A and D end up together, or B and C do. Both pairs then have 5.2 Ah.
+  expect [swap.a, swap.b].sorted().join("") is "AC" | "BD"
+  expect is_near(swap.hours, 10.4, 0.02)
+}
+
+test "two groups that are equally weak are both mended, though the first swap gains nothing" {
+  circuit =
+    circuit_of(sized([2000, 2000, 2000, 2000, 3000, 3000, 3000, 3000]), "([AB][CD][EF][GH])")
+  expect propose(circuit, gentle, false).map(swap => swap.hours.to_fixed(1)) == ["8.0", "10.0"]
+}
+
+test "weak cells are gathered into one string, since a string is as weak as its worst" {
+  swaps = propose(circuit_of(sized([2000, 3000, 2000, 3000]), "[(AB)(CD)]"), gentle, false)
+  expect swaps.size == 1 and is_near(swaps[0].hours, 10.0, 0.02)
+}
+
+test "a spare is only brought in if that's allowed, and never one of another voltage" {
+  tray = tray_of([
+    ("A", 2000, 30, 3600), ("B", 3000, 30, 3600), ("C", 2900, 30, 3600), ("L", 5000, 30, 3200),
+  ])
+  expect propose(circuit_of(tray, "(AB)"), gentle, false) == []
+  expect propose(circuit_of(tray, "(AB)"), gentle, true).map(swap => (swap.a, swap.b))
+    == [("A", "C")]
+}
+
+test "nothing is proposed for a pack that's already even" {
+  expect propose(circuit_of(alike("ABCDE"), "([AB][CD])"), gentle, true) == []
+}
+
+test "making the swaps gives the runtimes that were promised, and a longer one in the end" (
+  wear: [(u8, u8); 8],
+  is_strings: Bool,
+) {
+  var tray = Tray()
+  for at, (fade, growth) in wear {
+    tray["ABCDEFGH"[at..at + 1]] = Cell {
+      capacity: 3_400_000 - Int(fade) * 5000,
+      resistance: 20_000 + Int(growth) * 300,
+      nominal: 3600,
+    }
+  }
+
+  circuit = circuit_of(tray, if is_strings { "[(ABC)(DEF)]" } else { "([AB][CD][EF])" })
+  conditions = Conditions { load: 6.0, limit: 5 }
+  swaps = propose(circuit, conditions, true)
+  var bench = copy circuit.bench
+  for swap in swaps {
+    bench.swap(swap.a, swap.b)
+    expect Run.of(Circuit.of(bench) else panic("a swap was refused"), conditions).end().hours
+      == swap.hours
+  }
+
+  if swaps.last() is some(last) { expect last.hours > Run.of(circuit, conditions).end().hours }
+}
