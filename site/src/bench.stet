@@ -140,3 +140,16 @@ fn Bench.group_for(self, route: [Size]) -> Group? {
   :group(parent) = try @pack.part_at(route[..route.size - 1]) else return none
   Group { number: try @pack.numbers().max() + 1, wiring: parent.wiring.opposite() }
 }
+
+pub data Stored { tray: Tray, pack: Group }
+
+// What's saved may have been changed by hand, so it's checked again as it's loaded.
+pub Bench is StandIn {
+  fn stand_in(self) -> Stored { Stored { tray: @tray, pack: @pack } }
+
+  fn from_stand_in(take stored: Stored) -> Bench? {
+    numbers = stored.pack.numbers()
+    if Set.of(numbers).size < numbers.size { return none }
+    Bench.of(stored.tray, stored.pack)
+  }
+}

@@ -1,0 +1,7 @@
+// All that's saved in the browser, and that Undo brings back.
+import json { Json }
+import ./bench { Bench }
+import ./discharge { Conditions }
+
+pub data Project { bench: Bench, conditions: Conditions }
+pub Project is Json
