@@ -2,6 +2,7 @@
 // only change it through the functions here, so none of them can use a cell twice.
 import ./cell { Tray }
 import ./layout { Group, Id, Part, exchanged, uses_in }
+import ./rows
 
 pub type Bench { pub readonly tray: Tray, pub readonly pack: Group }
   // Each cell of the tray is in the pack at most once, and no other cell is in it at all.
@@ -141,15 +142,13 @@ fn Bench.group_for(self, route: [Size]) -> Group? {
   Group { number: try @pack.numbers().max() + 1, wiring: parent.wiring.opposite() }
 }
 
-pub data Stored { tray: Tray, pack: Group }
+pub data Stored { tray: Tray, outline: List<rows.Row> }
 
 // What's saved may have been changed by hand, so it's checked again as it's loaded.
 pub Bench is StandIn {
-  fn stand_in(self) -> Stored { Stored { tray: @tray, pack: @pack } }
+  fn stand_in(self) -> Stored { Stored { tray: @tray, outline: rows.flatten(@pack) } }
 
   fn from_stand_in(take stored: Stored) -> Bench? {
-    numbers = stored.pack.numbers()
-    if Set.of(numbers).size < numbers.size { return none }
-    Bench.of(stored.tray, stored.pack)
+    Bench.of(stored.tray, try rows.rebuild(stored.outline))
   }
 }

@@ -6,8 +6,8 @@ test "a project reads back, unless its text has been changed to repeat a cell or
     conditions: Conditions { load: 2.5 },
   }
 
-  saved = json.encode_deep(project)
+  saved = json.encode(project)
   expect json.try_decode<Project>(saved) == project
   expect json.try_decode<Project>(saved.replace(`"cell":"C"`, `"cell":"A"`)) is none
-  expect json.try_decode<Project>(saved.replace(`"number":2`, `"number":1`)) is none
+  expect json.try_decode<Project>(saved.replace(`"group":[2,`, `"group":[1,`)) is none
 }

@@ -1,0 +1,35 @@
+// An outline as a flat list, which can be saved however deeply its groups are nested.
+import ./layout { Group, Part, Wiring }
+
+// A group's row comes after those of its parts, and says how many it has.
+pub type Row = cell(Text) | group(number: Int, wiring: Wiring, size: Size)
+
+pub fn flatten(group: Group) -> List<Row> {
+  var rows = List<Row>()
+  for part in group.parts {
+    match part {
+      :cell(serial) => rows.push(:cell(serial))
+      :group(inner) => rows.append(flatten(inner))
+    }
+  }
+
+  rows + [Row.group(group.number, group.wiring, group.parts.size)]
+}
+
+// Returns none unless the rows make up one group, in which no two groups have the same number.
+pub fn rebuild(rows: [Row]) -> Group? {
+  var parts = List<Part>(), numbers = Set<Int>()
+  for row in rows {
+    match row {
+      :cell(serial) => parts.push(:cell(serial))
+      :group(number, wiring, size) => {
+        if size > parts.size or not numbers.add(number) { return none }
+        inside = parts.split_off(parts.size - size)
+        parts.push(:group(Group { number, wiring, parts: inside }))
+      }
+    }
+  }
+
+  [:group(pack)] = parts else return none
+  pack
+}

@@ -1,0 +1,57 @@
+import test_tabs { css, open_tab }
+import ./helpers { alike, tray_of }
+import ./page_helpers { enter, open_uneven, open_with, verdict }
+
+with test_tabs
+
+test "the verdict and the figures are as worked out by hand" {
+  tab = open_uneven()
+  expect verdict(tab) == [
+    "A ends the discharge",
+    "It sits at S2-P2, and reaches the limit after 54 min 00 s, with 2.00 Ah stranded in 2 other cells.",
+  ]
+  expect tab.texts(css(".figures dd")) == [
+    "54 min 00 s",
+    "at 5 A",
+    "4.50 Ah",
+    "at a nominal 7.2 V",
+    "18.2%",
+    "of the cells' usable 11.00 Ah",
+    "2.00 C",
+    "4.00 A in A",
+  ]
+}
+
+test "the load and the limit change the runtime, and a bad entry changes nothing" {
+  tab = open_with(alike("AB"), "(AB)", Conditions { load: 3.0 })
+  expect verdict(tab) == [
+    "2 cells end the discharge together",
+    "They reach the limit after 1 h 00 min 00 s, and no charge is stranded.",
+  ]
+  enter(tab, "Load (A)", "1.5")
+  enter(tab, "Limit (% SOC)", "25")
+  expect tab.texts(css(".figures dd"))[0] == "1 h 30 min 00 s"
+  for bad in ["0", "-2", "lots", ""] { enter(tab, "Load (A)", bad) }
+  enter(tab, "Limit (% SOC)", "100")
+  expect tab.texts(css(".figures dd"))[0] == "1 h 30 min 00 s"
+}
+
+test "a load that sags a cell too far gets a warning" {
+  tab = open_uneven()
+  expect tab.count(css(".sag")) == 0
+  enter(tab, "Load (A)", "100")
+  expect tab.count(css(".sag")) == 1
+}
+
+test "a mismatch is refused by name, and gets no figures" {
+  tray = tray_of([
+    ("A", 3000, 30, 3600), ("B", 3000, 30, 3600), ("C", 3000, 30, 3600), ("L", 3000, 30, 3200),
+  ])
+  tab = open_with(tray, "([(AB)(CL)][])", Conditions { load: 3.0 })
+  expect verdict(tab)[..3] == [
+    "This pack is refused",
+    "S1 has 7.2 V (S1-P1) in parallel with 6.8 V (S1-P2).",
+    "S2 is empty. Put a cell in it, or remove it.",
+  ]
+  expect tab.count(css(".figures")) == 0
+}

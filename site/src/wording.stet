@@ -1,0 +1,49 @@
+// What the page calls the parts of a pack, and how it explains a refusal.
+import ./circuit { Fault }
+import ./figures
+import ./layout { Group }
+
+// A group goes by its position, such as "S2".
+pub fn group_name(pack: Group, number: Int) -> Text {
+  route = pack.find(:group(number)) else return "a group"
+  if route.is_empty() { "Pack" } else { pack.position(route) }
+}
+
+// What a group is made of, as in "4 in parallel".
+pub fn makeup(group: Group) -> Text {
+  if group.parts.is_empty() {
+    "empty, in {group.wiring.name}"
+  } else {
+    "{group.parts.size} in {group.wiring.name}"
+  }
+}
+
+pub fn explain(fault: Fault, pack: Group) -> Text {
+  match fault {
+    :empty(number) => "{group_name(pack, number)} is empty. Put a cell in it, or remove it."
+    :mismatch(number, nominals) => {
+      var by_voltage = Map<Int, List<Text>>()
+      for index, millivolts in nominals {
+        by_voltage.get_or_insert(millivolts, []).push(branch_name(pack, number, index))
+      }
+
+      sides =
+        by_voltage.map((millivolts, names) => "{figures.volts(millivolts)} ({some_of(names)})")
+      "{group_name(pack, number)} has {sides.join(" in parallel with ")}."
+    }
+  }
+}
+
+fn branch_name(pack: Group, number: Int, index: Size) -> Text {
+  route = (pack.find(:group(number)) else panic("a fault is in its pack")) + [index]
+  if pack.part_at(route) is some(:cell(serial)) { serial } else { pack.position(route) }
+}
+
+// Lists up to three names, and counts the rest.
+pub fn some_of(names: [Text]) -> Text {
+  if names.size <= 3 {
+    names.join(", ")
+  } else {
+    "{names[..2].join(", ")} and {names.size - 2} more"
+  }
+}

@@ -1,0 +1,43 @@
+// The project that's open, and all that follows from it. Every change goes through here, so that
+// it's saved and can be undone.
+import storage
+import extra/undo
+import ./circuit { Circuit }
+import ./discharge { Conditions, Run }
+import ./examples { Example }
+import ./outcome { Outcome }
+import ./project { Project }
+
+var history = undo.History<Project>.new(max_steps: 100)
+
+// An Undo here would erase another tab's work, so its changes end the history.
+live store = storage.slot("project", Example.module.project(), on.outside_change: @history.clear())
+
+pub live bench = @store.value.bench
+pub live conditions = @store.value.conditions
+pub live faults = circuit.faults(@bench.pack, @bench.tray)
+
+// There's no run, and so nothing to show or to print, while the pack is refused.
+pub live run: Run? = Circuit.of(@bench).map(sound => Run.of(sound, @conditions))
+pub live outcome: Outcome? = @run.map(each => Outcome.of(each))
+
+pub live can_undo = @history.can_undo()
+pub live can_redo = @history.can_redo()
+
+pub fn open(project: Project) {
+  if project == @store.value { return }
+  @history.record(@store.value)
+  @store.set(project)
+}
+
+pub fn set_conditions(conditions: Conditions) { open(Project { bench: @bench, conditions }) }
+
+pub fn step_back() {
+  var project = copy @store.value
+  if @history.undo(edit project) { @store.set(project) }
+}
+
+pub fn step_forward() {
+  var project = copy @store.value
+  if @history.redo(edit project) { @store.set(project) }
+}
