@@ -14,6 +14,7 @@
 }
 
 body { font-variant-numeric: tabular-nums }
+h1, h2, h3, p { margin: 0 }
 
 .panel {
   display: grid;

@@ -4,6 +4,7 @@ import widgets/menus
 import widgets/shortcuts { Command }
 import widgets/toasts
 import widgets/tooltips
+import ./diagram_view { Diagram }
 import ./examples { Example }
 import ./summary_view { Summary }
 import ./workspace
@@ -35,6 +36,7 @@ view Page() {
     <Toolbar/>
     <main>
       <Summary/>
+      <Diagram/>
     </main>
     <toasts.ToastList/>
     <tooltips.Tooltips/>

@@ -10,6 +10,12 @@ pub type Circuit { pub readonly bench: Bench }
 // Why a pack is refused. Each names a group by its number, and a mismatch has its branches' mV.
 pub type Fault = mismatch(group: Int, nominals: List<Int>) | empty(group: Int)
 
+pub fn Fault.group(self) -> Int {
+  match self {
+    :mismatch(number, _) | :empty(number) => number
+  }
+}
+
 // Voltages add up in series. A parallel group has that of its branches, of which this takes the
 // first.
 pub spec fn rated(part: Part, tray: Tray) -> Int {

@@ -20,11 +20,11 @@ const used_cells = """
   OC-107 3342 34.3
   OC-108 2999 37.5
   OC-109 3560 26.4
-  OC-110 2480 58.4
+  OC-110 3250 34.0
   OC-111 3040 38.1
   OC-112 2948 39.2
   OC-113 3077 39.1
-  OC-114 3250 34.0
+  OC-114 2480 58.4
   OC-115 2644 48.4
   OC-116 2722 43.3
   OC-117 2711 44.2

@@ -36,11 +36,6 @@ pub fn nanoamps(amps: F64) -> Int {
 
 pub fn Flow.amps(self) -> F64 { F64(@current) / nanoamps_per_amp }
 
-pub fn Flow.at(self, route: [Size]) -> F64 {
-  [index, ..] = route else return @amps()
-  @parts[index].at(route[1..])
-}
-
 // The amps through each cell, in the outline's order.
 pub fn Flow.cell_amps(self) -> List<F64> {
   var amps = List<F64>()

@@ -18,7 +18,7 @@ test "a string takes its share by its whole resistance, and divides that again" 
   sources = [source(4.0, 0.01), source(4.0, 0.03), source(4.0, 0.06), source(8.0, 0.06)]
   (flow, volts) = solve(pack_of("[(A[BC])D]"), sources, nanoamps(9.0))
   expect flow.cell_amps() == [6.0, 4.0, 2.0, 3.0]
-  expect flow.at([0, 1]) == 6.0 and flow.at([]) == 9.0
+  expect flow.parts[0].parts[1].amps() == 6.0 and flow.amps() == 9.0
   expect (volts - 7.82).abs() < 1e-9
 }
 

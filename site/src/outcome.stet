@@ -69,6 +69,13 @@ pub fn Outcome.hardest_worked(self) -> Duty {
   @duties.max_by(duty => duty.peak_rate().sort_key()) else panic("a circuit has a cell")
 }
 
+// The most current that any cell carries at any moment.
+pub fn Outcome.peak_amps(self) -> F64 {
+  var peak = 0.0
+  for duty in @duties { peak = max(peak, duty.peak_amps) }
+  peak
+}
+
 pub fn Outcome.stranded_share(self) -> F64 { @stranded / @usable }
 
 // The model only stops for charge. This finds the cell whose voltage sags furthest, if that's below

@@ -87,7 +87,7 @@ view Figures(outcome: Outcome) {
     <div>
       <dt>"Highest load"</dt>
       <dd>"{hardest.peak_rate().to_fixed(2)} C"</dd>
-      <dd>"{decimals(hardest.peak_amps, workspace.conditions.load)} A in {hardest.serial}"</dd>
+      <dd>"{workspace.amps(hardest.peak_amps)} in {hardest.serial}"</dd>
     </div>
   </dl>
   if outcome.sagging() is some(duty) {

@@ -5,6 +5,7 @@ import extra/undo
 import ./circuit { Circuit }
 import ./discharge { Conditions, Run }
 import ./examples { Example }
+import ./figures
 import ./outcome { Outcome }
 import ./project { Project }
 
@@ -23,6 +24,11 @@ pub live outcome: Outcome? = @run.map(each => Outcome.of(each))
 
 pub live can_undo = @history.can_undo()
 pub live can_redo = @history.can_redo()
+
+// Writes a current as all the page's currents are written.
+pub fn amps(current: F64) -> Text { "{figures.decimals(current, @conditions.load)} A" }
+
+pub fn is_faulty(group: Int) -> Bool { @faults.any(fault => fault.group() == group) }
 
 pub fn open(project: Project) {
   if project == @store.value { return }

@@ -1,0 +1,45 @@
+// Which moment of the discharge is on show.
+import ./discharge { Frame }
+import ./layout { Id }
+import ./readout { Readout }
+import ./workspace
+
+pub const last_step = 200
+
+// It's a share of the run, so that it still means something after the pack has changed.
+pub var step: Int = last_step
+pub var is_playing = false
+
+pub live is_at_end = @step == last_step
+
+pub live frame: Frame? =
+  workspace.run.map(run => run.frames[@step * (run.frames.size - 1) / last_step])
+
+// This is empty while the pack is refused.
+pub live readouts: Map<Id, Readout> = if @frame is some(frame)
+    and workspace.outcome is some(outcome) {
+  readout.readouts(workspace.bench.pack, outcome, frame)
+} else {
+  Map()
+}
+
+task play {
+  run while @is_playing
+
+  while @step < last_step and workspace.run is not none {
+    await sleep(40ms)
+    @step += 1
+  }
+
+  @is_playing = false
+}
+
+pub fn toggle() {
+  if not @is_playing and @is_at_end { @step = 0 }
+  @is_playing = not @is_playing
+}
+
+pub fn go_to(step: Int) {
+  @is_playing = false
+  @step = step.clamp(0, last_step)
+}
