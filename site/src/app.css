@@ -1,6 +1,12 @@
-.app { min-height: 100dvh; background: var(--sidebar) }
+.app {
+  display: grid;
+  grid-template: "top top" auto "side main" minmax(0, 1fr) / clamp(20rem, 25vw, 26rem) minmax(0, 1fr);
+  height: 100dvh;
+  background: var(--sidebar);
+}
 
 .toolbar {
+  grid-area: top;
   display: flex;
   flex-wrap: wrap;
   align-items: center;
@@ -14,4 +20,12 @@
 h1 { font-size: 1.15em }
 .tools { display: flex; flex-wrap: wrap; gap: 6px; margin-inline-start: auto }
 
-main { display: grid; grid-template-columns: minmax(0, 1fr); align-content: start; gap: 14px; padding: 14px 16px 32px }
+main { grid-area: main; overflow: auto; display: grid; grid-template-columns: minmax(0, 1fr); align-content: start; gap: 14px; padding: 14px 16px 32px }
+
+aside { grid-area: side; display: flex; flex-direction: column; min-height: 0; border-inline-end: 1px solid var(--border); background: var(--card) }
+
+@media (max-width: 860px) {
+  .app { grid-template: "top" auto "main" auto "side" auto / minmax(0, 1fr); height: auto }
+  main { overflow: visible; padding: 10px }
+  aside { max-height: 90dvh; border-inline-end: 0; border-top: 1px solid var(--border) }
+}

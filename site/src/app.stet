@@ -6,15 +6,18 @@ import widgets/toasts
 import widgets/tooltips
 import ./diagram_view { Diagram }
 import ./examples { Example }
+import ./outline_view { Outline }
+import ./selection
 import ./summary_view { Summary }
 import ./workspace
 
-type Shortcut = undo | redo
+type Shortcut = undo | redo | back_out
 
 const commands: List<Command<Shortcut>> = [
   Command { id: Shortcut.undo, label: "Undo", keys: "mod+z" },
   Command { id: Shortcut.redo, label: "Redo", keys: "mod+shift+z" },
   Command { id: Shortcut.redo, label: "Redo", keys: "mod+y" },
+  Command { id: Shortcut.back_out, label: "Let go of what's picked", keys: "escape" },
 ]
 
 var listener = shortcuts.Listener()
@@ -23,10 +26,12 @@ fn press(key: KeyEvent) {
   match @listener.press(key, commands) else return {
     :undo => workspace.step_back()
     :redo => workspace.step_forward()
+    :back_out => selection.back_out()
   }
 }
 
 fn open_example(example: Example) {
+  selection.clear()
   workspace.open(example.project())
   toasts.show("Opened the example. Undo brings back what you had.")
 }
@@ -34,6 +39,7 @@ fn open_example(example: Example) {
 view Page() {
   <div class="app" on.keydown={press(event)}>
     <Toolbar/>
+    <aside><Outline/></aside>
     <main>
       <Summary/>
       <Diagram/>

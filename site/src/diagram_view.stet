@@ -108,7 +108,7 @@ view Battery(serial: Text) {
       <span class="fill" style.width="{level * 100.0}%"></span>
       <span class="reserve" style.width="{workspace.conditions.limit}%"></span>
       <b>{serial}</b>
-      <span class="level">"{(level * 100.0).to_fixed(0)}%"</span>
+      <span class="level">{figures.percent(level)}</span>
       <span class="meter">
         <span style.width="{max(0.0, now.amps / @full_scale) * 100.0}%"></span>
       </span>

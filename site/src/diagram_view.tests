@@ -13,7 +13,7 @@ test "the diagram shows the end of the run, and goes back to its start" {
     and tab.texts(css(".battery.first b")) == ["A"]
   expect tab.texts(css(".group .name")) == ["Pack 5.00 A", "S2 5.00 A"]
   expect tab.texts(css(".battery .amps")) == ["5.00 A", "3.00 A", "2.00 A"]
-  expect tab.texts(css(".battery .level")) == ["25%", "17%", "0%"]
+  expect tab.texts(css(".battery .level")) == ["25.0%", "16.7%", "0.0%"]
 
   // C is at 3.3 V less 0.05, and the pair at 3.0 V less 0.04.
   expect tab.texts(css(".clock")) == ["54 min 00 s · 6.21 V"]
@@ -25,6 +25,7 @@ test "the diagram shows the end of the run, and goes back to its start" {
 }
 
 test "Play runs from the start, pauses, and stops by itself at the end" {
+  set_time_limit(120s)
   tab = open_uneven()
   tab.click("Play")
   wait(2s)

@@ -7,6 +7,11 @@ pub fn thousandths(count: Int) -> Text {
   digits.strip_suffix(".") else digits
 }
 
+// Resistances keep one decimal even when it's 0, so that a column of them lines up.
+pub fn milliohms(microohms: Int) -> Text {
+  if microohms % 1000 == 0 { "{microohms / 1000}.0" } else { thousandths(microohms) }
+}
+
 pub fn volts(millivolts: Int) -> Text { "{thousandths(millivolts)} V" }
 
 // Two decimals, or more for the small numbers that small cells give. A group's branches are all

@@ -83,10 +83,15 @@ pub fn Group.part_at(self, route: [Size]) -> Part? {
   }
 }
 
+pub fn Group.group(self, number: Int) -> Group? {
+  :group(group) = try @part_at(try @find(:group(number))) else return none
+  group
+}
+
 // The route for a part that's to go into a group, before one of its parts or else at its end.
 pub fn Group.gap(self, number: Int, before: Id?) -> Route? {
   route = try @find(:group(number))
-  :group(group) = try @part_at(route) else return none
+  group = try @group(number)
   next = before else return route + [group.parts.size]
   route + [try group.parts.find_where(part => part.id() == next)]
 }

@@ -3,13 +3,13 @@ import json
 import test_tabs { BrowserTab, css, open_blank_tab }
 import ./cell { Tray }
 import ./discharge { Conditions }
-import ./helpers { bench_of, tray_of }
+import ./helpers { bench_of, sketch, tray_of }
 import ./project { Project }
 
-pub fn open_with(tray: Tray, sketch: Str, conditions: Conditions) -> BrowserTab {
+pub fn open_with(tray: Tray, layout: Str, conditions: Conditions) -> BrowserTab {
   tab = open_blank_tab()
   tab.visit("/")
-  tab.store(:local, "project", json.encode(Project { bench: bench_of(tray, sketch), conditions }))
+  tab.store(:local, "project", json.encode(Project { bench: bench_of(tray, layout), conditions }))
   tab.reload()
   tab
 }
@@ -29,4 +29,9 @@ pub fn verdict(tab: BrowserTab) -> List<Text> { tab.texts(css(".verdict :is(h2, 
 pub fn enter(tab: BrowserTab, field: Str, text: Str) {
   tab.type(field, text)
   tab.press("enter")
+}
+
+// The pack that the page has saved, as a sketch.
+pub fn saved_pack(tab: BrowserTab) -> Text {
+  sketch(json.decode<Project>(tab.stored(:local, "project") else "").bench.pack)
 }

@@ -3,6 +3,7 @@ import ./layout { Id }
 import ./workspace
 
 var last_picked: Id? = none
+var wants_swap = false
 
 // What was picked may have gone since, by an Undo or in another tab.
 pub live picked: Id? = match @last_picked {
@@ -13,6 +14,25 @@ pub live picked: Id? = match @last_picked {
 
 pub live picked_cell: Text? = if @picked is some(:cell(serial)) { serial } else { none }
 
-pub fn pick(id: Id) { @last_picked = id }
+// While this is true, the next cell that's picked changes places with the one that's picked now.
+pub live is_swapping = @wants_swap and @picked_cell is not none
 
-pub fn clear() { @last_picked = none }
+pub fn pick(id: Id) {
+  if @is_swapping and @picked_cell is some(first) and id is :cell(second) {
+    workspace.change(bench => bench.swap(first, second))
+  } else {
+    @last_picked = id
+  }
+
+  @wants_swap = false
+}
+
+pub fn toggle_swapping() { @wants_swap = not @is_swapping }
+
+// Leaves a swap unfinished, or else lets go of what's picked.
+pub fn back_out() {
+  if not @is_swapping { @last_picked = none }
+  @wants_swap = false
+}
+
+pub fn clear() { (@last_picked, @wants_swap) = (none, false) }

@@ -2,6 +2,7 @@
 // it's saved and can be undone.
 import storage
 import extra/undo
+import ./bench { Bench }
 import ./circuit { Circuit }
 import ./discharge { Conditions, Run }
 import ./examples { Example }
@@ -34,6 +35,14 @@ pub fn open(project: Project) {
   if project == @store.value { return }
   @history.record(@store.value)
   @store.set(project)
+}
+
+// Makes a change to the bench, as one step for Undo.
+pub fn change<R: Owned>(make_change: fn(edit Bench) -> R) -> R {
+  var changed = copy @bench
+  answer = make_change(edit changed)
+  open(Project { bench: changed, conditions: @conditions })
+  answer
 }
 
 pub fn set_conditions(conditions: Conditions) { open(Project { bench: @bench, conditions }) }

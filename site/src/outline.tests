@@ -1,0 +1,18 @@
+import ./helpers { alike, bench_of, sketch }
+
+fn dropped(id: Str, parent: Text?, before: Text?) -> Text? {
+  var bench = bench_of(alike("ABCD"), "([AB]C)")
+  if drop(edit bench, Move { id, parent, before }) { sketch(bench.pack) } else { none }
+}
+
+test "a row lands where it's dropped" {
+  expect dropped("cell D", "group 2", "cell B") == "([ADB]C)"
+  expect dropped("cell C", "group 1", "group 2") == "(C[AB])"
+  expect dropped("group 2", spares_row, none) == "(C)"
+}
+
+test "the pack and the spares stay where they are, and nothing goes beside them" {
+  expect dropped("group 1", spares_row, none) is none
+    and dropped(spares_row, "group 1", none) is none
+  expect dropped("cell A", none, spares_row) is none
+}

@@ -1,0 +1,58 @@
+// The pack and its spares as a nested outline, whose rows can be dragged.
+import extra/tree_view
+import extra/tree_view/movable
+import extra/viewers/trees
+import widgets/toasts
+import ./figures { milliohms, thousandths }
+import ./inspector_view { Inspector }
+import ./layout { Id }
+import ./outline
+import ./playback
+import ./selection
+import ./workspace
+
+fn drop(move: movable.Move) {
+  if not workspace.change(bench => outline.drop(edit bench, move)) {
+    toasts.show("That can't go there. Drop it in a group, or among the spares.")
+  }
+}
+
+fn pick(row: Str) {
+  if outline.id_of(row) is some(id) { selection.pick(id) } else { selection.clear() }
+}
+
+pub view Outline() {
+  live rows = trees.from_items(outline.items(workspace.bench))
+  live picked_row = selection.picked.map(id => outline.row_of(id))
+  live tree =
+    tree_view.tree(@rows, selected: @picked_row, selects_branches: true, on.select: pick(value))
+
+  <header>
+    <h2>"Outline"</h2>
+  </header>
+  <div class="heads" aria-hidden="true"><span>"mAh"</span><span>"mΩ"</span><span>"Load"</span></div>
+  <movable.Movable class="rows" tree={@tree} label="Outline" on.move={drop(value)}>
+    view text(row) {
+      <RowText id={outline.id_of(row.id)} label={row.label} detail={row.detail}/>
+    }
+  </movable.Movable>
+  <Inspector/>
+}
+
+view RowText(id: Id?, label: Text, detail: Text) {
+  live readout = if id is some(known) { playback.readouts.get(known) } else { none }
+  live is_faulty = id is some(:group(number)) and workspace.is_faulty(number)
+
+  <span class="line" class.first={@is_faulty or (@readout?.is_first else false)}>
+    if id is some(:cell(serial)) and workspace.bench.tray.get(serial) is some(cell) {
+      <span class="label">{label}</span>
+      " " <span class="measure">{thousandths(cell.capacity)}</span>
+      " " <span class="measure">{milliohms(cell.resistance)}</span>
+    } else {
+      <span class="label whole"><b>{label}</b> " " <small>{detail}</small></span>
+    }
+    if @readout is some(now) {
+      " " <span class="current">{workspace.amps(now.amps)}</span>
+    }
+  </span>
+}

@@ -1,0 +1,78 @@
+import test_tabs { BrowserTab, css }
+import ./discharge { Conditions }
+import ./helpers { alike }
+import ./page_helpers { open_uneven, open_with, saved_pack, verdict }
+
+with test_tabs
+
+fn two_pairs() -> BrowserTab {
+  open_with(alike("ABCDE"), "([AB][CD])", Conditions { load: 3.0 })
+}
+
+fn pick_row(tab: BrowserTab, label: Str) { tab.click(css(".line :is(.label, b)", text: label)) }
+
+test "the outline lists every part, with its measurements and its load" {
+  tab = open_uneven()
+  expect tab.texts(css(".line")) == [
+    "Pack 2 in series 5.00 A",
+    "C 6000 10.0 5.00 A",
+    "S2 2 in parallel 5.00 A",
+    "B 3000 80.0 3.00 A",
+    "A 2000 20.0 2.00 A",
+    "Spares 1 cell",
+    "D 2500 40.0",
+  ]
+}
+
+test "a pack is reshaped by hand, and each step can be undone" {
+  tab = two_pairs()
+  pick_row(tab, "B")
+  tab.click("Nest in a new group")
+  tab.click("Add a spare")
+  tab.click(css("[role=menuitem]", text: "E"))
+  expect saved_pack(tab) == "([A(BE)][CD])" and tab.is_disabled("Add a spare")
+  expect verdict(tab)[1] == "S1 has 3.6 V (A) in parallel with 7.2 V (S1-P2)."
+  tab.click("Wire in parallel")
+  tab.click("Move to")
+  expect tab.texts(css("[role=menuitem]")) == ["Pack", "S1", "S2"]
+  tab.click(css("[role=menuitem]", text: "S2"))
+  expect saved_pack(tab) == "([A][CD[BE]])"
+  tab.click("Ungroup")
+  expect saved_pack(tab) == "([A][CDBE])" and verdict(tab)[0] == "A ends the discharge"
+  for _ in 0..5 { tab.click("Undo") }
+  expect saved_pack(tab) == "([AB][CD])" and tab.is_disabled("Undo")
+}
+
+test "removing a cell or a group leaves spares" {
+  tab = two_pairs()
+  pick_row(tab, "A")
+  tab.click("Make it a spare")
+  pick_row(tab, "Pack")
+  tab.click("Add a group")
+  expect saved_pack(tab) == "([B][CD][])"
+  pick_row(tab, "S2")
+  tab.click("Remove")
+  expect saved_pack(tab) == "([B][])" and tab.is_visible("4 cells")
+}
+
+test "a swap can end in the diagram or among the spares, and Escape calls it off" {
+  tab = two_pairs()
+  pick_row(tab, "A")
+  tab.click("Swap with…")
+  tab.click(css(".battery b", text: "D"))
+  tab.click("Swap with…")
+  pick_row(tab, "E")
+  expect saved_pack(tab) == "([DB][CE])"
+  tab.click("Swap with…")
+  tab.press("escape")
+  pick_row(tab, "B")
+  expect saved_pack(tab) == "([DB][CE])" and tab.texts(css(".inspector h3")) == ["B"]
+}
+
+test "rows are dragged between groups and the spares" {
+  tab = two_pairs()
+  tab.drag(css(".line .label", text: "E"), css(".line b", text: "S2"))
+  expect saved_pack(tab) is "([AB][CDE])" | "([AB][ECD])"
+  tab.drag(css(".line b", text: "S1"), css(".line b", text: "Spares"))
+  expect saved_pack(tab) is "([CDE])" | "([ECD])"
+}
