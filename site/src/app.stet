@@ -5,6 +5,7 @@ import widgets/shortcuts { Command }
 import widgets/toasts
 import widgets/tooltips
 import ./diagram_view { Diagram }
+import ./dialogs
 import ./examples { Example }
 import ./outline_view { Outline }
 import ./selection
@@ -44,6 +45,7 @@ view Page() {
       <Summary/>
       <Diagram/>
     </main>
+    <dialogs.Dialogs/>
     <toasts.ToastList/>
     <tooltips.Tooltips/>
   </div>
@@ -78,6 +80,9 @@ view Toolbar() {
           <menus.MenuItem on.click={open_example(example)}>{example.label}</menus.MenuItem>
         }
       </menus.Menu>
+      <button class="primary" on.click={dialogs.paste_cells()}>
+        <Icon name={icons.clipboard_paste}/>"Paste cells"
+      </button>
     </div>
   </header>
 }

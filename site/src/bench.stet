@@ -51,7 +51,11 @@ pub fn Bench.set_tray(edit self, tray: Tray) {
     uses_in(@pack.parts, serial) == uses_in(old @pack.parts, serial)
   }
 
-  self = Bench { tray, pack: @pack.with_only(tray.keys()) }
+  var pack = @pack.with_only(tray.keys())
+
+  // A tray that's all new would otherwise inherit a pack of empty groups.
+  if pack.serials().is_empty() { pack.parts = [] }
+  self = Bench { tray, pack }
 }
 
 // Has two cells change places. Either may be a spare.

@@ -46,4 +46,6 @@ test "new measurements keep the places of the cells that are still listed" {
   var bench = two_pairs()
   bench.set_tray(alike("DBCF"))
   expect sketch(bench.pack) == "([B][CD])" and bench.spares() == ["F"]
+  bench.set_tray(alike("XY"))
+  expect sketch(bench.pack) == "()"
 }

@@ -35,6 +35,8 @@
 .circuit > .group { padding: 26px 6px 6px; background: none }
 .circuit > .group.series { flex-wrap: wrap; row-gap: 8px }
 
+.circuit > .series > .branch { min-width: min-content; max-width: 14em }
+
 .name { position: absolute; top: 3px; left: 10px; color: var(--muted-foreground); font-size: 0.86em; white-space: pre }
 .name b { color: var(--foreground) }
 .nothing { min-width: 8em; margin: auto; color: var(--muted-foreground); text-align: center }

@@ -1,5 +1,5 @@
-header { display: flex; align-items: center; justify-content: space-between; padding: 12px 16px 4px }
-h2 { font-size: 1.05em }
+header { display: flex; align-items: center; gap: 6px; padding: 12px 16px 4px }
+h2 { flex: 1; font-size: 1.05em }
 
 .rows { flex: 1; min-height: 6rem; overflow: auto; padding: 0 8px 8px; scrollbar-gutter: stable }
 

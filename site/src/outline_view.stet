@@ -3,6 +3,7 @@ import extra/tree_view
 import extra/tree_view/movable
 import extra/viewers/trees
 import widgets/toasts
+import ./dialogs
 import ./figures { milliohms, thousandths }
 import ./inspector_view { Inspector }
 import ./layout { Id }
@@ -29,6 +30,8 @@ pub view Outline() {
 
   <header>
     <h2>"Outline"</h2>
+    <button class="small ghost" on.click={dialogs.edit_tray()}>"Edit the tray"</button>
+    <button class="small" on.click={dialogs.arrange()}>"Arrange"</button>
   </header>
   <div class="heads" aria-hidden="true"><span>"mAh"</span><span>"mΩ"</span><span>"Load"</span></div>
   <movable.Movable class="rows" tree={@tree} label="Outline" on.move={drop(value)}>

@@ -183,6 +183,16 @@ fn rows_of(text: Str) -> List<Row> {
   }) {
     var texts = reader.row.map(each => Text(unicode.trim(each)))
     while texts.last() == "" { texts.pop() }
+
+    // A tab can't be typed in a text box, so a line that's added by hand has commas or spaces.
+    if separator == '\t' and texts is [typed] {
+      texts = if typed.has(',') {
+        typed.split(',').list().map(each => Text(each.trim()))
+      } else {
+        typed.words().list().map(each => Text(each))
+      }
+    }
+
     if not texts.is_empty() { rows.push(Row { line: reader.line, texts }) }
   }
 

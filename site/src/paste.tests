@@ -6,6 +6,7 @@ test "the same two cells are read however they're laid out" {
   text = each(
     "A\t3000\t30\nB\t2500\t45\t3.2\n",
     "\u{feff}A,3000,30,\r\n\r\nB,2500,45,3.2\r\n",
+    "Serial\tmAh\tmΩ\tV\nA 3000 30\nB, 2500, 45, 3.2",
     "  A   3000 30\nB 2500 45 3.2",
     "A; 3 Ah; 0.03 ohm\nB; 2,500mAh; 45000 µ\u{2126}; 3200 mV",
     "No.\tDCIR [Ω]\tCell ID\tcapacity_Ah\tNominal voltage\n1\t0.03\tA\t3\n2\t0.045\tB\t2.5\t3.2",

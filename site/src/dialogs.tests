@@ -1,0 +1,69 @@
+import test_tabs { css }
+import ./page_helpers { enter, open_uneven, saved_pack, verdict }
+
+with test_tabs
+
+test "a new tray is pasted, arranged and discharged" {
+  tab = open_uneven()
+  tab.click("Paste cells")
+  expect tab.is_disabled("Use these cells")
+  tab.type(
+    css("textarea"),
+    "ID\tCapacity\tDCIR\tLot\nP\t2.5\t30\t7\nQ\t3\t28.5\t7\nR\t4\t31\t7\nS\t3\t30\t7\nT\t3\t30\t8",
+  )
+  tab.type("Capacity is in", "Ah")
+  expect tab.texts(css(".findings p")) == [
+    "5 cells: 2500 to 4000 mAh, 28.5 to 31 mΩ, 3.6 V",
+    "Not used: Lot",
+    "This takes 4 cells off the tray. Any that are still listed keep their places.",
+  ]
+  tab.click("Use these cells")
+  expect tab.texts(css(".tally")) == ["That uses 4 cells, and leaves 1 spare."]
+  tab.click("Remove the last")
+  tab.type("Count at level 1", "3")
+  tab.type("Wiring at level 1", "series")
+  tab.click("Build the pack")
+  expect saved_pack(tab) == "(PQR)"
+  expect tab.texts(css(".figures dd"))[..4]
+    == ["30 min 00 s", "at 5 A", "2.50 Ah", "at a nominal 10.8 V"]
+}
+
+test "a tray that lists a cell twice isn't accepted, and Cancel changes nothing" {
+  tab = open_uneven()
+  tab.click("Paste cells")
+  tab.type(css("textarea"), "P 3000 30\nQ 3000 30\nP 2900 31")
+  expect tab.texts(css(".findings p")) == ["Line 3: P is already on line 1."]
+  expect tab.is_disabled("Use these cells")
+  enter(tab, "Nominal voltage (V)", "3.7")
+  tab.click("Cancel")
+  expect saved_pack(tab) == "(C[BA])" and tab.is_disabled("Undo")
+}
+
+test "a corrected measurement keeps the outline, and changes the answer" {
+  tab = open_uneven()
+  tab.click("Edit the tray")
+  tab.type(css("textarea"), tab.value(css("textarea")).replace("6000", "1000"))
+  tab.click("Use these cells")
+  expect saved_pack(tab) == "(C[BA])" and tab.count(css("dialog")) == 0
+  expect verdict(tab)[0] == "C ends the discharge"
+}
+
+test "a recipe that's half filled, or too large, can't be built" {
+  tab = open_uneven()
+  tab.click("Arrange")
+  tab.click("Add a level")
+  expect tab.texts(css(".tally")) == ["That needs 8 cells, and the tray has 4."]
+  expect tab.is_disabled("Build the pack")
+  enter(tab, "Count at level 3", "")
+  expect tab.texts(css(".tally")) == ["Give each level a count from 1 to 1,000."]
+  expect saved_pack(tab) == "(C[BA])"
+}
+
+test "a new tray that isn't arranged leaves an empty pack that says what to do" {
+  tab = open_uneven()
+  tab.click("Paste cells")
+  tab.type(css("textarea"), "P 3000 30")
+  tab.click("Use these cells")
+  tab.click("Cancel")
+  expect verdict(tab)[0] == "The pack has no cells yet"
+}

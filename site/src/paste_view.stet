@@ -1,0 +1,128 @@
+// The dialog in which a tray's measurements are pasted, or corrected.
+import widgets/dialog
+import ./cell { Cell, Millivolts }
+import ./columns { Unit }
+import ./figures
+import ./paste { Defaults, Reading }
+import ./workspace
+
+const sample = "Serial\tCapacity (mAh)\tResistance (mΩ)\tNominal (V)\nA-001\t3012\t31.5\t3.6\nA-002\t2874\t35.2\t3.6"
+
+const problems_shown = 5
+
+type Volts = F64 where 0.5 <= it <= 100.0, "The nominal voltage has to be from 0.5 to 100 V."
+
+// A click outside doesn't close it, since that would lose what was pasted.
+pub view PasteDialog(initial: Text, on.accept, on.close) {
+  var text = initial
+  var capacity_unit = Unit.milliamp_hours
+  var resistance_unit = Unit.milliohms
+  var volts: Volts? = 3.6
+
+  live nominal =
+    @volts.map(typed => Millivolts((typed * 1000.0).round().to_int_clamped(500, 100_000)))
+  live reading = paste.read_tray(@text, Defaults {
+    capacity: @capacity_unit,
+    resistance: @resistance_unit,
+    nominal: @nominal else 3600,
+  })
+
+  live is_ready = @nominal is not none and @reading.problems.is_empty() and @reading.tray.size > 0
+
+  fn accept() {
+    if not @is_ready { return }
+    tray = copy @reading.tray
+    workspace.change(bench => bench.set_tray(tray))
+    on.accept()
+  }
+
+  <dialog.AlertDialog
+    class="paste"
+    role="dialog"
+    aria-label="Tray measurements"
+    on.close={on.close()}
+  >
+    <h2>"Tray measurements"</h2>
+    <form on.submit={accept()}>
+      <label>
+        "Cells"
+        <textarea
+          autofocus
+          spellcheck="false"
+          wrap="off"
+          placeholder={sample}
+          value={edit @text}
+        ></textarea>
+        <small>
+          "A line for each cell: serial number, capacity, resistance and, if you have it, nominal voltage. With headings, in English or Korean, the columns can be in any order."
+        </small>
+      </label>
+      <fieldset>
+        <legend>"Where the text doesn't say"</legend>
+        <UnitField label="Capacity is in" unit={edit @capacity_unit}/>
+        <UnitField label="Resistance is in" unit={edit @resistance_unit}/>
+        <label>
+          "Nominal voltage (V)" <input inputmode="decimal" required value={edit @volts}/>
+        </label>
+      </fieldset>
+      <Findings reading={@reading}/>
+      <footer>
+        <button type="button" on.click={on.close()}>"Cancel"</button>
+        <button class="primary" disabled={not @is_ready}>"Use these cells"</button>
+      </footer>
+    </form>
+  </dialog.AlertDialog>
+}
+
+view UnitField(label: Str, edit unit: Unit) {
+  <label>
+    {label}
+    <select value={edit @unit}>
+      for choice in Unit.all if choice.field == @unit.field {
+        <option value={choice.name}>{choice.symbol}</option>
+      }
+    </select>
+  </label>
+}
+
+// Says what was understood, so that a wrong unit or column shows before it's used.
+view Findings(reading: Reading) {
+  cells = reading.tray.values()
+  leaving = workspace.bench.tray.count((serial, _) => not reading.tray.has(serial))
+
+  <div class="findings" role="status">
+    if not reading.problems.is_empty() {
+      for index, problem in reading.problems[..min(problems_shown, reading.problems.size)]
+          key index {
+        <p class="danger">{problem}</p>
+      }
+      if reading.problems.size > problems_shown {
+        <p class="danger">"And {reading.problems.size - problems_shown} more."</p>
+      }
+    } else if cells.is_empty() {
+      <p class="muted">"No cells yet."</p>
+    } else {
+      <p><b>"{cells.size.with_noun("cell")}: "</b>{ranges(cells)}</p>
+      if not reading.ignored.is_empty() {
+        <p class="muted">"Not used: {reading.ignored.join(", ")}"</p>
+      }
+      if leaving > 0 {
+        <p class="muted">
+          "This takes {leaving.with_noun("cell")} off the tray. Any that are still listed keep their places."
+        </p>
+      }
+    }
+  </div>
+}
+
+fn ranges(cells: [Cell]) -> Text {
+  capacities = range(cells.map(cell => Int(cell.capacity)))
+  resistances = range(cells.map(cell => Int(cell.resistance)))
+  "{capacities} mAh, {resistances} mΩ, {range(cells.map(cell => Int(cell.nominal)))} V"
+}
+
+fn range(thousandths: [Int]) -> Text {
+  (low, high) =
+    (figures.thousandths(thousandths.min() else 0), figures.thousandths(thousandths.max() else 0))
+  if low == high { low } else { "{low} to {high}" }
+}
