@@ -10,6 +10,7 @@ import ./examples { Example }
 import ./outline_view { Outline }
 import ./selection
 import ./summary_view { Summary }
+import ./swaps_view { Swaps }
 import ./workspace
 
 type Shortcut = undo | redo | back_out
@@ -44,6 +45,11 @@ view Page() {
     <main>
       <Summary/>
       <Diagram/>
+      if workspace.outcome is some(outcome) {
+        <div class="findings">
+          <Swaps hours={outcome.hours}/>
+        </div>
+      }
     </main>
     <dialogs.Dialogs/>
     <toasts.ToastList/>

@@ -45,6 +45,11 @@ pub fn Bench.spares(self) -> List<Text> {
   @tray.keys().filter(serial => not placed.has(serial))
 }
 
+// Where a cell is, as the page writes it.
+pub fn Bench.place_of(self, serial: Text) -> Text {
+  @pack.position(@pack.find(:cell(serial)) else return "Spare")
+}
+
 // Takes new measurements. A cell that's still listed keeps its place, and the rest leave the pack.
 pub fn Bench.set_tray(edit self, tray: Tray) {
   claim every serial, _ in tray {

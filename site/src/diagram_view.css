@@ -75,6 +75,7 @@
 .battery.first { --edge: var(--first); box-shadow: 0 0 0 1px var(--first) }
 .battery.first b { color: var(--first) }
 .battery.picked { --edge: var(--picked); box-shadow: 0 0 0 2px var(--picked) }
+.battery.proposed { outline: 3px dashed var(--primary-text); outline-offset: 1px; z-index: 1 }
 .battery b { font-weight: 600; text-align: start }
 
 .fill, .reserve { position: absolute; z-index: -1; inset: 0 auto 0 0; border-radius: 4px 0 0 4px }

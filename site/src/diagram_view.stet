@@ -1,5 +1,6 @@
 // The pack as a circuit, with series groups across the page and parallel ones down it.
 import icons { Icon }
+import ./advice
 import ./circuit
 import ./figures
 import ./layout { Group }
@@ -101,6 +102,7 @@ view Battery(serial: Text) {
     class="plain battery"
     class.first={@readout?.is_first else false}
     class.picked={@is_picked}
+    class.proposed={advice.pointed_at.has(serial)}
     aria-pressed={@is_picked}
     on.click={selection.pick(:cell(serial))}
   >

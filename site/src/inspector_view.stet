@@ -48,9 +48,7 @@ view Heading(name: Text, detail: Text) {
 
 view CellActions(serial: Text) {
   cell = workspace.bench.tray.get(serial) else return
-  route = @pack.find(:cell(serial))
-  place = if route is some(found) { @pack.position(found) } else { "Spare" }
-
+  place = workspace.bench.place_of(serial)
   <Heading
     name={serial}
     detail="{place} · {thousandths(cell.capacity)} mAh · {figures.milliohms(cell.resistance)} mΩ · {figures.volts(cell.nominal)}"
@@ -64,7 +62,7 @@ view CellActions(serial: Text) {
       "Swap with…"
     </button>
     <MoveMenu id={:cell(serial)} excluded={[]}/>
-    if route is not none {
+    if @pack.find(:cell(serial)) is not none {
       <button
         class="small"
         on.click={pick_new(workspace.change(bench => bench.wrap(:cell(serial))))}

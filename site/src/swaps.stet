@@ -16,8 +16,9 @@ pub const level_margin = 0.0001
 // How many of the best estimates get a full run before the search gives up.
 const shortlist_size = 8
 
-// `hours` is the runtime after this swap and all those before it.
-pub data Swap { a: Text, b: Text, hours: F64 }
+// The places are where the cells stand after the swaps before this one. `hours` is the runtime once
+// this one has been made too.
+pub data Swap { a: Text, a_place: Text, b: Text, b_place: Text, hours: F64 }
 
 // A search goes a swap at a time, so that the page can answer in between.
 pub type Search { start_hours: F64, latest: Run, uses_spares: Bool, tried: List<Swap> = [] }
@@ -31,11 +32,13 @@ pub fn Search.advance(edit self) -> Bool {
   if @tried.size >= max_swaps { return false }
   for candidate in estimate.best_candidates(@latest, @uses_spares, shortlist_size) {
     var bench = copy @latest.circuit.bench
-    bench.swap(candidate.a, candidate.b)
+    (a, b) = (candidate.a, candidate.b)
+    (a_place, b_place) = (bench.place_of(a), bench.place_of(b))
+    bench.swap(a, b)
     run = Run.of(Circuit.of(bench) else continue, @latest.conditions)
     hours = run.end().hours
     if hours < @latest.end().hours * (1.0 - level_margin) { continue }
-    @tried.push(Swap { a: candidate.a, b: candidate.b, hours })
+    @tried.push(Swap { a, a_place, b, b_place, hours })
     @latest = run
     return true
   }

@@ -1,0 +1,54 @@
+import test_tabs { BrowserTab, css, wait }
+import ./discharge { Conditions }
+import ./helpers { tray_of }
+import ./page_helpers { enter, open_with, saved_pack }
+
+with test_tabs
+
+// In series, the smallest cell sets the runtime. That's 2 h now, 2.5 h without A, and 3 h without
+// B.
+fn weak_string() -> BrowserTab {
+  tray = tray_of([
+    ("A", 2000, 30, 3600), ("B", 2500, 30, 3600), ("C", 3000, 30, 3600), ("D", 3300, 30, 3600),
+    ("E", 3100, 30, 3600),
+  ])
+  tab = open_with(tray, "(ABC)", Conditions { load: 1.0 })
+  wait(1s)
+  tab
+}
+
+test "the swaps are listed with their gains, and making them keeps the promise" {
+  tab = weak_string()
+  expect tab.texts(css(".promise"))
+    == ["2 swaps would make it last 3 h 00 min 00 s, which is 50.0% longer."]
+  expect tab.texts(css(".swaps li"))
+    == ["A S1 with D Spare +30 min 00 s", "B S2 with E Spare +30 min 00 s"]
+  tab.hover(css(".swaps li b", text: "B"))
+  expect tab.texts(css(".battery.proposed b")) == ["B"]
+  tab.click("Make all the swaps")
+  wait(1s)
+  expect saved_pack(tab) == "(DEC)" and tab.texts(css(".figures dd"))[0] == "3 h 00 min 00 s"
+  expect tab.is_visible("No swap to propose") and tab.count(css(".battery.proposed")) == 0
+  tab.click("Undo")
+  expect saved_pack(tab) == "(ABC)"
+}
+
+test "swaps can be made one at a time" {
+  tab = weak_string()
+  tab.click("Only the first")
+  wait(1s)
+  expect saved_pack(tab) == "(DBC)"
+  tab.click("Make the swap")
+  expect saved_pack(tab) == "(DEC)"
+}
+
+test "a proposal goes as soon as what it was for has changed" {
+  tab = weak_string()
+  enter(tab, "Load (A)", "2")
+  expect tab.count(css(".promise")) == 0
+  wait(1s)
+  expect tab.texts(css(".promise b")) == ["1 h 30 min 00 s"]
+  tab.click("Use spares")
+  wait(1s)
+  expect tab.is_visible("No swap to propose")
+}
