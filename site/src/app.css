@@ -22,6 +22,7 @@ h1 { font-size: 1.15em }
 
 main { grid-area: main; overflow: auto; display: grid; grid-template-columns: minmax(0, 1fr); align-content: start; gap: 14px; padding: 14px 16px 32px }
 .findings { display: grid; grid-template-columns: repeat(auto-fit, minmax(min(26rem, 100%), 1fr)); gap: 14px }
+.charts { display: grid; grid-template-columns: minmax(0, 1fr); gap: 14px }
 
 aside { grid-area: side; display: flex; flex-direction: column; min-height: 0; border-inline-end: 1px solid var(--border); background: var(--card) }
 

@@ -4,6 +4,7 @@ import widgets/menus
 import widgets/shortcuts { Command }
 import widgets/toasts
 import widgets/tooltips
+import ./chart_views { LoadChart, StrandedChart }
 import ./diagram_view { Diagram }
 import ./dialogs
 import ./examples { Example }
@@ -45,9 +46,13 @@ view Page() {
     <main>
       <Summary/>
       <Diagram/>
-      if workspace.outcome is some(outcome) {
+      if workspace.run is some(run) and workspace.outcome is some(outcome) {
         <div class="findings">
           <Swaps hours={outcome.hours}/>
+          <div class="charts">
+            <LoadChart run={run} outcome={outcome}/>
+            <StrandedChart outcome={outcome}/>
+          </div>
         </div>
       }
     </main>

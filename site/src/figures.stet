@@ -22,6 +22,8 @@ pub fn decimals(value: F64, scale: F64) -> Text {
   if written.to_float() == 0.0 { 0.0.to_fixed(places) } else { written }
 }
 
+pub fn milliamp_hours(amp_hours: F64) -> Text { (amp_hours * 1000.0).to_fixed(1) }
+
 pub fn percent(share: F64) -> Text { "{(share * 100.0).to_fixed(1)}%" }
 
 pub fn duration(hours: F64) -> Text {

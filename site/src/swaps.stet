@@ -7,7 +7,7 @@ import ./estimate
 pub const max_swaps = 12
 
 // Swaps that add less than this share to the runtime aren't worth the handling.
-pub const worthwhile_gain = 0.001
+pub const worthwhile_gain = 0.002
 
 // When two groups are equally weak, mending one gains nothing until the other is mended too. So a
 // swap may leave the runtime as it was, to within this share.
