@@ -20,14 +20,14 @@
 h1 { font-size: 1.15em }
 .tools { display: flex; flex-wrap: wrap; gap: 6px; margin-inline-start: auto }
 
-main { grid-area: main; overflow: auto; display: grid; grid-template-columns: minmax(0, 1fr); align-content: start; gap: 14px; padding: 14px 16px 32px }
-.findings { display: grid; grid-template-columns: repeat(auto-fit, minmax(min(26rem, 100%), 1fr)); gap: 14px }
-.charts { display: grid; grid-template-columns: minmax(0, 1fr); gap: 14px }
-
 aside { grid-area: side; display: flex; flex-direction: column; min-height: 0; border-inline-end: 1px solid var(--border); background: var(--card) }
 
 @media (max-width: 860px) {
   .app { grid-template: "top" auto "main" auto "side" auto / minmax(0, 1fr); height: auto }
-  main { overflow: visible; padding: 10px }
   aside { max-height: 90dvh; border-inline-end: 0; border-top: 1px solid var(--border) }
+}
+
+@media print {
+  .app { display: block; height: auto; background: none }
+  .toolbar, aside { display: none }
 }

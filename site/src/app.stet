@@ -4,14 +4,11 @@ import widgets/menus
 import widgets/shortcuts { Command }
 import widgets/toasts
 import widgets/tooltips
-import ./chart_views { LoadChart, StrandedChart }
-import ./diagram_view { Diagram }
 import ./dialogs
 import ./examples { Example }
 import ./outline_view { Outline }
+import ./results_view { Results }
 import ./selection
-import ./summary_view { Summary }
-import ./swaps_view { Swaps }
 import ./workspace
 
 type Shortcut = undo | redo | back_out
@@ -43,19 +40,7 @@ view Page() {
   <div class="app" on.keydown={press(event)}>
     <Toolbar/>
     <aside><Outline/></aside>
-    <main>
-      <Summary/>
-      <Diagram/>
-      if workspace.run is some(run) and workspace.outcome is some(outcome) {
-        <div class="findings">
-          <Swaps hours={outcome.hours}/>
-          <div class="charts">
-            <LoadChart run={run} outcome={outcome}/>
-            <StrandedChart outcome={outcome}/>
-          </div>
-        </div>
-      }
-    </main>
+    <Results/>
     <dialogs.Dialogs/>
     <toasts.ToastList/>
     <tooltips.Tooltips/>

@@ -1,0 +1,10 @@
+.sheet { max-width: 56rem }
+.sheet h2 { font-size: 1.4em }
+.box { display: inline-block; width: 1em; height: 1em; border: 1.5px solid var(--wire); border-radius: 3px; vertical-align: middle }
+
+@media print {
+  .sheet { display: block; max-width: none; padding: 0; border: 0 }
+  .sheet > p { margin-block: 8px }
+  .sheet :global(td) { height: auto; padding-block: 4px }
+  .buttons { display: none }
+}

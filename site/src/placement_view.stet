@@ -1,0 +1,50 @@
+// The sheet for whoever builds the pack.
+import browser
+import extra/data_table { column }
+import icons { Icon }
+import ./cells_view { Value }
+import ./circuit { Circuit }
+import ./figures
+import ./listing
+import ./outcome { Outcome }
+import ./workspace
+
+pub view PlacementSheet(sound: Circuit, outcome: Outcome) {
+  live rows = listing.placement_rows(sound)
+  live columns = [
+    column("serial", "Serial"),
+    column("position", "Position"),
+    column("capacity", "Capacity (mAh)"),
+    column("resistance", "Resistance (mΩ)"),
+    column("nominal", "Nominal (V)"),
+    column("placed", "Placed", has_data: false),
+  ]
+  live table = data_table.table(@rows, row => row.serial, @columns, is_paged: false)
+
+  bench = sound.bench
+  <section class="panel sheet">
+    <header>
+      <div>
+        <h2>"Placement list"</h2>
+        <p class="about">
+          "{@rows.size.with_noun("cell")}, {figures.volts(circuit.nominal(:group(bench.pack), bench.tray))} nominal. Calculated to run for {figures.duration(outcome.hours)} at {workspace.conditions.load} A."
+        </p>
+      </div>
+      <div class="row buttons">
+        <button on.click={Files.download(File([listing.placement_file(sound)], "placement.csv"))}><Icon name={icons.download}/>"Download CSV"</button>
+        <button on.click={Window.print()}><Icon name={icons.printer}/>"Print"</button>
+      </div>
+    </header>
+    <p class="muted">"A position reads from the outside in. S counts along a series group, and P across a parallel one, so S2-P3 is the third branch of the second group in series."</p>
+    <data_table.Table table={@table} label="Placement list" cards={false}>
+      view cell(row, field) {
+        match field {
+          "serial" => <b>{row.serial}</b>
+          "placed" => <span class="box"></span>
+          else => <Value row={row} field={field}/>
+        }
+      }
+    </data_table.Table>
+    if not bench.spares().is_empty() { <p class="left-over">"Not used: {bench.spares().join(", ")}"</p> }
+  </section>
+}

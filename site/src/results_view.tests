@@ -1,0 +1,64 @@
+import test_tabs { BrowserTab, css, wait }
+import ./cell { Cell, Tray }
+import ./discharge { Conditions }
+import ./helpers { tray_of }
+import ./page_helpers { open_uneven, open_with }
+
+with test_tabs
+
+fn rows(tab: BrowserTab, width: Size) -> List<Text> {
+  tab.texts(css("tbody td")).chunks(width).list().map(cells => Text(cells.join(" ").trim()))
+}
+
+test "the table has every cell's figures, and sorts by them" {
+  tab = open_uneven()
+  tab.click("Cells")
+  expect rows(tab, 9) == [
+    "C S1 6000 10.0 3.6 5.00 A 5.00 A 0.83 C 1499.9 mAh",
+    "B S2-P1 3000 80.0 3.6 2.78 A 3.00 A 1.00 C 499.9 mAh",
+    "A S2-P2 2000 20.0 3.6 2.22 A 4.00 A 2.00 C First to its limit",
+    "D Spare 2500 40.0 3.6",
+  ]
+  tab.click("Peak load")
+  expect tab.texts(css("tbody button")) == ["B", "A", "C", "D"]
+}
+
+test "the placement list is by serial number, and follows a swap" {
+  tab = open_uneven()
+  tab.click("Placement list")
+  expect rows(tab, 6) == ["A S2-P2 2000 20.0 3.6", "B S2-P1 3000 80.0 3.6", "C S1 6000 10.0 3.6"]
+  expect tab.texts(css(".about"))
+    == ["3 cells, 7.2 V nominal. Calculated to run for 54 min 00 s at 5 A."]
+  tab.click(css(".line .label", text: "A"))
+  tab.click("Swap with…")
+  tab.click(css(".line .label", text: "D"))
+  expect tab.is_visible("Not used: A")
+  tab.click("Download CSV")
+  expect tab.downloads()[0].text().lines()[1..]
+    == ["B,S2-P1,3000,80,3.6", "C,S1,6000,10,3.6", "D,S2-P2,2500,40,3.6"]
+}
+
+test "a printout has every row of a long list, and none of the controls" {
+  set_time_limit(120s)
+  tab = open_uneven()
+  tab.click("Paste cells")
+  tab.type(css("textarea"), List.filled_by(120, index => "K{120 - index} 3000 30").join("\n"))
+  tab.click("Use these cells")
+  tab.click("Build the pack")
+  tab.click("Placement list")
+  tab.set_printing(true)
+  expect tab.texts(css("tbody b")) == List.filled_by(120, index => "K{index + 1}")
+  expect not tab.is_visible("Print") and not tab.is_visible("Arrange")
+  tab.set_printing(false)
+  expect tab.is_visible("Print") and tab.is_visible("Arrange")
+}
+
+test "a refused pack has no placement list" {
+  tab = open_with(tray_of([("A", 3000, 30, 3600), ("L", 3000, 30, 3200)]), "[AL]", Conditions {
+    load: 3.0,
+  })
+
+  tab.click("Placement list")
+  expect tab.is_visible("There's no placement list until that's put right.")
+  expect tab.count(css("table")) == 0 and not tab.is_visible("Print")
+}
