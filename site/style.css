@@ -6,6 +6,7 @@
 :root {
   --font-size: 14px;
   --radius: 8px;
+  --background: var(--card);
   --charge: light-dark(#8fd6c8, #1d6b61);
   --stranded: light-dark(#f2b43d, #b9811a);
   --first: light-dark(#cf3222, #ff8272);

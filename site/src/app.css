@@ -1,6 +1,6 @@
 .app {
   display: grid;
-  grid-template: "top top" auto "side main" minmax(0, 1fr) / clamp(20rem, 25vw, 26rem) minmax(0, 1fr);
+  grid-template: "top top" auto "side main" minmax(0, 1fr) / auto minmax(0, 1fr);
   height: 100dvh;
   background: var(--sidebar);
 }
@@ -20,11 +20,14 @@
 h1 { font-size: 1.15em }
 .tools { display: flex; flex-wrap: wrap; gap: 6px; margin-inline-start: auto }
 
-aside { grid-area: side; display: flex; flex-direction: column; min-height: 0; border-inline-end: 1px solid var(--border); background: var(--card) }
+aside { position: relative; grid-area: side; display: flex; flex-direction: column; width: var(--width); min-height: 0; border-inline-end: 1px solid var(--border); background: var(--card) }
+.divider { position: absolute; inset: 0 -6px 0 auto; width: 7px; cursor: col-resize }
+.divider:is(:hover, .dragging) { background: var(--accent) }
 
 @media (max-width: 860px) {
   .app { grid-template: "top" auto "main" auto "side" auto / minmax(0, 1fr); height: auto }
-  aside { max-height: 90dvh; border-inline-end: 0; border-top: 1px solid var(--border) }
+  .divider { display: none }
+  aside { width: auto; max-height: 90dvh; border-inline-end: 0; border-top: 1px solid var(--border) }
 }
 
 @media print {

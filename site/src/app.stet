@@ -1,5 +1,6 @@
 // The page's frame, with its toolbar and its keys.
 import icons { Icon }
+import extra/panes/divider { Divider }
 import widgets/menus
 import widgets/shortcuts { Command }
 import widgets/toasts
@@ -20,6 +21,9 @@ const commands: List<Command<Shortcut>> = [
   Command { id: Shortcut.back_out, label: "Let go of what's picked", keys: "escape" },
 ]
 
+const narrowest_sidebar = 280
+const widest_sidebar = 640
+
 var listener = shortcuts.Listener()
 
 fn press(key: KeyEvent) {
@@ -39,12 +43,31 @@ fn open_example(example: Example) {
 view Page() {
   <div class="app" on.keydown={press(event)}>
     <Toolbar/>
-    <aside><Outline/></aside>
+    <Sidebar/>
     <Results/>
     <dialogs.Dialogs/>
     <toasts.ToastList/>
     <tooltips.Tooltips/>
   </div>
+}
+
+// It can be widened, for long serial numbers and deep nesting.
+view Sidebar() {
+  var width = 360
+  var width_when_grabbed = 360
+
+  <aside style.--width="{@width}px">
+    <Outline/>
+    <Divider
+      class="divider"
+      label="Outline width"
+      size={@width}
+      least={narrowest_sidebar}
+      most={widest_sidebar}
+      on.grab={@width_when_grabbed = @width}
+      on.move={@width = (@width_when_grabbed + value).clamp(narrowest_sidebar, widest_sidebar)}
+    />
+  </aside>
 }
 
 view Toolbar() {

@@ -1,4 +1,4 @@
-import test_tabs { css, open_tab }
+import test_tabs { css, open_tab, wait }
 import ./page_helpers { enter, open_uneven, verdict }
 
 with test_tabs
@@ -22,4 +22,40 @@ test "work outlasts a reload, and Undo can't erase what another tab did" {
   expect first.value("Limit (% SOC)") == "15" and first.is_disabled("Undo")
   second.reload()
   expect second.value("Load (A)") == "7" and second.value("Limit (% SOC)") == "15"
+}
+
+test "every tab fits a phone" {
+  tab = open_tab("/")
+  tab.resize(360, 740)
+  for name in ["Discharge", "Cells", "Placement list"] {
+    tab.click(name)
+    expect not tab.overflows_horizontally(css("html"))
+  }
+}
+
+// Each group of ten has cells of 2,910 to 3,090 mAh, but K555 has only 1,010. So its group has
+// 28 Ah. The other nine carry 71 mA more than K555, so they lag by 71 mA × 30 mΩ ÷ 1.2 V, which
+// leaves 0.05 Ah in them.
+test "the largest tray is discharged and played, and gets swaps" {
+  set_time_limit(5m)
+  tab = open_uneven()
+  enter(tab, "Load (A)", "1")
+  tab.click("Paste cells")
+  capacities =
+    List.filled_by(1000, index => 2910 + index % 10 * 20 - if index == 555 { 2000 } else { 0 })
+  tab.paste(
+    css("textarea"),
+    List.filled_by(1000, index => "K{index} {capacities[index]} 30").join("\n"),
+  )
+  tab.click("Use these cells")
+  tab.type("Count at level 1", "10")
+  tab.type("Count at level 2", "100")
+  tab.click("Build the pack")
+  expect verdict(tab)[0] == "K555 ends the discharge"
+  expect tab.texts(css(".figures dd"))[2..4] == ["27.95 Ah", "at a nominal 360 V"]
+  wait(1s)
+  expect tab.texts(css(".swaps li b")).size > 0
+  tab.click("Play")
+  wait(400ms)
+  expect tab.is_visible("Pause")
 }

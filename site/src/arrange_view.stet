@@ -39,7 +39,7 @@ pub view ArrangeDialog(on.close) {
       "This replaces the outline with regular groups, filled in the tray's order."
     </p>
     <form on.submit={build()}>
-      for index, entry in @entries key index {
+      for index in 0..@entries.size {
         <div class="level">
           <span>
             if index == 0 { "Join" } else { "Then" }

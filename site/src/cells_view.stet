@@ -10,18 +10,18 @@ pub view CellTable() {
   live columns = [
     column("serial", "Serial"),
     column("position", "Position"),
-    column("capacity", "Capacity (mAh)", searchable: false),
-    column("resistance", "Resistance (mΩ)", searchable: false),
-    column("nominal", "Nominal (V)", searchable: false),
+    column("capacity", "mAh", searchable: false),
+    column("resistance", "mΩ", searchable: false),
+    column("nominal", "V", searchable: false),
     column("mean_amps", "Mean load", searchable: false),
     column("peak_amps", "Peak load", searchable: false),
     column("peak_rate", "Peak rate", searchable: false),
     column("stranded", "Stranded", searchable: false),
   ]
-  live table = data_table.table(@rows, row => row.serial, @columns, is_paged: false)
+  live table = data_table.table(@rows, row => row.serial, @columns)
 
   <section class="panel cells">
-    <DataTable table={@table} label="Cells" cards={false} style.max-height="70vh">
+    <DataTable table={@table} label="Cells" cards={false}>
       view cell(row, field) { <Value row={row} field={field}/> }
     </DataTable>
   </section>
@@ -29,7 +29,9 @@ pub view CellTable() {
 
 pub view Value(row: CellRow, field: Text) {
   match field {
-    "serial" => <button class="link" on.click={selection.pick(:cell(row.serial))}>{row.serial}</button>
+    "serial" => <button class="link" on.click={selection.pick(:cell(row.serial))}>
+      {row.serial}
+    </button>
     "position" => "{row.position}"
     "capacity" => "{row.capacity}"
     "resistance" => "{figures.with_a_decimal(row.resistance)}"

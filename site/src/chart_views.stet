@@ -23,7 +23,7 @@ pub view LoadChart(run: Run, outcome: Outcome) {
 
   <section class="panel loads">
     <header>
-      <h2>"Load on each cell " <small>"A"</small></h2>
+      <h2>"Load on each cell " <small>"(A)"</small></h2>
       <div class="keys">
         if @first is some(index) { <span class="first">{outcome.duties[index].serial}</span> }
         if @picked is some(index) and @picked != @first {
@@ -61,7 +61,7 @@ pub view StrandedChart(outcome: Outcome) {
   live axis = Axis.around(0.0, max(@most * 1000.0, 1.0))
 
   <section class="panel stranded">
-    <h2>"Stranded in each cell " <small>"mAh"</small></h2>
+    <h2>"Stranded in each cell " <small>"(mAh)"</small></h2>
     <Plot axis={@axis} label="The charge that's left in each cell">
       <div class="bars" class.dense={outcome.duties.size > 60}>
         for cluster in chart.clusters(outcome.duties) {

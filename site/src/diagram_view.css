@@ -1,6 +1,6 @@
-.player { display: flex; flex: 1 1 20rem; align-items: center; gap: 12px }
+.player { display: flex; flex: 1 1 20rem; flex-wrap: wrap; align-items: center; gap: 4px 12px }
 .player button { flex: none; width: 5.8em }
-.player input { flex: 1; min-width: 0 }
+.player input { flex: 1; width: 8em }
 .clock { flex: none; min-width: 11em; font-weight: 600 }
 
 .legend { display: flex; flex-wrap: wrap; gap: 4px 14px; margin: 0; padding: 0; color: var(--muted-foreground); font-size: 0.9em; list-style: none }
@@ -11,7 +11,7 @@
 .legend .stranded { background: var(--stranded) }
 .legend .first { border: 2px solid var(--first) }
 
-.circuit { max-height: 70vh; overflow: auto; --line: linear-gradient(var(--wire), var(--wire)) }
+.circuit { max-height: max(70vh, 46rem); overflow: auto; --line: linear-gradient(var(--wire), var(--wire)) }
 
 /* A group hides its parent's wire, and draws only the two leads at its sides. */
 .group {
@@ -56,7 +56,7 @@
   grid-template-columns: 1fr auto;
   align-items: center;
   gap: 0 6px;
-  min-width: 7.6em;
+  min-width: min-content;
   max-width: 15em;
   margin-right: 3px;
   padding: 4px 7px;
@@ -76,14 +76,14 @@
 .battery.first b { color: var(--first) }
 .battery.picked { --edge: var(--picked); box-shadow: 0 0 0 2px var(--picked) }
 .battery.proposed { outline: 3px dashed var(--primary-text); outline-offset: 1px; z-index: 1 }
-.battery b { font-weight: 600; text-align: start }
+.battery b { min-width: 3.4em; font-weight: 600; text-align: start }
 
 .fill, .reserve { position: absolute; z-index: -1; inset: 0 auto 0 0; border-radius: 4px 0 0 4px }
 .fill { background: var(--charge) }
 .ended .fill { background: var(--stranded) }
 .reserve { background: var(--accent) }
 
-.level, .rating { color: var(--muted-foreground); text-align: end }
+.level, .rating { min-width: 3.4em; text-align: end }
 .rating { line-height: 2.7 }
 .meter { height: 4px; border-radius: 2px; background: color-mix(in srgb, var(--foreground) 12%, transparent) }
 .meter span { display: block; height: 100%; border-radius: 2px; background: var(--foreground) }

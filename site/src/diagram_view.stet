@@ -1,7 +1,6 @@
 // The pack as a circuit, with series groups across the page and parallel ones down it.
 import icons { Icon }
 import ./advice
-import ./circuit
 import ./figures
 import ./layout { Group }
 import ./playback
@@ -60,7 +59,7 @@ view GroupBox(group: Group, name: Text, route: List<Size>) {
   live is_picked = selection.picked == :group(group.number)
   live detail = match playback.readouts.get(:group(group.number)) {
     some(readout) => workspace.amps(readout.amps)
-    none => figures.volts(circuit.nominal(:group(group), workspace.bench.tray))
+    none => workspace.rating(group)
   }
 
   <div

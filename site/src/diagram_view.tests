@@ -42,6 +42,6 @@ test "a refused pack is drawn with its voltages, and with no currents" {
   tray = tray_of([("A", 3000, 30, 3600), ("B", 3000, 30, 3600), ("L", 3000, 30, 3200)])
   tab = open_with(tray, "(A[BL])", Conditions { load: 3.0 })
   expect tab.texts(css(".battery .rating")) == ["3.6 V", "3.6 V", "3.2 V"]
-  expect tab.texts(css(".faulty > .name b")) == ["S2"]
+  expect tab.texts(css(".faulty > .name")) == ["S2 refused"]
   expect tab.count(css(".battery .amps")) == 0 and not tab.is_visible("Play")
 }

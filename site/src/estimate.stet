@@ -75,7 +75,7 @@ fn Lineup.rates(self, run: Run) -> List<F64> {
   rates
 }
 
-// Only cells of one nominal voltage are paired, so that no swap can unbalance a parallel group.
+// Pairs the most strained cells with the least strained, and with the largest spares.
 fn Lineup.pairs_to_try(self, rates: [F64]) -> List<(Size, Size)> {
   breadth = (budget / F64(@placed)).sqrt().to_int_clamped(1, 1000)
   by_rate =
@@ -83,11 +83,17 @@ fn Lineup.pairs_to_try(self, rates: [F64]) -> List<(Size, Size)> {
   spares = List.filled_by(@cells.size - @placed, index => Size(@placed + index))
   var pairs = List<(Size, Size)>()
   for rank, strained in by_rate[..min(breadth, @placed)] {
-    for partners in [by_rate[rank + 1..].reversed(), spares] {
-      alike = partners.filter(other => @cells[other].nominal == @cells[strained].nominal)
-      for other in alike[..min(breadth, alike.size)] { pairs.push((strained, other)) }
-    }
+    partners = @first_alike(strained, by_rate[rank + 1..].reversed(), breadth)
+      + @first_alike(strained, spares, breadth)
+    for other in partners { pairs.push((strained, other)) }
   }
 
   pairs
+}
+
+// Only cells of one nominal voltage are paired, so that no swap can unbalance a parallel group.
+fn Lineup.first_alike(self, cell: Size, others: [Size], count: Size) -> List<Size> {
+  var alike = others.filter(other => @cells[other].nominal == @cells[cell].nominal)
+  alike.truncate(count)
+  alike
 }

@@ -8,7 +8,9 @@ pub fn thousandths(count: Int) -> Text {
 }
 
 // Resistances keep one decimal even when it's 0, so that a column of them lines up.
-pub fn with_a_decimal(value: F64) -> Text { if value == value.round() { value.to_fixed(1) } else { "{value}" } }
+pub fn with_a_decimal(value: F64) -> Text {
+  if value == value.round() { value.to_fixed(1) } else { "{value}" }
+}
 
 pub fn milliohms(microohms: Int) -> Text { with_a_decimal(F64(microohms) / 1e3) }
 

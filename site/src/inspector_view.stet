@@ -1,7 +1,6 @@
 // What can be done with the cell or the group that's picked.
 import icons { Icon }
 import widgets/menus
-import ./circuit
 import ./figures { thousandths }
 import ./layout { Group, Id }
 import ./selection
@@ -49,6 +48,7 @@ view Heading(name: Text, detail: Text) {
 view CellActions(serial: Text) {
   cell = workspace.bench.tray.get(serial) else return
   place = workspace.bench.place_of(serial)
+
   <Heading
     name={serial}
     detail="{place} · {thousandths(cell.capacity)} mAh · {figures.milliohms(cell.resistance)} mΩ · {figures.volts(cell.nominal)}"
@@ -81,11 +81,10 @@ view CellActions(serial: Text) {
 
 view GroupActions(group: Group) {
   number = group.number
-  nominal = circuit.nominal(:group(group), workspace.bench.tray)
 
   <Heading
     name={group_name(@pack, number)}
-    detail="{wording.makeup(group)} · {group.serials().size.with_noun("cell")} · {figures.volts(nominal)}"
+    detail="{wording.makeup(group)} · {group.serials().size.with_noun("cell")} · {workspace.rating(group)}"
   />
   <div class="actions">
     <button class="small" on.click={workspace.change(bench => bench.rewire(number))}>

@@ -1,15 +1,14 @@
 // The rows of the two tables, and the placement list as a file.
 import csv
-import extra/text_order
 import fields
+import extra/text_order
 import ./bench { Bench }
 import ./circuit { Circuit }
-import ./figures { thousandths }
 import ./outcome { Outcome }
 import ./placement { places }
 
-// Measurements are in mAh, mΩ and V. A spare has no figures from the run, and nor does any cell of a
-// pack that's refused.
+// Measurements are in mAh, mΩ and V. A spare has no figures from the run, and nor does any cell of
+// a pack that's refused.
 pub data CellRow {
   serial: Text,
   position: Text,
@@ -42,7 +41,8 @@ pub fn cell_rows(bench: Bench, outcome: Outcome?) -> List<CellRow> {
   rows + bench.spares().map(serial => measured(bench, serial, "Spare"))
 }
 
-// The pack's cells by serial number. It takes a Circuit, so a refused pack can't be sent to be built.
+// The pack's cells by serial number. It takes a Circuit, so a refused pack can't be sent to be
+// built.
 pub fn placement_rows(circuit: Circuit) -> List<CellRow> {
   var rows = placed_rows(circuit.bench)
   text_order.sort_by(edit rows, row => row.serial)
@@ -53,7 +53,13 @@ pub fn placement_file(circuit: Circuit) -> Text {
   var writer = csv.Writer.for_people(',', [:words])
   writer.write_row(["Serial", "Position", "Capacity (mAh)", "Resistance (mΩ)", "Nominal (V)"])
   for row in placement_rows(circuit) {
-    writer.write_row([row.serial, row.position, "{row.capacity}", "{row.resistance}", "{row.nominal}"])
+    writer.write_row([
+      row.serial,
+      row.position,
+      "{row.capacity}",
+      "{row.resistance}",
+      "{row.nominal}",
+    ])
   }
 
   // Excel needs this mark to read the file as UTF-8.
@@ -66,5 +72,11 @@ fn placed_rows(bench: Bench) -> List<CellRow> {
 
 fn measured(bench: Bench, serial: Text, position: Text) -> CellRow {
   cell = bench.tray[serial]
-  CellRow { serial, position, capacity: F64(cell.capacity) / 1e3, resistance: F64(cell.resistance) / 1e3, nominal: cell.volts() }
+  CellRow {
+    serial,
+    position,
+    capacity: F64(cell.capacity) / 1e3,
+    resistance: F64(cell.resistance) / 1e3,
+    nominal: cell.volts(),
+  }
 }

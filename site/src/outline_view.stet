@@ -33,7 +33,10 @@ pub view Outline() {
     <button class="small ghost" on.click={dialogs.edit_tray()}>"Edit the tray"</button>
     <button class="small" on.click={dialogs.arrange()}>"Arrange"</button>
   </header>
-  <div class="heads" aria-hidden="true"><span>"mAh"</span><span>"mΩ"</span><span>"Load"</span></div>
+  <div class="heads" aria-hidden="true">
+    <span class="measures"><span>"mAh"</span><span>"mΩ"</span></span>
+    <span class="current">"Load"</span>
+  </div>
   <movable.Movable class="rows" tree={@tree} label="Outline" on.move={drop(value)}>
     view text(row) {
       <RowText id={outline.id_of(row.id)} label={row.label} detail={row.detail}/>
@@ -48,14 +51,17 @@ view RowText(id: Id?, label: Text, detail: Text) {
 
   <span class="line" class.first={@is_faulty or (@readout?.is_first else false)}>
     if id is some(:cell(serial)) and workspace.bench.tray.get(serial) is some(cell) {
-      <span class="label">{label}</span>
-      " " <span class="measure">{thousandths(cell.capacity)}</span>
-      " " <span class="measure">{milliohms(cell.resistance)}</span>
+      <span class="cell">
+        <span class="label">{label}</span>
+        <span class="measures">
+          " "<span>{thousandths(cell.capacity)}</span>" "<span>{milliohms(cell.resistance)}</span>
+        </span>
+      </span>
     } else {
-      <span class="label whole"><b>{label}</b> " " <small>{detail}</small></span>
+      <span class="label"><b>{label}</b> " " <small>{detail}</small></span>
     }
-    if @readout is some(now) {
-      " " <span class="current">{workspace.amps(now.amps)}</span>
-    }
+    <span class="current">
+      if @readout is some(now) { " {workspace.amps(now.amps)}" }
+    </span>
   </span>
 }

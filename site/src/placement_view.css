@@ -6,5 +6,6 @@
   .sheet { display: block; max-width: none; padding: 0; border: 0 }
   .sheet > p { margin-block: 8px }
   .sheet :global(td) { height: auto; padding-block: 4px }
+  .sheet :global(th) { width: auto }
   .buttons { display: none }
 }

@@ -1,7 +1,7 @@
 // The sheet for whoever builds the pack.
 import browser
-import extra/data_table { column }
 import icons { Icon }
+import extra/data_table { column }
 import ./cells_view { Value }
 import ./circuit { Circuit }
 import ./figures
@@ -12,16 +12,17 @@ import ./workspace
 pub view PlacementSheet(sound: Circuit, outcome: Outcome) {
   live rows = listing.placement_rows(sound)
   live columns = [
-    column("serial", "Serial"),
+    column("serial", "Serial", width: 220),
     column("position", "Position"),
-    column("capacity", "Capacity (mAh)"),
-    column("resistance", "Resistance (mΩ)"),
-    column("nominal", "Nominal (V)"),
-    column("placed", "Placed", has_data: false),
+    column("capacity", "mAh", width: 90),
+    column("resistance", "mΩ", width: 80),
+    column("nominal", "V", width: 70),
+    column("placed", "Placed", width: 90, has_data: false),
   ]
   live table = data_table.table(@rows, row => row.serial, @columns, is_paged: false)
 
   bench = sound.bench
+
   <section class="panel sheet">
     <header>
       <div>
@@ -31,11 +32,15 @@ pub view PlacementSheet(sound: Circuit, outcome: Outcome) {
         </p>
       </div>
       <div class="row buttons">
-        <button on.click={Files.download(File([listing.placement_file(sound)], "placement.csv"))}><Icon name={icons.download}/>"Download CSV"</button>
+        <button on.click={Files.download(File([listing.placement_file(sound)], "placement.csv"))}>
+          <Icon name={icons.download}/>"Download CSV"
+        </button>
         <button on.click={Window.print()}><Icon name={icons.printer}/>"Print"</button>
       </div>
     </header>
-    <p class="muted">"A position reads from the outside in. S counts along a series group, and P across a parallel one, so S2-P3 is the third branch of the second group in series."</p>
+    <p class="muted">
+      "A position reads from the outside in. S counts along a series group, and P across a parallel one, so S2-P3 is the third branch of the second group in series."
+    </p>
     <data_table.Table table={@table} label="Placement list" cards={false}>
       view cell(row, field) {
         match field {
@@ -45,6 +50,8 @@ pub view PlacementSheet(sound: Circuit, outcome: Outcome) {
         }
       }
     </data_table.Table>
-    if not bench.spares().is_empty() { <p class="left-over">"Not used: {bench.spares().join(", ")}"</p> }
+    if not bench.spares().is_empty() {
+      <p class="left-over">"Not used: {bench.spares().join(", ")}"</p>
+    }
   </section>
 }

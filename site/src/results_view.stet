@@ -46,7 +46,7 @@ view Discharge() {
   <Summary/>
   <Diagram/>
   if workspace.run is some(run) and workspace.outcome is some(outcome) {
-    <div class="findings">
+    <div class="details">
       <div class="column advice">
         <Swaps hours={outcome.hours}/>
         <AboutTheModel/>

@@ -1,5 +1,4 @@
 import test_tabs { BrowserTab, css, wait }
-import ./cell { Cell, Tray }
 import ./discharge { Conditions }
 import ./helpers { tray_of }
 import ./page_helpers { open_uneven, open_with }
@@ -42,7 +41,7 @@ test "a printout has every row of a long list, and none of the controls" {
   set_time_limit(120s)
   tab = open_uneven()
   tab.click("Paste cells")
-  tab.type(css("textarea"), List.filled_by(120, index => "K{120 - index} 3000 30").join("\n"))
+  tab.paste(css("textarea"), List.filled_by(120, index => "K{120 - index} 3000 30").join("\n"))
   tab.click("Use these cells")
   tab.click("Build the pack")
   tab.click("Placement list")

@@ -4,6 +4,7 @@
 .verdict h2 { font-size: 1.6em; letter-spacing: -0.015em }
 .verdict em { color: var(--first); font-style: normal }
 .verdict p { color: var(--muted-foreground) }
+.verdict b { color: var(--foreground); font-weight: 500; white-space: nowrap }
 .refusal h2 { display: flex; align-items: center; gap: 8px }
 .refusal:has(ul) h2 { color: var(--first) }
 .refusal ul { margin: 4px 0; padding-inline-start: 1.2em }

@@ -30,11 +30,12 @@ view Verdict(outcome: Outcome) {
     }
     <p>
       if first.size == 1 { "It sits at {first[0].position}, and reaches" } else { "They reach" }
-      " the limit after {duration(outcome.hours)}"
+      " the limit after " <b>{duration(outcome.hours)}</b>
       if others == 0 {
         ", and no charge is stranded."
       } else {
-        ", with {decimals(outcome.stranded, outcome.delivered)} Ah stranded in {others.with_noun("other cell")}."
+        ", with " <b>"{decimals(outcome.stranded, outcome.delivered)} Ah"</b>
+        " stranded in {others.with_noun("other cell")}."
       }
     </p>
   </div>

@@ -7,6 +7,7 @@ import ./circuit { Circuit }
 import ./discharge { Conditions, Run }
 import ./examples { Example }
 import ./figures
+import ./layout { Group }
 import ./outcome { Outcome }
 import ./project { Project }
 
@@ -30,6 +31,12 @@ pub live can_redo = @history.can_redo()
 pub fn amps(current: F64) -> Text { "{figures.decimals(current, @conditions.load)} A" }
 
 pub fn is_faulty(group: Int) -> Bool { @faults.any(fault => fault.group() == group) }
+
+// A group's nominal voltage, which it only has if there's no fault inside it.
+pub fn rating(group: Group) -> Text {
+  if group.numbers().any(number => is_faulty(number)) { return "refused" }
+  figures.volts(circuit.nominal(:group(group), @bench.tray))
+}
 
 pub fn open(project: Project) {
   if project == @store.value { return }
