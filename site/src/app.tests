@@ -59,3 +59,17 @@ test "the largest tray is discharged and played, and gets swaps" {
   wait(400ms)
   expect tab.is_visible("Pause")
 }
+
+test "a saved pack that uses a cell twice isn't opened, and the page says so" {
+  tab = open_uneven()
+  expect tab.count(css(".unread")) == 0
+  saved = tab.stored(:local, "project") else ""
+  tab.store(:local, "project", saved.replace(`"cell":"B"`, `"cell":"A"`))
+  tab.reload()
+  expect tab.count(css(".unread")) == 1 and verdict(tab)[0] == "OC-116 ends the discharge"
+}
+
+test "random use doesn't break the page" {
+  set_time_limit(5m)
+  open_uneven().run_random_steps(120)
+}

@@ -8,9 +8,6 @@ import ./selection
 import ./wording
 import ./workspace
 
-// The current that fills a cell's load meter.
-live full_scale = workspace.outcome?.peak_amps() else 1.0
-
 pub view Diagram() {
   <section class="panel" aria-label="Circuit">
     if playback.frame is some(frame) {
@@ -111,7 +108,7 @@ view Battery(serial: Text) {
       <b>{serial}</b>
       <span class="level">{figures.percent(level)}</span>
       <span class="meter">
-        <span style.width="{max(0.0, now.amps / @full_scale) * 100.0}%"></span>
+        <span style.width="{max(0.0, now.amps / workspace.peak_amps) * 100.0}%"></span>
       </span>
       <span class="amps">{workspace.amps(now.amps)}</span>
     } else {

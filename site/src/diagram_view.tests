@@ -24,6 +24,17 @@ test "the diagram shows the end of the run, and goes back to its start" {
   expect tab.count(css(`.meter [style*="80%"]`)) == 1
 }
 
+// The strings have 30 mΩ and 90 mΩ, so they begin by sharing 3 to 1.
+test "each string shows its own current, and the two add up to the load" {
+  tray = tray_of([
+    ("A", 3000, 10, 3600), ("B", 3000, 20, 3600), ("C", 3000, 30, 3600), ("D", 3000, 60, 3600),
+  ])
+  tab = open_with(tray, "[(AB)(CD)]", Conditions { load: 0.8 })
+  tab.type(slider, "0")
+  expect tab.texts(css(".group .name")) == ["Pack 0.800 A", "P1 0.600 A", "P2 0.200 A"]
+  expect tab.texts(css(".battery .amps")) == ["0.600 A", "0.600 A", "0.200 A", "0.200 A"]
+}
+
 test "Play runs from the start, pauses, and stops by itself at the end" {
   set_time_limit(120s)
   tab = open_uneven()

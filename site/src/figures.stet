@@ -16,8 +16,8 @@ pub fn milliohms(microohms: Int) -> Text { with_a_decimal(F64(microohms) / 1e3) 
 
 pub fn volts(millivolts: Int) -> Text { "{thousandths(millivolts)} V" }
 
-// Two decimals, or more for the small numbers that small cells give. A group's branches are all
-// written to the `scale` of the whole, so that they line up.
+// Two decimals, or more for the small numbers that small cells give. Numbers that are written to
+// the same `scale` line up.
 pub fn decimals(value: F64, scale: F64) -> Text {
   places = if scale >= 1.0 { 2 } else if scale >= 0.1 { 3 } else { 4 }
   written = value.to_fixed(places)

@@ -5,6 +5,7 @@ import ./readout { Readout }
 import ./workspace
 
 pub const last_step = 200
+const step_time = 40ms
 
 // It's a share of the run, so that it still means something after the pack has changed.
 pub var step: Int = last_step
@@ -26,9 +27,11 @@ pub live readouts: Map<Id, Readout> = if @frame is some(frame)
 task play {
   run while @is_playing
 
+  // It goes by the clock, so a large pack that's slow to draw skips steps and takes no longer.
+  (first_step, began) = (@step, Clock.monotonic())
   while @step < last_step and workspace.run is not none {
-    await sleep(40ms)
-    @step += 1
+    await sleep(step_time)
+    @step = min(last_step, first_step + (Clock.monotonic() - began).ms() / step_time.ms())
   }
 
   @is_playing = false

@@ -1,5 +1,5 @@
 main { grid-area: main; overflow: auto; padding: 2px 16px 32px }
-.tab-row { margin-bottom: 12px }
+.tab-row, .unread { margin-bottom: 12px }
 
 .column { display: grid; grid-template-columns: minmax(0, 1fr); gap: 14px; margin: 0; padding: 0 }
 .details { display: grid; grid-template-columns: repeat(auto-fit, minmax(min(26rem, 100%), 1fr)); gap: 14px }

@@ -29,6 +29,11 @@ pub view Results() {
         view label(each) { {each.label} }
       </tabs.Tabs>
     </div>
+    if workspace.is_unreadable {
+      <p class="alert warning unread" role="alert">
+        "The pack that was saved in this browser couldn't be read, so this is the example."
+      </p>
+    }
     <tabs.Panel id="results" class="column">
       match @tab {
         :discharge => <Discharge/>

@@ -5,6 +5,7 @@ import ./curve { Curve }
 import ./discharge { Conditions }
 import ./figures { decimals, duration, percent }
 import ./outcome { Outcome }
+import ./selection
 import ./wording
 import ./workspace
 
@@ -29,7 +30,13 @@ view Verdict(outcome: Outcome) {
       <h2><em>"{first.size} cells"</em> " end the discharge together"</h2>
     }
     <p>
-      if first.size == 1 { "It sits at {first[0].position}, and reaches" } else { "They reach" }
+      if first is [only] {
+        "It sits at "
+        <button class="link" on.click={selection.pick(:cell(only.serial))}>{only.position}</button>
+        ", and reaches"
+      } else {
+        "They reach"
+      }
       " the limit after " <b>{duration(outcome.hours)}</b>
       if others == 0 {
         ", and no charge is stranded."

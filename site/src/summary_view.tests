@@ -20,6 +20,9 @@ test "the verdict and the figures are as worked out by hand" {
     "2.00 C",
     "4.00 A in A",
   ]
+
+  tab.click("S2-P2")
+  expect tab.texts(css(".inspector header p")) == ["S2-P2 · 2000 mAh · 20.0 mΩ · 3.6 V"]
 }
 
 test "the load and the limit change the runtime, and a bad entry changes nothing" {

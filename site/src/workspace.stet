@@ -24,11 +24,14 @@ pub live faults = circuit.faults(@bench.pack, @bench.tray)
 pub live run: Run? = Circuit.of(@bench).map(sound => Run.of(sound, @conditions))
 pub live outcome: Outcome? = @run.map(each => Outcome.of(each))
 
+pub live peak_amps = @outcome?.peak_amps() else 1.0
+
+pub live is_unreadable = @store.is_unreadable
 pub live can_undo = @history.can_undo()
 pub live can_redo = @history.can_redo()
 
-// Writes a current as all the page's currents are written.
-pub fn amps(current: F64) -> Text { "{figures.decimals(current, @conditions.load)} A" }
+// Every current has the same number of decimals, which is enough to tell the cells apart.
+pub fn amps(current: F64) -> Text { "{figures.decimals(current, @peak_amps)} A" }
 
 pub fn is_faulty(group: Int) -> Bool { @faults.any(fault => fault.group() == group) }
 
