@@ -1,5 +1,7 @@
 import test_tabs { css }
-import ./page_helpers { open_uneven }
+import ./discharge { Conditions }
+import ./helpers { alike, is_near }
+import ./page_helpers { open_uneven, open_with }
 
 with test_tabs
 
@@ -34,4 +36,11 @@ test "each bar is as tall as its cell's stranded charge" {
   ] {
     expect (tab.attribute(css(".bar[data-tip^='{cell}'] span"), "style") else "").contains(height)
   }
+}
+
+test "a line marks the moment that's on show" {
+  tab = open_with(alike("A"), "(A)", Conditions { load: 1.0 })
+  tab.type("Moment of the discharge", "100")
+  style = tab.attribute(css(".now"), "style") else ""
+  expect is_near(style.replace("left: ", "").replace("%;", "").to_float() else 0.0, 50.0, 0.01)
 }

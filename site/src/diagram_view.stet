@@ -10,9 +10,9 @@ import ./workspace
 
 pub view Diagram() {
   <section class="panel" aria-label="Circuit">
-    if playback.frame is some(frame) {
+    if workspace.run is some(run) and playback.frame is some(frame) {
       <header>
-        <Player hours={frame.hours} volts={frame.volts}/>
+        <Player hours={frame.hours} volts={run.volts_at(frame)}/>
         <ul class="legend">
           <li><i class="load"></i>"Load"</li>
           if playback.is_at_end {

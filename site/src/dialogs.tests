@@ -12,8 +12,9 @@ test "a new tray is pasted, arranged and discharged" {
     "ID\tCapacity\tDCIR\tLot\nP\t2.5\t30\t7\nQ\t3\t28.5\t7\nR\t4\t31\t7\nS\t3\t30\t7\nT\t3\t30\t8",
   )
   tab.type("Capacity is in", "Ah")
+  tab.type("Nominal voltage (V)", "3.2")
   expect tab.texts(css(".findings p")) == [
-    "5 cells: 2500 to 4000 mAh, 28.5 to 31 mΩ, 3.6 V",
+    "5 cells: 2500 to 4000 mAh, 28.5 to 31 mΩ, 3.2 V",
     "Not used: Lot",
     "This takes 4 cells off the tray. Any that are still listed keep their places.",
   ]
@@ -25,7 +26,7 @@ test "a new tray is pasted, arranged and discharged" {
   tab.click("Build the pack")
   expect saved_pack(tab) == "(PQR)"
   expect tab.texts(css(".figures dd"))[..4]
-    == ["30 min 00 s", "at 5 A", "2.50 Ah", "at a nominal 10.8 V"]
+    == ["30 min 00 s", "at 5 A", "2.50 Ah", "at a nominal 9.6 V"]
 }
 
 test "a tray that lists a cell twice isn't accepted, and Cancel changes nothing" {

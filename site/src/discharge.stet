@@ -12,7 +12,7 @@ pub type Percent = Int where 0 <= it <= 90, "The limit has to be a whole number 
 pub data Conditions { load: Amps, limit: Percent = 0, curve: Curve = :sloped }
 
 // The pack at one moment. `amps` and `levels` have an item for each cell, in the outline's order.
-pub data Frame { hours: F64, volts: F64, flow: Flow, amps: List<F64>, levels: List<F64> }
+pub data Frame { hours: F64, flow: Flow, amps: List<F64>, levels: List<F64> }
 
 // A whole discharge. Its first frame is the moment that the load is connected.
 pub type Run {
@@ -35,7 +35,7 @@ const share_per_step = 0.005
 pub fn Conditions.floor(self) -> F64 { F64(@limit) / 100.0 }
 
 pub fn Run.of(circuit: Circuit, conditions: Conditions) -> Run {
-  claim identical(result.circuit, circuit)
+  claim identical(result.circuit, circuit) and identical(result.conditions, conditions)
 
   pack = circuit.bench.pack
   cells = circuit.cells()
@@ -51,6 +51,13 @@ pub fn Run.of(circuit: Circuit, conditions: Conditions) -> Run {
 }
 
 pub fn Run.end(self) -> read Frame { @frames[@frames.size - 1] }
+
+// The voltage at the pack's terminals. A step's own is only an estimate, so this is worked out
+// afresh.
+pub fn Run.volts_at(self, frame: Frame) -> F64 {
+  sources = sources_for(@circuit.cells(), @conditions.curve, frame.levels, 0.0)
+  flow.solve(@circuit.bench.pack, sources, frame.flow.current).1
+}
 
 // Returns the frame that follows `now`, and whether a cell has reached its limit there.
 fn next_frame(pack: Group, cells: [Cell], conditions: Conditions, now: Frame) -> (Frame, Bool) {
@@ -82,12 +89,13 @@ fn solve_step(
 ) -> Frame {
   claim carries(result, pack, conditions.load)
 
-  sources = List.filled_by(
-    cells.size,
-    index => source(cells[index], conditions.curve, levels[index], hours),
-  )
-  (divided, volts) = flow.solve(pack, sources, nanoamps(conditions.load))
-  Frame { hours: 0.0, volts, amps: divided.cell_amps(), flow: divided, levels }
+  sources = sources_for(cells, conditions.curve, levels, hours)
+  (divided, _) = flow.solve(pack, sources, nanoamps(conditions.load))
+  Frame { hours: 0.0, amps: divided.cell_amps(), flow: divided, levels }
+}
+
+fn sources_for(cells: [Cell], curve: Curve, levels: [F64], hours: F64) -> List<Source> {
+  List.filled_by(cells.size, index => source(cells[index], curve, levels[index], hours))
 }
 
 // The voltage that a cell loses by emptying during a step is in proportion to its current, so it

@@ -58,3 +58,13 @@ test "a mismatch is refused by name, and gets no figures" {
   ]
   expect tab.count(css(".figures")) == 0
 }
+
+// An empty 3.6 V cell is at 2.81 V on the flat curve and 3.00 V on the others, less 3 A × 30 mΩ.
+test "the curve sets the voltage, and the limit is shaded on each cell" {
+  tab = open_with(alike("A"), "(A)", Conditions { load: 3.0, curve: :straight })
+  expect tab.texts(css(".clock")) == ["1 h 00 min 00 s · 2.91 V"]
+  tab.type("Voltage curve", "Flat, like LFP")
+  expect tab.texts(css(".clock")) == ["1 h 00 min 00 s · 2.72 V"]
+  enter(tab, "Limit (% SOC)", "25")
+  expect tab.attribute(css(".reserve"), "style") == "width: 25%;"
+}

@@ -1,4 +1,5 @@
 import ./cell { Cell, Tray }
+import ./curve { Curve }
 import ./discharge { Conditions }
 import ./helpers { alike, circuit_of, is_near, tray_of }
 
@@ -50,6 +51,7 @@ test "nothing is proposed for a pack that's already even" {
 test "making the swaps gives the runtimes that were promised, and a longer one in the end" (
   wear: [(u8, u8); 8],
   is_strings: Bool,
+  curve: Curve,
 ) {
   var tray = Tray()
   for at, (fade, growth) in wear {
@@ -61,10 +63,12 @@ test "making the swaps gives the runtimes that were promised, and a longer one i
   }
 
   circuit = circuit_of(tray, if is_strings { "[(ABC)(DEF)]" } else { "([AB][CD][EF])" })
-  conditions = Conditions { load: 6.0, limit: 5 }
+  conditions = Conditions { load: 6.0, limit: 5, curve }
   swaps = propose(circuit, conditions, true)
-  var bench = copy circuit.bench
+  var bench = copy circuit.bench, hours = Run.of(circuit, conditions).end().hours
   for swap in swaps {
+    expect swap.hours >= hours * 0.9999
+    hours = swap.hours
     bench.swap(swap.a, swap.b)
     expect Run.of(Circuit.of(bench) else panic("a swap was refused"), conditions).end().hours
       == swap.hours
