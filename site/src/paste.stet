@@ -5,7 +5,7 @@ import ./cell { Cell, MicroampHours, Microohms, Millivolts, Tray }
 import ./columns { Column, Field, Unit }
 import ./figures { thousandths }
 
-// Beyond this, the page would no longer answer a change at once.
+// At this size, a change already takes the page about a second to draw.
 pub const max_cells = 1000
 
 // What's taken for granted where the text doesn't say.
@@ -161,40 +161,35 @@ fn without_commas(number: Str) -> Text? {
 
 // Splits the text at its tabs, or else its semicolons, its commas or its spaces.
 fn rows_of(text: Str) -> List<Row> {
-  separator: csv.Separator? = if text.has('\t') {
-    '\t'
-  } else if text.has(';') {
-    ';'
-  } else if text.has(',') {
-    ','
-  } else {
-    none
+  separator: csv.Separator = match text {
+    _ if text.has('\t') => '\t'
+    _ if text.has(';') => ';'
+    _ if text.has(',') => ','
+    else => '\t'
   }
 
-  separated = if separator is none {
-    text.lines().map(line => line.words().list().join("\t")).join("\n")
-  } else {
-    Text(text)
-  }
-
-  var reader = csv.reader(separated, separator else '\t'), rows = List<Row>()
-  while (reader.next() catch error {
-    fail Problem { message: "Line {error.line}: {error.kind.message()}." }
-  }) {
-    var texts = reader.row.map(each => Text(unicode.trim(each)))
-    while texts.last() == "" { texts.pop() }
-
-    // A tab can't be typed in a text box, so a line that's added by hand has commas or spaces.
-    if separator == '\t' and texts is [typed] {
-      texts = if typed.has(',') {
-        typed.split(',').list().map(each => Text(each.trim()))
-      } else {
-        typed.words().list().map(each => Text(each))
-      }
+  var reader = csv.reader(text, separator), rows = List<Row>()
+  loop {
+    has_row = reader.next() catch error {
+      fail Problem { message: "Line {error.line}: {error.kind.message()}." }
     }
 
+    if not has_row { return rows }
+    texts = tidied(reader.row)
     if not texts.is_empty() { rows.push(Row { line: reader.line, texts }) }
   }
+}
 
-  rows
+// Trims a row, and splits one that came out whole. A tab can't be typed in a text box, so a line
+// that's added by hand has commas or spaces, whatever the rest have.
+fn tidied(row: [Text]) -> List<Text> {
+  pieces: List<Str> = match row {
+    [whole] if whole.has(',') => whole.split(',').list()
+    [whole] => whole.words().list()
+    else => row.map(text => text[..])
+  }
+
+  var texts = pieces.map(piece => Text(unicode.trim(piece)))
+  while texts.last() == "" { texts.pop() }
+  texts
 }
