@@ -18,6 +18,7 @@
 }
 
 h1 { font-size: 1.15em }
+.hint { margin-inline-start: 8px }
 .tools { display: flex; flex-wrap: wrap; gap: 6px; margin-inline-start: auto }
 
 aside { position: relative; grid-area: side; display: flex; flex-direction: column; width: var(--width); min-height: 0; border-inline-end: 1px solid var(--border); background: var(--card) }
@@ -26,7 +27,7 @@ aside { position: relative; grid-area: side; display: flex; flex-direction: colu
 
 @media (max-width: 860px) {
   .app { grid-template: "top" auto "main" auto "side" auto / minmax(0, 1fr); height: auto }
-  .divider { display: none }
+  .divider, .hint { display: none }
   aside { width: auto; max-height: 90dvh; border-inline-end: 0; border-top: 1px solid var(--border) }
 }
 

@@ -74,6 +74,9 @@ view Toolbar() {
   <header class="toolbar">
     <img src="/icon.svg" alt="" width="28" height="28"/>
     <h1>"Cells in Series and Parallel"</h1>
+    if workspace.is_first_visit {
+      <p class="muted hint">"These are example cells. Try the swaps, or paste your own."</p>
+    }
     <div class="tools">
       <button
         class="ghost icon"

@@ -17,7 +17,9 @@ test "an example replaces the project, and Undo and Redo go back and forth" {
 
 test "work outlasts a reload, and Undo can't erase what another tab did" {
   (first, second) = (open_tab("/"), open_tab("/"))
+  expect first.count(css(".hint")) == 1
   enter(first, "Load (A)", "7")
+  expect first.count(css(".hint")) == 0
   enter(second, "Limit (% SOC)", "15")
   expect first.value("Limit (% SOC)") == "15" and first.is_disabled("Undo")
   second.reload()

@@ -53,7 +53,7 @@
   position: relative;
   display: grid;
   flex: 1;
-  grid-template-columns: 1fr auto;
+  grid-template-columns: minmax(max-content, 1fr) auto;
   align-items: center;
   gap: 0 6px;
   min-width: min-content;
@@ -76,7 +76,7 @@
 .battery.first b { color: var(--first) }
 .battery.picked { --edge: var(--picked); box-shadow: 0 0 0 2px var(--picked) }
 .battery.proposed { outline: 3px dashed var(--primary-text); outline-offset: 1px; z-index: 1 }
-.battery b { min-width: 3.4em; font-weight: 600; text-align: start }
+.battery b { font-weight: 600; text-align: start }
 
 .fill, .reserve { position: absolute; z-index: -1; inset: 0 auto 0 0; border-radius: 4px 0 0 4px }
 .fill { background: var(--charge) }
@@ -85,5 +85,6 @@
 
 .level, .rating { min-width: 3.4em; text-align: end }
 .rating { line-height: 2.7 }
-.meter { height: 4px; border-radius: 2px; background: color-mix(in srgb, var(--foreground) 12%, transparent) }
+.amps { text-align: end }
+.meter { min-width: 3.4em; height: 4px; border-radius: 2px; background: color-mix(in srgb, var(--foreground) 12%, transparent) }
 .meter span { display: block; height: 100%; border-radius: 2px; background: var(--foreground) }

@@ -56,3 +56,17 @@ test "a refused pack is drawn with its voltages, and with no currents" {
   expect tab.texts(css(".faulty > .name")) == ["S2 refused"]
   expect tab.count(css(".battery .amps")) == 0 and not tab.is_visible("Play")
 }
+
+test "on a phone, a long serial number fits its cell, and picking it doesn't scroll it away" {
+  tab = open_uneven()
+  tab.resize(390, 800)
+  tab.click("Edit the tray")
+  tab.type(css("textarea"), "INR21700M50-K26A100037 3000 30")
+  tab.click("Use these cells")
+  tab.click("Build the pack")
+  tab.click(css(".battery"))
+  wait(1s)
+  (name, level) = (tab.bounding_box(css(".battery b")), tab.bounding_box(css(".battery .level")))
+  expect not tab.overflows_horizontally(css(".battery b")) and name.x + name.width <= level.x
+  expect 0.0 < name.y < 800.0
+}

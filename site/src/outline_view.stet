@@ -12,6 +12,23 @@ import ./playback
 import ./selection
 import ./workspace
 
+var row_picked_here = ""
+var is_beside_diagram = true
+
+// The tree scrolls to its selection. On a phone it's below all else, so following a pick in the
+// diagram would scroll the diagram away.
+live picked_row: Text? = match selection.picked {
+  some(id) if @is_beside_diagram or outline.row_of(id) == @row_picked_here => outline.row_of(id)
+  else => none
+}
+
+task follow_window_width {
+  loop {
+    @is_beside_diagram = not Window.matches_media("(max-width: 860px)")
+    await Window.wait_for(["resize"])
+  }
+}
+
 fn drop(move: movable.Move) {
   if not workspace.change(bench => outline.drop(edit bench, move)) {
     toasts.show("That can't go there. Drop it in a group, or among the spares.")
@@ -19,12 +36,12 @@ fn drop(move: movable.Move) {
 }
 
 fn pick(row: Str) {
+  @row_picked_here = row
   if outline.id_of(row) is some(id) { selection.pick(id) } else { selection.clear() }
 }
 
 pub view Outline() {
   live rows = trees.from_items(outline.items(workspace.bench))
-  live picked_row = selection.picked.map(id => outline.row_of(id))
   live tree =
     tree_view.tree(@rows, selected: @picked_row, selects_branches: true, on.select: pick(value))
 

@@ -73,7 +73,7 @@ view Step(swap: Swap, hours_before: F64) {
     if swap.hours > hours_before * (1.0 + swaps.level_margin) {
       <span class="gain">"+{duration(swap.hours - hours_before)}"</span>
     } else {
-      <small class="gain">"for a later one"</small>
+      <small class="gain">"pays off later"</small>
     }
   </li>
 }

@@ -26,6 +26,7 @@ pub live outcome: Outcome? = @run.map(each => Outcome.of(each))
 
 pub live peak_amps = @outcome?.peak_amps() else 1.0
 
+pub live is_first_visit = @store.found is none
 pub live is_unreadable = @store.is_unreadable
 pub live can_undo = @history.can_undo()
 pub live can_redo = @history.can_redo()
