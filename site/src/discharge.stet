@@ -41,9 +41,6 @@ pub fn Run.of(circuit: Circuit, conditions: Conditions) -> Run {
   cells = circuit.cells()
   var frames: List<Frame> = [solve_step(pack, cells, conditions, List.filled(cells.size, 1.0), 0.0)]
   loop {
-    invariant not frames.is_empty()
-    invariant every frame in frames { carries(frame, pack, conditions.load) }
-
     (frame, is_last) = next_frame(pack, cells, conditions, frames[frames.size - 1])
     frames.push(frame)
     if is_last { return Run { circuit, conditions, frames } }

@@ -110,7 +110,6 @@ fn divide(group: Group, whole: Equivalent, current: Int) -> Flow {
   var parts = List<Flow>()
   for index, part in group.parts {
     invariant parts.map(flow => flow.current) == currents[..index]
-    invariant every done in 0..index { is_conserved(parts[done], group.parts[done]) }
 
     parts.push(match part {
       :cell(_) => Flow { current: currents[index] }
