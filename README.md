@@ -20,7 +20,7 @@ Undo takes back any change to the tray, the pack, the load, the limit or the cur
 
 ## The rules, and what's proved
 
-**Each physical cell is used at most once.** It's proved that no pack has a serial number twice, or one that isn't in its tray, after any edit or swap, or when it's loaded (`bench.stet`). Moving, nesting, ungrouping and rewiring are proved to keep the very same cells. The list of places is proved to have each of the pack's cells once, with the route that leads to it (`placement.stet`). Writing those places out and sorting them is only tested. So is refusing a paste that repeats a serial number, even in another case.
+**Each physical cell is used at most once.** It's proved that no pack has a serial number twice, or one that isn't in its tray, after any edit or swap, or when it's loaded (`bench.stet`). Moving, nesting, ungrouping and rewiring are proved to keep the very same cells. The list of places is proved to have each of the pack's cells once, with the route that leads to it (`placement.stet`). Writing those places out and sorting them is only tested. So is refusing a paste that repeats a serial number, even in different capitals.
 
 **Branch currents add up to their group's current.** It's proved that at every moment of a run, and at every depth, parallel branches add up to their group's current to the nanoamp, each part in series carries its group's current, and the pack carries the load (`flow.stet`, `discharge.stet`). The last branch is given what's left, so the proof doesn't show that the shares are right. That's tested, by checking that all the branches are at one voltage. The page rounds each figure by itself, so their last digits may not add up.
 
@@ -40,7 +40,7 @@ The rest is only tested:
 - **Stranded charge** is what the cells still have above the limit, added up over all of them. So in a series pack it can be more than the Ah delivered.
 - **Swaps aim for runtime,** and are only between cells of one nominal voltage. Up to 12 are proposed at a time, if together they add 0.2%.
 - **A tray holds up to 1,000 cells.** At that size a change takes about a second to draw, and playback is jerky.
-- **A paste replaces the tray,** and a cell that's still listed keeps its place. A column headed "Voltage" is taken as the nominal one unless another says so, and one headed "OCV" is never read. A decimal comma is refused.
+- **A paste replaces the tray,** and a cell that's still listed keeps its place. A column headed "Voltage" is taken as the nominal one if none is headed "Nominal", and one headed "OCV" is never read. A decimal comma is refused.
 
 ## The code
 
