@@ -185,6 +185,8 @@ pub fn Group.with_only(self, kept: [Text]) -> Group {
 // A part's position as it's printed. "S2-P3" is the third branch in parallel, inside the second
 // part in series.
 pub fn Group.position(self, route: [Size]) -> Text {
+  claim result == spelled(self, route)
+
   [index, ..] = route else return ""
   step = "{if @wiring == :series { "S" } else { "P" }}{index + 1}"
   if route.size > 1 and @parts[index] is :group(group) {
@@ -192,4 +194,37 @@ pub fn Group.position(self, route: [Size]) -> Text {
   }
 
   step
+}
+
+// Each step of a position is its group's letter and a count from 1, in full.
+pub spec fn spelled(group: Group, route: [Size]) -> [u8] {
+  [index, ..] = route else return []
+  if route.size > 1 and group.parts.get(index) is some(:group(inner)) {
+    return spelled_step(group.wiring, index) + ['-'] + spelled(inner, route[1..])
+  }
+
+  spelled_step(group.wiring, index)
+}
+
+spec fn spelled_step(wiring: Wiring, index: Size) -> [u8] {
+  claim not result.has('-')
+
+  [if wiring == :series { 'S' } else { 'P' }] + signed_decimal(index + 1)
+}
+
+// The harm to rule out: two parts, whether cells or groups, that are printed with one position.
+pub proof fn positions_differ(group: Group, a: [Size], b: [Size]) {
+  require group.part_at(a) is not none, group.part_at(b) is not none, a != b
+
+  claim spelled(group, a) != spelled(group, b)
+
+  if a.size > 0 and b.size > 0 {
+    distinct_ints_print_differently(a[0] + 1, b[0] + 1)
+    spec (step_a, step_b) = (spelled_step(group.wiring, a[0]), spelled_step(group.wiring, b[0]))
+    prove (step_a == step_b) == (a[0] == b[0])
+    if group.parts[a[0]] is :group(in_a) and group.parts[b[0]] is :group(in_b) {
+      joined_parts_match(step_a, spelled(in_a, a[1..]), '-', step_b, spelled(in_b, b[1..]))
+      if a[0] == b[0] { positions_differ(in_a, a[1..], b[1..]) }
+    }
+  }
 }

@@ -28,3 +28,10 @@ test "cells change places across groups, and a group can be rewired" {
   expect pack.position([1, 1]) == "S2-S2"
   expect pack.with_only(["A", "C"]).serials() == ["C", "A"]
 }
+
+test "a position counts past nine, so S1-P11 and S11-P1 are told apart" {
+  wide = Group { number: 2, wiring: :parallel, parts: List.filled(1000, Part.cell("")) }
+  pack = Group { number: 1, wiring: :series, parts: List.filled(11, Part.group(wide)) }
+  expect pack.position([9]) == "S10" and pack.position([10, 999]) == "S11-P1000"
+  expect pack.position([0, 10]) == "S1-P11" and pack.position([10, 0]) == "S11-P1"
+}

@@ -1,6 +1,6 @@
 // Where each cell goes.
 import ./bench { Bench }
-import ./layout { Group, Route, uses_in }
+import ./layout { Group, Route, spelled, uses_in }
 
 pub data Place { serial: Text, route: Route }
 
@@ -29,4 +29,13 @@ pub fn places(group: Group) -> List<Place> {
 pub proof fn lists_each_cell_once(bench: Bench, serial: Text) {
   claim places(bench.pack).count(place => place.serial == serial)
     <= if bench.tray.has(serial) { 1 } else { 0 }
+}
+
+// Nor are two cells ever sent to one position.
+pub proof fn gives_each_position_once(pack: Group, a: Place, b: Place) {
+  require places(pack).has(a), places(pack).has(b), a.serial != b.serial
+
+  claim spelled(pack, a.route) != spelled(pack, b.route)
+
+  layout.positions_differ(pack, a.route, b.route)
 }
