@@ -37,7 +37,7 @@ test "the placement list is by serial number, and follows a swap" {
     == ["B,S2-P1,3000,80,3.6", "C,S1,6000,10,3.6", "D,S2-P2,2500,40,3.6"]
 }
 
-test "a printout has every row of a long list, and none of the controls" {
+test "a long list is downloaded and printed whole, without the controls" {
   set_time_limit(120s)
   tab = open_uneven()
   tab.click("Paste cells")
@@ -45,7 +45,14 @@ test "a printout has every row of a long list, and none of the controls" {
   tab.click("Use these cells")
   tab.click("Build the pack")
   tab.click("Placement list")
+
+  // The cells go into groups of four, starting from K120.
+  placed = List.filled_by(120, index => "K{index + 1} S{30 - index / 4}-P{4 - index % 4}")
+  tab.click("Download CSV")
+  expect tab.downloads()[0].text().lines()[1..].join("\n")
+    == placed.map(start => "{start.replace(" ", ",")},3000,30,3.6").join("\n")
   tab.set_printing(true)
+  expect rows(tab, 6) == placed.map(start => "{start} 3000 30.0 3.6")
   expect tab.texts(css("tbody b")) == List.filled_by(120, index => "K{index + 1}")
   expect not tab.is_visible("Print") and not tab.is_visible("Arrange")
   tab.set_printing(false)

@@ -1,0 +1,44 @@
+import ./arrange { Level, arranged }
+import ./cell { Cell, Tray }
+import ./helpers { alike }
+
+fn circuit_for(tray: Tray, levels: [Level]) -> Circuit {
+  Circuit.of(arranged(tray, levels) else panic("too few cells")) else panic("the pack is refused")
+}
+
+// K1000 is first in the tray and K1 is last, and no two cells have the same measurements.
+test "the largest tray's file has every cell, in its own position and with its own figures" {
+  var tray = Tray()
+  for number in reverse 1..=1000 {
+    tray["K{number}"] = Cell {
+      capacity: number * 1000 + 500,
+      resistance: number * 1000 + 250,
+      nominal: 3650,
+    }
+  }
+
+  levels = [Level { count: 25, wiring: :parallel }, Level { count: 40, wiring: :series }]
+  lines = placement_file(circuit_for(tray, levels)).split_text("\r\n").list()
+  expect lines[0] == "\u{feff}Serial,Position,Capacity (mAh),Resistance (mΩ),Nominal (V)"
+  expect lines.size == 1002 and lines[1001] == ""
+  for number in 1..=1000 {
+    ahead = 1000 - number
+    expect lines[number]
+      == "K{number},S{ahead / 25 + 1}-P{ahead % 25 + 1},{number}.5,{number}.25,3.65"
+  }
+}
+
+test "a serial number that a spreadsheet would split, shorten or run is written safely" {
+  (serial, shown) = each(
+    ("셀-7", "셀-7"),
+    (`A,"7"`, `A,"7"`),
+    ("007", "'007"),
+    ("400638133393", "'400638133393"),
+    ("=1+1", "'=1+1"),
+  )
+
+  var tray = Tray()
+  tray[serial] = alike("A")["A"]
+  file = placement_file(circuit_for(tray, [Level { count: 1, wiring: :series }]))
+  expect csv.rows(file, ',')[1] == [shown, "S1", "3000", "30", "3.6"]
+}
