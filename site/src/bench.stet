@@ -1,44 +1,62 @@
 // The workbench: a tray of measured cells, and the pack that's built from them. Other files can
 // only change it through the functions here, so none of them can use a cell twice.
 import ./cell { Tray }
-import ./layout { Group, Id, Part, exchanged, uses_in }
+import ./layout { Group, Id, Part, exchanged, uses, uses_in }
 import ./rows
 
 pub type Bench { pub readonly tray: Tray, pub readonly pack: Group }
   // Each cell of the tray is in the pack at most once, and no other cell is in it at all.
   claim uses_cells_once(@tray, @pack)
+  // Edits and the currents on show find a group by its number, so no two groups may share one.
+  claim numbers_groups_once(@pack)
 
 pub spec fn uses_cells_once(tray: Tray, pack: Group) -> Bool {
   every serial: Text {
-    uses_in(pack.parts, serial) <= if tray.has(serial) { 1 } else { 0 }
+    uses_in(pack.parts, :cell(serial)) <= if tray.has(serial) { 1 } else { 0 }
   }
+}
+
+pub spec fn numbers_groups_once(pack: Group) -> Bool {
+  every number: Int { uses(:group(pack), :group(number)) <= 1 }
 }
 
 // Whether two packs are made of the very same cells.
 pub spec fn has_same_cells(a: Group, b: Group) -> Bool {
-  every serial: Text { uses_in(a.parts, serial) == uses_in(b.parts, serial) }
+  every serial: Text {
+    uses_in(a.parts, :cell(serial)) == uses_in(b.parts, :cell(serial))
+  }
 }
 
 // A bench whose cells are all still in the tray.
 pub fn Bench.new(tray: Tray) -> Bench { Bench { tray, pack: Group { number: 1, wiring: :series } } }
 
-// Accepts a pack that was put together elsewhere, unless it repeats a cell or has an unknown one.
+// Accepts a pack that was put together elsewhere, unless it repeats a cell or a group's number, or
+// has an unknown cell.
 pub fn Bench.of(tray: Tray, pack: Group) -> Bench? {
-  claim (result is not none) == uses_cells_once(tray, pack)
+  claim (result is not none) == (uses_cells_once(tray, pack) and numbers_groups_once(pack))
   claim if result is some(bench) { identical(bench.tray, tray) and bench.pack == pack }
 
   serials = pack.serials()
-  if not serials.all(serial => tray.has(serial) and serials.count(other => other == serial) == 1) {
-    return none
+  if not serials.all(serial => tray.has(serial)) { return none }
+  if has_repeats(serials) or has_repeats(pack.numbers()) { return none }
+  Bench { tray, pack }
+}
+
+fn has_repeats<T: Key + Copy>(items: [T]) -> Bool {
+  claim result == any item in items { items.count_of(item) > 1 }
+
+  var seen = Set<T>()
+  for item in items {
+    if not seen.add(item) { return true }
   }
 
-  Bench { tray, pack }
+  false
 }
 
 // The cells that are in the tray and not in the pack.
 pub fn Bench.spares(self) -> List<Text> {
   claim every serial: Text {
-    result.has(serial) == (@tray.has(serial) and uses_in(@pack.parts, serial) == 0)
+    result.has(serial) == (@tray.has(serial) and uses_in(@pack.parts, :cell(serial)) == 0)
   }
 
   placed = Set.of(@pack.serials())
@@ -53,7 +71,7 @@ pub fn Bench.place_of(self, serial: Text) -> Text {
 // Takes new measurements. A cell that's still listed keeps its place, and the rest leave the pack.
 pub fn Bench.set_tray(edit self, tray: Tray) {
   claim every serial, _ in tray {
-    uses_in(@pack.parts, serial) == uses_in(old @pack.parts, serial)
+    uses_in(@pack.parts, :cell(serial)) == uses_in(old @pack.parts, :cell(serial))
   }
 
   var pack = @pack.with_only(tray.keys())
@@ -68,7 +86,8 @@ pub fn Bench.swap(edit self, a: Text, b: Text) {
   claim identical(@tray, old @tray)
   claim if @tray.has(a) and @tray.has(b) {
     every serial: Text {
-      uses_in(@pack.parts, serial) == uses_in(old @pack.parts, exchanged(serial, a, b))
+      uses_in(@pack.parts, :cell(serial))
+        == uses_in(old @pack.parts, :cell(exchanged(serial, a, b)))
     }
   }
 
@@ -144,7 +163,9 @@ pub fn Bench.ungroup(edit self, number: Int) {
 
 // A new, empty group to go at `route`.
 fn Bench.group_for(self, route: [Size]) -> Group? {
-  claim if result is some(group) { group.parts.is_empty() }
+  claim if result is some(group) {
+    group.parts.is_empty() and uses(:group(@pack), :group(group.number)) == 0
+  }
 
   if route.is_empty() { return none }
   :group(parent) = try @pack.part_at(route[..route.size - 1]) else return none

@@ -8,6 +8,10 @@ test "a pack that repeats a cell, or has one that wasn't measured, isn't accepte
   expect Bench.of(alike("ABC"), pack_of("([AB][CZ])")) is none
 }
 
+test "a pack with two groups of one number isn't accepted" {
+  expect Bench.of(alike("ABC"), Group { ..pack_of("([AB][C])"), number: 3 }) is none
+}
+
 test "only a spare can be placed, and only once" {
   var bench = two_pairs()
   expect bench.spares() == ["E"]

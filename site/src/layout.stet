@@ -1,5 +1,5 @@
 // The pack's outline: groups inside groups, with serial numbers at the ends. Each change here says
-// what it does to the number of times that a cell is used, which is what bench.stet relies on.
+// what it does to the number of times that a part is used, which is what bench.stet relies on.
 
 pub type Wiring = series | parallel
 
@@ -14,17 +14,24 @@ pub type Id = cell(Text) | group(Int)
 // The way down to a part, with its index in each group. An empty route leads to the group itself.
 pub type Route = List<Size>
 
-// How many times the cell with this serial number is in `part`.
-pub spec fn uses(part: Part, serial: Text) -> Int {
+// How many times the cell or the group with this id is in `part`, counting `part` itself.
+pub spec fn uses(part: Part, id: Id) -> Int {
   claim result >= 0
 
   match part {
-    :cell(own) => if own == serial { 1 } else { 0 }
-    :group(group) => group.parts.sum(inner => uses(inner, serial))
+    :cell(serial) => if id == :cell(serial) { 1 } else { 0 }
+    :group(group) =>
+      (if id == :group(group.number) { 1 } else { 0 }) + group.parts.sum(inner => uses(inner, id))
   }
 }
 
-pub spec fn uses_in(parts: [Part], serial: Text) -> Int { parts.sum(part => uses(part, serial)) }
+pub spec fn uses_in(parts: [Part], id: Id) -> Int { parts.sum(part => uses(part, id)) }
+
+pub spec fn has_same_groups(a: Group, b: Group) -> Bool {
+  every number: Int {
+    uses(:group(a), :group(number)) == uses(:group(b), :group(number))
+  }
+}
 
 pub fn Wiring.opposite(self) -> Wiring {
   match self {
@@ -42,7 +49,7 @@ pub fn Part.id(self) -> Id {
 
 // The serial numbers in this group at any depth, in the outline's order.
 pub fn Group.serials(self) -> List<Text> {
-  claim every serial: Text { result.count_of(serial) == uses_in(@parts, serial) }
+  claim every serial: Text { result.count_of(serial) == uses_in(@parts, :cell(serial)) }
 
   var found = List<Text>()
   for part in @parts {
@@ -57,8 +64,17 @@ pub fn Group.serials(self) -> List<Text> {
 
 // The numbers of this group and of all those inside it.
 pub fn Group.numbers(self) -> List<Int> {
+  claim every number: Int {
+    result.count_of(number) == uses(:group(self), :group(number))
+  }
+
   var found: List<Int> = [@number]
-  for part in @parts {
+  for index, part in @parts {
+    invariant every number: Int {
+      found.count_of(number)
+        == [@number].count_of(number) + uses_in(@parts[..index], :group(number))
+    }
+
     if part is :group(group) { found.append(group.numbers()) }
   }
 
@@ -98,9 +114,10 @@ pub fn Group.gap(self, number: Int, before: Id?) -> Route? {
 
 // Takes out the part at the end of `route`, if there is one.
 pub fn Group.take_out(edit self, route: [Size]) -> Part? {
-  claim every serial: Text {
-    spec taken = if result is some(part) { uses(part, serial) } else { 0 }
-    uses_in(@parts, serial) + taken == uses_in(old @parts, serial)
+  claim @number == old @number
+  claim every id: Id {
+    spec taken = if result is some(part) { uses(part, id) } else { 0 }
+    uses_in(@parts, id) + taken == uses_in(old @parts, id)
   }
 
   [index, ..] = route else return none
@@ -113,9 +130,10 @@ pub fn Group.take_out(edit self, route: [Size]) -> Part? {
 // Puts `parts` in, so that `route` leads to the first of them. Returns false if there's no such
 // place.
 pub fn Group.put_in(edit self, route: [Size], parts: [Part]) -> Bool {
-  claim every serial: Text {
-    spec added = if result { uses_in(parts, serial) } else { 0 }
-    uses_in(@parts, serial) == uses_in(old @parts, serial) + added
+  claim @number == old @number
+  claim every id: Id {
+    spec added = if result { uses_in(parts, id) } else { 0 }
+    uses_in(@parts, id) == uses_in(old @parts, id) + added
   }
 
   [index, ..] = route else return false
@@ -132,7 +150,8 @@ pub fn Group.put_in(edit self, route: [Size], parts: [Part]) -> Bool {
 
 // Turns the group at the end of `route` from series to parallel, or back.
 pub fn Group.rewire(edit self, route: [Size]) {
-  claim every serial: Text { uses_in(@parts, serial) == uses_in(old @parts, serial) }
+  claim @number == old @number
+  claim every id: Id { uses_in(@parts, id) == uses_in(old @parts, id) }
 
   [index, ..] = route else {
     @wiring = @wiring.opposite()
@@ -151,8 +170,10 @@ pub fn exchanged(serial: Text, a: Text, b: Text) -> Text {
 
 pub fn Group.with_swap(self, a: Text, b: Text) -> Group {
   claim every serial: Text {
-    uses_in(result.parts, serial) == uses_in(@parts, exchanged(serial, a, b))
+    uses_in(result.parts, :cell(serial)) == uses_in(@parts, :cell(exchanged(serial, a, b)))
   }
+
+  claim has_same_groups(result, self)
 
   var parts = List<Part>()
   for part in @parts {
@@ -168,8 +189,11 @@ pub fn Group.with_swap(self, a: Text, b: Text) -> Group {
 // The same groups, with only the cells that are among `kept`.
 pub fn Group.with_only(self, kept: [Text]) -> Group {
   claim every serial: Text {
-    uses_in(result.parts, serial) == if kept.has(serial) { uses_in(@parts, serial) } else { 0 }
+    uses_in(result.parts, :cell(serial))
+      == if kept.has(serial) { uses_in(@parts, :cell(serial)) } else { 0 }
   }
+
+  claim has_same_groups(result, self)
 
   var parts = List<Part>()
   for part in @parts {

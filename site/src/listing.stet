@@ -29,7 +29,7 @@ pub CellRow is fields.Fields
 // other rows. No two rows have the same position.
 pub spec fn lists_the_pack(rows: [CellRow], bench: Bench) -> Bool {
   (every serial: Text {
-    rows.count(row => row.serial == serial) == uses_in(bench.pack.parts, serial)
+    rows.count(row => row.serial == serial) == uses_in(bench.pack.parts, :cell(serial))
   })
     and (every row in rows { is_in_position(row, bench) and is_as_measured(row, bench) })
     and every a in rows {

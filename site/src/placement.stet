@@ -7,7 +7,7 @@ pub data Place { serial: Text, route: Route }
 // Every cell's place, in the outline's order.
 pub fn places(group: Group) -> List<Place> {
   claim every serial: Text {
-    result.count(place => place.serial == serial) == uses_in(group.parts, serial)
+    result.count(place => place.serial == serial) == uses_in(group.parts, :cell(serial))
   }
 
   claim every place in result { group.part_at(place.route) == some(:cell(place.serial)) }

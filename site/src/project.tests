@@ -11,3 +11,16 @@ test "a project reads back, unless its text has been changed to repeat a cell or
   expect json.try_decode<Project>(saved.replace(`"cell":"C"`, `"cell":"A"`)) is none
   expect json.try_decode<Project>(saved.replace(`"group":[2,`, `"group":[1,`)) is none
 }
+
+test "a project that the first version saved still opens" {
+  cell = `{"capacity":3000000,"resistance":30000,"nominal":3600}`
+  tray = "\{\"A\":{cell},\"B\":{cell},\"C\":{cell},\"D\":{cell}}"
+  outline =
+    `[{"cell":"A"},{"cell":"B"},{"group":[2,"parallel",2]},{"cell":"C"},{"group":[1,"series",2]}]`
+  conditions = `{"load":2.5,"limit":10,"curve":"flat"}`
+  saved = "\{\"bench\":\{\"tray\":{tray},\"outline\":{outline}},\"conditions\":{conditions}}"
+  expect json.try_decode<Project>(saved) == Project {
+    bench: bench_of(alike("ABCD"), "([AB]C)"),
+    conditions: Conditions { load: 2.5, limit: 10, curve: :flat },
+  }
+}

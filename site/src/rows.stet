@@ -16,14 +16,14 @@ pub fn flatten(group: Group) -> List<Row> {
   rows + [Row.group(group.number, group.wiring, group.parts.size)]
 }
 
-// Returns none unless the rows make up one group, in which no two groups have the same number.
+// Returns none unless the rows make up one group.
 pub fn rebuild(rows: [Row]) -> Group? {
-  var parts = List<Part>(), numbers = Set<Int>()
+  var parts = List<Part>()
   for row in rows {
     match row {
       :cell(serial) => parts.push(:cell(serial))
       :group(number, wiring, size) => {
-        if size > parts.size or not numbers.add(number) { return none }
+        if size > parts.size { return none }
         inside = parts.split_off(parts.size - size)
         parts.push(:group(Group { number, wiring, parts: inside }))
       }
