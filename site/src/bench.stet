@@ -2,6 +2,7 @@
 // only change it through the functions here, so none of them can use a cell twice.
 import ./cell { Tray }
 import ./layout { Group, Id, Part, exchanged, uses, uses_in }
+import ./marks { after_swap, is_kept, line }
 import ./rows
 
 pub type Bench { pub readonly tray: Tray, pub readonly pack: Group }
@@ -70,11 +71,19 @@ pub fn Bench.place_of(self, serial: Text) -> Text {
 
 // Takes new measurements. A cell that's still listed keeps its place, and the rest leave the pack.
 pub fn Bench.set_tray(edit self, tray: Tray) {
+  claim identical(@tray, tray)
+  claim if tray.any((serial, _) => uses_in(old @pack.parts, :cell(serial)) > 0) {
+    line(@pack) == line(old @pack).filter(mark => is_kept(mark, tray.keys()))
+  } else {
+    @pack == Group { ..old @pack, parts: [] }
+  }
+
   claim every serial, _ in tray {
     uses_in(@pack.parts, :cell(serial)) == uses_in(old @pack.parts, :cell(serial))
   }
 
   var pack = @pack.with_only(tray.keys())
+  prove if pack.serials().first() is some(serial) { uses_in(pack.parts, :cell(serial)) > 0 }
 
   // A tray that's all new would otherwise inherit a pack of empty groups.
   if pack.serials().is_empty() { pack.parts = [] }
@@ -84,6 +93,12 @@ pub fn Bench.set_tray(edit self, tray: Tray) {
 // Has two cells change places. Either may be a spare.
 pub fn Bench.swap(edit self, a: Text, b: Text) {
   claim identical(@tray, old @tray)
+  claim if @tray.has(a) and @tray.has(b) {
+    line(@pack) == line(old @pack).map(mark => after_swap(mark, a, b))
+  } else {
+    @pack == old @pack
+  }
+
   claim if @tray.has(a) and @tray.has(b) {
     every serial: Text {
       uses_in(@pack.parts, :cell(serial))

@@ -1,5 +1,6 @@
 // The pack's outline: groups inside groups, with serial numbers at the ends. Each change here says
 // what it does to the number of times that a part is used, which is what bench.stet relies on.
+import ./marks { after_swap, is_kept, line, marks_in }
 
 pub type Wiring = series | parallel
 
@@ -174,9 +175,20 @@ pub fn Group.with_swap(self, a: Text, b: Text) -> Group {
   }
 
   claim has_same_groups(result, self)
+  claim line(result) == line(self).map(mark => after_swap(mark, a, b))
 
   var parts = List<Part>()
-  for part in @parts {
+  for index, part in @parts {
+    invariant every number: Int {
+      uses_in(parts, :group(number)) == uses_in(@parts[..index], :group(number))
+    }
+
+    invariant every serial: Text {
+      uses_in(parts, :cell(serial)) == uses_in(@parts[..index], :cell(exchanged(serial, a, b)))
+    }
+
+    invariant marks_in(parts) == marks_in(@parts[..index]).map(mark => after_swap(mark, a, b))
+
     match part {
       :cell(serial) => parts.push(:cell(exchanged(serial, a, b)))
       :group(group) => parts.push(:group(group.with_swap(a, b)))
@@ -194,9 +206,22 @@ pub fn Group.with_only(self, kept: [Text]) -> Group {
   }
 
   claim has_same_groups(result, self)
+  claim result.number == @number and result.wiring == @wiring
+  claim line(result) == line(self).filter(mark => is_kept(mark, kept))
 
   var parts = List<Part>()
-  for part in @parts {
+  for index, part in @parts {
+    invariant every number: Int {
+      uses_in(parts, :group(number)) == uses_in(@parts[..index], :group(number))
+    }
+
+    invariant every serial: Text {
+      uses_in(parts, :cell(serial))
+        == if kept.has(serial) { uses_in(@parts[..index], :cell(serial)) } else { 0 }
+    }
+
+    invariant marks_in(parts) == marks_in(@parts[..index]).filter(mark => is_kept(mark, kept))
+
     match part {
       :cell(serial) => if kept.has(serial) { parts.push(part) }
       :group(group) => parts.push(:group(group.with_only(kept)))
