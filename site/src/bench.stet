@@ -2,7 +2,9 @@
 // only change it through the functions here, so none of them can use a cell twice.
 import ./cell { Tray }
 import ./layout { Group, Id, Part, exchanged, uses, uses_in }
-import ./marks { after_swap, is_kept, line }
+import ./marks {
+  Mark, after_swap, ahead, behind, inserted, is_kept, line, marks, marks_in, next_mark, replaced,
+}
 import ./rows
 
 pub type Bench { pub readonly tray: Tray, pub readonly pack: Group }
@@ -111,8 +113,18 @@ pub fn Bench.swap(edit self, a: Text, b: Text) {
 
 // Adds a spare to the end of a group. Returns false if it isn't a spare, or there's no such group.
 pub fn Bench.place(edit self, serial: Text, group: Int) -> ignorable Bool {
+  spec is_spare = (old @tray).has(serial) and uses_in(old @pack.parts, :cell(serial)) == 0
+  claim identical(@tray, old @tray)
+  claim result == (is_spare and (old @pack).group(group) is not none)
+  claim if result {
+    line(@pack) == inserted(line(old @pack), :cell(serial), :end(:group(group)))
+  } else {
+    @pack == old @pack
+  }
+
   if not @spares().has(serial) { return false }
   route = @pack.gap(group, none) else return false
+  proof marks.inserts_at_gap(@pack, route, :cell(serial))
   @pack.put_in(route, [:cell(serial)])
 }
 
@@ -132,35 +144,97 @@ pub fn Bench.move(edit self, id: Id, group: Int, before: Id?) -> ignorable Bool 
 
 // Takes a part out of the pack, so that its cells are spares again.
 pub fn Bench.remove(edit self, id: Id) {
+  claim identical(@tray, old @tray)
+  claim if (old @pack).part(id) is some(part) and id != :group(@pack.number) {
+    line(@pack) == replaced(line(old @pack), marks(part), []) and every other: Id {
+      uses_in(@pack.parts, other) == uses_in(old @pack.parts, other) - uses(part, other)
+    }
+  } else {
+    @pack == old @pack
+  }
+
   route = @pack.find(id) else return
-  _ = @pack.take_out(route)
+  spec before = @pack
+  taken = @pack.take_out(route)
+  if taken is some(part) {
+    proof marks.replaces_at_gap(before, @pack, route, part, [])
+  }
 }
 
 pub fn Bench.rewire(edit self, group: Int) {
+  claim identical(@tray, old @tray)
+  claim if (old @pack).group(group) is some(found) {
+    line(@pack) == replaced(
+      line(old @pack),
+      [:wired(group, found.wiring)],
+      [:wired(group, found.wiring.opposite())],
+    )
+  } else {
+    @pack == old @pack
+  }
+
   claim has_same_cells(@pack, old @pack)
 
   route = @pack.find(:group(group)) else return
+  spec before = @pack
   @pack.rewire(route)
+  proof {
+    if before.part_at(route) is some(:group(found)) {
+      marks.replaces_in_place(
+        before,
+        ahead(before, route) + [Mark.start(:group(group))],
+        [:wired(group, found.wiring)],
+        behind(before, route)[2..],
+        [:wired(group, found.wiring.opposite())],
+      )
+    }
+  }
 }
 
 // Adds an empty group to the end of `parent`, wired the other way, and returns its number.
 pub fn Bench.add_group(edit self, parent: Int) -> Int? {
+  claim identical(@tray, old @tray)
+  claim if (old @pack).group(parent) is some(outer) {
+    result is some(number)
+      and line(@pack) == inserted(
+        line(old @pack),
+        :group(Group { number, wiring: outer.wiring.opposite() }),
+        :end(:group(parent)),
+      )
+  } else {
+    result is none and @pack == old @pack
+  }
+
   claim has_same_cells(@pack, old @pack)
 
   route = try @pack.gap(parent, none)
-  group = try @group_for(route)
+  group = @group_inside(try @pack.group(parent))
+  proof marks.inserts_at_gap(@pack, route, :group(group))
   if @pack.put_in(route, [:group(group)]) { group.number } else { none }
 }
 
 // Puts a new group around a part, wired the other way from its parent, and returns its number.
 pub fn Bench.wrap(edit self, id: Id) -> Int? {
+  claim identical(@tray, old @tray)
+  claim if (old @pack).part(id) is some(part) and (old @pack).parent(id) is some(outer) {
+    result is some(number)
+      and line(@pack) == replaced(
+        line(old @pack),
+        marks(part),
+        marks(:group(Group { number, wiring: outer.wiring.opposite(), parts: [part] })),
+      )
+  } else {
+    result is none and @pack == old @pack
+  }
+
   claim has_same_cells(@pack, old @pack)
 
   var pack = @pack
   route = try pack.find(id)
-  var group = try @group_for(route)
+  var group = @group_inside(try pack.parent(id))
   number = group.number
   group.parts = [try pack.take_out(route)]
+  proof marks.replaces_at_gap(@pack, pack, route, group.parts[0], marks(:group(group)))
   if not pack.put_in(route, [:group(group)]) { return none }
   @pack = pack
   number
@@ -168,23 +242,29 @@ pub fn Bench.wrap(edit self, id: Id) -> Int? {
 
 // Removes a group, and leaves its parts where it stood.
 pub fn Bench.ungroup(edit self, number: Int) {
+  claim identical(@tray, old @tray)
+  claim if (old @pack).group(number) is some(group) and number != @pack.number {
+    line(@pack) == replaced(line(old @pack), line(group), marks_in(group.parts))
+  } else {
+    @pack == old @pack
+  }
+
   claim has_same_cells(@pack, old @pack)
 
   var pack = @pack
   route = pack.find(:group(number)) else return
   some(:group(group)) = pack.take_out(route) else return
+  proof marks.replaces_at_gap(@pack, pack, route, :group(group), marks_in(group.parts))
   if pack.put_in(route, group.parts) { @pack = pack }
 }
 
-// A new, empty group to go at `route`.
-fn Bench.group_for(self, route: [Size]) -> Group? {
-  claim if result is some(group) {
-    group.parts.is_empty() and uses(:group(@pack), :group(group.number)) == 0
-  }
+// A new, empty group to go inside `parent`.
+fn Bench.group_inside(self, parent: Group) -> Group {
+  claim result.parts.is_empty() and result.wiring != parent.wiring
+  claim uses(:group(@pack), :group(result.number)) == 0
 
-  if route.is_empty() { return none }
-  :group(parent) = try @pack.part_at(route[..route.size - 1]) else return none
-  Group { number: try @pack.numbers().max() + 1, wiring: parent.wiring.opposite() }
+  highest = @pack.numbers().max() else panic("the pack has a number")
+  Group { number: highest + 1, wiring: parent.wiring.opposite() }
 }
 
 pub data Stored { tray: Tray, outline: List<rows.Row> }

@@ -53,3 +53,14 @@ test "new measurements keep the places of the cells that are still listed" {
   bench.set_tray(alike("XY"))
   expect sketch(bench.pack) == "()"
 }
+
+test "an edit of a part that isn't there, or that would take the pack itself away, does nothing" {
+  var bench = two_pairs()
+  number = each(1, 9)
+  bench.remove(:group(number))
+  bench.remove(:cell("E"))
+  bench.ungroup(number)
+  bench.rewire(9)
+  expect bench.wrap(:group(number)) is none and bench.wrap(:cell("E")) is none
+  expect bench.add_group(9) is none and bench == two_pairs()
+}

@@ -1,6 +1,8 @@
 // The pack's outline: groups inside groups, with serial numbers at the ends. Each change here says
 // what it does to the number of times that a part is used, which is what bench.stet relies on.
-import ./marks { after_swap, is_kept, line, marks_in }
+import ./marks {
+  Mark, after_swap, ahead, behind, is_gap, is_kept, line, marks, marks_in, next_mark,
+}
 
 pub type Wiring = series | parallel
 
@@ -35,6 +37,8 @@ pub spec fn has_same_groups(a: Group, b: Group) -> Bool {
 }
 
 pub fn Wiring.opposite(self) -> Wiring {
+  claim result != self
+
   match self {
     :series => :parallel
     :parallel => :series
@@ -83,6 +87,10 @@ pub fn Group.numbers(self) -> List<Int> {
 }
 
 pub fn Group.find(self, id: Id) -> Route? {
+  claim (result is none) == (uses(:group(self), id) == 0)
+  claim (result == some([])) == (id == :group(@number))
+  claim if result is some(route) { @part_at(route) is some(part) and part.id() == id }
+
   if id == :group(@number) { return [] }
   for index, part in @parts {
     if part.id() == id { return [index] }
@@ -100,21 +108,81 @@ pub fn Group.part_at(self, route: [Size]) -> Part? {
   }
 }
 
+// Whether `part` is somewhere in this group, with all that's inside it.
+pub spec fn Group.has(self, part: Part) -> Bool {
+  any route: Route { @part_at(route) == some(part) }
+}
+
+pub fn Group.part(self, id: Id) -> Part? {
+  claim (result is none) == (uses(:group(self), id) == 0)
+  claim if result is some(part) { part.id() == id and @has(part) }
+
+  @part_at(try @find(id))
+}
+
 pub fn Group.group(self, number: Int) -> Group? {
-  :group(group) = try @part_at(try @find(:group(number))) else return none
+  :group(group) = try @part(:group(number)) else return none
   group
+}
+
+// The group that has this part as one of its own.
+pub fn Group.parent(self, id: Id) -> Group? {
+  claim (result is none) == (id == :group(@number) or uses(:group(self), id) == 0)
+  claim if result is some(group) {
+    group.parts.any(part => part.id() == id) and @has(:group(group))
+  }
+
+  route = try @find(id)
+  if route.is_empty() { return none }
+  proof has_parent(self, route)
+  :group(group) = try @part_at(route[..route.size - 1]) else return none
+  group
+}
+
+proof fn has_parent(pack: Group, route: [Size]) {
+  require route.size > 0, pack.part_at(route) is not none
+
+  claim pack.part_at(route[..route.size - 1]) is some(:group(group))
+    and group.parts.get(route[route.size - 1]) == pack.part_at(route)
+
+  if route.size > 1 and pack.parts[route[0]] is :group(inner) {
+    has_parent(inner, route[1..])
+    prove route[..route.size - 1][1..] == route[1..][..route.size - 2]
+  }
 }
 
 // The route for a part that's to go into a group, before one of its parts or else at its end.
 pub fn Group.gap(self, number: Int, before: Id?) -> Route? {
+  claim (result is not none)
+    == (@group(number) is some(group)
+      and (before is none or group.parts.any(part => part.id() == before)))
+  claim if result is some(route) {
+    is_gap(self, route) and behind(self, route).first() == some(next_mark(number, before))
+  }
+
   route = try @find(:group(number))
   group = try @group(number)
+  prove every index in 0..=group.parts.size {
+    is_gap(self, route + [Size(index)])
+      and behind(self, route + [Size(index)]).first()
+        == some(next_mark(number, group.parts.get(index).map(part => part.id())))
+  } by {
+    marks.gap_inside(self, route, group, index)
+  }
+
   next = before else return route + [group.parts.size]
   route + [try group.parts.find_where(part => part.id() == next)]
 }
 
 // Takes out the part at the end of `route`, if there is one.
 pub fn Group.take_out(edit self, route: [Size]) -> Part? {
+  claim result == if route.is_empty() { none } else { (old self).part_at(route) }
+  claim if result is some(part) {
+    is_gap(self, route) and line(old self) == ahead(self, route) + marks(part) + behind(self, route)
+  } else {
+    self == old self
+  }
+
   claim @number == old @number
   claim every id: Id {
     spec taken = if result is some(part) { uses(part, id) } else { 0 }
@@ -123,6 +191,7 @@ pub fn Group.take_out(edit self, route: [Size]) -> Part? {
 
   [index, ..] = route else return none
   if index >= @parts.size { return none }
+  proof marks.parted_at_part(@parts, index)
   if route.size == 1 { return @parts.remove(index) }
   :group(group) = edit @parts[index] else return none
   group.take_out(route[1..])
@@ -131,6 +200,13 @@ pub fn Group.take_out(edit self, route: [Size]) -> Part? {
 // Puts `parts` in, so that `route` leads to the first of them. Returns false if there's no such
 // place.
 pub fn Group.put_in(edit self, route: [Size], parts: [Part]) -> Bool {
+  claim result == is_gap(old self, route)
+  claim if result {
+    line(self) == ahead(old self, route) + marks_in(parts) + behind(old self, route)
+  } else {
+    self == old self
+  }
+
   claim @number == old @number
   claim every id: Id {
     spec added = if result { uses_in(parts, id) } else { 0 }
@@ -151,6 +227,13 @@ pub fn Group.put_in(edit self, route: [Size], parts: [Part]) -> Bool {
 
 // Turns the group at the end of `route` from series to parallel, or back.
 pub fn Group.rewire(edit self, route: [Size]) {
+  claim if (old self).part_at(route) is some(:group(group)) {
+    spec (start, rest) = (Mark.start(:group(group.number)), behind(old self, route)[2..])
+    line(old self) == ahead(old self, route) + [start, :wired(group.number, group.wiring)] + rest
+      and line(self)
+        == ahead(old self, route) + [start, :wired(group.number, group.wiring.opposite())] + rest
+  }
+
   claim @number == old @number
   claim every id: Id { uses_in(@parts, id) == uses_in(old @parts, id) }
 
