@@ -1,7 +1,7 @@
 // The workbench: a tray of measured cells, and the pack that's built from them. Other files can
 // only change it through the functions here, so none of them can use a cell twice.
 import ./cell { Tray }
-import ./layout { Group, Id, Part, exchanged, uses, uses_in }
+import ./layout { Group, Id, Part, exchanged, holds, uses, uses_in }
 import ./marks {
   Mark, after_swap, ahead, behind, inserted, is_kept, line, marks, marks_in, next_mark, replaced,
 }
@@ -133,13 +133,46 @@ pub fn Bench.place(edit self, serial: Text, group: Int) -> ignorable Bool {
 pub fn Bench.move(edit self, id: Id, group: Int, before: Id?) -> ignorable Bool {
   claim has_same_cells(@pack, old @pack)
   claim result or identical(self, old self)
+  claim identical(@tray, old @tray)
+  claim result == ((old @pack).part(id) is some(part) and can_go(old @pack, part, group, before))
+  claim if result and (old @pack).part(id) is some(part) {
+    line(@pack)
+      == inserted(replaced(line(old @pack), marks(part), []), part, next_mark(group, before))
+  }
 
   var pack = @pack
-  part = pack.take_out(pack.find(id) else return false) else return false
+  from = pack.find(id) else return false
+  part = pack.take_out(from) else return false
+  proof marks.replaces_at_gap(@pack, pack, from, part, [])
+  proof {
+    if before is some(next) {
+      layout.only_holds_what_is_there(part, group, next)
+      layout.only_holds_what_is_there(:group(pack), group, next)
+      prove uses(part, part.id()) >= 1 and uses(:group(@pack), part.id()) <= 1
+      prove uses(:group(pack), part.id()) == 0
+      prove uses(:group(pack), :group(group)) + uses(part, :group(group))
+        == uses(:group(@pack), :group(group))
+      prove next == part.id()
+        or holds(:group(pack), group, next) + holds(part, group, next)
+          == holds(:group(@pack), group, next)
+    }
+  }
+
+  prove can_go(@pack, part, group, before)
+    == (uses(:group(pack), :group(group)) > 0
+      and if before is some(next) { holds(:group(pack), group, next) > 0 })
   route = pack.gap(group, before) else return false
+  proof marks.inserts_at_gap(pack, route, part)
   if not pack.put_in(route, [part]) { return false }
   @pack = pack
   true
+}
+
+// The group has to be in the pack and outside `part`, and `before` has to be another of its parts.
+pub spec fn can_go(pack: Group, part: Part, group: Int, before: Id?) -> Bool {
+  uses(:group(pack), :group(group)) > 0
+    and uses(part, :group(group)) == 0
+    and if before is some(next) { next != part.id() and holds(:group(pack), group, next) > 0 }
 }
 
 // Takes a part out of the pack, so that its cells are spares again.

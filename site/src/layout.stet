@@ -30,6 +30,15 @@ pub spec fn uses(part: Part, id: Id) -> Int {
 
 pub spec fn uses_in(parts: [Part], id: Id) -> Int { parts.sum(part => uses(part, id)) }
 
+// How many times, anywhere in `part`, the group with this number has `id` as one of its own parts.
+pub spec fn holds(part: Part, number: Int, id: Id) -> Int {
+  claim result >= 0
+
+  :group(group) = part else return 0
+  spec own = if group.number == number { group.parts.count(inner => inner.id() == id) } else { 0 }
+  own + group.parts.sum(inner => holds(inner, number, id))
+}
+
 pub spec fn has_same_groups(a: Group, b: Group) -> Bool {
   every number: Int {
     uses(:group(a), :group(number)) == uses(:group(b), :group(number))
@@ -153,9 +162,12 @@ proof fn has_parent(pack: Group, route: [Size]) {
 
 // The route for a part that's to go into a group, before one of its parts or else at its end.
 pub fn Group.gap(self, number: Int, before: Id?) -> Route? {
-  claim (result is not none)
-    == (@group(number) is some(group)
-      and (before is none or group.parts.any(part => part.id() == before)))
+  claim if uses(:group(self), :group(number)) <= 1 {
+    (result is not none)
+      == (uses(:group(self), :group(number)) == 1
+        and if before is some(next) { holds(:group(self), number, next) > 0 })
+  }
+
   claim if result is some(route) {
     is_gap(self, route) and behind(self, route).first() == some(next_mark(number, before))
   }
@@ -171,6 +183,7 @@ pub fn Group.gap(self, number: Int, before: Id?) -> Route? {
   }
 
   next = before else return route + [group.parts.size]
+  proof holds_own_parts(self, route, group, next)
   route + [try group.parts.find_where(part => part.id() == next)]
 }
 
@@ -181,6 +194,16 @@ pub fn Group.take_out(edit self, route: [Size]) -> Part? {
     is_gap(self, route) and line(old self) == ahead(self, route) + marks(part) + behind(self, route)
   } else {
     self == old self
+  }
+
+  claim if result is some(part) {
+    every number: Int {
+      every id: Id {
+        id == part.id()
+          or holds(:group(self), number, id) + holds(part, number, id)
+            == holds(:group(old self), number, id)
+      }
+    }
   }
 
   claim @number == old @number
@@ -358,5 +381,36 @@ pub proof fn positions_differ(group: Group, a: [Size], b: [Size]) {
       joined_parts_match(step_a, spelled(in_a, a[1..]), '-', step_b, spelled(in_b, b[1..]))
       if a[0] == b[0] { positions_differ(in_a, a[1..], b[1..]) }
     }
+  }
+}
+
+pub proof fn only_holds_what_is_there(part: Part, number: Int, id: Id) {
+  claim holds(part, number, id) == 0 or (uses(part, :group(number)) > 0 and uses(part, id) > 0)
+
+  if part is :group(group) {
+    prove every inner in group.parts {
+      holds(inner, number, id) == 0 or (uses(inner, :group(number)) > 0 and uses(inner, id) > 0)
+    } by {
+      only_holds_what_is_there(inner, number, id)
+    }
+  }
+}
+
+pub proof fn holds_own_parts(pack: Group, route: [Size], group: Group, id: Id) {
+  require pack.part_at(route) == some(:group(group))
+
+  claim uses(:group(pack), :group(group.number)) >= 1
+  claim if uses(:group(pack), :group(group.number)) == 1 {
+    holds(:group(pack), group.number, id) == group.parts.count(part => part.id() == id)
+  }
+
+  prove every inner in pack.parts {
+    holds(inner, group.number, id) == 0 or uses(inner, :group(group.number)) > 0
+  } by {
+    only_holds_what_is_there(inner, group.number, id)
+  }
+
+  if route.size > 0 and pack.parts[route[0]] is :group(inner) {
+    holds_own_parts(inner, route[1..], group, id)
   }
 }
