@@ -8,6 +8,11 @@ import ./wording
 // The row that holds the cells which aren't in the pack.
 pub const spares_row = "spares"
 
+// A row that's picked or dragged stands for the very part that it was drawn for.
+pub proof fn rows_name_their_parts(id: Id) {
+  claim id_of(row_of(id)) == some(id) and row_of(id) != spares_row
+}
+
 pub fn row_of(id: Id) -> Text {
   match id {
     :cell(serial) => "cell {serial}"
@@ -53,6 +58,8 @@ fn item(pack: Group, part: Part, route: [Size]) -> Item {
 
 // Returns false if the row can't go where it was dropped.
 pub fn drop(edit bench: Bench, move: Move) -> Bool {
+  claim result or identical(bench, old bench)
+
   id = id_of(move.id) else return false
   parent = move.parent else return false
   if parent == spares_row {
@@ -62,6 +69,10 @@ pub fn drop(edit bench: Bench, move: Move) -> Bool {
   }
 
   some(:group(group)) = id_of(parent) else return false
-  if id is :cell(serial) { bench.place(serial, group) }
-  bench.move(id, group, if move.before is some(row) { id_of(row) } else { none })
+  before = if move.before is some(row) { id_of(row) } else { none }
+  var changed = bench
+  if id is :cell(serial) { changed.place(serial, group) }
+  if not changed.move(id, group, before) { return false }
+  bench = changed
+  true
 }

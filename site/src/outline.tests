@@ -16,3 +16,9 @@ test "the pack and the spares stay where they are, and nothing goes beside them"
     and dropped(spares_row, "group 1", none) is none
   expect dropped("cell A", none, spares_row) is none
 }
+
+test "a spare that's dropped where it can't go stays a spare" {
+  var bench = bench_of(alike("ABCD"), "([AB]C)")
+  expect not drop(edit bench, Move { id: "cell D", parent: "group 2", before: "cell C" })
+  expect sketch(bench.pack) == "([AB]C)"
+}
