@@ -2,7 +2,7 @@
 // get one is to pass the check here.
 import ./bench { Bench }
 import ./cell { Cell, Tray }
-import ./layout { Group, Part }
+import ./layout { Group, Part, in_order }
 
 pub type Circuit { pub readonly bench: Bench }
   claim is_sound(:group(@bench.pack), @bench.tray)
@@ -83,8 +83,16 @@ pub fn Circuit.of(bench: Bench) -> Circuit? {
   if faults(bench.pack, bench.tray).is_empty() { Circuit { bench } } else { none }
 }
 
+pub spec fn are_its_cells(cells: [Cell], bench: Bench) -> Bool {
+  spec serials = in_order(:group(bench.pack))
+  cells.size == serials.size
+    and every index, serial in serials { bench.tray.get(serial) == cells[index] }
+}
+
 // The pack's cells, in the outline's order.
 pub fn Circuit.cells(self) -> List<Cell> {
+  claim are_its_cells(result, @bench)
+
   @bench.pack.serials().map(serial => @bench.tray[serial])
 }
 

@@ -30,22 +30,45 @@ pub spec fn is_conserved(flow: Flow, part: Part) -> Bool {
     and every index in 0..group.parts.size { is_conserved(flow.parts[index], group.parts[index]) }
 }
 
+// The ends of a flow, which are its cells', in the outline's order.
+pub spec fn cell_flows(flow: Flow) -> List<Flow> {
+  if flow.parts.is_empty() { [flow] } else { flow.parts.flat_map(part => cell_flows(part)) }
+}
+
 pub fn nanoamps(amps: F64) -> Int {
+  claim if 0.0 <= amps <= 10_000.0 { (F64(result) / 1e9 - amps).abs() <= 1e-9 }
+
   (amps * nanoamps_per_amp).round().to_int_clamped(-max_nanoamps, max_nanoamps)
 }
 
-pub fn Flow.amps(self) -> F64 { F64(@current) / nanoamps_per_amp }
+pub fn Flow.amps(self) -> F64 {
+  claim identical(result, F64(@current) / 1e9)
+
+  F64(@current) / nanoamps_per_amp
+}
 
 // The amps through each cell, in the outline's order.
 pub fn Flow.cell_amps(self) -> List<F64> {
+  claim identical(result, cell_flows(self).map(cell => cell.amps()))
+
   var amps = List<F64>()
   @add_cell_amps(edit amps)
   amps
 }
 
 fn Flow.add_cell_amps(self, edit amps: List<F64>) {
+  claim identical(amps, old amps + cell_flows(self).map(cell => cell.amps()))
+
   if @parts.is_empty() { amps.push(@amps()) }
-  for part in @parts { part.add_cell_amps(edit amps) }
+  spec before = amps
+  for index, part in @parts {
+    invariant identical(
+      amps,
+      before + @parts[..index].flat_map(done => cell_flows(done)).map(cell => cell.amps()),
+    )
+
+    part.add_cell_amps(edit amps)
+  }
 }
 
 // Draws `current` from the pack, whose cells are `sources` in the outline's order. Returns how it

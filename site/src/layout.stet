@@ -61,8 +61,17 @@ pub fn Part.id(self) -> Id {
   }
 }
 
+// The outline's order, which every list with an item for each cell follows.
+pub spec fn in_order(part: Part) -> List<Text> {
+  match part {
+    :cell(serial) => [serial]
+    :group(group) => group.parts.flat_map(inner => in_order(inner))
+  }
+}
+
 // The serial numbers in this group at any depth, in the outline's order.
 pub fn Group.serials(self) -> List<Text> {
+  claim result == in_order(:group(self))
   claim every serial: Text { result.count_of(serial) == uses_in(@parts, :cell(serial)) }
 
   var found = List<Text>()
