@@ -35,6 +35,13 @@ pub spec fn cell_flows(flow: Flow) -> List<Flow> {
   if flow.parts.is_empty() { [flow] } else { flow.parts.flat_map(part => cell_flows(part)) }
 }
 
+// The flow through the part at the end of `route`.
+pub spec fn Flow.at(self, route: [Size]) -> Flow? {
+  [index, ..] = route else return self
+  inner = @parts.get(index) else return none
+  inner.at(route[1..])
+}
+
 pub fn nanoamps(amps: F64) -> Int {
   claim if 0.0 <= amps <= 10_000.0 { (F64(result) / 1e9 - amps).abs() <= 1e-9 }
 

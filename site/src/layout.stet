@@ -423,3 +423,20 @@ pub proof fn holds_own_parts(pack: Group, route: [Size], group: Group, id: Id) {
     holds_own_parts(inner, route[1..], group, id)
   }
 }
+
+pub proof fn in_order_as_often_as_used(part: Part, serial: Text) {
+  claim in_order(part).count_of(serial) == uses(part, :cell(serial))
+
+  if part is :group(group) {
+    prove every inner in group.parts {
+      in_order(inner).count_of(serial) == uses(inner, :cell(serial))
+    } by {
+      in_order_as_often_as_used(inner, serial)
+    }
+
+    prove every count in 0..=group.parts.size {
+      group.parts[..count].flat_map(inner => in_order(inner)).count_of(serial)
+        == uses_in(group.parts[..count], :cell(serial))
+    }
+  }
+}

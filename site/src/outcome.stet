@@ -1,6 +1,7 @@
 // The figures that sum up a discharge.
 import ./cell { Cell }
 import ./discharge { Run }
+import ./layout { in_order }
 import ./placement { places }
 
 // A cell that ends within this much of the limit has reached it, as cells that are alike all do.
@@ -23,6 +24,8 @@ pub data Duty {
 pub data Outcome { hours: F64, delivered: F64, stranded: F64, usable: F64, duties: List<Duty> }
 
 pub fn Outcome.of(run: Run) -> Outcome {
+  claim result.duties.map(duty => duty.serial) == in_order(:group(run.circuit.bench.pack))
+
   pack = run.circuit.bench.pack
   var duties = List<Duty>(), stranded = 0.0, usable = 0.0
   for index, place in places(pack) {

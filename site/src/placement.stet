@@ -1,6 +1,6 @@
 // Where each cell goes.
 import ./bench { Bench }
-import ./layout { Group, Route, spelled, uses_in }
+import ./layout { Group, Route, in_order, spelled, uses_in }
 
 pub data Place { serial: Text, route: Route }
 
@@ -10,10 +10,19 @@ pub fn places(group: Group) -> List<Place> {
     result.count(place => place.serial == serial) == uses_in(group.parts, :cell(serial))
   }
 
+  claim result.map(place => place.serial) == in_order(:group(group))
   claim every place in result { group.part_at(place.route) == some(:cell(place.serial)) }
 
   var found = List<Place>()
   for index, part in group.parts {
+    invariant found.map(place => place.serial)
+      == group.parts[..index].flat_map(done => in_order(done))
+    invariant every serial: Text {
+      found.count(place => place.serial == serial) == uses_in(group.parts[..index], :cell(serial))
+    }
+
+    invariant every place in found { group.part_at(place.route) == some(:cell(place.serial)) }
+
     match part {
       :cell(serial) => found.push(Place { serial, route: [index] })
       :group(inner) => found.append(places(inner)

@@ -18,8 +18,9 @@ pub live frame: Frame? =
 
 // This is empty while the pack is refused.
 pub live readouts: Map<Id, Readout> = if @frame is some(frame)
+    and workspace.run is some(run)
     and workspace.outcome is some(outcome) {
-  readout.readouts(workspace.bench.pack, outcome, frame)
+  readout.readouts(run, outcome, frame)
 } else {
   Map()
 }
