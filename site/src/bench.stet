@@ -1,7 +1,7 @@
 // The workbench: a tray of measured cells, and the pack that's built from them. Other files can
 // only change it through the functions here, so none of them can use a cell twice.
 import ./cell { Tray }
-import ./layout { Group, Id, Part, exchanged, holds, uses, uses_in }
+import ./layout { Group, Id, Part, exchanged, holds, is_at, uses, uses_in }
 import ./marks {
   Mark, after_swap, ahead, behind, inserted, is_kept, line, marks, marks_in, next_mark, replaced,
 }
@@ -68,6 +68,12 @@ pub fn Bench.spares(self) -> List<Text> {
 
 // Where a cell is, as the page writes it.
 pub fn Bench.place_of(self, serial: Text) -> Text {
+  claim if uses_in(@pack.parts, :cell(serial)) == 0 {
+    result == "Spare"
+  } else {
+    is_at(@pack, serial, result)
+  }
+
   @pack.position(@pack.find(:cell(serial)) else return "Spare")
 }
 

@@ -370,6 +370,13 @@ pub spec fn spelled(group: Group, route: [Size]) -> [u8] {
   spelled_step(group.wiring, index)
 }
 
+// Whether `position` is that of the place where this cell is.
+pub spec fn is_at(pack: Group, serial: Text, position: Text) -> Bool {
+  any route: Route {
+    pack.part_at(route) == some(:cell(serial)) and position == spelled(pack, route)
+  }
+}
+
 spec fn spelled_step(wiring: Wiring, index: Size) -> [u8] {
   claim not result.has('-')
 

@@ -4,7 +4,7 @@ import fields
 import extra/text_order
 import ./bench { Bench }
 import ./circuit { Circuit }
-import ./layout { Route, spelled, uses_in }
+import ./layout { is_at, spelled, uses_in }
 import ./outcome { Outcome }
 import ./placement { places }
 
@@ -31,17 +31,12 @@ pub spec fn lists_the_pack(rows: [CellRow], bench: Bench) -> Bool {
   (every serial: Text {
     rows.count(row => row.serial == serial) == uses_in(bench.pack.parts, :cell(serial))
   })
-    and (every row in rows { is_in_position(row, bench) and is_as_measured(row, bench) })
+    and (every row in rows {
+      is_at(bench.pack, row.serial, row.position) and is_as_measured(row, bench)
+    })
     and every a in rows {
       every b in rows { a.serial == b.serial or a.position != b.position }
     }
-}
-
-spec fn is_in_position(row: CellRow, bench: Bench) -> Bool {
-  any route: Route {
-    bench.pack.part_at(route) == some(:cell(row.serial))
-      and row.position == spelled(bench.pack, route)
-  }
 }
 
 spec fn is_as_measured(row: CellRow, bench: Bench) -> Bool {

@@ -1,7 +1,7 @@
 // The figures that sum up a discharge.
 import ./cell { Cell }
 import ./discharge { Run }
-import ./layout { in_order }
+import ./layout { in_order, is_at }
 import ./placement { places }
 
 // A cell that ends within this much of the limit has reached it, as cells that are alike all do.
@@ -25,6 +25,7 @@ pub data Outcome { hours: F64, delivered: F64, stranded: F64, usable: F64, dutie
 
 pub fn Outcome.of(run: Run) -> Outcome {
   claim result.duties.map(duty => duty.serial) == in_order(:group(run.circuit.bench.pack))
+  claim every duty in result.duties { is_at(run.circuit.bench.pack, duty.serial, duty.position) }
 
   pack = run.circuit.bench.pack
   var duties = List<Duty>(), stranded = 0.0, usable = 0.0
