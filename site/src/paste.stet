@@ -26,7 +26,26 @@ data Problem { message: Text }
 data Sheet { columns: Map<Field, Column>, width: Size, defaults: Defaults }
 
 pub fn read_tray(text: Str, defaults: Defaults) -> Reading {
+  claim has_no_lookalikes(result.tray)
+
   read_rows(rows_of(text), defaults) catch problem { Reading { problems: [problem.message] } }
+}
+
+pub spec fn has_no_lookalikes(tray: Tray) -> Bool {
+  every a, _ in tray {
+    every b, _ in tray { a == b or serial_key(a) != serial_key(b) }
+  }
+}
+
+// "a17" and "A17" are surely one cell, which would otherwise get two places in the pack. So are two
+// that only differ in full-width letters, in characters that don't show or in the width of a space.
+fn serial_key(serial: Str) -> Text {
+  var shown = ""
+  for letter in unicode.nfkc(serial).chars {
+    if not unicode.is_default_ignorable(letter) { shown.push_char(letter) }
+  }
+
+  unicode.name_key(unicode.words(shown).join(" "))
 }
 
 // Writes a tray so that `read_tray` gives it back.
@@ -80,6 +99,10 @@ fn headed_columns(headings: [Text]) -> Map<Field, Column> {
 }
 
 fn read_cells(rows: [Row], sheet: Sheet) -> Reading {
+  // No line is dropped without a word, as it would be if a repeat overwrote the one before.
+  claim if succeeds { result.tray.size + result.problems.size == rows.size }
+  claim if succeeds { has_no_lookalikes(result.tray) }
+
   if rows.size > max_cells {
     fail Problem {
       message: "That's {rows.size.with_commas()} cells, and a tray holds up to {max_cells.with_commas()}.",
@@ -87,18 +110,22 @@ fn read_cells(rows: [Row], sheet: Sheet) -> Reading {
   }
 
   var reading = Reading {}, first_lines = Map<Text, Size>()
-  for row in rows {
+  for index, row in rows {
+    invariant reading.tray.size + reading.problems.size == index
+    invariant every serial, _ in reading.tray { first_lines.has(serial_key(serial)) }
+    invariant has_no_lookalikes(reading.tray)
+
     (serial, cell) = sheet.read(row) catch problem {
       reading.problems.push("Line {row.line}: {problem.message}")
       continue
     }
 
-    // "a17" and "A17" are surely one cell, which would otherwise get two places in the pack.
-    first_line = first_lines.get_or_insert(unicode.name_key(serial), row.line)
-    if first_line == row.line {
-      reading.tray[serial] = cell
-    } else {
+    key = serial_key(serial)
+    if first_lines.get(key) is some(first_line) {
       reading.problems.push("Line {row.line}: {serial} is already on line {first_line}.")
+    } else {
+      first_lines[key] = row.line
+      reading.tray[serial] = cell
     }
   }
 

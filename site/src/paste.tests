@@ -49,6 +49,25 @@ test "each bad line is reported by its number" {
   ]
 }
 
+test "a serial number that reads the same as an earlier one is refused" {
+  again = each(
+    "셀 A17",
+    "셀 a17",
+    "셀 Ａ１７",
+    "셀  A17",
+    "셀\u{a0}A17",
+    "셀 A\u{200b}17",
+    "\u{1109}\u{1166}\u{11af} A17",
+  )
+  expect read("셀 A17\t3000\t30\n{again}\t2900\t31").problems
+    == ["Line 2: {again} is already on line 1."]
+}
+
+test "serial numbers that can be told apart are all kept" {
+  serials = ["A17", "A-17", "A 17", "A017", "A71", "Á17", "셀17", "설17"]
+  expect read(serials.map(serial => "{serial}\t3000\t30").join("\n")).tray.size == serials.size
+}
+
 test "headings that are missing or ambiguous aren't guessed at" {
   expect read("Serial,Capacity\nA,3000").problems[0].ends_with("none of them is the resistance.")
   expect read("Serial,Capacity,ACIR,DCIR\nA,3000,18,30").problems
