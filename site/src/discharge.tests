@@ -1,5 +1,6 @@
 import ./cell { MicroampHours, Microohms, Tray }
-import ./helpers { circuit_of, is_near, tray_of }
+import ./helpers { any_circuit, circuit_of, is_near, tray_of }
+import ./layout { Part }
 
 test "in series, the smallest cell ends the run, and a limit ends it sooner" {
   tray = tray_of([("A", 3000, 30, 3600), ("B", 2400, 20, 3600), ("C", 3200, 90, 3200)])
@@ -83,5 +84,45 @@ test "any cells give a run that ends at the limit, and that accounts for their c
     }
 
     expect is_near(1.0 - given / cell.amp_hours(), run.end().levels[index], 1e-6)
+  }
+}
+
+// Works out a part's volts and amps from its cells' own figures alone, and expects Kirchhoff's laws
+// to hold on the way. On the straight curve, a 3.6 V cell rests at 3 V + 1.2 V × its level.
+fn terminals(part: Part, tray: Tray, frame: Frame, edit next: Size) -> (F64, F64) {
+  :group(group) = part else {
+    (level, amps) = (frame.levels[next], frame.amps[next])
+    ohms = F64(tray["K{next}"].resistance) / 1e6
+    next += 1
+    return (3.0 + 1.2 * level - amps * ohms, amps)
+  }
+
+  var (volts, amps) = terminals(group.parts[0], tray, frame, edit next)
+  for inner in group.parts[1..] {
+    (own_volts, own_amps) = terminals(inner, tray, frame, edit next)
+    if group.wiring == :series {
+      expect is_near(own_amps, amps, 1e-9)
+      volts += own_volts
+    } else {
+      expect is_near(own_volts, volts, 1e-6)
+      amps += own_amps
+    }
+  }
+
+  (volts, amps)
+}
+
+// The proofs show that currents add up, and this shows that the shares are right. The last step is
+// left out, since it's cut short of the levels that its currents were worked out for.
+test "however a pack is nested, its parallel branches stay at one voltage" (
+  seed: u32,
+  limit: Percent,
+) {
+  circuit = any_circuit(seed)
+  run = Run.of(circuit, Conditions { load: 7.5, limit, curve: :straight })
+  for frame in run.frames[..run.frames.size - 1] {
+    var next: Size = 0
+    (volts, amps) = terminals(:group(circuit.bench.pack), circuit.bench.tray, frame, edit next)
+    expect is_near(amps, 7.5, 1e-9) and is_near(volts, run.volts_at(frame), 1e-6)
   }
 }

@@ -1,4 +1,5 @@
 // Short ways to write a tray and a pack in a test.
+import random
 import ./bench { Bench }
 import ./cell { Cell, Tray }
 import ./circuit { Circuit }
@@ -66,4 +67,36 @@ pub fn circuit_of(tray: Tray, sketch: Str) -> Circuit {
 
 pub fn is_near(actual: F64, expected: F64, tolerance: F64) -> Bool {
   (actual - expected).abs() <= tolerance
+}
+
+// A pack of uneven 3.6 V cells, nested up to four deep, whose parallel branches all match.
+pub fn any_circuit(seed: Int) -> Circuit {
+  var builder = Builder { rng: random.new(seed) }
+  pack = builder.group(1 + builder.rng.below(3), 4)
+  Circuit.of(Bench.of(builder.tray, pack) else panic("a part is repeated")) else panic("it's refused")
+}
+
+type Builder { rng: random.Rng, tray: Tray = Tray(), groups: Int = 0 }
+
+// Every way through the group passes `length` cells.
+fn Builder.group(edit self, length: Int, depth: Int) -> Group {
+  @groups += 1
+  is_parallel = depth > 1 and @rng.below(2) == 0
+  var group = Group { number: @groups, wiring: if is_parallel { :parallel } else { :series } }
+  var left = if is_parallel { length * (2 + @rng.below(3)) } else { length }
+  while left > 0 {
+    own = if is_parallel { length } else if depth == 1 { 1 } else { 1 + @rng.below(left) }
+    is_cell = own == 1 and (depth == 1 or @rng.below(2) == 0)
+    group.parts.push(if is_cell { @cell() } else { :group(@group(own, depth - 1)) })
+    left -= own
+  }
+
+  group
+}
+
+fn Builder.cell(edit self) -> Part {
+  serial = "K{@tray.size}"
+  (capacity, resistance) = (1_000_000 + @rng.below(4_000_000), 10_000 + @rng.below(90_000))
+  @tray[serial] = Cell { capacity, resistance, nominal: 3600 }
+  :cell(serial)
 }

@@ -1,4 +1,4 @@
-import ./helpers { alike, bench_of }
+import ./helpers { alike, any_circuit, bench_of }
 
 test "a project reads back, unless its text has been changed to repeat a cell or a group" {
   project = Project {
@@ -23,4 +23,9 @@ test "a project that the first version saved still opens" {
     bench: bench_of(alike("ABCD"), "([AB]C)"),
     conditions: Conditions { load: 2.5, limit: 10, curve: :flat },
   }
+}
+
+test "any project reads back" (seed: u32, conditions: Conditions) {
+  project = Project { bench: any_circuit(seed).bench, conditions }
+  expect json.try_decode<Project>(json.encode(project)) == project
 }

@@ -33,3 +33,13 @@ pub fn rebuild(rows: [Row]) -> Group? {
   [:group(pack)] = parts else return none
   pack
 }
+
+test "any outline is rebuilt as it was" (group: Group) { expect rebuild(flatten(group)) == group }
+
+test "rows that aren't one whole group are refused" {
+  pair = Row.group(1, :series, 2)
+  expect rebuild([]) is none and rebuild([:cell("A")]) is none
+  expect rebuild([:cell("A"), pair]) is none
+  expect rebuild([:cell("A"), :cell("B"), :cell("C"), pair]) is none
+  expect rebuild([:cell("A"), :cell("B"), pair, :cell("C")]) is none
+}
