@@ -126,3 +126,18 @@ test "however a pack is nested, its parallel branches stay at one voltage" (
     expect is_near(amps, 7.5, 1e-9) and is_near(volts, run.volts_at(frame), 1e-6)
   }
 }
+
+// X is two of B in one can. So this is the pair above, with every voltage and resistance doubled.
+test "a cell of twice the voltage shares with a string just as two cells would" {
+  tray = tray_of([
+    ("A", 2000, 20, 3200), ("B", 3000, 80, 3200), ("C", 2000, 20, 3200), ("X", 3000, 160, 6400),
+  ])
+  conditions = Conditions { load: 5.0, curve: each(Curve.sloped, :flat, :straight) }
+  pair = Run.of(circuit_of(tray, "[AB]"), conditions)
+  doubled = Run.of(circuit_of(tray, "[(AC)X]"), conditions)
+  expect doubled.frames.size == pair.frames.size
+  for at, frame in doubled.frames {
+    expect is_near(frame.amps[2], pair.frames[at].amps[1], 1e-6)
+    expect is_near(doubled.volts_at(frame), 2.0 * pair.volts_at(pair.frames[at]), 1e-6)
+  }
+}

@@ -69,11 +69,28 @@ pub fn is_near(actual: F64, expected: F64, tolerance: F64) -> Bool {
   (actual - expected).abs() <= tolerance
 }
 
+// Cells in series. K0 has 2,000 mAh, and each of the rest has 10 more than the one before.
+pub fn long_string(size: Size) -> Circuit {
+  var tray = Tray(), pack = Group { number: 1, wiring: :series }
+  for index in 0..size {
+    tray["K{index}"] = Cell {
+      capacity: 2_000_000 + index * 10_000,
+      resistance: 30_000,
+      nominal: 3600,
+    }
+
+    pack.parts.push(:cell("K{index}"))
+  }
+
+  Circuit.of(Bench.of(tray, pack) else panic("a cell is repeated")) else panic("it's refused")
+}
+
 // A pack of uneven 3.6 V cells, nested up to four deep, whose parallel branches all match.
 pub fn any_circuit(seed: Int) -> Circuit {
   var builder = Builder { rng: random.new(seed) }
   pack = builder.group(1 + builder.rng.below(3), 4)
-  Circuit.of(Bench.of(builder.tray, pack) else panic("a part is repeated")) else panic("it's refused")
+  Circuit.of(Bench.of(builder.tray, pack) else panic("a part is repeated"))
+    else panic("it's refused")
 }
 
 type Builder { rng: random.Rng, tray: Tray = Tray(), groups: Int = 0 }

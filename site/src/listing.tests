@@ -1,6 +1,7 @@
 import ./arrange { Level, arranged }
 import ./cell { Cell, Tray }
-import ./helpers { alike }
+import ./discharge { Conditions, Run }
+import ./helpers { alike, is_near, long_string }
 
 fn circuit_for(tray: Tray, levels: [Level]) -> Circuit {
   Circuit.of(arranged(tray, levels) else panic("too few cells")) else panic("the pack is refused")
@@ -41,4 +42,15 @@ test "a serial number that a spreadsheet would split, shorten or run is written 
   tray[serial] = alike("A")["A"]
   file = placement_file(circuit_for(tray, [Level { count: 1, wiring: :series }]))
   expect csv.rows(file, ',')[1] == [shown, "S1", "3000", "30", "3.6"]
+}
+
+test "every row of a long table has its own cell's figures" {
+  circuit = long_string(200)
+  rows = cell_rows(circuit.bench, Outcome.of(Run.of(circuit, Conditions { load: 2.0 })))
+  expect rows.size == 200
+  for index, row in rows {
+    expect row.serial == "K{index}" and row.position == "S{index + 1}"
+    expect row.is_first == (index == 0) and row.peak_amps == 2.0
+    expect row.stranded is some(left) and is_near(left, F64(index) / 100.0, 1e-9)
+  }
 }

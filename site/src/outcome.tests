@@ -23,6 +23,7 @@ test "charge below the limit isn't counted as stranded" {
   tray = tray_of([("A", 2000, 20, 3600), ("B", 3000, 20, 3600)])
   outcome = Outcome.of(Run.of(circuit_of(tray, "(AB)"), Conditions { load: 1.0, limit: 20 }))
   expect is_near(outcome.stranded, 0.8, 1e-9) and is_near(outcome.usable, 4.0, 1e-9)
+  expect outcome.duties.all(duty => is_near(duty.mean_amps, 1.0, 1e-9))
 }
 
 test "cells that are alike reach the limit together, and strand nothing" {
@@ -33,4 +34,12 @@ test "cells that are alike reach the limit together, and strand nothing" {
 
 test "a load that the cells couldn't really carry is pointed out" {
   expect uneven(Conditions { load: 100.0 }).sagging() is not none
+}
+
+// An empty cell rests at 3 V, so A is down to 2.4 V at 20 A, and B at 15 A.
+test "the warning begins at two thirds of the nominal voltage, and names the lowest cell" {
+  (load, named) = each((14.9, ""), (15.1, "B"), (25.0, "B"))
+  circuit = circuit_of(tray_of([("A", 3000, 30, 3600), ("B", 3000, 40, 3600)]), "(AB)")
+  outcome = Outcome.of(Run.of(circuit, Conditions { load, curve: :straight }))
+  expect (outcome.sagging()?.serial else "") == named
 }

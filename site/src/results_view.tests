@@ -1,6 +1,6 @@
 import test_tabs { BrowserTab, css, wait }
 import ./discharge { Conditions }
-import ./helpers { tray_of }
+import ./helpers { alike, tray_of }
 import ./page_helpers { open_uneven, open_with }
 
 with test_tabs
@@ -57,6 +57,12 @@ test "a long list is downloaded and printed whole, without the controls" {
   expect not tab.is_visible("Print") and not tab.is_visible("Arrange")
   tab.set_printing(false)
   expect tab.is_visible("Print") and tab.is_visible("Arrange")
+}
+
+test "the placement list names every cell that isn't used" {
+  tab = open_with(alike("ABCDEF"), "(BE)", Conditions { load: 3.0 })
+  tab.click("Placement list")
+  expect tab.texts(css(".left-over")) == ["Not used: A, C, D, F"]
 }
 
 test "a refused pack has no placement list" {

@@ -1,4 +1,5 @@
 import test_tabs { css, open_tab }
+import ./cell { Cell }
 import ./helpers { alike, tray_of }
 import ./page_helpers { enter, open_uneven, open_with, verdict }
 
@@ -57,6 +58,15 @@ test "a mismatch is refused by name, and gets no figures" {
     "S2 is empty. Put a cell in it, or remove it.",
   ]
   expect tab.count(css(".figures")) == 0
+}
+
+test "a long refusal counts what it leaves out, and no group around a fault is given a voltage" {
+  var tray = alike("ABCDE")
+  tray["L"] = Cell { ..tray["A"], nominal: 3200 }
+  tab = open_with(tray, "([ABCDEL][][][][][])", Conditions { load: 3.0 })
+  expect verdict(tab)[1] == "S1 has 3.6 V (A, B and 3 more) in parallel with 3.2 V (L)."
+  expect verdict(tab)[4..6] == ["S4 is empty. Put a cell in it, or remove it.", "And 2 more."]
+  expect tab.texts(css(".group .name"))[0] == "Pack refused"
 }
 
 // An empty 3.6 V cell is at 2.81 V on the flat curve and 3.00 V on the others, less 3 A × 30 mΩ.

@@ -1,7 +1,8 @@
+import ./bench { Bench }
 import ./cell { Cell, Tray }
 import ./curve { Curve }
 import ./discharge { Conditions }
-import ./helpers { alike, circuit_of, is_near, tray_of }
+import ./helpers { alike, circuit_of, is_near, long_string, tray_of }
 
 const gentle = Conditions { load: 0.5 }
 
@@ -38,6 +39,7 @@ test "weak cells are gathered into one string, since a string is as weak as its 
 test "a spare is only brought in if that's allowed, and never one of another voltage" {
   tray = tray_of([
     ("A", 2000, 30, 3600), ("B", 3000, 30, 3600), ("C", 2900, 30, 3600), ("L", 5000, 30, 3200),
+    ("H", 5000, 30, 3700),
   ])
   expect propose(circuit_of(tray, "(AB)"), gentle, false) == []
   expect propose(circuit_of(tray, "(AB)"), gentle, true).map(swap => (swap.a, swap.b))
@@ -46,6 +48,21 @@ test "a spare is only brought in if that's allowed, and never one of another vol
 
 test "nothing is proposed for a pack that's already even" {
   expect propose(circuit_of(alike("ABCDE"), "([AB][CD])"), gentle, true) == []
+}
+
+test "a swap is only proposed if it adds 0.2%" {
+  expect propose(circuit_of(sized([2000, 3000, 2003]), "(AB)"), gentle, true) == []
+  expect propose(circuit_of(sized([2000, 3000, 2005]), "(AB)"), gentle, true).size == 1
+}
+
+test "no more than twelve swaps are proposed, and the weakest cells go first" {
+  string = long_string(20).bench
+  var tray = copy string.tray
+  for index in 0..20 { tray["N{index}"] = alike("A")["A"] }
+  circuit = Circuit.of(Bench.of(tray, string.pack) else panic("a cell is repeated"))
+    else panic("it's refused")
+  expect propose(circuit, gentle, true).map(swap => "{swap.a} {swap.a_place} {swap.b_place}")
+    == List.filled_by(12, index => "K{index} S{index + 1} Spare")
 }
 
 test "making the swaps gives the runtimes that were promised, and a longer one in the end" (
@@ -68,6 +85,7 @@ test "making the swaps gives the runtimes that were promised, and a longer one i
   var bench = copy circuit.bench, hours = Run.of(circuit, conditions).end().hours
   for swap in swaps {
     expect swap.hours >= hours * 0.9999
+    expect (swap.a_place, swap.b_place) == (bench.place_of(swap.a), bench.place_of(swap.b))
     hours = swap.hours
     bench.swap(swap.a, swap.b)
     expect Run.of(Circuit.of(bench) else panic("a swap was refused"), conditions).end().hours

@@ -52,3 +52,12 @@ test "a proposal goes as soon as what it was for has changed" {
   wait(1s)
   expect tab.is_visible("No swap to propose")
 }
+
+test "a corrected measurement brings a new proposal, though the outline is the same" {
+  tab = weak_string()
+  tab.click("Edit the tray")
+  tab.type(css("textarea"), tab.value(css("textarea")).replace("3100", "1000"))
+  tab.click("Use these cells")
+  wait(1s)
+  expect tab.texts(css(".swaps li")) == ["A S1 with D Spare +30 min 00 s"]
+}
