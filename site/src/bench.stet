@@ -153,14 +153,7 @@ pub fn Bench.move(edit self, id: Id, group: Int, before: Id?) -> ignorable Bool 
   proof {
     if before is some(next) {
       layout.only_holds_what_is_there(part, group, next)
-      layout.only_holds_what_is_there(:group(pack), group, next)
       prove uses(part, part.id()) >= 1 and uses(:group(@pack), part.id()) <= 1
-      prove uses(:group(pack), part.id()) == 0
-      prove uses(:group(pack), :group(group)) + uses(part, :group(group))
-        == uses(:group(@pack), :group(group))
-      prove next == part.id()
-        or holds(:group(pack), group, next) + holds(part, group, next)
-          == holds(:group(@pack), group, next)
     }
   }
 

@@ -159,7 +159,6 @@ fn branch_currents(whole: Equivalent, current: Int) -> List<Int> {
   shared_volts = whole.source.volts - F64(current) / nanoamps_per_amp * whole.source.ohms
   var currents = List<Int>(), exact_total = 0.0, given = 0
   for index, branch in whole.parts {
-    invariant currents.sum() == given
     invariant if index > 0 and index == whole.parts.size { given == current }
 
     exact_total += (branch.source.volts - shared_volts) / branch.source.ohms

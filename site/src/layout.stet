@@ -163,10 +163,7 @@ proof fn has_parent(pack: Group, route: [Size]) {
   claim pack.part_at(route[..route.size - 1]) is some(:group(group))
     and group.parts.get(route[route.size - 1]) == pack.part_at(route)
 
-  if route.size > 1 and pack.parts[route[0]] is :group(inner) {
-    has_parent(inner, route[1..])
-    prove route[..route.size - 1][1..] == route[1..][..route.size - 2]
-  }
+  if route.size > 1 and pack.parts[route[0]] is :group(inner) { has_parent(inner, route[1..]) }
 }
 
 // The route for a part that's to go into a group, before one of its parts or else at its end.
@@ -390,12 +387,10 @@ pub proof fn positions_differ(group: Group, a: [Size], b: [Size]) {
   claim spelled(group, a) != spelled(group, b)
 
   if a.size > 0 and b.size > 0 {
-    distinct_ints_print_differently(a[0] + 1, b[0] + 1)
-    spec (step_a, step_b) = (spelled_step(group.wiring, a[0]), spelled_step(group.wiring, b[0]))
-    prove (step_a == step_b) == (a[0] == b[0])
-    if group.parts[a[0]] is :group(in_a) and group.parts[b[0]] is :group(in_b) {
-      joined_parts_match(step_a, spelled(in_a, a[1..]), '-', step_b, spelled(in_b, b[1..]))
-      if a[0] == b[0] { positions_differ(in_a, a[1..], b[1..]) }
+    // No step has a dash in it, so positions that are the same begin with the same step.
+    prove (spelled_step(group.wiring, a[0]) == spelled_step(group.wiring, b[0])) == (a[0] == b[0])
+    if a[0] == b[0] and group.parts[a[0]] is :group(inner) {
+      positions_differ(inner, a[1..], b[1..])
     }
   }
 }

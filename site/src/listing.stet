@@ -105,7 +105,7 @@ fn as_sheet(lines: [List<Text>]) -> Text {
 
   var writer = csv.Writer.for_people(',', [:words])
   for index, line in lines {
-    invariant writer.escapes_formulas() and writer.separator_byte() == ','
+    // What's been written so far reads back as the lines that are done.
     invariant csv.is_written_table(writer.pending_text(), lines[..index], ',', true)
 
     spec before = writer.pending_text()

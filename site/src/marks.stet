@@ -94,18 +94,7 @@ pub proof fn parted_at_gap(group: Group, route: [Size]) {
   claim line(group) == ahead(group, route) + behind(group, route)
 
   spec index = route[0]
-  if route.size > 1 and group.parts[index] is :group(inner) {
-    parted_at_gap(inner, route[1..])
-    parted_at_part(group.parts, index)
-  } else {
-    parted(group.parts, index)
-  }
-}
-
-pub proof fn parted(parts: [Part], index: Int) {
-  require 0 <= index <= parts.size
-
-  claim marks_in(parts) == marks_in(parts[..index]) + marks_in(parts[index..])
+  if route.size > 1 and group.parts[index] is :group(inner) { parted_at_gap(inner, route[1..]) }
 }
 
 pub proof fn parted_at_part(parts: [Part], index: Int) {
@@ -151,7 +140,6 @@ pub proof fn replaces_in_place(
 
   marked_as_often_as_used(:group(pack), run[0])
   prove not before.has(run[0])
-  prove line(pack).find(run[0]) == some(before.size)
 }
 
 // A gap in an inner group is one in the pack too, and has the same mark just behind it.
@@ -164,7 +152,6 @@ pub proof fn gap_inside(pack: Group, route: [Size], group: Group, index: Size) {
 
   if route.size > 0 and pack.parts[route[0]] is :group(inner) {
     gap_inside(inner, route[1..], group, index)
-    prove (route + [index])[1..] == route[1..] + [index]
   }
 }
 
@@ -178,7 +165,6 @@ pub proof fn inserts_at_gap(pack: Group, route: [Size], part: Part) {
 
   parted_at_gap(pack, route)
   if behind(pack, route).first() is some(next) {
-    prove behind(pack, route) == [next] + behind(pack, route)[1..]
     replaces_in_place(
       pack,
       ahead(pack, route),

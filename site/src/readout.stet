@@ -161,7 +161,5 @@ proof fn as_many_flows_as_cells(group: Group, tray: Tray, flow: Flow, count: Int
     if group.parts[count - 1] is :group(inner) {
       as_many_flows_as_cells(inner, tray, flow.parts[count - 1], inner.parts.size)
     }
-
-    prove cell_flows(flow.parts[count - 1]).size == in_order(group.parts[count - 1]).size
   }
 }
