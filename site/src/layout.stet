@@ -1,8 +1,10 @@
 // The pack's outline: groups inside groups, with serial numbers at the ends. Each change here says
-// what it does to the number of times that a part is used, which is what bench.stet relies on.
+// what it does to the pack's line (marks.stet), and to the number of times that a part is used.
 import ./marks {
   Mark, after_swap, ahead, behind, is_gap, is_kept, line, marks, marks_in, next_mark,
 }
+
+part proofs/layout
 
 pub type Wiring = series | parallel
 
@@ -155,15 +157,6 @@ pub fn Group.parent(self, id: Id) -> Group? {
   proof has_parent(self, route)
   :group(group) = try @part_at(route[..route.size - 1]) else return none
   group
-}
-
-proof fn has_parent(pack: Group, route: [Size]) {
-  require route.size > 0, pack.part_at(route) is not none
-
-  claim pack.part_at(route[..route.size - 1]) is some(:group(group))
-    and group.parts.get(route[route.size - 1]) == pack.part_at(route)
-
-  if route.size > 1 and pack.parts[route[0]] is :group(inner) { has_parent(inner, route[1..]) }
 }
 
 // The route for a part that's to go into a group, before one of its parts or else at its end.
@@ -391,54 +384,6 @@ pub proof fn positions_differ(group: Group, a: [Size], b: [Size]) {
     prove (spelled_step(group.wiring, a[0]) == spelled_step(group.wiring, b[0])) == (a[0] == b[0])
     if a[0] == b[0] and group.parts[a[0]] is :group(inner) {
       positions_differ(inner, a[1..], b[1..])
-    }
-  }
-}
-
-pub proof fn only_holds_what_is_there(part: Part, number: Int, id: Id) {
-  claim holds(part, number, id) == 0 or (uses(part, :group(number)) > 0 and uses(part, id) > 0)
-
-  if part is :group(group) {
-    prove every inner in group.parts {
-      holds(inner, number, id) == 0 or (uses(inner, :group(number)) > 0 and uses(inner, id) > 0)
-    } by {
-      only_holds_what_is_there(inner, number, id)
-    }
-  }
-}
-
-pub proof fn holds_own_parts(pack: Group, route: [Size], group: Group, id: Id) {
-  require pack.part_at(route) == some(:group(group))
-
-  claim uses(:group(pack), :group(group.number)) >= 1
-  claim if uses(:group(pack), :group(group.number)) == 1 {
-    holds(:group(pack), group.number, id) == group.parts.count(part => part.id() == id)
-  }
-
-  prove every inner in pack.parts {
-    holds(inner, group.number, id) == 0 or uses(inner, :group(group.number)) > 0
-  } by {
-    only_holds_what_is_there(inner, group.number, id)
-  }
-
-  if route.size > 0 and pack.parts[route[0]] is :group(inner) {
-    holds_own_parts(inner, route[1..], group, id)
-  }
-}
-
-pub proof fn in_order_as_often_as_used(part: Part, serial: Text) {
-  claim in_order(part).count_of(serial) == uses(part, :cell(serial))
-
-  if part is :group(group) {
-    prove every inner in group.parts {
-      in_order(inner).count_of(serial) == uses(inner, :cell(serial))
-    } by {
-      in_order_as_often_as_used(inner, serial)
-    }
-
-    prove every count in 0..=group.parts.size {
-      group.parts[..count].flat_map(inner => in_order(inner)).count_of(serial)
-        == uses_in(group.parts[..count], :cell(serial))
     }
   }
 }
