@@ -20,18 +20,42 @@ Undo takes back any change to the tray, the pack, the load, the limit or the cur
 
 ## The rules, and what's proved
 
-**Each physical cell is used at most once.** It's proved that no pack has a serial number twice, or one that isn't in its tray, after any edit or swap, or when it's loaded (`bench.stet`). Moving, nesting, ungrouping and rewiring are proved to keep the very same cells. The list of places is proved to have each of the pack's cells once, with the route that leads to it (`placement.stet`). Writing those places out and sorting them is only tested. So is refusing a paste that repeats a serial number, even in different capitals.
+### Each physical cell is used at most once
 
-**Branch currents add up to their group's current.** It's proved that at every moment of a run, and at every depth, parallel branches add up to their group's current to the nanoamp, each part in series carries its group's current, and the pack carries the load (`flow.stet`, `discharge.stet`). The last branch is given what's left, so the proof doesn't show that the shares are right. That's tested, by checking that all the branches are at one voltage. The page rounds each figure by itself, so their last digits may not add up.
+It's proved that:
 
-**Parallel branches with different nominal voltages are refused before any discharge is calculated.** It's proved that a run only exists for a pack with no such branches and no empty group, at any depth, and that every other pack passes the check (`circuit.stet`). Voltages add up in series, and are compared to the millivolt, so 3.6 V beside 3.7 V is refused. A refused pack can still be edited, but has no figures, swaps or placement list.
+- No pack has a serial number twice, or one that isn't in its tray, after any edit or swap, or when it's loaded. Nor do two groups get mixed up by sharing a number (`bench.stet`).
+- Placing, removing, moving, nesting, ungrouping, rewiring, adding a group, swapping and taking a new tray each make the change that was asked for, and leave every other part where it was. A tray that keeps none of the pack's cells clears its groups too. An edit is only refused if its part isn't there or can't go there, or if it would remove or nest the pack itself, and then nothing changes (`bench.stet`, `marks.stet`).
+- No two parts of a pack have the same position, such as S2-P3 (`layout.stet`).
+- The placement list has each of the pack's cells once, with its own position and measurements. The downloaded file has a line for each row of that list, with that row's serial number and position (`listing.stet`).
+- Once a paste is split into lines, each cell's line either joins the tray or is reported, and no two serial numbers in that tray count as the same (`paste.stet`).
 
-The rest is only tested:
+It's only tested which serial numbers count as the same. So are the list's order, the numbers in the file, the shape that Arrange builds, which edit a button or a drag asks for, and that a saved pack comes back as it was.
+
+### Branch currents add up to their group's current
+
+It's proved that:
+
+- At every moment of a run, and at every depth, parallel branches add up to their group's current to the nanoamp, each part in series carries its group's current, and the pack carries the load (`flow.stet`, `discharge.stet`).
+- Each cell's amps are its share of those very currents. Every cell starts full, loses those amps × the time at each step, and is never taken below its limit (`discharge.stet`).
+- The current that's handed to the outline and the diagram for a cell or a group is that part's own (`readout.stet`).
+
+The last branch is given what's left, so the proofs don't show that the shares are right. That's tested, by checking that parallel branches stay at one voltage in generated packs, nested up to four deep. The length of a step, the figures in the tables and charts, and that the page passes in the frames of the run on show are only tested too. The page rounds each figure by itself, so their last digits may not add up.
+
+### Parallel branches with different nominal voltages are refused before any discharge is calculated
+
+It's proved that a run only exists for a pack with no such branches and no empty group, at any depth, and that every other pack passes the check (`circuit.stet`). Which groups a refusal names, and its words, are only tested.
+
+Voltages add up in series, and are compared to the millivolt, so 3.6 V beside 3.7 V is refused. A refused pack can still be edited, but has no figures, swaps or placement list.
+
+### The rest
+
+The proofs are about calls that return, so they don't rule out a panic or a run that never ends. Indexes, overflow and the ranges of measurements are checked at run time wherever they aren't proved. These are only tested:
 
 - The model's numbers, against an exact answer for two cells in parallel, a separate slow model of two strings, and a count of the charge for generated cells. It hasn't been compared with a real pack.
-- That a run comes to an end, and takes no cell below its limit.
+- That a run comes to an end, just as a cell reaches its limit.
 - That making the proposed swaps gives the runtime that was promised. The search checks each swap with a full run, and doesn't promise the best arrangement.
-- Reading pasted text, and all that the page draws. Page tests read back the figures, tables and charts for packs that were worked out by hand.
+- Reading the numbers in pasted text, and all that the page draws. Page tests read back the figures, tables and charts for packs that were worked out by hand.
 
 ## What the brief left open
 
@@ -40,6 +64,7 @@ The rest is only tested:
 - **Stranded charge** is what the cells still have above the limit, added up over all of them. So in a series pack it can be more than the Ah delivered.
 - **Swaps aim for runtime,** and are only between cells of one nominal voltage. Up to 12 are proposed at a time, if together they add 0.2%.
 - **A tray holds up to 1,000 cells.** At that size a change takes about a second to draw, and playback is jerky.
+- **Two serial numbers are one cell** if they only differ in capitals, full-width letters, characters that don't show or the width of a space. A paste that has both is refused.
 - **A paste replaces the tray,** and a cell that's still listed keeps its place. A column headed "Voltage" is taken as the nominal one if none is headed "Nominal", and one headed "OCV" is never read. A decimal comma is refused.
 
 ## The code
@@ -49,6 +74,7 @@ It's all in site/src, with each file's tests and styles beside it.
 | | |
 |-|-|
 | The pack and its rules | `cell`, `layout`, `bench`, `circuit`, `placement`, `arrange` |
+| What an edit does, for its claims | `marks`, with the lemmas in `proofs/` |
 | The model and the search | `curve`, `flow`, `discharge`, `outcome`, `estimate`, `swaps` |
 | Reading and saving | `paste`, `columns`, `rows`, `project`, `examples` |
 | Preparing what's shown | `outline`, `readout`, `chart`, `listing`, `wording`, `figures` |
