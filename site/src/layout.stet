@@ -265,8 +265,14 @@ pub fn Group.rewire(edit self, route: [Size]) {
   }
 
   if index >= @parts.size { return }
+
+  // The line is cut around this part, before and after, since the parts beside it don't change.
+  spec before = @parts
+  proof marks.parted_at_part(@parts, index)
   :group(group) = edit @parts[index] else return
   group.rewire(route[1..])
+  proof marks.parted_at_part(@parts, index)
+  prove @parts[..index] == before[..index] and @parts[index + 1..] == before[index + 1..]
 }
 
 // The cell that stands where `serial` stood, once `a` and `b` have changed places.
