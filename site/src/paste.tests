@@ -31,6 +31,11 @@ test "a measured voltage isn't taken for the nominal one" {
   expect reading.ignored == ["OCV (V)", "Capacity (Wh)"]
 }
 
+test "a tester's end voltage doesn't hide that two cells are rated differently" {
+  reading = read("Serial,Capacity,IR,End voltage,Rated (V)\nA,3000,30,2.5,3.6\nL,3000,30,2.5,3.2")
+  expect reading.tray == tray_of([("A", 3000, 30, 3600), ("L", 3000, 30, 3200)])
+}
+
 test "each bad line is reported by its number" {
   lines = [
     "A\t3000\t30", "", "a\t3100\t31", "B\t3000", "C\t3,6\t30", "D\t3000\t0", "E\t30 V\t30",
