@@ -36,6 +36,67 @@ test "a tester's end voltage doesn't hide that two cells are rated differently" 
   expect reading.tray == tray_of([("A", 3000, 30, 3600), ("L", 3000, 30, 3200)])
 }
 
+const nominal_headings: List<Text> = [
+  "Nominal", "Nominal (V)", "Nominal voltage [datasheet]", "NominalVoltage", "Vnom", "Nom. V",
+  "Rated (V)", "Rated voltage", "공칭전압(V)", "정격 전압",
+]
+
+const plain_headings: List<Text> = [
+  "Voltage", "V", "mV", "Volt", "Cell V", "Cell voltage", "셀전압",
+]
+
+const measured_headings: List<Text> = [
+  "OCV (V)", "Measured voltage", "End voltage", "Cut-off (V)", "Rated charge voltage", "V max",
+  "측정전압", "방전 종지 전압(V)",
+]
+
+const unclear_headings: List<Text> = [
+  "Typical voltage",
+  "Voltage drop",
+  "Test V",
+  "평균 전압",
+]
+
+// Reads one cell whose column `nominal` says 3.2 V, and whose column `other` says 2.5.
+fn read_voltages(nominal: Text?, other: Text?, is_other_first: Bool) -> Reading {
+  var extra = List<(Text, Text)>()
+  if nominal is some(heading) { extra.push((heading, "3.2 V")) }
+  if other is some(heading) { extra.push((heading, "2.5")) }
+  if is_other_first { extra.reverse() }
+  (headings, values) = (extra.map(pair => pair.0).join(","), extra.map(pair => pair.1).join(","))
+  read("Serial,Capacity,IR,{headings}\nL,3000,30,{values}")
+}
+
+test "the nominal voltage comes from the column that best says so, whatever is beside it" {
+  is_other_first = each(false, true)
+  rated = tray_of([("L", 3000, 30, 3200)])
+  for nominal in nominal_headings + plain_headings {
+    expect read_voltages(nominal, none, is_other_first).tray == rated
+    for other in measured_headings + ["Nominal current (A)", "Rated power (W)"] {
+      expect read_voltages(nominal, other, is_other_first).tray == rated
+    }
+  }
+
+  for nominal in nominal_headings {
+    for other in plain_headings + unclear_headings {
+      expect read_voltages(nominal, other, is_other_first).tray == rated
+    }
+  }
+}
+
+test "alone, a measured voltage is left out, and one that's unclear is asked about" {
+  for other in measured_headings {
+    expect read_voltages(none, other, false)
+      == Reading { tray: tray_of([("L", 3000, 30, 3600)]), ignored: [other] }
+  }
+
+  for other in unclear_headings {
+    expect read_voltages(none, other, false).problems == [
+      "“{other}” may not be the nominal voltage. Rename it “Nominal” if it is, or “Other” if it isn't.",
+    ]
+  }
+}
+
 test "each bad line is reported by its number" {
   lines = [
     "A\t3000\t30", "", "a\t3100\t31", "B\t3000", "C\t3,6\t30", "D\t3000\t0", "E\t30 V\t30",
