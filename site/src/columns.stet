@@ -22,29 +22,49 @@ pub table Unit   | field: Field | symbol: Str | scale: F64 | spellings: Str {
 // Where a field is in each row, and the unit that its heading gives, if any.
 pub data Column { index: Size, unit: Unit? = none }
 
-// Two headings fit one field equally well, and a guess could silently pick the wrong measurements.
-pub data Ambiguous { field: Field, first: Text, second: Text }
+// A guess at any of these headings could silently give the wrong measurements.
+pub type Doubt = ambiguous(field: Field, first: Text, second: Text) | unclear_voltage(heading: Text)
 
-// A heading that has one of `words` is a clue to `field`. The first clue that fits a heading says
-// what it is, and the heading with the earliest clue gets the field.
-data Clue { field: Field, words: Text }
+pub fn Doubt.message(self) -> Text {
+  match self {
+    :ambiguous(field, first, second) => "Both “{first}” and “{second}” could be the {field.label}. Rename the one that isn't."
+    :unclear_voltage(heading) => "“{heading}” may not be the nominal voltage. Rename it “Nominal” if it is, or “Other” if it isn't."
+  }
+}
+
+// A heading that has one of `words`, and one of `beside` if there are any, is a clue to `field`. The
+// first clue that fits a heading says what it is, and the heading with the earliest clue gets the
+// field.
+data Clue { field: Field, words: Text, beside: Text = "" }
+
+const nominal_words = "nominal vnom 공칭"
+const rated_words = "rated nom 정격"
+const voltage_words = "voltage volt volts 전압"
+const volt_symbols = "v mv"
 
 const clues: List<Clue> = [
   Clue { field: :capacity, words: "capacity cap mah ah 용량" },
   Clue { field: :resistance, words: "resistance res ir dcir acir dcr acr esr r mω mohm 저항" },
-  Clue { field: :nominal, words: "nominal vnom 공칭 정격전압" },
-  Clue { field: :nominal, words: "voltage volts 전압" },
+  Clue { field: :nominal, words: nominal_words },
+  Clue { field: :nominal, words: rated_words, beside: "{voltage_words} {volt_symbols}" },
+  Clue { field: :nominal, words: voltage_words },
   Clue { field: :serial, words: "serial sn barcode 시리얼 일련 바코드" },
+  Clue { field: :nominal, words: volt_symbols },
   Clue { field: :serial, words: "id cell name s 셀" },
-  Clue { field: :nominal, words: "v" },
 ]
 
 // A heading with one of these is something else, such as an open-circuit voltage or an energy.
 const other_words = "ocv open wh kwh mwh 개방"
 
+// These only rule out the nominal voltage, since a capacity may well be a measured one.
+const not_nominal_words = "measured start end cut cutoff charge min max current 측정 종지 종료 충전 방전 전류"
+
+// These are often run together with the next word, as in 공칭전압 or NominalV.
+const stems = "nominal voltage 공칭 정격 전압"
+
 pub fn Unit.named(word: Str) -> Unit? {
   spelling = unicode.name_key(word)
-  Unit.all.first_where(unit => unit.spellings.words().any(each => each == spelling))
+  Unit.all.first_where(unit => is_among(spelling, unit.spellings))
 }
 
 // The columns of a table that has no headings.
@@ -59,11 +79,11 @@ pub fn from_headings(headings: [Text]) -> Map<Field, Column> {
     if found.has(clue.field) { continue }
     index = fits.find(rank) else continue
     if fits[index + 1..].find(rank) is some(further) {
-      fail Ambiguous {
-        field: clue.field,
-        first: headings[index],
-        second: headings[index + 1 + further],
-      }
+      fail Doubt.ambiguous(clue.field, headings[index], headings[index + 1 + further])
+    }
+
+    if clue.field == :nominal and not is_plainly_nominal(headings[index]) {
+      fail Doubt.unclear_voltage(headings[index])
     }
 
     unit =
@@ -76,8 +96,19 @@ pub fn from_headings(headings: [Text]) -> Map<Field, Column> {
 
 fn clue_for(heading: Str) -> Size? {
   if mentions(heading, other_words) { return none }
-  clues.find_where(clue => mentions(heading, clue.words))
+  rank = try clues.find_where(clue => mentions(heading, clue.words) and (clue.beside.is_empty() or mentions(heading, clue.beside)))
+  if clues[rank].field == :nominal and mentions(heading, not_nominal_words) { none } else { rank }
 }
+
+// The wrong voltage would let unlike cells pass in parallel. So a heading has to call it a rating, or
+// else say nothing that makes it some other voltage.
+fn is_plainly_nominal(heading: Str) -> Bool {
+  (ratings, voltages) = ("{nominal_words} {rated_words}", "{voltage_words} {volt_symbols}")
+  (mentions(heading, ratings) and mentions(heading, voltages))
+    or words_in(heading).all(word => is_among(word, "{ratings} {voltages} cell in 셀"))
+}
+
+fn is_among(word: Str, words: Str) -> Bool { words.words().any(each => each == word) }
 
 // Korean joins its words, as in 내부저항, and so do names such as SerialNo. So a word of six bytes
 // or more, which is two Korean syllables, may be part of a longer one.
@@ -87,7 +118,7 @@ fn mentions(heading: Str, words: Str) -> Bool {
     .any(word => own.any(each => each == word or (word.size >= 6 and each.contains(word))))
 }
 
-// A word ends at anything but a letter, and where Korean meets another script, as in 용량Ah.
+// A word ends at anything but a letter, around a stem, and where Korean meets another script, as in 용량Ah.
 fn words_in(heading: Str) -> List<Text> {
   var spaced = "", was_korean = false
   for letter in unicode.name_key(heading).chars {
@@ -97,5 +128,6 @@ fn words_in(heading: Str) -> List<Text> {
     was_korean = is_korean
   }
 
+  for stem in stems.words() { spaced = spaced.replace(stem, " {stem} ") }
   spaced.words().list().map(word => Text(word))
 }

@@ -81,11 +81,7 @@ fn read_rows(rows: [Row], defaults: Defaults) -> Reading {
 }
 
 fn headed_columns(headings: [Text]) -> Map<Field, Column> {
-  found = columns.from_headings(headings) catch twice {
-    fail Problem {
-      message: "Both “{twice.first}” and “{twice.second}” could be the {twice.field.label}. Rename the one that isn't.",
-    }
-  }
+  found = columns.from_headings(headings) catch doubt { fail Problem { message: doubt.message() } }
 
   for field in [Field.serial, :capacity, :resistance] {
     if not found.has(field) {
