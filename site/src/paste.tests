@@ -97,6 +97,11 @@ test "alone, a measured voltage is left out, and one that's unclear is asked abo
   }
 }
 
+test "a heading's unit is read as it's meant, though it's written in pieces" {
+  expect read("Serial,Capacity (A·h),IR (milli-ohm)\nA,3,30").tray
+    == tray_of([("A", 3000, 30, 3600)])
+}
+
 test "each bad line is reported by its number" {
   lines = [
     "A\t3000\t30", "", "a\t3100\t31", "B\t3000", "C\t3,6\t30", "D\t3000\t0", "E\t30 V\t30",
