@@ -102,6 +102,57 @@ test "a heading's unit is read as it's meant, though it's written in pieces" {
     == tray_of([("A", 3000, 30, 3600)])
 }
 
+// The ways to head a column with a unit that has these pieces.
+fn headings_for(name: Str, pieces: [Str]) -> List<Text> {
+  var headings = List<Text>()
+  for gap in ["", " ", "-", "_", "·"] {
+    unit = pieces.join(gap)
+    headings.extend(["{name} ({unit})", "{name}[{unit}]", "{name}_{unit}", "{name}{unit}"])
+    headings.push("{name} at 1 A and 50% ({unit})")
+  }
+
+  headings
+}
+
+test "a heading's unit is read at its true size, or else refused" {
+  // The defaults would hide a unit that's dropped, if they weren't each tried.
+  defaults = each(Defaults {}, Defaults { capacity: :amp_hours, resistance: :ohms })
+  ohms: List<(List<Str>, Int?)> = [
+    (["Ω"], 2_000_000), (["Ohms"], 2_000_000), (["옴"], 2_000_000), (["m", "Ω"], 2000),
+    (["milli", "ohm"], 2000), (["밀리", "옴"], 2000), (["㏁"], 2000), (["ｍ", "Ω"], 2000),
+    (["k", "Ω"], none), (["kilo", "ohm"], none), (["㏀"], none), (["m", "A", "h"], none),
+  ]
+  for (pieces, microohms) in ohms {
+    for heading in headings_for("Resistance", pieces) + headings_for("내부저항", pieces) {
+      reading = read_tray("Serial\tAh\t{heading}\nA\t2\t2", defaults)
+      expect (heading, reading.tray.get("A").map(cell => Int(cell.resistance)))
+        == (heading, microohms)
+      expect reading.problems.is_empty() == (microohms is not none)
+    }
+  }
+
+  amp_hours: List<(List<Str>, Int?)> = [
+    (["A", "h"], 2_000_000), (["A", "hr"], 2_000_000), (["amp", "hours"], 2_000_000),
+    (["Ａ", "ｈ"], 2_000_000), (["mA", "h"], 2000), (["m", "A", "h"], 2000), (["㎃", "h"], 2000),
+    (["milli", "amp", "hour"], 2000), (["µA", "h"], none), (["k", "Ah"], none), (["Ω"], none),
+  ]
+  for (pieces, microamp_hours) in amp_hours {
+    for heading in headings_for("Capacity", pieces) + headings_for("방전용량", pieces) {
+      reading = read_tray("Serial\t{heading}\tmΩ\nA\t2\t2", defaults)
+      expect (heading, reading.tray.get("A").map(cell => Int(cell.capacity)))
+        == (heading, microamp_hours)
+      expect reading.problems.is_empty() == (microamp_hours is not none)
+    }
+  }
+}
+
+test "a percentage isn't taken for a measurement" {
+  expect read("Serial,Capacity (%),IR\nA,95,30").problems[0]
+    .ends_with("none of them is the capacity.")
+  expect read("Serial,Capacity (%),Capacity,IR,IR %\nA,95,3000,30,120").tray
+    == tray_of([("A", 3000, 30, 3600)])
+}
+
 test "each bad line is reported by its number" {
   lines = [
     "A\t3000\t30", "", "a\t3100\t31", "B\t3000", "C\t3,6\t30", "D\t3000\t0", "E\t30 V\t30",
