@@ -11,7 +11,7 @@ It runs in the browser with no server, and keeps your work there. It's written i
 
 ## Using it
 
-1. **Paste cells** from a spreadsheet: serial number, capacity, resistance and, if you have it, nominal voltage. Headings may be in English or Korean, and may give units. **Edit the tray** corrects them later.
+1. **Paste cells** from a spreadsheet: serial number, capacity, resistance and, if you have it, nominal voltage. Headings may be in English or Korean, and may give units. One that isn't understood is refused. **Edit the tray** corrects them later.
 2. **Arrange** them, as in "4 in parallel, then 6 of those in series". For any other shape, drag rows in the outline, or pick a cell or a group and use its buttons.
 3. Set the load and the limit. **Play** the discharge, or read each cell's figures under **Cells**.
 4. Make the swaps under **Even it out**, and print or download the **Placement list**.

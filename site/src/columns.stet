@@ -10,11 +10,11 @@ pub table Field | label: Str {
 
 // `scale` converts a number in this unit to the whole number that a Cell keeps.
 pub table Unit   | field: Field | symbol: Str | scale: F64 | spellings: Str {
-  milliamp_hours | :capacity    | "mAh"       | 1e3        | "mah ㎃h"
-  amp_hours      | :capacity    | "Ah"        | 1e6        | "ah"
-  microohms      | :resistance  | "µΩ"        | 1.0        | "μω uω μohm uohm uohms microohm microohms"
-  milliohms      | :resistance  | "mΩ"        | 1e3        | "mω mohm mohms milliohm milliohms"
-  ohms           | :resistance  | "Ω"         | 1e6        | "ω ohm ohms"
+  milliamp_hours | :capacity    | "mAh"       | 1e3        | "mah ㎃h mahr milliamphour milliamphours"
+  amp_hours      | :capacity    | "Ah"        | 1e6        | "ah ahr amphour amphours"
+  microohms      | :resistance  | "µΩ"        | 1.0        | "μω uω μohm uohm uohms microohm microohms 마이크로옴"
+  milliohms      | :resistance  | "mΩ"        | 1e3        | "mω mohm mohms milliohm milliohms 밀리옴"
+  ohms           | :resistance  | "Ω"         | 1e6        | "ω ohm ohms 옴"
   millivolts     | :nominal     | "mV"        | 1.0        | "mv ㎷"
   volts          | :nominal     | "V"         | 1e3        | "v volt volts"
 }
@@ -23,12 +23,16 @@ pub table Unit   | field: Field | symbol: Str | scale: F64 | spellings: Str {
 pub data Column { index: Size, unit: Unit? = none }
 
 // A guess at any of these headings could silently give the wrong measurements.
-pub type Doubt = ambiguous(field: Field, first: Text, second: Text) | unclear_voltage(heading: Text)
+pub type Doubt = ambiguous(field: Field, first: Text, second: Text) | unclear_voltage(heading: Text) | unknown_unit(field: Field, heading: Text)
 
 pub fn Doubt.message(self) -> Text {
   match self {
     :ambiguous(field, first, second) => "Both “{first}” and “{second}” could be the {field.label}. Rename the one that isn't."
     :unclear_voltage(heading) => "“{heading}” may not be the nominal voltage. Rename it “Nominal” if it is, or “Other” if it isn't."
+    :unknown_unit(field, heading) => {
+      symbols = Unit.all.filter(unit => unit.field == field).map(unit => unit.symbol)
+      "The unit in “{heading}” isn't understood. Give the {field.label} in {symbols.join(" or ")}."
+    }
   }
 }
 
@@ -59,8 +63,14 @@ const other_words = "ocv open wh kwh mwh 개방"
 // These only rule out the nominal voltage, since a capacity may well be a measured one.
 const not_nominal_words = "measured start end cut cutoff charge min max current 측정 종지 종료 충전 방전 전류"
 
-// These are often run together with the next word, as in 공칭전압 or NominalV.
-const stems = "nominal voltage 공칭 정격 전압"
+// These are often run together with the next word, as in 공칭전압 or CapacityAh.
+const stems = "capacity resistance nominal voltage 용량 저항 공칭 정격 전압"
+
+// The pieces that a unit may be written in, as in "m Ω" or "A·h", and the ways that one can end.
+const unit_prefixes = "m milli 밀리 μ u micro 마이크로 k kilo 킬로"
+const amp_words = "a ma μa ua ka amp ampere milliamp"
+const hour_words = "h hr hour hours"
+const unit_endings = "ah ahr hour hours ω ohm ohms 옴"
 
 pub fn Unit.named(word: Str) -> Unit? {
   spelling = unicode.name_key(word)
@@ -86,16 +96,54 @@ pub fn from_headings(headings: [Text]) -> Map<Field, Column> {
       fail Doubt.unclear_voltage(headings[index])
     }
 
-    unit =
-      words_in(headings[index]).filter_map(Unit.named).first_where(each => each.field == clue.field)
+    unit = if clue.field == :serial { none } else { unit_in(headings[index], clue.field) }
     found[clue.field] = Column { index, unit }
   }
 
   found
 }
 
+// A unit that's passed over would leave the column out by a thousand times, so it's refused.
+fn unit_in(heading: Str, field: Field) -> Unit? {
+  var found: Unit? = none
+  for word in with_units_joined(words_in(heading)) {
+    if Unit.named(word) is some(unit) and unit.field == field and (found else unit) == unit {
+      found = unit
+    } else if is_like_a_unit(word) {
+      fail Doubt.unknown_unit(field, heading)
+    }
+  }
+
+  found
+}
+
+// It works from the right, so that "m A h" becomes "m ah" and then "mah".
+fn with_units_joined(words: [Text]) -> List<Text> {
+  var joined = List<Text>()
+  for word in reverse words {
+    if joined.first() is some(next) and are_one_unit(word, next) {
+      joined[0] = "{word}{next}"
+    } else {
+      joined.insert(0, word)
+    }
+  }
+
+  joined
+}
+
+fn are_one_unit(word: Str, next: Str) -> Bool {
+  (is_among(word, unit_prefixes) and is_like_a_unit(next))
+    or (is_among(word, amp_words) and is_among(next, hour_words))
+}
+
+fn is_like_a_unit(word: Str) -> Bool {
+  not is_among(word, hour_words) and unit_endings.words().any(ending => word.ends_with(ending))
+}
+
 fn clue_for(heading: Str) -> Size? {
-  if mentions(heading, other_words) { return none }
+  // With a number, a percent sign says how it was measured, as in "DCIR at 50%".
+  is_percentage = heading.has('%') and not heading.bytes.any(byte => byte.is_digit())
+  if is_percentage or mentions(heading, other_words) { return none }
   rank = try clues.find_where(clue => mentions(heading, clue.words) and (clue.beside.is_empty() or mentions(heading, clue.beside)))
   if clues[rank].field == :nominal and mentions(heading, not_nominal_words) { none } else { rank }
 }
@@ -121,10 +169,10 @@ fn mentions(heading: Str, words: Str) -> Bool {
 // A word ends at anything but a letter, around a stem, and where Korean meets another script, as in 용량Ah.
 fn words_in(heading: Str) -> List<Text> {
   var spaced = "", was_korean = false
-  for letter in unicode.name_key(heading).chars {
+  for letter in unicode.name_key(unicode.nfkc(heading)).chars {
     is_korean = letter is '가'..='힣'
     if is_korean != was_korean { spaced.push(' ') }
-    spaced.push_char(if unicode.is_letter(letter) or letter is '㎃' | '㎷' { letter } else { ' ' })
+    spaced.push_char(if unicode.is_letter(letter) { letter } else { ' ' })
     was_korean = is_korean
   }
 
