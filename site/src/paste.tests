@@ -171,6 +171,11 @@ test "each bad line is reported by its number" {
   ]
 }
 
+test "a heading of two words doesn't shift the columns of a table that has only spaces" {
+  expect read("Cell No Capacity IR Voltage\nA 3000 30 3.6").problems
+    == ["Line 2: it has 4 columns, where 5 were expected."]
+}
+
 test "a serial number that reads the same as an earlier one is refused" {
   again = each(
     "셀 A17",
