@@ -176,6 +176,27 @@ test "a heading of two words doesn't shift the columns of a table that has only 
     == ["Line 2: it has 4 columns, where 5 were expected."]
 }
 
+test "a line that leaves out a column is never read from the wrong ones" {
+  (separator, lot_at, has_lot, has_volts) =
+    (each(" ", ","), each(0..=4), each(false, true), each(false, true))
+  var headings: List<Text> = ["Serial", "Capacity", "IR", "Nominal"]
+  var line: List<Text> = ["17", "90", "30", if has_volts { "3.2" } else { "" }]
+  headings.insert(lot_at, "Lot")
+  line.insert(lot_at, if has_lot { "7" } else { "" })
+  reading = read("{headings.join("\t")}\n{line.join(separator)}")
+
+  // Commas show where a blank is, and spaces don't.
+  is_clear = separator == "," or (has_lot and has_volts)
+  expect reading.tray
+    == if is_clear {
+      tray_of([("17", 90, 30, if has_volts { 3200 } else { 3600 })])
+    } else {
+      Tray()
+    }
+
+  expect reading.problems.is_empty() == is_clear
+}
+
 test "a serial number that reads the same as an earlier one is refused" {
   again = each(
     "셀 A17",
