@@ -19,7 +19,8 @@ pub data Defaults {
 // read.
 pub data Reading { tray: Tray = Tray(), problems: List<Text> = [], ignored: List<Text> = [] }
 
-data Row { line: Size, texts: List<Text> }
+// A row that `is_spaced` was split at its spaces, so it can't show which columns it leaves blank.
+data Row { line: Size, texts: List<Text>, is_spaced: Bool }
 data Problem { message: Text }
 
 // How the rows are laid out. `width` is the most columns that one may have.
@@ -129,7 +130,8 @@ fn read_cells(rows: [Row], sheet: Sheet) -> Reading {
 }
 
 fn Sheet.read(self, row: Row) -> (Text, Cell) {
-  if row.texts.size > @width {
+  may_be_shifted = row.is_spaced and row.texts.size < @width and @columns.size < @width
+  if row.texts.size > @width or may_be_shifted {
     fail Problem { message: "it has {row.texts.size} columns, where {@width} were expected." }
   }
 
@@ -199,7 +201,8 @@ fn rows_of(text: Str) -> List<Row> {
 
     if not has_row { return rows }
     texts = tidied(reader.row)
-    if not texts.is_empty() { rows.push(Row { line: reader.line, texts }) }
+    is_spaced = reader.row is [whole] and not whole.has(',')
+    if not texts.is_empty() { rows.push(Row { line: reader.line, texts, is_spaced }) }
   }
 }
 
