@@ -211,6 +211,11 @@ test "a serial number that reads the same as an earlier one is refused" {
     == ["Line 2: {again} is already on line 1."]
 }
 
+test "a cell can't be listed again with a non-breaking hyphen, or under a name that doesn't show" {
+  expect read("OC-1\t3000\t30\nOC\u{2011}1\t3000\t30\n\u{3164}\t3000\t30").problems
+    == ["Line 2: OC\u{2011}1 is already on line 1.", "Line 3: the serial number is missing."]
+}
+
 test "serial numbers that can be told apart are all kept" {
   serials = ["A17", "A-17", "A 17", "A017", "A71", "Á17", "셀17", "설17"]
   expect read(serials.map(serial => "{serial}\t3000\t30").join("\n")).tray.size == serials.size
