@@ -216,6 +216,20 @@ test "a cell can't be listed again with a non-breaking hyphen, or under a name t
     == ["Line 2: OC\u{2011}1 is already on line 1.", "Line 3: the serial number is missing."]
 }
 
+test "no dash, and no character that doesn't show, makes a new serial number" {
+  for code in 0..0x10000 {
+    letter = Char.of(code) else continue
+    is_control = unicode.category(letter) == :control and unicode.trim("{letter}") != ""
+    if unicode.category(letter) == :dash_punctuation or letter == '−' {
+      expect read("A-1\t3000\t30\nA{letter}1\t3000\t30").problems
+        == ["Line 2: A{letter}1 is already on line 1."]
+    } else if unicode.is_default_ignorable(letter) or is_control {
+      expect read("A1\t3000\t30\nA{letter}1\t3000\t30\n{letter}\t3000\t30").problems
+        == ["Line 2: A{letter}1 is already on line 1.", "Line 3: the serial number is missing."]
+    }
+  }
+}
+
 test "serial numbers that can be told apart are all kept" {
   serials = ["A17", "A-17", "A 17", "A017", "A71", "Á17", "셀17", "설17"]
   expect read(serials.map(serial => "{serial}\t3000\t30").join("\n")).tray.size == serials.size
