@@ -64,7 +64,7 @@ The proofs are about calls that return, so they don't rule out a panic or a run 
 - **Stranded charge** is what the cells still have above the limit, added up over all of them. So in a series pack it can be more than the Ah delivered.
 - **Swaps aim for runtime,** and are only between cells of one nominal voltage. Up to 12 are proposed at a time, if together they add 0.2%.
 - **A tray holds up to 1,000 cells.** At that size a change takes about a second to draw, and playback is jerky.
-- **Two serial numbers are one cell** if they only differ in capitals, full-width letters, characters that don't show or the width of a space. A paste that has both is refused.
+- **Two serial numbers are one cell** if they only differ in capitals, full-width letters, characters that don't show or the width of a space or a dash. A paste that has both is refused.
 - **A paste replaces the tray,** and a cell that's still listed keeps its place. A decimal comma is refused.
 - **The nominal voltage** comes from a column that's called nominal or rated, or else from one that's just headed "Voltage" or "V". A measured one, such as "OCV" or "End voltage", is never read. If the only voltage has some other name, the paste is refused until it's renamed.
 

@@ -39,14 +39,25 @@ pub spec fn has_no_lookalikes(tray: Tray) -> Bool {
 }
 
 // "a17" and "A17" are surely one cell, which would otherwise get two places in the pack. So are two
-// that only differ in full-width letters, in characters that don't show or in the width of a space.
+// that only differ in full-width letters, in characters that don't show or in the width of a space
+// or a dash.
 fn serial_key(serial: Str) -> Text {
   var shown = ""
   for letter in unicode.nfkc(serial).chars {
-    if not unicode.is_default_ignorable(letter) { shown.push_char(letter) }
+    if is_dash(letter) { shown.push('-') } else if not is_unseen(letter) { shown.push_char(letter) }
   }
 
   unicode.name_key(unicode.words(shown).join(" "))
+}
+
+fn is_dash(letter: Char) -> Bool {
+  unicode.category(letter) == :dash_punctuation or letter == '−'
+}
+
+// A barcode scanner may add control characters. Those that break a line count as spaces.
+fn is_unseen(letter: Char) -> Bool {
+  unicode.is_default_ignorable(letter)
+    or (unicode.category(letter) == :control and unicode.trim("{letter}") != "")
 }
 
 // Writes a tray so that `read_tray` gives it back.
@@ -135,7 +146,8 @@ fn Sheet.read(self, row: Row) -> (Text, Cell) {
     fail Problem { message: "it has {row.texts.size} columns, where {@width} were expected." }
   }
 
-  serial = @text(row, :serial) else fail Problem { message: "the serial number is missing." }
+  serial = @text(row, :serial) else ""
+  if serial_key(serial).is_empty() { fail Problem { message: "the serial number is missing." } }
   capacity = MicroampHours.of(@amount(row, @defaults.capacity))
     else fail Problem { message: "the capacity has to be from 1 mAh to 2,000 Ah." }
   resistance = Microohms.of(@amount(row, @defaults.resistance))
