@@ -49,6 +49,15 @@ test "a corrected measurement keeps the outline, and changes the answer" {
   expect verdict(tab)[0] == "C ends the discharge"
 }
 
+test "a cell that's listed again in small letters keeps its place" {
+  tab = open_uneven()
+  tab.click("Paste cells")
+  tab.type(css("textarea"), "a 2000 20\nB 3000 80\nC 6000 10\nD 2500 40")
+  expect tab.texts(css(".findings p")) == ["4 cells: 2000 to 6000 mAh, 10 to 80 mΩ, 3.6 V"]
+  tab.click("Use these cells")
+  expect saved_pack(tab) == "(C[Ba])"
+}
+
 test "a recipe that's half filled, or too large, can't be built" {
   tab = open_uneven()
   tab.click("Arrange")
