@@ -1,6 +1,7 @@
 // Reads a tray of measurements, as they're pasted from a spreadsheet or a tester's export.
 import csv
 import unicode
+import ./bench { Bench }
 import ./cell { Cell, MicroampHours, Microohms, Millivolts, Tray }
 import ./columns { Column, Field, Unit }
 import ./figures { thousandths }
@@ -58,6 +59,13 @@ fn is_dash(letter: Char) -> Bool {
 fn is_unseen(letter: Char) -> Bool {
   unicode.is_default_ignorable(letter)
     or (unicode.category(letter) == :control and unicode.trim("{letter}") != "")
+}
+
+// Puts a tray that's been read on the bench.
+pub fn use_tray(edit bench: Bench, tray: Tray) {
+  claim identical(bench.tray, tray)
+
+  bench.set_tray(tray)
 }
 
 // Writes a tray so that `read_tray` gives it back.

@@ -1,4 +1,5 @@
-import ./helpers { tray_of }
+import random
+import ./helpers { any_circuit, sketch, tray_of }
 
 fn read(text: Str) -> Reading { read_tray(text, Defaults {}) }
 
@@ -251,6 +252,20 @@ test "a tray that's written out reads back the same" (cells: List<Cell>) {
   var tray = Tray()
   for index, cell in cells { tray["셀 \"{index}\", 7"] = cell }
   expect read(write_tray(tray)) == Reading { tray }
+}
+
+test "each cell that's still listed keeps its place, however it's spelled now" (seed: u32) {
+  var bench = copy any_circuit(seed).bench, rng = random.new(seed), tray = Tray()
+  var kept = List<Text>()
+  for serial, cell in bench.tray {
+    if not kept.is_empty() and rng.below(4) == 0 { continue }
+    kept.push(serial)
+    tray[serial.replace("K", ["K", "k", "Ｋ", "K\u{200b}"][rng.below(4)])] = cell
+  }
+
+  expected = sketch(bench.pack.with_only(kept))
+  use_tray(edit bench, tray)
+  expect sketch(bench.pack).replace("k", "K").replace("Ｋ", "K").replace("\u{200b}", "") == expected
 }
 
 test "no text makes the reader panic" (text: Text) { _ = read(text) }

@@ -32,7 +32,7 @@ pub view PasteDialog(initial: Text, on.accept, on.close) {
   fn accept() {
     if not @is_ready { return }
     tray = copy @reading.tray
-    workspace.change(bench => bench.set_tray(tray))
+    workspace.change(bench => paste.use_tray(edit bench, tray))
     on.accept()
   }
 
