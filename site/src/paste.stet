@@ -61,11 +61,29 @@ fn is_unseen(letter: Char) -> Bool {
     or (unicode.category(letter) == :control and unicode.trim("{letter}") != "")
 }
 
-// Puts a tray that's been read on the bench.
+// Puts a tray that's been read on the bench. A cell that's still listed keeps its place, even if
+// its serial number is spelled another way now.
 pub fn use_tray(edit bench: Bench, tray: Tray) {
   claim identical(bench.tray, tray)
 
+  added = tray.keys().filter(serial => not bench.tray.has(serial))
+  old_spellings = Map.of(bench.tray.keys(), serial => (serial_key(serial), serial))
+
+  // Both spellings are in the tray for a moment, so that the new one can take the old one's place.
+  var both = copy bench.tray
+  for serial, cell in tray { both[serial] = cell }
+  bench.set_tray(both)
+  for serial in added {
+    if old_spellings.get(serial_key(serial)) is some(before) { bench.swap(before, serial) }
+  }
+
   bench.set_tray(tray)
+}
+
+// How many cells of `before` aren't in `after`, under any spelling.
+pub fn count_leaving(before: Tray, after: Tray) -> Int {
+  listed = Set.of(after.keys().map(serial => serial_key(serial)))
+  before.count((serial, _) => not listed.has(serial_key(serial)))
 }
 
 // Writes a tray so that `read_tray` gives it back.

@@ -88,7 +88,7 @@ view UnitField(label: Str, edit unit: Unit) {
 // Says what was understood, so that a wrong unit or column shows before it's used.
 view Findings(reading: Reading) {
   cells = reading.tray.values()
-  leaving = workspace.bench.tray.count((serial, _) => not reading.tray.has(serial))
+  leaving = paste.count_leaving(workspace.bench.tray, reading.tray)
 
   <div class="findings" role="status">
     if not reading.problems.is_empty() {
