@@ -1,3 +1,5 @@
+import random
+import ./arrange { Count, Level, arranged }
 import ./bench { Bench }
 import ./cell { Cell, Tray }
 import ./curve { Curve }
@@ -63,6 +65,24 @@ test "no more than twelve swaps are proposed, and the weakest cells go first" {
     else panic("it's refused")
   expect propose(circuit, gentle, true).map(swap => "{swap.a} {swap.a_place} {swap.b_place}")
     == List.filled_by(12, index => "K{index} S{index + 1} Spare")
+}
+
+// `long` groups in series, each of `wide` cells. The first half of the cells have 2,500 mAh and the
+// rest have 3,000, plus up to `spread` mAh.
+fn two_lots(wide: Count, long: Count, spread: Int) -> Circuit {
+  var tray = Tray(), rng = random.new(wide * long)
+  for index in 0..wide * long {
+    lot = if index < wide * long / 2 { 2_500_000 } else { 3_000_000 }
+    tray["K{index}"] = Cell { ..alike("A")["A"], capacity: lot + rng.below(spread * 1000 + 1) }
+  }
+
+  levels = [Level { count: wide, wiring: :parallel }, Level { count: long, wiring: :series }]
+  Circuit.of(arranged(tray, levels) else panic("too few cells")) else panic("it's refused")
+}
+
+test "fourteen groups that are equally weak are all mended, though it takes over twelve swaps" {
+  swaps = propose(two_lots(2, 28, 0), gentle, false)
+  expect swaps.size == 14 and is_near(swaps[13].hours, 11.0, 0.02)
 }
 
 test "making the swaps gives the runtimes that were promised, and a longer one in the end" (
