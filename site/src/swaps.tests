@@ -85,6 +85,23 @@ test "fourteen groups that are equally weak are all mended, though it takes over
   expect swaps.size == 14 and is_near(swaps[13].hours, 11.0, 0.02)
 }
 
+// No group can outlast the mean, and with half of its cells from each lot it comes close to that.
+test "once no swap is proposed, two lots of cells are evenly spread, whatever the pack's size" {
+  set_time_limit(120s)
+  (wide, long) = each((2, 6), (2, 24), (2, 26), (2, 48), (4, 8), (4, 28))
+  var circuit = two_lots(wide, long, each(0, 10))
+  loop {
+    swaps = propose(circuit, gentle, false)
+    if swaps.is_empty() { break }
+    var bench = copy circuit.bench
+    for swap in swaps { bench.swap(swap.a, swap.b) }
+    circuit = Circuit.of(bench) else panic("a swap was refused")
+  }
+
+  mean = F64(circuit.bench.tray.values().sum(cell => Int(cell.capacity))) / 1e6 / F64(long)
+  expect Run.of(circuit, gentle).end().hours * gentle.load > 0.995 * mean
+}
+
 test "making the swaps gives the runtimes that were promised, and a longer one in the end" (
   wear: [(u8, u8); 8],
   is_strings: Bool,
