@@ -15,15 +15,19 @@ pub data Candidate { a: Text, b: Text, strain: F64 }
 // The pack's cells in the outline's order, followed by any spares that may be used.
 data Lineup { serials: List<Text>, cells: List<Cell>, sources: List<Source>, placed: Size }
 
-// Returns up to `count` swaps that ease the strain on the pack, with the best first.
-pub fn best_candidates(run: Run, uses_spares: Bool, count: Size) -> List<Candidate> {
+// Returns up to `count` swaps that ease the strain on the pack, with the best first. Each eases it
+// by at least as much as making its most strained cell last longer by the share `least_gain`.
+pub fn best_candidates(run: Run, uses_spares: Bool, count: Size, least_gain: F64) -> List<Candidate> {
   var lineup = Lineup.of(run, uses_spares)
   rates = lineup.rates(run)
   pairs = lineup.pairs_to_try(rates)
   usual_rate = (1.0 - run.conditions.floor()) / run.end().hours
 
+  highest = rates.max_by(rate => rate.sort_key()) else panic("a circuit has a cell")
+  relief = strain([highest], usual_rate) - strain([highest / (1.0 + least_gain)], usual_rate)
+
   // A swap within one group changes nothing but the rounding.
-  to_beat = strain(rates, usual_rate) * (1.0 - 1e-6)
+  to_beat = strain(rates, usual_rate) * (1.0 - 1e-6) - relief
   var found = List<Candidate>()
   for (a, b) in pairs {
     lineup.swap(a, b)

@@ -4,7 +4,8 @@ import ./circuit { Circuit }
 import ./discharge { Run }
 import ./estimate
 
-pub const max_swaps = 12
+// The search stops at this many swaps, as long as they've made a worthwhile difference.
+const usual_swaps = 12
 
 // Swaps that add less than this share to the runtime aren't worth the handling.
 pub const worthwhile_gain = 0.002
@@ -29,8 +30,15 @@ pub fn Search.new(run: Run, uses_spares: Bool) -> Search {
 
 // Tries to add a swap, and returns false once there are no more to find.
 pub fn Search.advance(edit self) -> Bool {
-  if @tried.size >= max_swaps { return false }
-  for candidate in estimate.best_candidates(@latest, @uses_spares, shortlist_size) {
+  is_overtime = @tried.size >= usual_swaps
+  if is_overtime and (not @proposal().is_empty() or @tried.size >= @latest.end().levels.size) {
+    return false
+  }
+
+  // A large pack may have dozens of equally weak groups. So the search goes on while it's mending
+  // them, but not to polish a pack that's already even.
+  least_gain = if is_overtime { worthwhile_gain } else { 0.0 }
+  for candidate in estimate.best_candidates(@latest, @uses_spares, shortlist_size, least_gain) {
     var bench = copy @latest.circuit.bench
     (a, b) = (candidate.a, candidate.b)
     (a_place, b_place) = (bench.place_of(a), bench.place_of(b))
