@@ -15,6 +15,14 @@ test "an example replaces the project, and Undo and Redo go back and forth" {
   expect verdict(tab)[0] == "This pack is refused" and tab.is_disabled("Redo")
 }
 
+test "a look at an example doesn't lose one's own pack" {
+  tab = open_uneven()
+  tab.click("Examples")
+  tab.click("Two nested strings")
+  tab.reload()
+  expect verdict(tab)[0] == "A ends the discharge"
+}
+
 test "work outlasts a reload, and Undo can't erase what another tab did" {
   (first, second) = (open_tab("/"), open_tab("/"))
   expect first.count(css(".hint")) == 1
