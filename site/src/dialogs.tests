@@ -58,6 +58,14 @@ test "a cell that's listed again in small letters keeps its place" {
   expect saved_pack(tab) == "(C[Ba])"
 }
 
+test "Escape doesn't throw away measurements that were typed" {
+  tab = open_uneven()
+  tab.click("Paste cells")
+  tab.type(css("textarea"), "P 3000 30")
+  tab.press("escape")
+  expect tab.count(css("textarea")) == 1
+}
+
 test "a recipe that's half filled, or too large, can't be built" {
   tab = open_uneven()
   tab.click("Arrange")
