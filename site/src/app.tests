@@ -1,5 +1,5 @@
 import test_tabs { css, open_tab, wait }
-import ./page_helpers { enter, open_uneven, verdict }
+import ./page_helpers { enter, open_uneven, saved_project, verdict }
 
 with test_tabs
 
@@ -21,6 +21,26 @@ test "a look at an example doesn't lose one's own pack" {
   tab.click("Two nested strings")
   tab.reload()
   expect verdict(tab)[0] == "A ends the discharge"
+}
+
+test "an example only asks before it replaces work of one's own" {
+  tab = open_tab("/")
+  for example in [Example.strings, :module, :mixed] {
+    tab.click("Examples")
+    tab.click(example.label)
+    expect tab.count(css("dialog")) == 0 and saved_project(tab) == example.project()
+  }
+
+  tab.click(css(".battery b", text: "LFP-01"))
+  tab.click("Make it a spare")
+  own = saved_project(tab)
+  for example in Example.all {
+    tab.click("Examples")
+    tab.click(example.label)
+    expect saved_project(tab) == own
+    tab.click("Keep my pack")
+    expect saved_project(tab) == own
+  }
 }
 
 test "work outlasts a reload, and Undo can't erase what another tab did" {

@@ -66,6 +66,23 @@ test "Escape doesn't throw away measurements that were typed" {
   expect tab.count(css("textarea")) == 1
 }
 
+test "Escape closes the tray's dialog at once if nothing was entered, and otherwise asks" {
+  tab = open_uneven()
+  opener = each("Paste cells", "Edit the tray")
+  tab.click(opener)
+  tab.press("escape")
+  expect tab.count(css("dialog")) == 0
+
+  tab.click(opener)
+  entered = tab.value(css("textarea")) + "P 3000 30"
+  tab.type(css("textarea"), entered)
+  for _ in 0..4 { tab.press("escape") }
+  expect tab.value(css("textarea")) == entered
+  tab.press("escape")
+  tab.click("Discard")
+  expect tab.count(css("dialog")) == 0 and tab.is_disabled("Undo")
+}
+
 test "a recipe that's half filled, or too large, can't be built" {
   tab = open_uneven()
   tab.click("Arrange")

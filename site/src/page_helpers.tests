@@ -31,7 +31,9 @@ pub fn enter(tab: BrowserTab, field: Str, text: Str) {
   tab.press("enter")
 }
 
-// The pack that the page has saved, as a sketch.
-pub fn saved_pack(tab: BrowserTab) -> Text {
-  sketch(json.decode<Project>(tab.stored(:local, "project") else "").bench.pack)
+pub fn saved_project(tab: BrowserTab) -> Project {
+  json.decode<Project>(tab.stored(:local, "project") else "")
 }
+
+// The pack that the page has saved, as a sketch.
+pub fn saved_pack(tab: BrowserTab) -> Text { sketch(saved_project(tab).bench.pack) }
