@@ -16,7 +16,7 @@ It runs in the browser with no server, and keeps your work there. It's written i
 3. Set the load and the limit. **Play** the discharge, or read each cell's figures under **Cells**.
 4. Make the swaps under **Even it out**, and print or download the **Placement list**.
 
-Undo takes back any change to the tray, the pack, the load, the limit or the curve.
+Undo takes back any change to the tray, the pack, the load, the limit or the curve, until the page is closed or reloaded. Only one pack is saved, so an example asks before it replaces yours.
 
 ## The rules, and what's proved
 

@@ -1,6 +1,7 @@
 // The page's frame, with its toolbar and its keys.
 import icons { Icon }
 import extra/panes/divider { Divider }
+import widgets/dialog
 import widgets/menus
 import widgets/shortcuts { Command }
 import widgets/toasts
@@ -34,7 +35,20 @@ fn press(key: KeyEvent) {
   }
 }
 
-fn open_example(example: Example) {
+action open_example(example: Example) {
+  skip if running
+
+  if workspace.has_own_work() {
+    is_sure = await dialog.confirm(
+      "Replace your cells and pack with the example?",
+      detail: "Only one pack is saved. Undo brings yours back, but not once this page is closed or reloaded.",
+      accept: "Replace",
+      decline: "Keep my pack",
+      is_destructive: true,
+    )
+    if not is_sure { return }
+  }
+
   selection.clear()
   workspace.open(example.project())
   toasts.show("Opened the example. Undo brings back what you had.")
@@ -46,6 +60,7 @@ view Page() {
     <Sidebar/>
     <Results/>
     <dialogs.Dialogs/>
+    <dialog.ConfirmDialog/>
     <toasts.ToastList/>
     <tooltips.Tooltips/>
   </div>

@@ -8,6 +8,7 @@ test "an example replaces the project, and Undo and Redo go back and forth" {
   expect tab.is_disabled("Undo")
   tab.click("Examples")
   tab.click("An LFP cell among NMC")
+  tab.click("Replace")
   expect verdict(tab)[1] == "S2 has 3.6 V (NMC-04, NMC-05) in parallel with 3.2 V (LFP-01)."
   tab.press("control+z")
   expect verdict(tab)[0] == "A ends the discharge"

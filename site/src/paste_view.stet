@@ -36,11 +36,20 @@ pub view PasteDialog(initial: Text, on.accept, on.close) {
     on.accept()
   }
 
+  // Escape is easily pressed by habit, and Undo can't bring the text back.
+  action escape() {
+    skip if running
+
+    if @text == initial or await dialog.confirm("Discard what you've entered?", accept: "Discard", decline: "Keep editing", is_destructive: true) {
+      await on.close()
+    }
+  }
+
   <dialog.AlertDialog
     class="paste"
     role="dialog"
     aria-label="Tray measurements"
-    on.close={on.close()}
+    on.close={escape()}
   >
     <h2>"Tray measurements"</h2>
     <form on.submit={accept()}>

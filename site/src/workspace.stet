@@ -42,6 +42,9 @@ pub fn rating(group: Group) -> Text {
   figures.volts(circuit.nominal(:group(group), @bench.tray))
 }
 
+// Whether the tray or the pack is anything but an example's.
+pub fn has_own_work() -> Bool { Example.all.all(example => example.project().bench != @bench) }
+
 pub fn open(project: Project) {
   if project == @store.value { return }
   @history.record(@store.value)
