@@ -1,5 +1,9 @@
-import test_tabs { css, open_tab, wait }
+import json
+import test_tabs { css, open_blank_tab, open_tab, wait }
+import ./discharge { Conditions }
+import ./helpers { alike, bench_of }
 import ./page_helpers { enter, open_uneven, saved_project, verdict }
+import ./project { Project }
 
 with test_tabs
 
@@ -53,6 +57,21 @@ test "work outlasts a reload, and Undo can't erase what another tab did" {
   expect first.value("Limit (% SOC)") == "15" and first.is_disabled("Undo")
   second.reload()
   expect second.value("Load (A)") == "7" and second.value("Limit (% SOC)") == "15"
+}
+
+// The browser may take a minute to write its ordinary storage to disk, but not the area :unsent.
+test "a change is saved where it outlasts a crash, and a pack that was saved before still opens" {
+  tab = open_blank_tab()
+  tab.visit("/")
+  earlier = Project { bench: bench_of(alike("AB"), "(AB)"), conditions: Conditions { load: 3.0 } }
+  tab.store(:local, "project", json.encode(earlier))
+  tab.reload()
+  expect tab.value("Load (A)") == "3" and tab.count(css(".hint")) == 0
+  enter(tab, "Load (A)", "7")
+  expect tab.stored(:unsent, "project")
+    == json.encode(Project { ..earlier, conditions: Conditions { load: 7.0 } })
+  tab.reload()
+  expect tab.value("Load (A)") == "7"
 }
 
 test "every tab fits a phone" {
