@@ -23,11 +23,15 @@ pub table Unit   | field: Field | symbol: Str | scale: F64 | spellings: Str {
 pub data Column { index: Size, unit: Unit? = none }
 
 // A guess at any of these headings could silently give the wrong measurements.
-pub type Doubt = ambiguous(field: Field, first: Text, second: Text) | unclear_voltage(heading: Text) | unknown_unit(field: Field, heading: Text)
+pub type Doubt =
+  | ambiguous(field: Field, first: Text, second: Text)
+  | unclear_voltage(heading: Text)
+  | unknown_unit(field: Field, heading: Text)
 
 pub fn Doubt.message(self) -> Text {
   match self {
-    :ambiguous(field, first, second) => "Both “{first}” and “{second}” could be the {field.label}. Rename the one that isn't."
+    :ambiguous(field, first, second) =>
+      "Both “{first}” and “{second}” could be the {field.label}. Rename the one that isn't."
     :unclear_voltage(heading) => "“{heading}” may not be the nominal voltage. Rename it “Nominal” if it is, or “Other” if it isn't."
     :unknown_unit(field, heading) => {
       symbols = Unit.all.filter(unit => unit.field == field).map(unit => unit.symbol)
@@ -36,9 +40,9 @@ pub fn Doubt.message(self) -> Text {
   }
 }
 
-// A heading that has one of `words`, and one of `beside` if there are any, is a clue to `field`. The
-// first clue that fits a heading says what it is, and the heading with the earliest clue gets the
-// field.
+// A heading that has one of `words`, and one of `beside` if there are any, is a clue to `field`.
+// The first clue that fits a heading says what it is, and the heading with the earliest clue gets
+// the field.
 data Clue { field: Field, words: Text, beside: Text = "" }
 
 const nominal_words = "nominal vnom 공칭"
@@ -61,7 +65,8 @@ const clues: List<Clue> = [
 const other_words = "ocv open wh kwh mwh 개방"
 
 // These only rule out the nominal voltage, since a capacity may well be a measured one.
-const not_nominal_words = "measured start end cut cutoff charge min max current 측정 종지 종료 충전 방전 전류"
+const not_nominal_words =
+  "measured start end cut cutoff charge min max current 측정 종지 종료 충전 방전 전류"
 
 // These are often run together with the next word, as in 공칭전압 or CapacityAh.
 const stems = "capacity resistance nominal voltage 용량 저항 공칭 정격 전압"
@@ -144,12 +149,15 @@ fn clue_for(heading: Str) -> Size? {
   // With a number, a percent sign says how it was measured, as in "DCIR at 50%".
   is_percentage = heading.has('%') and not heading.bytes.any(byte => byte.is_digit())
   if is_percentage or mentions(heading, other_words) { return none }
-  rank = try clues.find_where(clue => mentions(heading, clue.words) and (clue.beside.is_empty() or mentions(heading, clue.beside)))
+  rank = try clues.find_where(
+    clue => mentions(heading, clue.words)
+      and (clue.beside.is_empty() or mentions(heading, clue.beside))
+  )
   if clues[rank].field == :nominal and mentions(heading, not_nominal_words) { none } else { rank }
 }
 
-// The wrong voltage would let unlike cells pass in parallel. So a heading has to call it a rating, or
-// else say nothing that makes it some other voltage.
+// The wrong voltage would let unlike cells pass in parallel. So a heading has to call it a rating,
+// or else say nothing that makes it some other voltage.
 fn is_plainly_nominal(heading: Str) -> Bool {
   (ratings, voltages) = ("{nominal_words} {rated_words}", "{voltage_words} {volt_symbols}")
   (mentions(heading, ratings) and mentions(heading, voltages))
@@ -166,7 +174,8 @@ fn mentions(heading: Str, words: Str) -> Bool {
     .any(word => own.any(each => each == word or (word.size >= 6 and each.contains(word))))
 }
 
-// A word ends at anything but a letter, around a stem, and where Korean meets another script, as in 용량Ah.
+// A word ends at anything but a letter, around a stem, and where Korean meets another script, as in
+// 용량Ah.
 fn words_in(heading: Str) -> List<Text> {
   var spaced = "", was_korean = false
   for letter in unicode.name_key(unicode.nfkc(heading)).chars {

@@ -17,7 +17,12 @@ data Lineup { serials: List<Text>, cells: List<Cell>, sources: List<Source>, pla
 
 // Returns up to `count` swaps that ease the strain on the pack, with the best first. Each eases it
 // by at least as much as making its most strained cell last longer by the share `least_gain`.
-pub fn best_candidates(run: Run, uses_spares: Bool, count: Size, least_gain: F64) -> List<Candidate> {
+pub fn best_candidates(
+  run: Run,
+  uses_spares: Bool,
+  count: Size,
+  least_gain: F64,
+) -> List<Candidate> {
   var lineup = Lineup.of(run, uses_spares)
   rates = lineup.rates(run)
   pairs = lineup.pairs_to_try(rates)

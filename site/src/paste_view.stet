@@ -40,7 +40,13 @@ pub view PasteDialog(initial: Text, on.accept, on.close) {
   action escape() {
     skip if running
 
-    if @text == initial or await dialog.confirm("Discard what you've entered?", accept: "Discard", decline: "Keep editing", is_destructive: true) {
+    if @text == initial
+        or await dialog.confirm(
+          "Discard what you've entered?",
+          accept: "Discard",
+          decline: "Keep editing",
+          is_destructive: true,
+        ) {
       await on.close()
     }
   }
