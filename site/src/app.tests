@@ -113,8 +113,13 @@ test "the largest tray is discharged and played, and gets swaps" {
 test "a saved pack that uses a cell twice isn't opened, and the page says so" {
   tab = open_uneven()
   expect tab.count(css(".unread")) == 0
-  saved = tab.stored(:local, "project") else ""
-  tab.store(:local, "project", saved.replace(`"cell":"B"`, `"cell":"A"`))
+  saved = tab.stored(:unsent, "project") else ""
+  tab.store(:unsent, "project", none)
+  tab.store(
+    each(test_tabs.TabStorageArea.unsent, :local),
+    "project",
+    saved.replace(`"cell":"B"`, `"cell":"A"`),
+  )
   tab.reload()
   expect tab.count(css(".unread")) == 1 and verdict(tab)[0] == "OC-116 ends the discharge"
 }

@@ -9,7 +9,7 @@ import ./project { Project }
 pub fn open_with(tray: Tray, layout: Str, conditions: Conditions) -> BrowserTab {
   tab = open_blank_tab()
   tab.visit("/")
-  tab.store(:local, "project", json.encode(Project { bench: bench_of(tray, layout), conditions }))
+  tab.store(:unsent, "project", json.encode(Project { bench: bench_of(tray, layout), conditions }))
   tab.reload()
   tab
 }
@@ -32,7 +32,7 @@ pub fn enter(tab: BrowserTab, field: Str, text: Str) {
 }
 
 pub fn saved_project(tab: BrowserTab) -> Project {
-  json.decode<Project>(tab.stored(:local, "project") else "")
+  json.decode<Project>(tab.stored(:unsent, "project") else "")
 }
 
 // The pack that the page has saved, as a sketch.

@@ -31,7 +31,7 @@ pub view Results() {
     </div>
     if workspace.is_unreadable {
       <p class="alert warning unread" role="alert">
-        "The pack that was saved in this browser couldn't be read, so this is the example."
+        "The pack that was last saved in this browser couldn't be read, so this is the example or an earlier pack."
       </p>
     }
     <tabs.Panel id="results" class="column">

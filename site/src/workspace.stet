@@ -13,8 +13,12 @@ import ./project { Project }
 
 var history = undo.History<Project>.new(max_steps: 100)
 
+// Earlier versions of the page saved here, where a crash could take the last minute's work.
+live earlier = storage.slot("project", Example.module.project())
+
 // An Undo here would erase another tab's work, so its changes end the history.
-live store = storage.slot("project", Example.module.project(), on.outside_change: @history.clear())
+live store =
+  storage.slot("project", @earlier.value, area: :unsent, on.outside_change: @history.clear())
 
 pub live bench = @store.value.bench
 pub live conditions = @store.value.conditions
@@ -26,8 +30,8 @@ pub live outcome: Outcome? = @run.map(each => Outcome.of(each))
 
 pub live peak_amps = @outcome?.peak_amps() else 1.0
 
-pub live is_first_visit = @store.found is none
-pub live is_unreadable = @store.is_unreadable
+pub live is_first_visit = @store.found is none and @earlier.found is none
+pub live is_unreadable = @store.is_unreadable or (@store.found is none and @earlier.is_unreadable)
 pub live can_undo = @history.can_undo()
 pub live can_redo = @history.can_redo()
 
@@ -43,7 +47,9 @@ pub fn rating(group: Group) -> Text {
 }
 
 // Whether the tray or the pack is anything but an example's.
-pub fn has_own_work() -> Bool { Example.all.all(example => example.project().bench != @bench) }
+pub fn has_own_work() -> Bool {
+  Example.all.all(example => example.project().bench != @bench)
+}
 
 pub fn open(project: Project) {
   if project == @store.value { return }
