@@ -59,6 +59,20 @@ test "a long list is downloaded and printed whole, without the controls" {
   expect tab.is_visible("Print") and tab.is_visible("Arrange")
 }
 
+// Opens the list for one cell, which is inside `depth` groups.
+fn list_with(serial: Str, depth: Int) -> BrowserTab {
+  tab = open_with(alike("A"), "{"(".repeat(depth)}A{")".repeat(depth)}", Conditions { load: 3.0 })
+  saved = tab.stored(:unsent, "project") else ""
+  tab.store(:unsent, "project", saved.replace(`"A"`, "\"{serial}\""))
+  tab.click("Placement list")
+  expect tab.texts(css("tbody b")) == [Text(serial)]
+  tab
+}
+
+test "the placement list shows the end of a long barcode" {
+  expect not list_with("04QCB76G27803JDBM-LOT27-00012", 1).overflows_horizontally(css("tbody td"))
+}
+
 test "the placement list names every cell that isn't used" {
   tab = open_with(alike("ABCDEF"), "(BE)", Conditions { load: 3.0 })
   tab.click("Placement list")
