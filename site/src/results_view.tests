@@ -73,6 +73,16 @@ test "the placement list shows the end of a long barcode" {
   expect not list_with("04QCB76G27803JDBM-LOT27-00012", 1).overflows_horizontally(css("tbody td"))
 }
 
+test "nothing in the placement list is cut off, on any screen" {
+  (serial, depth) = each(("A", 1), ("W".repeat(40), 1), ("셀".repeat(20), 8), ("7", 16))
+  tab = list_with(serial, depth)
+  for width in [1400, 900, 360] {
+    tab.resize(width, 800)
+    expect not tab.overflows_horizontally(css("tbody td"))
+    expect not tab.overflows_horizontally(css("html"))
+  }
+}
+
 test "the placement list names every cell that isn't used" {
   tab = open_with(alike("ABCDEF"), "(BE)", Conditions { load: 3.0 })
   tab.click("Placement list")
