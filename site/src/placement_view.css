@@ -1,5 +1,6 @@
 .sheet { max-width: 56rem }
 .sheet h2 { font-size: 1.4em }
+.code { font-family: ui-monospace, monospace }
 .box { display: inline-block; width: 1em; height: 1em; border: 1.5px solid var(--wire); border-radius: 3px; vertical-align: middle }
 
 @media print {

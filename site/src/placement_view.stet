@@ -1,6 +1,7 @@
 // The sheet for whoever builds the pack.
 import browser
 import icons { Icon }
+import unicode
 import extra/data_table { column }
 import ./cells_view { Value }
 import ./circuit { Circuit }
@@ -9,11 +10,18 @@ import ./listing
 import ./outcome { Outcome }
 import ./workspace
 
+// A long list's columns don't grow to fit what's in them. These two are in a monospace font, so their
+// width in pixels can be worked out.
+fn width_for(texts: [Text]) -> data_table.Width {
+  longest = texts.map(text => unicode.display_width(text)).max() else 0
+  (longest * 9 + 32).clamp(120, 16_000_000)
+}
+
 pub view PlacementSheet(sound: Circuit, outcome: Outcome) {
   live rows = listing.placement_rows(sound)
   live columns = [
-    column("serial", "Serial", width: 220),
-    column("position", "Position"),
+    column("serial", "Serial", width: width_for(@rows.map(row => row.serial))),
+    column("position", "Position", width: width_for(@rows.map(row => row.position))),
     column("capacity", "mAh", width: 90),
     column("resistance", "mΩ", width: 80),
     column("nominal", "V", width: 70),
@@ -44,7 +52,8 @@ pub view PlacementSheet(sound: Circuit, outcome: Outcome) {
     <data_table.Table table={@table} label="Placement list" cards={false}>
       view cell(row, field) {
         match field {
-          "serial" => <b>{row.serial}</b>
+          "serial" => <b class="code">{row.serial}</b>
+          "position" => <span class="code">{row.position}</span>
           "placed" => <span class="box"></span>
           else => <Value row={row} field={field}/>
         }
