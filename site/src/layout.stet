@@ -141,6 +141,9 @@ pub fn Group.part(self, id: Id) -> Part? {
 }
 
 pub fn Group.group(self, number: Int) -> Group? {
+  claim (result is none) == (uses(:group(self), :group(number)) == 0)
+  claim if result is some(group) { group.number == number and @has(:group(group)) }
+
   :group(group) = try @part(:group(number)) else return none
   group
 }

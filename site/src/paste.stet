@@ -103,6 +103,14 @@ pub fn write_tray(tray: Tray) -> Text {
 }
 
 fn read_rows(rows: [Row], defaults: Defaults) -> Reading {
+  // Only a first line with no number in it is passed over, as the headings.
+  spec has_headings = rows.first() is some(top) and top.texts.all(text => measurement(text) is none)
+  claim if succeeds {
+    result.tray.size + result.problems.size == rows.size - if has_headings { 1 } else { 0 }
+  }
+
+  claim if succeeds { has_no_lookalikes(result.tray) }
+
   first = rows.first() else return Reading {}
   if first.texts.any(text => measurement(text) is not none) {
     return read_cells(rows, Sheet { columns: columns.in_usual_order(), width: 4, defaults })

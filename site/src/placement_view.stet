@@ -10,8 +10,8 @@ import ./listing
 import ./outcome { Outcome }
 import ./workspace
 
-// A long list's columns don't grow to fit what's in them. These two are in a monospace font, so their
-// width in pixels can be worked out.
+// A long list's columns don't grow to fit what's in them. These two are in a monospace font, so
+// their width in pixels can be worked out.
 fn width_for(texts: [Text]) -> data_table.Width {
   longest = texts.map(text => unicode.display_width(text)).max() else 0
   (longest * 9 + 32).clamp(120, 16_000_000)
