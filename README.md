@@ -9,6 +9,13 @@ It runs in the browser with no server, and keeps your work there. It's written i
     stet prove
     stet release        # writes the site to site/dist
 
+## Questions for the owner
+
+- **Should work be exportable?** One pack is kept, in one browser. A paste or Arrange replaces it, and clearing the browser's data erases it. The placement file has no spares or conditions, and doesn't bring an outline back.
+- **Is a column that's just headed "Voltage" the nominal one?** It's taken to be. If it's a measured voltage, like cells get refused for a few millivolts, and unlike cells that read the same would pass. The page could ask instead.
+- **Are 0017 and 17 one cell?** They count as two, as do a Latin A and a Cyrillic А. Counting them as one would catch zeros that a spreadsheet dropped, but could refuse a good tray.
+- **Is the quick search for swaps enough?** On packs of 12 cells, trying every swap beat "No swap to propose" by up to 0.5% at gentle loads, and 3% at heavy ones. About one proposed swap in 50 could be left out at no cost. A full search would be far slower.
+
 ## Using it
 
 1. **Paste cells** from a spreadsheet: serial number, capacity, resistance and, if you have it, nominal voltage. Headings may be in English or Korean, and may give units. One that isn't understood is refused. **Edit the tray** corrects them later.
@@ -27,24 +34,24 @@ It's proved that:
 - No pack has a serial number twice, or one that isn't in its tray, after any edit or swap, or when it's loaded. Nor do two groups get mixed up by sharing a number (`bench.stet`).
 - Placing, removing, moving, nesting, ungrouping, rewiring, adding a group, swapping and taking a new tray each make the change that was asked for, and leave every other part where it was. A tray that keeps none of the pack's cells clears its groups too. An edit is only refused if its part isn't there or can't go there, or if it would remove or nest the pack itself, and then nothing changes (`bench.stet`, `marks.stet`).
 - No two parts of a pack have the same position, such as S2-P3 (`layout.stet`).
-- The placement list has each of the pack's cells once, with its own position and measurements. The downloaded file has a line for each row of that list, with that row's serial number and position (`listing.stet`).
+- The placement list has each of the pack's cells once, with its own position and measurements. The downloaded file has a line for each row of that list, with that row's serial number and position (`listing.stet`). A serial number that a spreadsheet would change or run, such as 007, has an apostrophe put before it.
 - Once a paste is split into lines, each cell's line either joins the tray or is reported, and no two serial numbers in that tray count as the same (`paste.stet`).
 
-It's only tested which serial numbers count as the same. So are the list's order, the numbers in the file, the shape that Arrange builds, which edit a button or a drag asks for, and that a saved pack comes back as it was.
+It's only tested which serial numbers count as the same, and that a cell keeps its place when its number is spelled another way. So are the list's order, the numbers in the file, the shape that Arrange builds, which edit a button or a drag asks for, and that a saved pack comes back as it was.
 
 ### Branch currents add up to their group's current
 
 It's proved that:
 
 - At every moment of a run, and at every depth, parallel branches add up to their group's current to the nanoamp, each part in series carries its group's current, and the pack carries the load (`flow.stet`, `discharge.stet`).
-- Each cell's amps are its share of those very currents. Every cell starts full, loses those amps × the time at each step, and is never taken below its limit (`discharge.stet`).
+- Each cell's amps are its share of those very currents. Every cell starts full, and at each step loses those amps × the time, or else is held at its limit (`discharge.stet`).
 - The current that's handed to the outline and the diagram for a cell or a group is that part's own (`readout.stet`).
 
-The last branch is given what's left, so the proofs don't show that the shares are right. That's tested, by checking that parallel branches stay at one voltage in generated packs, nested up to four deep. The length of a step, the figures in the tables and charts, and that the page passes in the frames of the run on show are only tested too. The page rounds each figure by itself, so their last digits may not add up.
+The last branch is given what's left, so the proofs don't show that the shares are right. That's tested, by checking that parallel branches stay at one voltage in generated packs, nested up to four deep. The length of a step, that no cell goes on giving current once it's at its limit, the figures in the tables and charts, and that the page passes in the frames of the run on show are only tested too. The page rounds each figure by itself, so their last digits may not add up.
 
 ### Parallel branches with different nominal voltages are refused before any discharge is calculated
 
-It's proved that a run only exists for a pack with no such branches and no empty group, at any depth, and that every other pack passes the check (`circuit.stet`). Which groups a refusal names, and its words, are only tested.
+It's proved that a run only exists for a pack with no such branches and no empty group, at any depth, and that every other pack passes the check (`circuit.stet`). That a paste gives each cell the right nominal voltage is only tested. So are the groups that a refusal names, and its words.
 
 Voltages add up in series, and are compared to the millivolt, so 3.6 V beside 3.7 V is refused. A refused pack can still be edited, but has no figures, swaps or placement list.
 
@@ -55,7 +62,7 @@ The proofs are about calls that return, so they don't rule out a panic or a run 
 - The model's numbers, against an exact answer for two cells in parallel, a separate slow model of two strings, and a count of the charge for generated cells. It hasn't been compared with a real pack.
 - That a run comes to an end, just as a cell reaches its limit.
 - That making the proposed swaps gives the runtime that was promised. The search checks each swap with a full run, and doesn't promise the best arrangement.
-- Reading the numbers in pasted text, and all that the page draws. Page tests read back the figures, tables and charts for packs that were worked out by hand.
+- Reading the headings, units and numbers in pasted text, and all that the page draws. Page tests read back the figures, tables and charts for packs that were worked out by hand.
 
 ## What the brief left open
 
@@ -65,7 +72,7 @@ The proofs are about calls that return, so they don't rule out a panic or a run 
 - **Swaps aim for runtime,** and are only between cells of one nominal voltage. Up to 12 are proposed at a time, if together they add 0.2%. When more groups than that are equally weak, it's as many as it takes to mend them all.
 - **A tray holds up to 1,000 cells.** At that size a change takes about a second to draw, and playback is jerky. The search for swaps usually takes a second or two, but 20 s for 250 equally weak groups.
 - **Two serial numbers are one cell** if they only differ in capitals, full-width letters, characters that don't show or the width of a space or a dash. A paste that has both is refused.
-- **A paste replaces the tray,** and a cell that's still listed keeps its place. A decimal comma is refused.
+- **A paste replaces the tray,** and a cell that's still listed keeps its place. A decimal comma is refused, unless it could be a comma between thousands: 30,125 is read as 30125. If a column isn't used, a line that has only spaces between its values has to fill every column.
 - **The nominal voltage** comes from a column that's called nominal or rated, or else from one that's just headed "Voltage" or "V". A measured one, such as "OCV" or "End voltage", is never read. If the only voltage has some other name, the paste is refused until it's renamed.
 
 ## The code
