@@ -98,6 +98,12 @@ test "alone, a measured voltage is left out, and one that's unclear is asked abo
   }
 }
 
+test "a voltage that's called nominal is never just left out" {
+  heading = each("Nominal voltage (0.2C discharge)", "Nominal charge voltage", "공칭 방전 전압")
+  expect read_voltages(heading, none, false).problems.size == 1
+  expect read_voltages(heading, "Voltage", false).problems.size == 1
+}
+
 test "a heading's unit is read as it's meant, though it's written in pieces" {
   expect read("Serial,Capacity (A·h),IR (milli-ohm)\nA,3,30").tray
     == tray_of([("A", 3000, 30, 3600)])
