@@ -49,12 +49,13 @@ const nominal_words = "nominal vnom 공칭"
 const rated_words = "rated nom 정격"
 const voltage_words = "voltage volt volts 전압"
 const volt_symbols = "v mv"
+const any_voltage = "{voltage_words} {volt_symbols}"
 
 const clues: List<Clue> = [
   Clue { field: :capacity, words: "capacity cap mah ah 용량" },
   Clue { field: :resistance, words: "resistance res ir dcir acir dcr acr esr r mω mohm 저항" },
   Clue { field: :nominal, words: nominal_words },
-  Clue { field: :nominal, words: rated_words, beside: "{voltage_words} {volt_symbols}" },
+  Clue { field: :nominal, words: rated_words, beside: any_voltage },
   Clue { field: :nominal, words: voltage_words },
   Clue { field: :serial, words: "serial sn barcode 시리얼 일련 바코드" },
   Clue { field: :nominal, words: volt_symbols },
@@ -153,15 +154,20 @@ fn clue_for(heading: Str) -> Size? {
     clue => mentions(heading, clue.words)
       and (clue.beside.is_empty() or mentions(heading, clue.beside))
   )
-  if clues[rank].field == :nominal and mentions(heading, not_nominal_words) { none } else { rank }
+
+  // One that says both, such as "Nominal discharge voltage", is kept so that it's asked about.
+  says_nominal_voltage = mentions(heading, nominal_words) and mentions(heading, any_voltage)
+  is_ruled_out = mentions(heading, not_nominal_words) and not says_nominal_voltage
+  if clues[rank].field == :nominal and is_ruled_out { none } else { rank }
 }
 
 // The wrong voltage would let unlike cells pass in parallel. So a heading has to call it a rating,
 // or else say nothing that makes it some other voltage.
 fn is_plainly_nominal(heading: Str) -> Bool {
-  (ratings, voltages) = ("{nominal_words} {rated_words}", "{voltage_words} {volt_symbols}")
-  (mentions(heading, ratings) and mentions(heading, voltages))
-    or words_in(heading).all(word => is_among(word, "{ratings} {voltages} cell in 셀"))
+  if mentions(heading, not_nominal_words) { return false }
+  ratings = "{nominal_words} {rated_words}"
+  (mentions(heading, ratings) and mentions(heading, any_voltage))
+    or words_in(heading).all(word => is_among(word, "{ratings} {any_voltage} cell in 셀"))
 }
 
 fn is_among(word: Str, words: Str) -> Bool { words.words().any(each => each == word) }
