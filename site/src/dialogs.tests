@@ -1,4 +1,4 @@
-import test_tabs { css }
+import test_tabs { BrowserTab, css }
 import ./page_helpers { enter, open_uneven, saved_pack, verdict }
 
 with test_tabs
@@ -101,4 +101,35 @@ test "a new tray that isn't arranged leaves an empty pack that says what to do" 
   tab.click("Use these cells")
   tab.click("Cancel")
   expect verdict(tab)[0] == "The pack has no cells yet"
+}
+
+const tester_export =
+  "Serial\tCapacity (mAh)\tIR (mΩ)\tVoltage (V)\nA1\t4950\t18.2\t3.652\nA2\t4910\t18.9\t3.649"
+
+fn paste_text(tab: BrowserTab, text: Str) {
+  tab.click("Paste cells")
+  tab.paste(css("textarea"), text)
+}
+
+fn use_two_in_parallel(tab: BrowserTab) {
+  tab.click("Use these cells")
+  tab.type("Wiring at level 1", "parallel")
+  tab.click("Build the pack")
+}
+
+test "like cells aren't refused for the voltages that a tester measured" {
+  tab = open_uneven()
+  tab.type("Voltage curve", "Sloped, like NMC")
+  paste_text(tab, tester_export)
+  expect tab.is_disabled("Use these cells")
+  expect tab.texts(css(".question legend")) == ["Is “Voltage (V)” nominal or measured?"]
+  expect not tab.is_checked("Nominal") and not tab.is_checked("Measured")
+  tab.click("Measured")
+  expect tab.texts(css(".question p"))
+    == ["Every cell gets the nominal voltage that's typed above."]
+  expect tab.texts(css(".findings p"))[..2]
+    == ["2 cells: 4910 to 4950 mAh, 18.2 to 18.9 mΩ, 3.6 V", "Not used: Voltage (V)"]
+  use_two_in_parallel(tab)
+  expect verdict(tab)[0] == "A1 ends the discharge"
+  expect tab.texts(css(".figures dd"))[..2] == ["1 h 58 min 19 s", "at 5 A"]
 }
