@@ -161,6 +161,10 @@ fn clue_for(heading: Str) -> Size? {
   if clues[rank].field == :nominal and is_ruled_out { none } else { rank }
 }
 
+pub fn says_nominal_or_rated(heading: Str) -> Bool {
+  mentions(heading, "{nominal_words} {rated_words}")
+}
+
 // The wrong voltage would let unlike cells pass in parallel. So a heading has to call it a rating,
 // or else say nothing that makes it some other voltage.
 fn is_plainly_nominal(heading: Str) -> Bool {

@@ -111,6 +111,15 @@ fn read_rows(rows: [Row], defaults: Defaults) -> Reading {
 
   claim if succeeds { has_no_lookalikes(result.tray) }
 
+  // The harm to rule out: a voltage that nobody called nominal deciding which cells are alike.
+  claim if succeeds and has_headings {
+    every _, cell in result.tray {
+      cell.nominal == defaults.nominal or any index, heading in rows[0].texts {
+        columns.says_nominal_or_rated(heading) and any row in rows { gives(row, index, cell) }
+      }
+    }
+  }
+
   first = rows.first() else return Reading {}
   if first.texts.any(text => measurement(text) is not none) {
     return read_cells(rows, Sheet { columns: columns.in_usual_order(), width: 4, defaults })
@@ -124,6 +133,13 @@ fn read_rows(rows: [Row], defaults: Defaults) -> Reading {
   }
 
   reading
+}
+
+// Whether this column of `row` has the cell's nominal voltage, in some unit.
+spec fn gives(row: Row, index: Int, cell: Cell) -> Bool {
+  row.texts.get(index) is some(text) and measurement(text) is some((number, _)) and any unit: Unit {
+    cell.nominal == (number * unit.scale).round().to_int_clamped(0, 1 << 50)
+  }
 }
 
 fn headed_columns(headings: [Text]) -> Map<Field, Column> {

@@ -98,6 +98,19 @@ test "alone, a measured voltage is left out, and one that's unclear is asked abo
   }
 }
 
+test "no heading gives the nominal voltage unless it says nominal or rated" {
+  words = ["", "Voltage", "V", "(mV)", "volts", "Cell", "in", "셀", "전압", "End", "Test", "Pack"]
+  for first in words {
+    for second in words {
+      for third in words {
+        heading = Text("{first} {second} {third}".trim())
+        tray = read_voltages(heading, none, false).tray
+        expect (heading, tray.all((_, cell) => cell.nominal == 3600)) == (heading, true)
+      }
+    }
+  }
+}
+
 test "a voltage that's called nominal is never just left out" {
   heading = each("Nominal voltage (0.2C discharge)", "Nominal charge voltage", "공칭 방전 전압")
   expect read_voltages(heading, none, false).problems.size == 1
