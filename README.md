@@ -12,7 +12,6 @@ It runs in the browser with no server, and keeps your work there. It's written i
 ## Questions for the owner
 
 - **Should work be exportable?** One pack is kept, in one browser. A paste or Arrange replaces it, and clearing the browser's data erases it. The placement file has no spares or conditions, and doesn't bring an outline back.
-- **Is a column that's just headed "Voltage" the nominal one?** It's taken to be. If it's a measured voltage, like cells get refused for a few millivolts, and unlike cells that read the same would pass. The page could ask instead.
 - **Are 0017 and 17 one cell?** They count as two, as do a Latin A and a Cyrillic А. Counting them as one would catch zeros that a spreadsheet dropped, but could refuse a good tray.
 - **Is the quick search for swaps enough?** On packs of 12 cells, trying every swap beat "No swap to propose" by up to 0.5% at gentle loads, and 3% at heavy ones. About one proposed swap in 50 could be left out at no cost. A full search would be far slower.
 
@@ -51,7 +50,9 @@ The last branch is given what's left, so the proofs don't show that the shares a
 
 ### Parallel branches with different nominal voltages are refused before any discharge is calculated
 
-It's proved that a run only exists for a pack with no such branches and no empty group, at any depth, and that every other pack passes the check (`circuit.stet`). That a paste gives each cell the right nominal voltage is only tested. So are the groups that a refusal names, and its words.
+It's proved that a run only exists for a pack with no such branches and no empty group, at any depth, and that every other pack passes the check (`circuit.stet`). The groups that a refusal names, and its words, are only tested.
+
+It's also proved that in a paste with headings, each cell's nominal voltage is the one typed in the dialog, or else comes from a column that its heading or your answer calls nominal or rated (`paste.stet`). It's only tested which headings say so, that such a column is then read, in the right unit and from the cell's own line, and that the dialog passes on the answer that you gave.
 
 Voltages add up in series, and are compared to the millivolt, so 3.6 V beside 3.7 V is refused. A refused pack can still be edited, but has no figures, swaps or placement list.
 
@@ -73,7 +74,7 @@ The proofs are about calls that return, so they don't rule out a panic or a run 
 - **A tray holds up to 1,000 cells.** At that size a change takes about a second to draw, and playback is jerky. The search for swaps usually takes a second or two, but 20 s for 250 equally weak groups.
 - **Two serial numbers are one cell** if they only differ in capitals, full-width letters, characters that don't show or the width of a space or a dash. A paste that has both is refused.
 - **A paste replaces the tray,** and a cell that's still listed keeps its place. A decimal comma is refused, unless it could be a comma between thousands: 30,125 is read as 30125. If a column isn't used, a line that has only spaces between its values has to fill every column.
-- **The nominal voltage** comes from a column that's called nominal or rated, or else from one that's just headed "Voltage" or "V". A measured one, such as "OCV" or "End voltage", is never read. If the only voltage has some other name, the paste is refused until it's renamed.
+- **The nominal voltage** comes from a column that's called nominal or rated, or else from the dialog. If it would come from one that's just headed "Voltage", "V" or "전압(V)", the dialog asks whether that's nominal or measured, and the cells can't be used until you've said. It asks afresh when that heading changes, or the dialog is opened again. A measured one, such as "OCV" or "End voltage", is never read. If the only voltage has some other name, the paste is refused until it's renamed.
 
 ## The code
 

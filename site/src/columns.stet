@@ -98,7 +98,7 @@ pub fn from_headings(headings: [Text]) -> Map<Field, Column> {
       fail Doubt.ambiguous(clue.field, headings[index], headings[index + 1 + further])
     }
 
-    if clue.field == :nominal and not is_plainly_nominal(headings[index]) {
+    if clue.field == :nominal and not may_be_nominal(headings[index]) {
       fail Doubt.unclear_voltage(headings[index])
     }
 
@@ -166,12 +166,12 @@ pub fn says_nominal_or_rated(heading: Str) -> Bool {
 }
 
 // The wrong voltage would let unlike cells pass in parallel. So a heading has to call it a rating,
-// or else say nothing that makes it some other voltage.
-fn is_plainly_nominal(heading: Str) -> Bool {
+// or else say nothing that makes it some other voltage, in which case the person is asked.
+fn may_be_nominal(heading: Str) -> Bool {
   if mentions(heading, not_nominal_words) { return false }
-  ratings = "{nominal_words} {rated_words}"
-  (mentions(heading, ratings) and mentions(heading, any_voltage))
-    or words_in(heading).all(word => is_among(word, "{ratings} {any_voltage} cell in 셀"))
+  (says_nominal_or_rated(heading) and mentions(heading, any_voltage))
+    or words_in(heading)
+      .all(word => is_among(word, "{nominal_words} {rated_words} {any_voltage} cell in 셀"))
 }
 
 fn is_among(word: Str, words: Str) -> Bool { words.words().any(each => each == word) }

@@ -133,3 +133,54 @@ test "like cells aren't refused for the voltages that a tester measured" {
   expect verdict(tab)[0] == "A1 ends the discharge"
   expect tab.texts(css(".figures dd"))[..2] == ["1 h 58 min 19 s", "at 5 A"]
 }
+
+const lfp_and_nmc = "바코드\t용량\t저항\t전압(V)\nL1\t3000\t20\t3.2\nN1\t3000\t20\t3.6"
+
+fn is_unanswered(tab: BrowserTab) -> Bool {
+  not tab.is_checked("Nominal")
+    and not tab.is_checked("Measured")
+    and tab.is_disabled("Use these cells")
+}
+
+test "a bare voltage that's said to be nominal refuses unlike cells, and is asked about next time" {
+  tab = open_uneven()
+  paste_text(tab, lfp_and_nmc)
+  tab.press_in("Nominal voltage (V)", "enter")
+  expect is_unanswered(tab) and saved_pack(tab) == "(C[BA])"
+  tab.click("Measured")
+  tab.click("Nominal")
+  expect tab.count(css(".question p")) == 0
+  use_two_in_parallel(tab)
+  expect verdict(tab)[..2]
+    == ["This pack is refused", "Pack has 3.2 V (L1) in parallel with 3.6 V (N1)."]
+  paste_text(tab, lfp_and_nmc)
+  expect is_unanswered(tab)
+}
+
+test "an answer outlasts a change to the cells, but not one to its heading" {
+  tab = open_uneven()
+  answer = each("Nominal", "Measured")
+  paste_text(tab, tester_export)
+  tab.click(answer)
+  tab.paste(css("textarea"), "\nA3\t4900\t18\t3.65")
+  expect tab.is_checked(answer) and tab.texts(css(".findings b")) == ["3 cells:"]
+  for heading in ["V", "Voltage (V)"] {
+    tab.press_in(css("textarea"), "control+a")
+    tab.paste(css("textarea"), tester_export.replace("Voltage (V)", heading))
+    expect tab.texts(css(".question legend")) == ["Is “{heading}” nominal or measured?"]
+    expect is_unanswered(tab)
+  }
+}
+
+test "nothing is asked beside a nominal column, or when the tray is edited" {
+  tab = open_uneven()
+  paste_text(tab, "Serial\tCapacity\tIR\tVoltage\tNominal (V)\nL1\t3000\t20\t3.30\t3.2")
+  expect tab.count(css(".question")) == 0
+  expect tab.texts(css(".findings p"))[..2]
+    == ["1 cell: 3000 mAh, 20 mΩ, 3.2 V", "Not used: Voltage"]
+  tab.click("Use these cells")
+  tab.click("Build the pack")
+  tab.click("Edit the tray")
+  expect tab.count(css(".question")) == 0 and tab.is_enabled("Use these cells")
+  expect tab.texts(css(".findings p")) == ["1 cell: 3000 mAh, 20 mΩ, 3.2 V"]
+}

@@ -16,6 +16,14 @@ pub data Defaults {
   nominal: Millivolts = 3600,
 }
 
+pub table Voltage | label: Str {
+  nominal         | "Nominal"
+  measured        | "Measured"
+}
+
+// What the person says of a column whose heading is just "Voltage" or the like.
+pub data Answer { heading: Text, voltage: Voltage }
+
 // The tray is only to be used if there are no problems. `ignored` has the headings that weren't
 // read.
 pub data Reading { tray: Tray = Tray(), problems: List<Text> = [], ignored: List<Text> = [] }
@@ -27,10 +35,23 @@ data Problem { message: Text }
 // How the rows are laid out. `width` is the most columns that one may have.
 data Sheet { columns: Map<Field, Column>, width: Size, defaults: Defaults }
 
-pub fn read_tray(text: Str, defaults: Defaults) -> Reading {
+pub fn read_tray(text: Str, defaults: Defaults, answer: Answer? = none) -> Reading {
   claim has_no_lookalikes(result.tray)
 
-  read_rows(rows_of(text), defaults) catch problem { Reading { problems: [problem.message] } }
+  read_rows(rows_of(text), defaults, answer) catch problem {
+    Reading { problems: [problem.message] }
+  }
+}
+
+// The heading that `read_tray` needs an answer about, if there is one.
+pub fn heading_to_ask_about(text: Str) -> Text? {
+  {
+    rows = rows_of(text)
+    first = try rows.first()
+    if first.has_numbers() { none } else { bare_voltage(headed_columns(first.texts), first.texts) }
+  } catch Problem(_) {
+    none
+  }
 }
 
 pub spec fn has_no_lookalikes(tray: Tray) -> Bool {
@@ -102,7 +123,7 @@ pub fn write_tray(tray: Tray) -> Text {
   writer.take_text()
 }
 
-fn read_rows(rows: [Row], defaults: Defaults) -> Reading {
+fn read_rows(rows: [Row], defaults: Defaults, answer: Answer?) -> Reading {
   // Only a first line with no number in it is passed over, as the headings.
   spec has_headings = rows.first() is some(top) and top.texts.all(text => measurement(text) is none)
   claim if succeeds {
@@ -115,17 +136,17 @@ fn read_rows(rows: [Row], defaults: Defaults) -> Reading {
   claim if succeeds and has_headings {
     every _, cell in result.tray {
       cell.nominal == defaults.nominal or any index, heading in rows[0].texts {
-        columns.says_nominal_or_rated(heading) and any row in rows { gives(row, index, cell) }
+        is_vouched_for(heading, answer) and any row in rows { gives(row, index, cell) }
       }
     }
   }
 
   first = rows.first() else return Reading {}
-  if first.texts.any(text => measurement(text) is not none) {
+  if first.has_numbers() {
     return read_cells(rows, Sheet { columns: columns.in_usual_order(), width: 4, defaults })
   }
 
-  sheet = Sheet { columns: headed_columns(first.texts), width: first.texts.size, defaults }
+  sheet = Sheet { columns: columns_to_read(first.texts, answer), width: first.texts.size, defaults }
   var reading = read_cells(rows[1..], sheet)
   for index, heading in first.texts {
     is_read = sheet.columns.any((_, column) => column.index == index)
@@ -135,11 +156,41 @@ fn read_rows(rows: [Row], defaults: Defaults) -> Reading {
   reading
 }
 
+spec fn is_vouched_for(heading: Text, answer: Answer?) -> Bool {
+  columns.says_nominal_or_rated(heading)
+    or (answer is some(said) and said.heading == heading and said.voltage == :nominal)
+}
+
 // Whether this column of `row` has the cell's nominal voltage, in some unit.
 spec fn gives(row: Row, index: Int, cell: Cell) -> Bool {
   row.texts.get(index) is some(text) and measurement(text) is some((number, _)) and any unit: Unit {
     cell.nominal == (number * unit.scale).round().to_int_clamped(0, 1 << 50)
   }
+}
+
+fn Row.has_numbers(self) -> Bool { @texts.any(text => measurement(text) is not none) }
+
+fn columns_to_read(headings: [Text], answer: Answer?) -> Map<Field, Column> {
+  claim if succeeds and result.get(:nominal) is some(column) {
+    headings.get(column.index) is some(heading) and is_vouched_for(heading, answer)
+  }
+
+  var found = headed_columns(headings)
+  heading = bare_voltage(found, headings) else return found
+  match answer {
+    some(said) if said.heading == heading => if said.voltage == :measured {
+      _ = found.swap_remove(:nominal)
+    }
+    else => fail Problem { message: "Say whether “{heading}” is nominal or measured." }
+  }
+
+  found
+}
+
+// A tester heads the voltage that it measures just as a datasheet heads the nominal one.
+fn bare_voltage(found: Map<Field, Column>, headings: [Text]) -> Text? {
+  heading = headings[(try found.get(:nominal)).index]
+  if columns.says_nominal_or_rated(heading) { none } else { heading }
 }
 
 fn headed_columns(headings: [Text]) -> Map<Field, Column> {
@@ -160,6 +211,9 @@ fn read_cells(rows: [Row], sheet: Sheet) -> Reading {
   // No line is dropped without a word, as it would be if a repeat overwrote the one before.
   claim if succeeds { result.tray.size + result.problems.size == rows.size }
   claim if succeeds { has_no_lookalikes(result.tray) }
+  claim if succeeds {
+    every _, cell in result.tray { sheet.accounts_for(cell, rows) }
+  }
 
   if rows.size > max_cells {
     fail Problem {
@@ -172,6 +226,7 @@ fn read_cells(rows: [Row], sheet: Sheet) -> Reading {
     invariant reading.tray.size + reading.problems.size == index
     invariant every serial, _ in reading.tray { first_lines.has(serial_key(serial)) }
     invariant has_no_lookalikes(reading.tray)
+    invariant every _, cell in reading.tray { sheet.accounts_for(cell, rows) }
 
     (serial, cell) = sheet.read(row) catch problem {
       reading.problems.push("Line {row.line}: {problem.message}")
@@ -190,7 +245,18 @@ fn read_cells(rows: [Row], sheet: Sheet) -> Reading {
   reading
 }
 
+// Whether the cell's nominal voltage is the typed one, or else is in the sheet's column for it.
+spec fn Sheet.accounts_for(self, cell: Cell, rows: [Row]) -> Bool {
+  cell.nominal == @defaults.nominal
+    or (@columns.get(:nominal) is some(column)
+      and any row in rows { gives(row, column.index, cell) })
+}
+
 fn Sheet.read(self, row: Row) -> (Text, Cell) {
+  claim if succeeds and result.1.nominal != @defaults.nominal {
+    @columns.get(:nominal) is some(column) and gives(row, column.index, result.1)
+  }
+
   may_be_shifted = row.is_spaced and row.texts.size < @width and @columns.size < @width
   if row.texts.size > @width or may_be_shifted {
     fail Problem { message: "it has {row.texts.size} columns, where {@width} were expected." }

@@ -3,6 +3,12 @@ import ./helpers { any_circuit, sketch, tray_of }
 
 fn read(text: Str) -> Reading { read_tray(text, Defaults {}) }
 
+// Reads the text with this answer to whatever is asked about it.
+fn read_as(voltage: Voltage, text: Str, defaults: Defaults = Defaults {}) -> Reading {
+  answer = heading_to_ask_about(text).map(heading => Answer { heading, voltage })
+  read_tray(text, defaults, answer: answer)
+}
+
 test "the same two cells are read however they're laid out" {
   text = each(
     "A\t3000\t30\nB\t2500\t45\t3.2\n",
@@ -15,14 +21,14 @@ test "the same two cells are read however they're laid out" {
     "S/N,Capacity,IR,V\nA,\"3,000\",30,3.6\nB,\"2,500.0\",45,3.2",
   )
 
-  expect read(text).problems == []
-  expect read(text).tray == tray_of([("A", 3000, 30, 3600), ("B", 2500, 45, 3200)])
+  expect read_as(:nominal, text).problems == []
+  expect read_as(:nominal, text).tray == tray_of([("A", 3000, 30, 3600), ("B", 2500, 45, 3200)])
 }
 
 test "the defaults only fill in what the text doesn't say" {
   defaults = Defaults { capacity: :amp_hours, resistance: :ohms, nominal: 3700 }
   expect read_tray("A 3 0.03", defaults).tray == tray_of([("A", 3000, 30, 3700)])
-  expect read_tray("Serial,mAh,mΩ,V\nA,3000,30,3.6", defaults).tray
+  expect read_as(:nominal, "Serial,mAh,mΩ,V\nA,3000,30,3.6", defaults: defaults).tray
     == tray_of([("A", 3000, 30, 3600)])
 }
 
@@ -51,6 +57,8 @@ const measured_headings: List<Text> = [
   "측정전압", "방전 종지 전압(V)",
 ]
 
+const never_nominal: List<Text> = measured_headings + ["Nominal current (A)", "Rated power (W)"]
+
 const unclear_headings: List<Text> = [
   "Typical voltage",
   "Voltage drop",
@@ -58,31 +66,61 @@ const unclear_headings: List<Text> = [
   "평균 전압",
 ]
 
-// Reads one cell whose column `nominal` says 3.2 V, and whose column `other` says 2.5.
-fn read_voltages(nominal: Text?, other: Text?, is_other_first: Bool) -> Reading {
+// One cell whose column `nominal` says 3.2 V, and whose column `other` says 2.5.
+fn with_voltages(nominal: Text?, other: Text?, is_other_first: Bool) -> Text {
   var extra = List<(Text, Text)>()
   if nominal is some(heading) { extra.push((heading, "3.2 V")) }
   if other is some(heading) { extra.push((heading, "2.5")) }
   if is_other_first { extra.reverse() }
   (headings, values) = (extra.map(pair => pair.0).join(","), extra.map(pair => pair.1).join(","))
-  read("Serial,Capacity,IR,{headings}\nL,3000,30,{values}")
+  "Serial,Capacity,IR,{headings}\nL,3000,30,{values}"
+}
+
+fn read_voltages(nominal: Text?, other: Text?, is_other_first: Bool) -> Reading {
+  read(with_voltages(nominal, other, is_other_first))
 }
 
 test "the nominal voltage comes from the column that best says so, whatever is beside it" {
   is_other_first = each(false, true)
   rated = tray_of([("L", 3000, 30, 3200)])
-  for nominal in nominal_headings + plain_headings {
-    expect read_voltages(nominal, none, is_other_first).tray == rated
-    for other in measured_headings + ["Nominal current (A)", "Rated power (W)"] {
-      expect read_voltages(nominal, other, is_other_first).tray == rated
-    }
-  }
-
   for nominal in nominal_headings {
-    for other in plain_headings + unclear_headings {
+    expect read_voltages(nominal, none, is_other_first).tray == rated
+    for other in never_nominal + plain_headings + unclear_headings {
       expect read_voltages(nominal, other, is_other_first).tray == rated
+      expect heading_to_ask_about(with_voltages(nominal, other, is_other_first)) is none
     }
   }
+}
+
+test "a bare voltage is asked about, whatever is beside it, and is read as the answer says" {
+  is_other_first = each(false, true)
+  for heading in plain_headings + ["Voltage (V)", "전압(V)"] {
+    for other in [none] + never_nominal.map(each => some(each)) {
+      text = with_voltages(heading, other, is_other_first)
+      expect heading_to_ask_about(text) == heading
+      expect read(text) == Reading { problems: ["Say whether “{heading}” is nominal or measured."] }
+      expect read_as(:nominal, text).tray == tray_of([("L", 3000, 30, 3200)])
+      measured = read_as(:measured, text, defaults: Defaults { nominal: 3700 })
+      expect measured.tray == tray_of([("L", 3000, 30, 3700)]) and measured.ignored.has(heading)
+    }
+  }
+}
+
+test "a measured column isn't read at all, and no other bare one takes its place" {
+  expect read_as(:measured, "Serial,Capacity,IR,V,Voltage\nA,3000,30,3.2,n/a")
+    == Reading { tray: tray_of([("A", 3000, 30, 3600)]), ignored: ["V", "Voltage"] }
+}
+
+test "an answer only counts for the heading that was asked about" (voltage: Voltage) {
+  for heading in ["Voltage", "Nominal", "OCV", "Test V"] {
+    text = with_voltages(heading, none, false)
+    expect read_tray(text, Defaults {}, answer: Answer { heading: "V", voltage }) == read(text)
+  }
+}
+
+test "nothing is asked of a paste with no headings, or with ones that are refused" {
+  text = each("", "V 3000 30 3.2", "Serial,Capacity,V\nA,3000,3.2", "Serial,Capacity,IR,Test V")
+  expect heading_to_ask_about(text) is none
 }
 
 test "alone, a measured voltage is left out, and one that's unclear is asked about" {
@@ -192,7 +230,7 @@ test "each bad line is reported by its number" {
 }
 
 test "a heading of two words doesn't shift the columns of a table that has only spaces" {
-  expect read("Cell No Capacity IR Voltage\nA 3000 30 3.6").problems
+  expect read_as(each(Voltage.all), "Cell No Capacity IR Voltage\nA 3000 30 3.6").problems
     == ["Line 2: it has 4 columns, where 5 were expected."]
 }
 
@@ -287,4 +325,4 @@ test "each cell that's still listed keeps its place, however it's spelled now" (
   expect sketch(bench.pack).replace("k", "K").replace("Ｋ", "K").replace("\u{200b}", "") == expected
 }
 
-test "no text makes the reader panic" (text: Text) { _ = read(text) }
+test "no text makes the reader panic" (text: Text) { _ = read_as(each(Voltage.all), text) }

@@ -3,7 +3,7 @@ import widgets/dialog
 import ./cell { Cell, Millivolts }
 import ./columns { Unit }
 import ./figures
-import ./paste { Defaults, Reading }
+import ./paste { Answer, Defaults, Reading, Voltage }
 import ./workspace
 
 const sample = "Serial\tCapacity (mAh)\tResistance (mΩ)\tNominal (V)\nA-001\t3012\t31.5\t3.6\nA-002\t2874\t35.2\t3.6"
@@ -18,14 +18,18 @@ pub view PasteDialog(initial: Text, on.accept, on.close) {
   var capacity_unit = Unit.milliamp_hours
   var resistance_unit = Unit.milliohms
   var volts: Volts? = 3.6
+  var answer: Answer? = none
 
   live nominal =
     @volts.map(typed => Millivolts((typed * 1000.0).round().to_int_clamped(500, 100_000)))
-  live reading = paste.read_tray(@text, Defaults {
+  live defaults = Defaults {
     capacity: @capacity_unit,
     resistance: @resistance_unit,
     nominal: @nominal else 3600,
-  })
+  }
+
+  live asked_about = paste.heading_to_ask_about(@text)
+  live reading = paste.read_tray(@text, @defaults, answer: @answer)
 
   live is_ready = @nominal is not none and @reading.problems.is_empty() and @reading.tray.size > 0
 
@@ -67,6 +71,7 @@ pub view PasteDialog(initial: Text, on.accept, on.close) {
           wrap="off"
           placeholder={sample}
           value={edit @text}
+          on.input={if @answer?.heading != @asked_about { @answer = none }}
         ></textarea>
         <small>
           "A line for each cell: serial number, capacity, resistance and, if you have it, nominal voltage. With headings, in English or Korean, the columns can be in any order."
@@ -80,6 +85,13 @@ pub view PasteDialog(initial: Text, on.accept, on.close) {
           "Nominal voltage (V)" <input inputmode="decimal" required value={edit @volts}/>
         </label>
       </fieldset>
+      if @asked_about is some(heading) {
+        <Question
+          heading={heading}
+          chosen={@answer?.voltage}
+          on.choose={@answer = Answer { heading, voltage: value }}
+        />
+      }
       <Findings reading={@reading}/>
       <footer>
         <button type="button" on.click={on.close()}>"Cancel"</button>
@@ -98,6 +110,26 @@ view UnitField(label: Str, edit unit: Unit) {
       }
     </select>
   </label>
+}
+
+view Question(heading: Text, chosen: Voltage?, on.choose: Voltage) {
+  <fieldset class="question">
+    <legend>"Is “{heading}” nominal or measured?"</legend>
+    for voltage in Voltage.all {
+      <label>
+        <input
+          type="radio"
+          name="voltage"
+          checked={chosen == voltage}
+          on.change={on.choose(voltage)}
+        />
+        {voltage.label}
+      </label>
+    }
+    if chosen == :measured {
+      <p class="muted">"Every cell gets the nominal voltage that's typed above."</p>
+    }
+  </fieldset>
 }
 
 // Says what was understood, so that a wrong unit or column shows before it's used.
