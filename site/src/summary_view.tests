@@ -78,3 +78,18 @@ test "the curve sets the voltage, and the limit is shaded on each cell" {
   enter(tab, "Limit (% SOC)", "25")
   expect tab.attribute(css(".reserve"), "style") == "width: 25%;"
 }
+
+test "a bad load or limit is told what's allowed, and the figures stay" {
+  tab = open_uneven()
+  enter(tab, "Limit (% SOC)", "10")
+  enter(tab, "Load (A)", "0")
+  expect tab.is_visible("The load has to be from 0.01 to 10,000 A.")
+  expect tab.texts(css(".figures dd"))[..2] == ["48 min 00 s", "at 5 A"]
+  enter(tab, "Load (A)", "5")
+  expect not tab.is_visible("The load has to be from 0.01 to 10,000 A.")
+  for bad in ["95", "2.5"] {
+    enter(tab, "Limit (% SOC)", bad)
+    expect tab.is_visible("The limit has to be a whole number from 0 to 90.")
+    expect tab.texts(css(".figures dd"))[..2] == ["48 min 00 s", "at 5 A"]
+  }
+}
