@@ -74,6 +74,50 @@ test "a change is saved where it outlasts a crash, and a pack that was saved bef
   expect tab.value("Load (A)") == "7"
 }
 
+test "every field for a number says what's allowed, until a bad entry is corrected" {
+  set_time_limit(120s)
+  (opener, field, too_low, too_high, good, rule) = each(
+    (
+      "Discharge",
+      "Load (A)",
+      "0.009",
+      "10000.1",
+      "0.01",
+      "The load has to be from 0.01 to 10,000 A.",
+    ),
+    (
+      "Cells",
+      "Limit (% SOC)",
+      "-1",
+      "91",
+      "90",
+      "The limit has to be a whole number from 0 to 90.",
+    ),
+    (
+      "Edit the tray",
+      "Nominal voltage (V)",
+      "0.4",
+      "101",
+      "100",
+      "The nominal voltage has to be from 0.5 to 100 V.",
+    ),
+    ("Arrange", "Count at level 1", "0", "1001", "1", "Give each level a count from 1 to 1,000."),
+  )
+
+  tab = open_uneven()
+  tab.click(opener)
+  for bad in [too_low, too_high, "", "lots", "NaN"] {
+    before = saved_project(tab)
+    enter(tab, field, bad)
+    tab.press("tab")
+    expect tab.is_visible(rule) and tab.value(field) == bad and saved_project(tab) == before
+    expect not tab.screen().contains("isn't valid")
+    tab.type(field, good)
+    tab.press("tab")
+    expect not tab.is_visible(rule)
+  }
+}
+
 test "every tab fits a phone" {
   tab = open_tab("/")
   tab.resize(360, 740)
