@@ -68,6 +68,7 @@ The proofs are about calls that return, so they don't rule out a panic or a run 
 ## What the brief left open
 
 - **The model.** Every cell starts full, and is an open-circuit voltage behind a fixed resistance. One of three rough curves, scaled to each cell's nominal voltage, serves the whole pack (`curve.stet`). The load is a steady current. There's no heat, wiring resistance or relaxation, so it's for comparing arrangements, and not for rating a pack.
+- **The load** is from 0.01 to 10,000 A, and the limit a whole number from 0 to 90. Any other entry stays in its field, with what's allowed beside it, and the figures stay those of the last good value.
 - **A cell's limit is a state of charge,** and not a voltage, since cells in parallel would all reach a voltage together. The page warns if the load sags a cell below two thirds of its nominal voltage.
 - **Stranded charge** is what the cells still have above the limit, added up over all of them. So in a series pack it can be more than the Ah delivered.
 - **Swaps aim for runtime,** and are only between cells of one nominal voltage. Up to 12 are proposed at a time, if together they add 0.2%. When more groups than that are equally weak, it's as many as it takes to mend them all.

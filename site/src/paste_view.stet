@@ -10,7 +10,7 @@ const sample = "Serial\tCapacity (mAh)\tResistance (mΩ)\tNominal (V)\nA-001\t30
 
 const problems_shown = 5
 
-type Volts = F64 where 0.5 <= it <= 100.0, "The nominal voltage has to be from 0.5 to 100 V."
+type Volts = F64 where 0.5 <= it <= 100.0
 
 // A click outside doesn't close it, since that would lose what was pasted.
 pub view PasteDialog(initial: Text, on.accept, on.close) {
@@ -85,6 +85,9 @@ pub view PasteDialog(initial: Text, on.accept, on.close) {
           "Nominal voltage (V)" <input inputmode="decimal" required value={edit @volts}/>
         </label>
       </fieldset>
+      if @volts is none {
+        <p class="danger" role="alert">"The nominal voltage has to be from 0.5 to 100 V."</p>
+      }
       if @asked_about is some(heading) {
         <Question
           heading={heading}

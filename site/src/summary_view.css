@@ -11,6 +11,7 @@
 
 .conditions { display: grid; grid-template-columns: 5.5em 7em minmax(0, 12.5em); gap: 8px }
 .conditions label { gap: 4px; white-space: nowrap }
+.conditions p { grid-column: 1 / -1; font-size: 0.92em }
 .conditions :is(input, select) { width: 100%; min-width: 0 }
 
 .figures {

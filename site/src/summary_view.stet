@@ -1,4 +1,5 @@
 // The answer in words and figures, or the reason why there isn't one.
+import editing { Draft }
 import icons { Icon }
 import ./circuit
 import ./curve { Curve }
@@ -105,22 +106,60 @@ view Figures(outcome: Outcome) {
   }
 }
 
+// A draft keeps an entry that isn't allowed, so it stays in its field until it's corrected.
 view ConditionFields(conditions: Conditions) {
+  var load = Draft.of(conditions.load)
+  var limit = Draft.of(conditions.limit)
+
+  // Nothing is said while typing has only begun, since 0.5 begins with a 0.
+  var was_load_refused = false
+  var was_limit_refused = false
+  live is_load_bad = @was_load_refused and @load.value() is none
+  live is_limit_bad = @was_limit_refused and @limit.value() is none
+
+  task follow_load {
+    restart on conditions.load
+
+    (@load, @was_load_refused) = (Draft.of(conditions.load), false)
+  }
+
+  task follow_limit {
+    restart on conditions.limit
+
+    (@limit, @was_limit_refused) = (Draft.of(conditions.limit), false)
+  }
+
+  fn enter_load() {
+    @was_load_refused = @load.value() is none
+    if @load.value() is some(load) {
+      workspace.set_conditions(Conditions { ..workspace.conditions, load })
+    }
+  }
+
+  fn enter_limit() {
+    @was_limit_refused = @limit.value() is none
+    if @limit.value() is some(limit) {
+      workspace.set_conditions(Conditions { ..workspace.conditions, limit })
+    }
+  }
+
   <div class="conditions">
     <label>
       "Load (A)"
       <input
         inputmode="decimal"
-        value={conditions.load}
-        on.change={workspace.set_conditions(Conditions { ..workspace.conditions, load: value })}
+        aria-invalid={@is_load_bad}
+        value={edit @load}
+        on.change={enter_load()}
       />
     </label>
     <label data-tip="The discharge ends when any cell is down to this state of charge">
       "Limit (% SOC)"
       <input
         inputmode="numeric"
-        value={conditions.limit}
-        on.change={workspace.set_conditions(Conditions { ..workspace.conditions, limit: value })}
+        aria-invalid={@is_limit_bad}
+        value={edit @limit}
+        on.change={enter_limit()}
       />
     </label>
     <label>
@@ -132,5 +171,7 @@ view ConditionFields(conditions: Conditions) {
         for choice in Curve.all { <option value={choice.name}>{choice.label}</option> }
       </select>
     </label>
+    if @is_load_bad { <p class="danger" role="alert">{wording.load_rule}</p> }
+    if @is_limit_bad { <p class="danger" role="alert">{wording.limit_rule}</p> }
   </div>
 }

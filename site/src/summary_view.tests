@@ -1,4 +1,4 @@
-import test_tabs { css, open_tab }
+import test_tabs { css, open_blank_tab, open_tab }
 import ./cell { Cell }
 import ./helpers { alike, tray_of }
 import ./page_helpers { enter, open_uneven, open_with, verdict }
@@ -77,6 +77,29 @@ test "the curve sets the voltage, and the limit is shaded on each cell" {
   expect tab.texts(css(".clock")) == ["1 h 00 min 00 s · 2.72 V"]
   enter(tab, "Limit (% SOC)", "25")
   expect tab.attribute(css(".reserve"), "style") == "width: 25%;"
+}
+
+test "a bad entry stays through other changes, and goes when Undo changes its value" {
+  tab = open_uneven()
+  enter(tab, "Load (A)", "4")
+  tab.type("Load (A)", "0")
+  expect tab.count(css(".conditions p")) == 0
+  enter(tab, "Limit (% SOC)", "10")
+  expect tab.texts(css(".conditions p")) == ["The load has to be from 0.01 to 10,000 A."]
+  tab.click("Undo")
+  expect tab.value("Load (A)") == "0" and tab.value("Limit (% SOC)") == "0"
+  tab.click("Undo")
+  expect tab.value("Load (A)") == "5" and tab.count(css(".conditions p")) == 0
+}
+
+test "a load may be typed in full-width digits, or with the decimal mark of one's language" {
+  tab = open_blank_tab()
+  tab.set_language("de")
+  tab.visit("/")
+  for (typed, shown) in [("８", "at 8 A"), (" 2,5 ", "at 2.5 A")] {
+    enter(tab, "Load (A)", typed)
+    expect tab.texts(css(".figures dd"))[1] == shown and tab.count(css(".conditions p")) == 0
+  }
 }
 
 test "a bad load or limit is told what's allowed, and the figures stay" {

@@ -3,6 +3,10 @@ import ./circuit { Fault }
 import ./figures
 import ./layout { Group }
 
+// A field outside a form doesn't show its type's own message, so the page says these itself.
+pub const load_rule = "The load has to be from 0.01 to 10,000 A."
+pub const limit_rule = "The limit has to be a whole number from 0 to 90."
+
 // A group goes by its position, such as "S2".
 pub fn group_name(pack: Group, number: Int) -> Text {
   route = pack.find(:group(number)) else return "a group"
