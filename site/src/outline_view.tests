@@ -1,7 +1,7 @@
-import test_tabs { BrowserTab, css }
+import test_tabs { BrowserTab, becomes_true, css }
 import ./discharge { Conditions }
 import ./helpers { alike }
-import ./page_helpers { open_uneven, open_with, saved_pack, verdict }
+import ./page_helpers { long_serials, open_joined, open_uneven, open_with, saved_pack, verdict }
 
 with test_tabs
 
@@ -22,6 +22,18 @@ test "the outline lists every part, with its measurements and its load" {
     "Spares 1 cell",
     "D 2500 40.0",
   ]
+}
+
+fn comes_to_be_headed(tab: BrowserTab, headings: [Str]) -> Bool {
+  becomes_true(
+    2s,
+    () => tab.texts(css(".heads :is(.measures span, .current)"))
+      == headings.map(heading => Text(heading)),
+  )
+}
+
+test "measurements that make way for long serial numbers take their headings with them" {
+  expect comes_to_be_headed(open_joined(long_serials, :parallel), ["Load"])
 }
 
 test "a pack is reshaped by hand, and each step can be undone" {

@@ -1,18 +1,36 @@
 // Opens the page on a pack whose figures can be worked out by hand.
 import json
 import test_tabs { BrowserTab, css, open_blank_tab }
+import ./arrange { Level, arranged }
 import ./cell { Tray }
 import ./discharge { Conditions }
 import ./helpers { bench_of, sketch, tray_of }
+import ./layout { Wiring }
+import ./paste
 import ./project { Project }
 
-pub fn open_with(tray: Tray, layout: Str, conditions: Conditions) -> BrowserTab {
+pub fn open_project(project: Project) -> BrowserTab {
   tab = open_blank_tab()
   tab.visit("/")
-  tab.store(:unsent, "project", json.encode(Project { bench: bench_of(tray, layout), conditions }))
+  tab.store(:unsent, "project", json.encode(project))
   tab.reload()
   tab
 }
+
+pub fn open_with(tray: Tray, layout: Str, conditions: Conditions) -> BrowserTab {
+  open_project(Project { bench: bench_of(tray, layout), conditions })
+}
+
+// Opens the page, 1,440 wide, on these pasted lines with all their cells in one group.
+pub fn open_joined(lines: Str, wiring: Wiring) -> BrowserTab {
+  tray = paste.read_tray(lines, paste.Defaults {}).tray
+  bench = arranged(tray, [Level { count: tray.size, wiring }]) else panic("there are cells")
+  tab = open_project(Project { bench, conditions: Conditions { load: 5.0 } })
+  tab.resize(1440, 900)
+  tab
+}
+
+pub const long_serials = "KR2701A0000010001 4950 18\nKR2701A0000010002 4910.5 17.88"
 
 // C is in series with the pair B and A, and D is a spare. At 5 A on the straight curve, the pair
 // begins by sharing 1 A to 4 A, and settles at 3 A to 2 A. A is empty after 0.9 h, which leaves
