@@ -36,6 +36,39 @@ test "measurements that make way for long serial numbers take their headings wit
   expect comes_to_be_headed(open_joined(long_serials, :parallel), ["Load"])
 }
 
+// Goes by where the figures are drawn. Measurements that have wrapped are below their cell's box.
+fn headings_with_figures(tab: BrowserTab) -> List<Str> {
+  cells = tab.bounding_boxes(css(".line .cell"))
+  measures = tab.bounding_boxes(css(".line .measures"))
+  var headings = List<Str>()
+  if measures.any(
+    box => cells.any(cell => cell.y < box.y + box.height / 2.0 < cell.y + cell.height)
+  ) {
+    headings.extend(["mAh", "mΩ"])
+  }
+
+  if tab.texts(css(".line .current")).any(text => text != "") { headings.push("Load") }
+  headings
+}
+
+test "the outline has a heading just where there are figures under it, at any width" {
+  set_time_limit(120s)
+  (first, second) = each(
+    ("A", "B 3000 30"),
+    ("A", "B 3000 30 3.2"),
+    ("W".repeat(30), "B 3000 30"),
+    ("셀".repeat(10), "KR2701A0000010002 3000 30"),
+    ("W".repeat(30), "KR2701A0000010002 3000 30 3.2"),
+  )
+
+  tab = open_joined("{first} 3000 30\n{second}", :parallel)
+  expect comes_to_be_headed(tab, headings_with_figures(tab))
+  for key in ["end", "home"] {
+    tab.press_in("Outline width", key)
+    expect comes_to_be_headed(tab, headings_with_figures(tab))
+  }
+}
+
 test "a pack is reshaped by hand, and each step can be undone" {
   tab = two_pairs()
   pick_row(tab, "B")
