@@ -12,6 +12,8 @@ h2 { flex: 1; font-size: 1.05em }
 
 .line { display: flex; flex: 1; width: 100%; min-width: 0 }
 .heads { display: flex; flex: none; justify-content: end; padding: 4px 16px; overflow: hidden; scrollbar-gutter: stable; color: var(--muted-foreground); font-size: 0.86em }
+.heads:not(:has(+ .rows .measures.in-sight)) .measures,
+.heads:not(:has(+ .rows .current .in-sight)) .current { visibility: hidden }
 
 /* A serial number matters most, so the measurements wrap out of sight when it needs their room. */
 .cell { display: flex; flex: 1; flex-wrap: wrap; height: 1lh; overflow: hidden }

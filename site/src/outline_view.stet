@@ -1,4 +1,5 @@
 // The pack and its spares as a nested outline, whose rows can be dragged.
+import browser
 import extra/tree_view
 import extra/tree_view/movable
 import extra/viewers/trees
@@ -70,15 +71,30 @@ view RowText(id: Id?, label: Text, detail: Text) {
     if id is some(:cell(serial)) and workspace.bench.tray.get(serial) is some(cell) {
       <span class="cell">
         <span class="label">{label}</span>
-        <span class="measures">
+        <Figures class="measures">
           " "<span>{thousandths(cell.capacity)}</span>" "<span>{milliohms(cell.resistance)}</span>
-        </span>
+        </Figures>
       </span>
     } else {
       <span class="label"><b>{label}</b> " " <small>{detail}</small></span>
     }
     <span class="current">
-      if @readout is some(now) { " {workspace.amps(now.amps)}" }
+      if @readout is some(now) { <Figures>" {workspace.amps(now.amps)}"</Figures> }
     </span>
   </span>
+}
+
+// A heading only shows while some of its figures are in sight. That depends on the font, the
+// nesting, the width and the scrolling, so only the browser can tell.
+view Figures(children: view(), ...span) {
+  var is_in_sight = false
+
+  fn watch(element: HTMLElement) {
+    IntersectionObserver(
+      changes => for change in changes { @is_in_sight = change.intersection_ratio >= 0.5 },
+      threshold: 0.5,
+    ).observe(element)
+  }
+
+  <span class.in-sight={@is_in_sight} on.mount={watch(element)} ...>children()</span>
 }

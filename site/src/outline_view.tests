@@ -32,8 +32,21 @@ fn comes_to_be_headed(tab: BrowserTab, headings: [Str]) -> Bool {
   )
 }
 
+// A step is 16 pixels, and a negative one narrows the outline.
+fn widen(tab: BrowserTab, steps: Int) {
+  expected = tab.bounding_box(css("aside")).width + F64(steps * 16)
+  for _ in 0..steps.abs() {
+    tab.press_in("Outline width", if steps > 0 { "right" } else { "left" })
+  }
+
+  expect tab.bounding_box(css("aside")).width == expected
+}
+
 test "measurements that make way for long serial numbers take their headings with them" {
-  expect comes_to_be_headed(open_joined(long_serials, :parallel), ["Load"])
+  tab = open_joined(long_serials, :parallel)
+  expect comes_to_be_headed(tab, ["Load"])
+  widen(tab, 5)
+  expect comes_to_be_headed(tab, ["mAh", "mΩ", "Load"])
 }
 
 // Goes by where the figures are drawn. Measurements that have wrapped are below their cell's box.
@@ -41,10 +54,8 @@ fn headings_with_figures(tab: BrowserTab) -> List<Str> {
   cells = tab.bounding_boxes(css(".line .cell"))
   measures = tab.bounding_boxes(css(".line .measures"))
   var headings = List<Str>()
-  if measures.any(
-    box => cells.any(cell => cell.y < box.y + box.height / 2.0 < cell.y + cell.height)
-  ) {
-    headings.extend(["mAh", "mΩ"])
+  for index, box in measures {
+    if box.y < cells[index].y + cells[index].height / 2.0 { headings = ["mAh", "mΩ"] }
   }
 
   if tab.texts(css(".line .current")).any(text => text != "") { headings.push("Load") }
@@ -63,8 +74,8 @@ test "the outline has a heading just where there are figures under it, at any wi
 
   tab = open_joined("{first} 3000 30\n{second}", :parallel)
   expect comes_to_be_headed(tab, headings_with_figures(tab))
-  for key in ["end", "home"] {
-    tab.press_in("Outline width", key)
+  for steps in [5, -10] {
+    widen(tab, steps)
     expect comes_to_be_headed(tab, headings_with_figures(tab))
   }
 }
