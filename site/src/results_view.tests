@@ -1,7 +1,7 @@
 import test_tabs { BrowserTab, css, wait }
 import ./discharge { Conditions }
-import ./helpers { alike, tray_of }
-import ./page_helpers { open_uneven, open_with }
+import ./helpers { alike, is_near, tray_of }
+import ./page_helpers { long_serials, open_joined, open_uneven, open_with }
 
 with test_tabs
 
@@ -80,6 +80,30 @@ test "nothing in the placement list is cut off, on any screen" {
     tab.resize(width, 800)
     expect not tab.overflows_horizontally(css("tbody td"))
     expect not tab.overflows_horizontally(css("html"))
+  }
+}
+
+test "the placement list lines up its decimal points" {
+  tab = open_joined(long_serials, :parallel)
+  tab.click("Placement list")
+  expect rows(tab, 6)
+    == ["KR2701A0000010001 P1 4950.0 18.00 3.6", "KR2701A0000010002 P2 4910.5 17.88 3.6"]
+}
+
+fn right_edge(tab: BrowserTab, selector: Str) -> F64 {
+  box = tab.bounding_box(css(selector))
+  box.x + box.width
+}
+
+test "each heading ends where its numbers do, on paper as on the screen" {
+  tab = list_with("A", 1)
+  for is_printing in [false, true] {
+    tab.set_printing(is_printing)
+    padding = tab.bounding_box(css("td span.code")).x - tab.bounding_box(css("td:nth-child(2)")).x
+    for column in 3..=5 {
+      numbers_end = right_edge(tab, "td:nth-child({column})") - padding
+      expect is_near(right_edge(tab, "th:nth-child({column}) span"), numbers_end, 0.5)
+    }
   }
 }
 
