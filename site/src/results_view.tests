@@ -90,6 +90,25 @@ test "the placement list lines up its decimal points" {
     == ["KR2701A0000010001 P1 4950.0 18.00 3.6", "KR2701A0000010002 P2 4910.5 17.88 3.6"]
 }
 
+test "in any column of the list, every number has the same decimals, and is exact and whole" {
+  set_time_limit(120s)
+  cells: List<List<Text>> = [
+    ["A", "2000000", "100000", "100"],
+    ["B", "1", "0.01", "0.5"],
+    ["C", each("3000", "2999.999"), "30.125", each("3.65", "3.652")],
+  ]
+
+  tab = open_joined(cells.map(cell => cell.join(" ")).join("\n"), :series)
+  tab.click("Placement list")
+  for column in 1..=3 {
+    shown = tab.texts(css("td:nth-child({column + 2})"))
+    expect shown.map(text => text.to_float()) == cells.map(cell => cell[column].to_float())
+    expect Set.of(shown.map(text => (text.cut('.').1 else "").size)).size == 1
+  }
+
+  expect not tab.overflows_horizontally(css("tbody td"))
+}
+
 fn right_edge(tab: BrowserTab, selector: Str) -> F64 {
   box = tab.bounding_box(css(selector))
   box.x + box.width
