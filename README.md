@@ -73,6 +73,7 @@ The proofs are about calls that return, so they don't rule out a panic or a run 
 - **Stranded charge** is what the cells still have above the limit, added up over all of them. So in a series pack it can be more than the Ah delivered.
 - **Swaps aim for runtime,** and are only between cells of one nominal voltage. Up to 12 are proposed at a time, if together they add 0.2%. When more groups than that are equally weak, it's as many as it takes to mend them all.
 - **In the outline,** a long serial number pushes its mAh and mΩ out of sight, until the outline is widened. A heading only shows while there are figures under it.
+- **In the placement list,** a column's numbers all have as many decimals as the finest one needs, so nothing is rounded. The downloaded list doesn't add zeros.
 - **A tray holds up to 1,000 cells.** At that size a change takes about a second to draw, and playback is jerky. The search for swaps usually takes a second or two, but 20 s for 250 equally weak groups.
 - **Two serial numbers are one cell** if they only differ in capitals, full-width letters, characters that don't show or the width of a space or a dash. A paste that has both is refused.
 - **A paste replaces the tray,** and a cell that's still listed keeps its place. A decimal comma is refused, unless it could be a comma between thousands: 30,125 is read as 30125. If a column isn't used, a line that has only spaces between its values has to fill every column.

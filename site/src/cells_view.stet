@@ -27,7 +27,7 @@ pub view CellTable() {
   </section>
 }
 
-pub view Value(row: CellRow, field: Text) {
+view Value(row: CellRow, field: Text) {
   match field {
     "serial" => <button class="link" on.click={selection.pick(:cell(row.serial))}>
       {row.serial}

@@ -12,6 +12,11 @@ pub fn with_a_decimal(value: F64) -> Text {
   if value == value.round() { value.to_fixed(1) } else { "{value}" }
 }
 
+// The fewest decimals that show all of these measurements in full.
+pub fn decimals_needed(measurements: [F64]) -> Size {
+  measurements.map(value => ("{value}".cut('.').1 else "").size).max() else 0
+}
+
 pub fn milliohms(microohms: Int) -> Text { with_a_decimal(F64(microohms) / 1e3) }
 
 pub fn volts(millivolts: Int) -> Text { "{thousandths(millivolts)} V" }
@@ -40,3 +45,9 @@ expect decimals(-0.001, 5.0) == "0.00" and decimals(0.01234, 0.05) == "0.0123"
 
 expect [0.01, 0.9, 0.99999, 26.5].map(duration)
   == ["36 s", "54 min 00 s", "1 h 00 min 00 s", "26 h 30 min 00 s"]
+
+test "no measurement is rounded by the decimals that its column needs" (counts: List<u32>) {
+  values = counts.map(count => F64(count) / 1e3)
+  places = decimals_needed(values)
+  expect places <= 3 and values.all(value => value.to_fixed(places).to_float() == value)
+}

@@ -8,5 +8,8 @@
   .sheet > p { margin-block: 8px }
   .sheet :global(td) { height: auto; padding-block: 4px }
   .sheet :global(th) { width: auto }
+
+  /* The arrow for sorting takes room beside a heading, even when it doesn't show. */
+  .sheet :global(th svg) { display: none }
   .buttons { display: none }
 }

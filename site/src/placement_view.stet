@@ -3,28 +3,45 @@ import browser
 import icons { Icon }
 import unicode
 import extra/data_table { column }
-import ./cells_view { Value }
 import ./circuit { Circuit }
 import ./figures
-import ./listing
+import ./listing { CellRow }
 import ./outcome { Outcome }
 import ./workspace
 
-// A long list's columns don't grow to fit what's in them. These two are in a monospace font, so
-// their width in pixels can be worked out.
-fn width_for(texts: [Text]) -> data_table.Width {
+// A long list's columns don't grow to fit what's in them. They're in a monospace font, or else
+// all digits, so their width in pixels can be worked out.
+fn width_for(texts: [Text], least: data_table.Width = 120) -> data_table.Width {
   longest = texts.map(text => unicode.display_width(text)).max() else 0
-  (longest * 9 + 32).clamp(120, 16_000_000)
+  (longest * 9 + 32).clamp(least, 16_000_000)
 }
 
 pub view PlacementSheet(sound: Circuit, outcome: Outcome) {
   live rows = listing.placement_rows(sound)
+
+  // A column's numbers all have the same decimals, so that their points line up.
+  live capacity_places = figures.decimals_needed(@rows.map(row => row.capacity))
+  live resistance_places = max(1, figures.decimals_needed(@rows.map(row => row.resistance)))
+  live nominal_places = figures.decimals_needed(@rows.map(row => row.nominal))
+
+  fn written(row: CellRow, field: Str) -> Text {
+    match field {
+      "capacity" => row.capacity.to_fixed(@capacity_places)
+      "resistance" => row.resistance.to_fixed(@resistance_places)
+      else => row.nominal.to_fixed(@nominal_places)
+    }
+  }
+
+  fn number_column(field: Str, label: Str) -> data_table.Column {
+    column(field, label, width: width_for(@rows.map(row => written(row, field)), least: 90))
+  }
+
   live columns = [
     column("serial", "Serial", width: width_for(@rows.map(row => row.serial))),
     column("position", "Position", width: width_for(@rows.map(row => row.position))),
-    column("capacity", "mAh", width: 90),
-    column("resistance", "mΩ", width: 80),
-    column("nominal", "V", width: 70),
+    number_column("capacity", "mAh"),
+    number_column("resistance", "mΩ"),
+    number_column("nominal", "V"),
     column("placed", "Placed", width: 90, has_data: false),
   ]
   live table = data_table.table(@rows, row => row.serial, @columns, is_paged: false)
@@ -55,7 +72,7 @@ pub view PlacementSheet(sound: Circuit, outcome: Outcome) {
           "serial" => <b class="code">{row.serial}</b>
           "position" => <span class="code">{row.position}</span>
           "placed" => <span class="box"></span>
-          else => <Value row={row} field={field}/>
+          else => "{written(row, field)}"
         }
       }
     </data_table.Table>
