@@ -9,12 +9,6 @@ It runs in the browser with no server, and keeps your work there. It's written i
     stet prove
     stet release        # writes the site to site/dist
 
-## Questions for the owner
-
-- **Should work be exportable?** One pack is kept, in one browser. A paste or Arrange replaces it, and clearing the browser's data erases it. The placement file has no spares or conditions, and doesn't bring an outline back.
-- **Are 0017 and 17 one cell?** They count as two, as do a Latin A and a Cyrillic А. Counting them as one would catch zeros that a spreadsheet dropped, but could refuse a good tray.
-- **Is the quick search for swaps enough?** On packs of 12 cells, trying every swap beat "No swap to propose" by up to 0.5% at gentle loads, and 3% at heavy ones. About one proposed swap in 50 could be left out at no cost. A full search would be far slower.
-
 ## Using it
 
 1. **Paste cells** from a spreadsheet: serial number, capacity, resistance and, if you have it, nominal voltage. Headings may be in English or Korean, and may give units. One that isn't understood is refused. **Edit the tray** corrects them later.
@@ -23,6 +17,12 @@ It runs in the browser with no server, and keeps your work there. It's written i
 4. Make the swaps under **Even it out**, and print or download the **Placement list**.
 
 Undo takes back any change to the tray, the pack, the load, the limit or the curve, until the page is closed or reloaded. Only one pack is saved, so an example asks before it replaces yours.
+
+## Keeping a pack in a file
+
+**Save to a file** downloads pack.json, with the tray in its order, spares included, the outline, the load, the limit and the curve. A refused or unfinished pack can be saved too. **Open a file** brings all of that back, in any browser. It asks before replacing your own work, as an example does, and is one step for Undo.
+
+A file is refused whole, with a sentence saying why, if it isn't a saved pack, is cut short, places a cell twice or one that isn't in its tray, or holds what a paste or a field would refuse. That includes two serial numbers that count as one, and more than 1,000 cells. Then nothing changes. A pack with unlike voltages in parallel opens, and is shown as refused.
 
 ## The rules, and what's proved
 
@@ -76,8 +76,14 @@ The proofs are about calls that return, so they don't rule out a panic or a run 
 - **In the placement list,** a column's numbers all have as many decimals as the finest one needs, so nothing is rounded. The downloaded list doesn't add zeros.
 - **A tray holds up to 1,000 cells.** At that size a change takes about a second to draw, and playback is jerky. The search for swaps usually takes a second or two, but 20 s for 250 equally weak groups.
 - **Two serial numbers are one cell** if they only differ in capitals, full-width letters, characters that don't show or the width of a space or a dash. A paste that has both is refused.
-- **A paste replaces the tray,** and a cell that's still listed keeps its place. A decimal comma is refused, unless it could be a comma between thousands: 30,125 is read as 30125. If a column isn't used, a line that has only spaces between its values has to fill every column.
+- **A paste replaces the tray,** and a cell that's still listed keeps its place. If a column isn't used, a line that has only spaces between its values has to fill every column.
 - **The nominal voltage** comes from a column that's called nominal or rated, or else from the dialog. If it would come from one that's just headed "Voltage", "V" or "전압(V)", the dialog asks whether that's nominal or measured, and the cells can't be used until you've said. It asks afresh when that heading changes, or the dialog is opened again. A measured one, such as "OCV" or "End voltage", is never read. If the only voltage has some other name, the paste is refused until it's renamed.
+
+## Limits
+
+- **0017 and 17 are two cells,** as are a Latin A and a Cyrillic А. So a cell that's listed again with its zeros dropped by a spreadsheet isn't caught.
+- **The search for swaps is a quick one.** On packs of 12 cells, trying every swap beat "No swap to propose" by up to 0.5% at gentle loads, and 3% at heavy ones. About one proposed swap in 50 could be left out at no cost.
+- **In a paste, 30,125 is 30125.** A decimal comma is refused, unless it could be a comma between thousands.
 
 ## The code
 
