@@ -1,5 +1,5 @@
 import test_tabs { BrowserTab, css }
-import ./page_helpers { enter, open_uneven, saved_pack, verdict }
+import ./page_helpers { enter, open_uneven, saved_pack, saved_project, verdict }
 
 with test_tabs
 
@@ -47,6 +47,20 @@ test "a corrected measurement keeps the outline, and changes the answer" {
   tab.click("Use these cells")
   expect saved_pack(tab) == "(C[BA])" and tab.count(css("dialog")) == 0
   expect verdict(tab)[0] == "C ends the discharge"
+}
+
+test "a tray whose lines are only reordered takes the new order, and Undo takes that back" {
+  tab = open_uneven()
+  paste_text(tab, "D 2500 40\nC 6000 10\nB 3000 80\nA 2000 20")
+  tab.click("Use these cells")
+  expect saved_project(tab).bench.tray.keys() == ["D", "C", "B", "A"]
+  tab.click("Arrange")
+  tab.click("Build the pack")
+  expect saved_pack(tab) == "([DC][BA])"
+  for _ in 0..2 { tab.click("Undo") }
+  tab.click("Arrange")
+  tab.click("Build the pack")
+  expect saved_pack(tab) == "([AB][CD])"
 }
 
 test "a cell that's listed again in small letters keeps its place" {
