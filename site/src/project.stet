@@ -5,3 +5,9 @@ import ./discharge { Conditions }
 
 pub data Project { bench: Bench, conditions: Conditions }
 pub Project is Json
+
+pub fn Project.is_same(self, other: Project) -> Bool {
+  claim result == identical(self, other)
+
+  self == other
+}

@@ -52,7 +52,7 @@ pub fn has_own_work() -> Bool {
 }
 
 pub fn open(project: Project) {
-  if project == @store.value { return }
+  if project.is_same(@store.value) { return }
   @history.record(@store.value)
   @store.set(project)
 }
