@@ -48,6 +48,18 @@ test "an example only asks before it replaces work of one's own" {
   }
 }
 
+test "an example's tray in another order is work of one's own" {
+  tab = open_tab("/")
+  tab.click("Edit the tray")
+  lines = tab.value(css("textarea")).lines()
+  tab.press_in(css("textarea"), "control+a")
+  tab.paste(css("textarea"), lines[1..].reversed().join("\n"))
+  tab.click("Use these cells")
+  tab.click("Examples")
+  tab.click("Two nested strings")
+  expect tab.is_visible("Keep my pack")
+}
+
 test "work outlasts a reload, and Undo can't erase what another tab did" {
   (first, second) = (open_tab("/"), open_tab("/"))
   expect first.count(css(".hint")) == 1
