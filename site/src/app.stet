@@ -1,4 +1,5 @@
 // The page's frame, with its toolbar and its keys.
+import browser
 import icons { Icon }
 import extra/panes/divider { Divider }
 import widgets/dialog
@@ -9,6 +10,7 @@ import widgets/tooltips
 import ./dialogs
 import ./examples { Example }
 import ./outline_view { Outline }
+import ./pack_file
 import ./results_view { Results }
 import ./selection
 import ./workspace
@@ -52,6 +54,10 @@ action open_example(example: Example) {
   selection.clear()
   workspace.open(example.project())
   toasts.show("Opened the example. Undo brings back what you had.")
+}
+
+fn save_file() {
+  Files.download(File([pack_file.write(workspace.current)], "pack.json"))
 }
 
 view Page() {
@@ -117,6 +123,9 @@ view Toolbar() {
           <menus.MenuItem on.click={open_example(example)}>{example.label}</menus.MenuItem>
         }
       </menus.Menu>
+      <button class="ghost" on.click={save_file()}>
+        <Icon name={icons.save}/>"Save to a file"
+      </button>
       <button class="primary" on.click={dialogs.paste_cells()}>
         <Icon name={icons.clipboard_paste}/>"Paste cells"
       </button>

@@ -86,6 +86,15 @@ test "a change is saved where it outlasts a crash, and a pack that was saved bef
   expect tab.value("Load (A)") == "7"
 }
 
+test "Save to a file downloads the pack as it stands, with a load that's only just been typed" {
+  tab = open_uneven()
+  tab.type("Load (A)", "7")
+  tab.click("Save to a file")
+  expect saved_project(tab).conditions.load == 7.0
+  expect tab.downloads().map(file => (file.name, file.text()))
+    == [("pack.json", pack_file.write(saved_project(tab)))]
+}
+
 test "every field for a number says what's allowed, until a bad entry is corrected" {
   set_time_limit(120s)
   (opener, field, too_low, too_high, good, rule) = each(

@@ -20,6 +20,7 @@ live earlier = storage.slot("project", Example.module.project())
 live store =
   storage.slot("project", @earlier.value, area: :unsent, on.outside_change: @history.clear())
 
+pub live current = @store.value
 pub live bench = @store.value.bench
 pub live conditions = @store.value.conditions
 pub live faults = circuit.faults(@bench.pack, @bench.tray)
