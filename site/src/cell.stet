@@ -1,14 +1,14 @@
 // What is known about each physical cell. Measurements are whole numbers, in thousandths of the
 // unit that people write them in, so nominal voltages add up and compare exactly.
 
-// From 1 mAh to 2,000 Ah.
 pub type MicroampHours = Int where 1000 <= it <= 2_000_000_000
+pub const capacity_rule = "the capacity has to be from 1 mAh to 2,000 Ah."
 
-// From 0.01 mΩ to 100 Ω.
 pub type Microohms = Int where 10 <= it <= 100_000_000
+pub const resistance_rule = "the resistance has to be from 0.01 mΩ to 100 Ω."
 
-// From 0.5 V to 100 V.
 pub type Millivolts = Int where 500 <= it <= 100_000
+pub const nominal_rule = "the nominal voltage has to be from 0.5 V to 100 V."
 
 pub data Cell { capacity: MicroampHours, resistance: Microohms, nominal: Millivolts }
 

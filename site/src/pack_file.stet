@@ -1,11 +1,24 @@
 // A project as a file, to keep or to pass to a colleague.
 import json { Json }
+import scan
+import ./bench { Bench }
+import ./cell { Cell, MicroampHours, Microohms, Millivolts, Tray }
 import ./curve { Curve }
-import ./discharge { Amps, Percent }
+import ./discharge { Amps, Conditions, Percent }
+import ./layout { Group, uses_in }
+import ./paste { has_no_lookalikes, max_cells, serial_key }
 import ./project { Project }
 import ./rows { Row }
+import ./wording
 
 const format_name = "Cells in Series and Parallel"
+
+// The page runs out of stack as it draws 200 levels. A pack is kept once it's opened, so it would
+// do that again at every reload.
+const max_levels = 150
+
+// Why a file can't be opened, as a sentence.
+pub data Refusal { reason: Text }
 
 // Measurements are in the units that the page shows, for whoever reads or edits the file.
 type Measurement = Decimal(3)
@@ -44,4 +57,130 @@ fn contents_of(project: Project) -> Contents {
     }),
     outline: rows.flatten(project.bench.pack),
   }
+}
+
+pub fn read(file: [u8]) -> Project fails Refusal {
+  claim if succeeds { is_fit_to_paste(result.bench.tray) }
+
+  // The harm to rule out: one physical cell in two places, under one spelling or two.
+  claim if succeeds {
+    spec parts = result.bench.pack.parts
+    every a: Text {
+      uses_in(parts, :cell(a)) <= 1 and every b: Text {
+        if a != b and serial_key(a) == serial_key(b) {
+          uses_in(parts, :cell(a)) + uses_in(parts, :cell(b)) <= 1
+        }
+      }
+    }
+  }
+
+  contents = json.decode_strict<Contents>(file) catch error {
+    fail Refusal { reason: explain(error, file.utf8_lossy()) }
+  }
+
+  if contents.format != format_name { fail Refusal { reason: not_a_pack } }
+  Project {
+    bench: bench_from(tray_from(contents.tray), contents.outline),
+    conditions: Conditions { load: contents.load, limit: contents.limit, curve: contents.curve },
+  }
+}
+
+spec fn is_fit_to_paste(tray: Tray) -> Bool {
+  1 <= tray.size <= 1000
+    and has_no_lookalikes(tray)
+    and every serial, _ in tray { serial_key(serial) != "" }
+}
+
+const not_a_pack = "It isn't a saved pack. Choose a file that came from “Save to a file”."
+
+fn explain(error: json.Error, text: Str) -> Text {
+  if not text.contains(json.quote(format_name)) { return not_a_pack }
+  line = scan.position(text, error.offset else 0).line
+  match error.cause {
+    :not_json if ends_too_soon(text.trim()) => "It's cut short."
+    :missing => "It has no “{error.path}”."
+    :invalid if error.path == "load" => wording.load_rule
+    :invalid if error.path == "limit" => wording.limit_rule
+    :invalid if error.path != "" =>
+      "It's damaged at line {line}, where “{error.path}” isn't understood."
+    else => "It's damaged at line {line}."
+  }
+}
+
+// Whether more text could make it whole. That's not so if it's whole already, with more after that.
+fn ends_too_soon(text: Str) -> Bool {
+  json.complete_partial(text) is some(whole) and not text.starts_with(whole)
+}
+
+fn tray_from(entries: [Entry]) -> Tray fails Refusal {
+  claim if succeeds { is_fit_to_paste(result) }
+
+  if entries.is_empty() { fail Refusal { reason: "Its tray has no cells." } }
+  if entries.size > max_cells {
+    fail Refusal {
+      reason: "It has {entries.size.with_commas()} cells, and a tray holds up to {max_cells.with_commas()}.",
+    }
+  }
+
+  var tray = Tray(), spellings = Map<Text, Text>()
+  for index, entry in entries {
+    invariant tray.size == index and has_no_lookalikes(tray)
+    invariant every serial, _ in tray {
+      serial_key(serial) != "" and spellings.has(serial_key(serial))
+    }
+
+    key = serial_key(entry.serial)
+    if key.is_empty() {
+      fail Refusal { reason: "Cell {index + 1} of its tray has no serial number." }
+    }
+
+    if spellings.get(key) is some(first) {
+      fail Refusal { reason: "Its tray lists one cell twice, as “{first}” and “{entry.serial}”." }
+    }
+
+    spellings[key] = entry.serial
+    tray[entry.serial] = entry.cell()
+  }
+
+  tray
+}
+
+fn Entry.cell(self) -> Cell fails Refusal {
+  Cell {
+    capacity: MicroampHours.of(@capacity.units) else fail @breaks(cell.capacity_rule),
+    resistance: Microohms.of(@resistance.units) else fail @breaks(cell.resistance_rule),
+    nominal: Millivolts.of(@nominal.units) else fail @breaks(cell.nominal_rule),
+  }
+}
+
+fn Entry.breaks(self, rule: Str) -> Refusal { Refusal { reason: "For “{@serial}”, {rule}" } }
+
+fn bench_from(tray: Tray, outline: [Row]) -> Bench fails Refusal {
+  claim if succeeds { identical(result.tray, tray) }
+
+  pack = rows.rebuild(outline) else fail Refusal { reason: "Its outline doesn't make up one pack." }
+  if not fits_in_levels(pack, max_levels) {
+    fail Refusal {
+      reason: "Its groups are nested over {max_levels} deep, which the page can't draw.",
+    }
+  }
+
+  Bench.of(tray, pack) else fail Refusal { reason: why_not_a_bench(tray, pack) }
+}
+
+fn fits_in_levels(group: Group, levels: Int) -> Bool {
+  levels > 0 and group.parts.all(part => match part {
+    :cell(_) => true
+    :group(inner) => fits_in_levels(inner, levels - 1)
+  })
+}
+
+fn why_not_a_bench(tray: Tray, pack: Group) -> Text {
+  var placed = Set<Text>()
+  for serial in pack.serials() {
+    if not tray.has(serial) { return "It places “{serial}”, which isn't in its tray." }
+    if not placed.add(serial) { return "It places “{serial}” twice." }
+  }
+
+  "Two of its groups have the same number."
 }

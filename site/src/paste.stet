@@ -63,7 +63,7 @@ pub spec fn has_no_lookalikes(tray: Tray) -> Bool {
 // "a17" and "A17" are surely one cell, which would otherwise get two places in the pack. So are two
 // that only differ in full-width letters, in characters that don't show or in the width of a space
 // or a dash.
-fn serial_key(serial: Str) -> Text {
+pub fn serial_key(serial: Str) -> Text {
   var shown = ""
   for letter in unicode.nfkc(serial).chars {
     if is_dash(letter) { shown.push('-') } else if not is_unseen(letter) { shown.push_char(letter) }
@@ -265,12 +265,11 @@ fn Sheet.read(self, row: Row) -> (Text, Cell) {
   serial = @text(row, :serial) else ""
   if serial_key(serial).is_empty() { fail Problem { message: "the serial number is missing." } }
   capacity = MicroampHours.of(@amount(row, @defaults.capacity))
-    else fail Problem { message: "the capacity has to be from 1 mAh to 2,000 Ah." }
+    else fail Problem { message: cell.capacity_rule }
   resistance = Microohms.of(@amount(row, @defaults.resistance))
-    else fail Problem { message: "the resistance has to be from 0.01 mΩ to 100 Ω." }
+    else fail Problem { message: cell.resistance_rule }
   millivolts = if @text(row, :nominal) is none { @defaults.nominal } else { @amount(row, :volts) }
-  nominal = Millivolts.of(millivolts)
-    else fail Problem { message: "the nominal voltage has to be from 0.5 V to 100 V." }
+  nominal = Millivolts.of(millivolts) else fail Problem { message: cell.nominal_rule }
   (serial, Cell { capacity, resistance, nominal })
 }
 

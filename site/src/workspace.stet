@@ -49,7 +49,9 @@ pub fn rating(group: Group) -> Text {
 
 // Whether the tray or the pack is anything but an example's.
 pub fn has_own_work() -> Bool {
-  Example.all.all(example => not Project { ..example.project(), conditions: @conditions }.is_same(@store.value))
+  Example.all.all(
+    example => not Project { ..example.project(), conditions: @conditions }.is_same(@store.value)
+  )
 }
 
 pub fn open(project: Project) {
