@@ -1,6 +1,7 @@
 // The page's frame, with its toolbar and its keys.
 import browser
 import icons { Icon }
+import uploads
 import extra/panes/divider { Divider }
 import widgets/dialog
 import widgets/menus
@@ -11,6 +12,7 @@ import ./dialogs
 import ./examples { Example }
 import ./outline_view { Outline }
 import ./pack_file
+import ./project { Project }
 import ./results_view { Results }
 import ./selection
 import ./workspace
@@ -37,12 +39,11 @@ fn press(key: KeyEvent) {
   }
 }
 
-action open_example(example: Example) {
-  skip if running
-
+// `source` is where the project is from, as in "the example".
+fn replace_work(project: Project, source: Text) {
   if workspace.has_own_work() {
     is_sure = await dialog.confirm(
-      "Replace your cells and pack with the example?",
+      "Replace your cells and pack with {source}?",
       detail: "Only one pack is saved. Undo brings yours back, but not once this page is closed or reloaded.",
       accept: "Replace",
       decline: "Keep my pack",
@@ -52,8 +53,31 @@ action open_example(example: Example) {
   }
 
   selection.clear()
-  workspace.open(example.project())
-  toasts.show("Opened the example. Undo brings back what you had.")
+  workspace.replace(project)
+  toasts.show("Opened {source}. Undo brings back what you had.")
+}
+
+action open_example(example: Example) {
+  skip if running
+
+  await replace_work(example.project(), "the example")
+}
+
+action open_file(file: File) {
+  queue if running
+
+  name = "“{Files.name(file)}”"
+  bytes = await Files.read_bytes(file) else {
+    dialogs.refuse_file(name, "The browser couldn't read it.")
+    return
+  }
+
+  project = pack_file.read(bytes) catch refusal {
+    dialogs.refuse_file(name, refusal.reason)
+    return
+  }
+
+  await replace_work(project, name)
 }
 
 fn save_file() {
@@ -123,6 +147,13 @@ view Toolbar() {
           <menus.MenuItem on.click={open_example(example)}>{example.label}</menus.MenuItem>
         }
       </menus.Menu>
+      <uploads.FileButton
+        class="ghost"
+        multiple={false}
+        on.files={for file in value { open_file(file) }}
+      >
+        <Icon name={icons.folder_open}/>"Open a file"
+      </uploads.FileButton>
       <button class="ghost" on.click={save_file()}>
         <Icon name={icons.save}/>"Save to a file"
       </button>

@@ -1,9 +1,8 @@
 import json
-import test_tabs { css, open_blank_tab, open_tab, wait }
+import test_tabs { BrowserTab, css, open_blank_tab, open_tab, wait }
 import ./discharge { Conditions }
 import ./helpers { alike, bench_of }
-import ./page_helpers { enter, open_uneven, saved_project, verdict }
-import ./project { Project }
+import ./page_helpers { choose_file, enter, open_joined, open_uneven, saved_project, verdict }
 
 with test_tabs
 
@@ -93,6 +92,100 @@ test "Save to a file downloads the pack as it stands, with a load that's only ju
   expect saved_project(tab).conditions.load == 7.0
   expect tab.downloads().map(file => (file.name, file.text()))
     == [("pack.json", pack_file.write(saved_project(tab)))]
+}
+
+fn saved_file(tab: BrowserTab) -> Text {
+  tab.click("Save to a file")
+  (tab.downloads().last() else panic("a file was downloaded")).text()
+}
+
+fn open_uneven_to_ten() -> BrowserTab {
+  tab = open_uneven()
+  enter(tab, "Limit (% SOC)", "10")
+  tab
+}
+
+test "a saved file opens in a browser that has never seen the page, as one step for Undo" {
+  (mine, theirs) = (open_uneven_to_ten(), open_tab("/", browser: "colleague"))
+  choose_file(theirs, saved_file(mine))
+  expect verdict(theirs)[0] == "A ends the discharge"
+  expect verdict(theirs)[1].starts_with("It sits at S2-P2, and reaches the limit after 48 min 00 s")
+  expect ["Load (A)", "Limit (% SOC)", "Voltage curve"].map(field => theirs.value(field))
+    == ["5", "10", "straight"]
+  expect theirs.stored(:unsent, "project") == mine.stored(:unsent, "project")
+  for tab in [mine, theirs] { tab.click("Placement list") }
+  expect theirs.texts(css("tbody tr")) == mine.texts(css("tbody tr"))
+  expect theirs.count(css("tbody b")) == 3 and theirs.is_visible("Not used: D")
+  theirs.click("Undo")
+  expect saved_project(theirs).is_same(Example.module.project()) and theirs.is_disabled("Undo")
+}
+
+test "a file that's refused says why, and changes neither the pack nor what Undo does" {
+  set_time_limit(120s)
+  tab = open_uneven_to_ten()
+  (file, before) = (saved_file(tab), saved_project(tab))
+  tab.click("Placement list")
+  tab.click("Download CSV")
+  cases: List<(Text, Text)> = [
+    (file.replace(`"cell": "B"`, `"cell": "A"`), "It places “A” twice."),
+    (file.replace(`"D"`, `"a"`), "Its tray lists one cell twice, as “A” and “a”."),
+    (file.replace(`"load": 5`, `"load": 0`), "The load has to be from 0.01 to 10,000 A."),
+    (file[..file.size / 2], "It's cut short."),
+    (
+      tab.downloads()[1].text(),
+      "It isn't a saved pack. Choose a file that came from “Save to a file”.",
+    ),
+  ]
+  for (damaged, reason) in cases {
+    choose_file(tab, damaged)
+    expect tab.texts(css("dialog :is(h2, p)")) == ["“pack.json” can't be opened", reason]
+    tab.click("Close")
+    expect saved_project(tab).is_same(before) and tab.is_disabled("Redo")
+  }
+
+  tab.click("Undo")
+  expect saved_project(tab).conditions.limit == 0 and tab.is_disabled("Undo")
+}
+
+test "a file asks before it replaces one's own work, and a refused pack opens as refused" {
+  other = open_joined("L1 3000 20 3.2\nN1 3000 20 3.6", :parallel)
+  file = saved_file(other)
+  other.close()
+  tab = open_uneven_to_ten()
+  before = saved_project(tab)
+  choose_file(tab, file)
+  expect tab.is_visible("Replace your cells and pack with “pack.json”?")
+  tab.click("Keep my pack")
+  expect saved_project(tab).is_same(before) and verdict(tab)[0] == "A ends the discharge"
+  choose_file(tab, file)
+  tab.click("Replace")
+  expect verdict(tab)[..2]
+    == ["This pack is refused", "Pack has 3.2 V (L1) in parallel with 3.6 V (N1)."]
+  expect tab.count(css(".figures, .swaps")) == 0
+  tab.click("Placement list")
+  expect tab.is_visible("There's no placement list until that's put right.")
+}
+
+test "a file that only differs in its tray's order is opened, and replaces a bad entry" {
+  tab = open_joined("A 3000 30\nB 3000 30", :series)
+  reordered = Project { ..saved_project(tab), bench: bench_of(alike("BA"), "(AB)") }
+  enter(tab, "Load (A)", "0")
+  choose_file(tab, pack_file.write(reordered))
+  tab.click("Replace")
+  expect saved_file(tab) == pack_file.write(reordered)
+  expect tab.value("Load (A)") == "5" and tab.count(css(".conditions p")) == 0
+}
+
+test "the deepest pack that a file may hold is drawn, also after a reload" {
+  set_time_limit(120s)
+  tab = open_tab("/")
+  bench = bench_of(alike("AB"), "{"([".repeat(50)}AB{"])".repeat(50)}")
+  choose_file(tab, pack_file.write(Project { bench, conditions: Conditions { load: 3.0 } }))
+  expect tab.count(css(".circuit .group")) == 100
+  tab.reload()
+  expect tab.count(css(".circuit .group")) == 100
+  tab.click("Placement list")
+  expect tab.texts(css("tbody b")) == ["A", "B"]
 }
 
 test "every field for a number says what's allowed, until a bad entry is corrected" {

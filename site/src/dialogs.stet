@@ -1,10 +1,11 @@
 // Which dialog is open.
+import widgets/dialog
 import ./arrange_view { ArrangeDialog }
 import ./paste
 import ./paste_view { PasteDialog }
 import ./workspace
 
-type Open = paste(initial: Text) | arrange
+type Open = paste(initial: Text) | arrange | refused_file(name: Text, reason: Text)
 
 var open: Open? = none
 
@@ -13,6 +14,8 @@ pub fn paste_cells() { @open = :paste("") }
 pub fn edit_tray() { @open = :paste(paste.write_tray(workspace.bench.tray)) }
 
 pub fn arrange() { @open = :arrange }
+
+pub fn refuse_file(name: Text, reason: Text) { @open = :refused_file(name, reason) }
 
 // A tray that's all new leaves the pack with no cells, so arranging it comes next.
 fn after_paste() {
@@ -27,6 +30,17 @@ pub view Dialogs() {
       on.close={@open = none}
     />
     some(:arrange) => <ArrangeDialog on.close={@open = none}/>
+    some(:refused_file(name, reason)) => <RefusedFile name={name} reason={reason}/>
     none => {}
   }
+}
+
+view RefusedFile(name: Text, reason: Text) {
+  <dialog.AlertDialog aria-label="File refused" style.overflow-wrap="anywhere" on.close={@open = none}>
+    <form on.submit={@open = none}>
+      <h2>"{name} can't be opened"</h2>
+      <p>{reason}</p>
+      <footer><button class="primary">"Close"</button></footer>
+    </form>
+  </dialog.AlertDialog>
 }

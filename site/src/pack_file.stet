@@ -13,9 +13,9 @@ import ./wording
 
 const format_name = "Cells in Series and Parallel"
 
-// The page runs out of stack as it draws 200 levels. A pack is kept once it's opened, so it would
-// do that again at every reload.
-const max_levels = 150
+// The page runs out of stack as it draws about 140 levels. A pack is kept once it's opened, so that
+// would happen again at every reload.
+const max_levels = 100
 
 // Why a file can't be opened, as a sentence.
 pub data Refusal { reason: Text }
@@ -161,7 +161,7 @@ fn bench_from(tray: Tray, outline: [Row]) -> Bench fails Refusal {
   pack = rows.rebuild(outline) else fail Refusal { reason: "Its outline doesn't make up one pack." }
   if not fits_in_levels(pack, max_levels) {
     fail Refusal {
-      reason: "Its groups are nested over {max_levels} deep, which the page can't draw.",
+      reason: "Its groups are nested over {max_levels} deep, which is too deep to draw safely.",
     }
   }
 

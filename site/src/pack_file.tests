@@ -133,11 +133,11 @@ test "a file holds from one cell to a thousand" {
 }
 
 test "a pack that's too deep to draw is refused, however deep it is" {
-  expect comes_back(laid_out(nested(150)))
+  expect comes_back(laid_out(nested(100)))
   var contents = contents_of(laid_out("(A)"))
-  for number in 2..=each(151, 100_000) { contents.outline.push(:group(number, :series, 1)) }
+  for number in 2..=each(101, 100_000) { contents.outline.push(:group(number, :series, 1)) }
   expect reason_for(json.encode(contents))
-    == "Its groups are nested over 150 deep, which the page can't draw."
+    == "Its groups are nested over 100 deep, which is too deep to draw safely."
 }
 
 test "whatever damage a file opens with, a paste would take its tray" (seed: u32) {

@@ -42,6 +42,11 @@ pub fn open_uneven() -> BrowserTab {
   open_with(tray, "(C[BA])", Conditions { load: 5.0, curve: :straight })
 }
 
+pub fn choose_file(tab: BrowserTab, file: [u8]) {
+  tab.add_file("pack.json", "application/json", file)
+  tab.type(css("input[type=file]"), "pack.json")
+}
+
 pub fn verdict(tab: BrowserTab) -> List<Text> { tab.texts(css(".verdict :is(h2, li, p)")) }
 
 pub fn enter(tab: BrowserTab, field: Str, text: Str) {

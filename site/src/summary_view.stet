@@ -14,7 +14,7 @@ pub view Summary() {
   <section class="panel summary" aria-label="Result">
     <div class="top">
       if workspace.outcome is some(outcome) { <Verdict outcome={outcome}/> } else { <Refusal/> }
-      <ConditionFields conditions={workspace.conditions}/>
+      <ConditionFields key={workspace.times_replaced} conditions={workspace.conditions}/>
     </div>
     if workspace.outcome is some(outcome) { <Figures outcome={outcome}/> }
   </section>

@@ -13,6 +13,9 @@ import ./project { Project }
 
 var history = undo.History<Project>.new(max_steps: 100)
 
+// The fields start afresh when this changes, so that no bad entry is left over from another pack.
+pub var times_replaced = 0
+
 // Earlier versions of the page saved here, where a crash could take the last minute's work.
 live earlier = storage.slot("project", Example.module.project())
 
@@ -54,10 +57,16 @@ pub fn has_own_work() -> Bool {
   )
 }
 
-pub fn open(project: Project) {
+fn open(project: Project) {
   if project.is_same(@store.value) { return }
   @history.record(@store.value)
   @store.set(project)
+}
+
+// Opens an example or a file.
+pub fn replace(project: Project) {
+  open(project)
+  @times_replaced += 1
 }
 
 // Makes a change to the bench, as one step for Undo.
