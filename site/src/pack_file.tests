@@ -140,6 +140,14 @@ test "a pack that's too deep to draw is refused, however deep it is" {
     == "Its groups are nested over 100 deep, which is too deep to draw safely."
 }
 
+test "groups can be added to a pack, whatever number a file gives its own" {
+  for outer in [Int.min_value(), -1, 0, 3, Int.max_value() - 1, Int.max_value()] {
+    var project = read(sample_file.replace(`[1, "series"`, "[{outer}, \"series\""))
+    for _ in 0..2 { expect project.bench.add_group(outer) is not none }
+    expect comes_back(project)
+  }
+}
+
 test "whatever damage a file opens with, a paste would take its tray" (seed: u32) {
   var file = write(sample()).into_bytes(), rng = random.new(seed)
   marks = `AaBCD019-e. ",:[]{}\`
