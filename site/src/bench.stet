@@ -295,8 +295,11 @@ fn Bench.group_inside(self, parent: Group) -> Group {
   claim result.parts.is_empty() and result.wiring != parent.wiring
   claim uses(:group(@pack), :group(result.number)) == 0
 
-  highest = @pack.numbers().max() else panic("the pack has a number")
-  Group { number: highest + 1, wiring: parent.wiring.opposite() }
+  // A file may have any numbers, so there may be none above its highest.
+  taken = Set.of(@pack.numbers())
+  var number = 1
+  while taken.has(number) { number += 1 }
+  Group { number, wiring: parent.wiring.opposite() }
 }
 
 pub data Stored { tray: Tray, outline: List<rows.Row> }
