@@ -81,7 +81,18 @@ action open_file(file: File) {
 }
 
 fn save_file() {
-  Files.download(File([pack_file.write(workspace.current)], "pack.json"))
+  text = pack_file.write(workspace.current)
+  Files.download(File([text], "pack.json"))
+
+  // Groups can be nested too deep by hand, and earlier versions let in some lookalike serial
+  // numbers.
+  _ = pack_file.read(text) catch refusal {
+    toasts.show(
+      "The file is saved, but won't open as it is. {refusal.reason}",
+      kind: :warning,
+      duration: 0s,
+    )
+  }
 }
 
 view Page() {

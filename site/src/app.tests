@@ -2,7 +2,9 @@ import json
 import test_tabs { BrowserTab, css, open_blank_tab, open_tab, wait }
 import ./discharge { Conditions }
 import ./helpers { alike, bench_of }
-import ./page_helpers { choose_file, enter, open_joined, open_uneven, saved_project, verdict }
+import ./page_helpers {
+  choose_file, enter, open_joined, open_uneven, open_with, saved_project, verdict,
+}
 
 with test_tabs
 
@@ -89,7 +91,7 @@ test "Save to a file downloads the pack as it stands, with a load that's only ju
   tab = open_uneven()
   tab.type("Load (A)", "7")
   tab.click("Save to a file")
-  expect saved_project(tab).conditions.load == 7.0
+  expect saved_project(tab).conditions.load == 7.0 and tab.count(css(".toast")) == 0
   expect tab.downloads().map(file => (file.name, file.text()))
     == [("pack.json", pack_file.write(saved_project(tab)))]
 }
@@ -174,6 +176,15 @@ test "a file that only differs in its tray's order is opened, and replaces a bad
   tab.click("Replace")
   expect saved_file(tab) == pack_file.write(reordered)
   expect tab.value("Load (A)") == "5" and tab.count(css(".conditions p")) == 0
+}
+
+test "saving warns if the file won't open again" {
+  tab = open_with(alike("Aa"), "(A)", Conditions { load: 3.0 })
+  expect saved_file(tab).contains(`"serial": "a"`)
+  expect tab.is_visible(
+    "The file is saved, but won't open as it is. Its tray lists one cell twice, as “A” and “a”."
+  )
+  expect tab.count(css(".toast")) == 1
 }
 
 test "the deepest pack that a file may hold is drawn, also after a reload" {
