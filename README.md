@@ -9,6 +9,10 @@ It runs in the browser with no server, and keeps your work there. It's written i
     stet prove
     stet release        # writes the site to site/dist
 
+## Question for the owner
+
+- **Is it right that a file can't nest groups over 100 deep?** At about 140 the page can't draw the pack, and fails again at every reload, so such a file is refused. Nesting by hand has no limit. A pack that's made deeper than 100 can be saved, with a warning that its file won't open.
+
 ## Using it
 
 1. **Paste cells** from a spreadsheet: serial number, capacity, resistance and, if you have it, nominal voltage. Headings may be in English or Korean, and may give units. One that isn't understood is refused. **Edit the tray** corrects them later.
@@ -16,13 +20,15 @@ It runs in the browser with no server, and keeps your work there. It's written i
 3. Set the load and the limit. **Play** the discharge, or read each cell's figures under **Cells**.
 4. Make the swaps under **Even it out**, and print or download the **Placement list**.
 
-Undo takes back any change to the tray, the pack, the load, the limit or the curve, until the page is closed or reloaded. Only one pack is saved, so an example asks before it replaces yours.
+Undo takes back any change to the tray, the pack, the load, the limit or the curve, until the page is closed or reloaded. The browser keeps only one pack, so an example asks before it replaces yours.
 
 ## Keeping a pack in a file
 
 **Save to a file** downloads pack.json, with the tray in its order, spares included, the outline, the load, the limit and the curve. A refused or unfinished pack can be saved too. **Open a file** brings all of that back, in any browser. It asks before replacing your own work, as an example does, and is one step for Undo.
 
 A file is refused whole, with a sentence saying why, if it isn't a saved pack, is cut short, places a cell twice or one that isn't in its tray, or holds what a paste or a field would refuse. That includes two serial numbers that count as one, and more than 1,000 cells. Then nothing changes. A pack with unlike voltages in parallel opens, and is shown as refused.
+
+The file is JSON, with measurements in mAh, mΩ and V, to three decimals at most. In its outline, a group comes after its parts, and gives its own number, its wiring and how many parts it has. A field that's missing or unknown is refused, and so is an empty tray. Saving warns if the file won't open again. That takes a pack that's nested too deep, or lookalike serial numbers that an earlier version of the page let in.
 
 ## The rules, and what's proved
 
@@ -35,8 +41,9 @@ It's proved that:
 - No two parts of a pack have the same position, such as S2-P3 (`layout.stet`).
 - The placement list has each of the pack's cells once, with its own position and measurements. The downloaded file has a line for each row of that list, with that row's serial number and position (`listing.stet`). A serial number that a spreadsheet would change or run, such as 007, has an apostrophe put before it.
 - Once a paste is split into lines, each cell's line either joins the tray or is reported, and no two serial numbers in that tray count as the same (`paste.stet`).
+- No file that opens, however it was edited, places a cell twice, under one spelling or under two that count as the same. Its tray has from 1 to 1,000 cells, and no serial number there is blank or counts as the same as another (`pack_file.stet`).
 
-It's only tested which serial numbers count as the same, and that a cell keeps its place when its number is spelled another way. So are the list's order, the numbers in the file, the shape that Arrange builds, which edit a button or a drag asks for, and that a saved pack comes back as it was.
+It's only tested which serial numbers count as the same, and that a cell keeps its place when its number is spelled another way. So are the list's order, the numbers in the file, the shape that Arrange builds, and which edit a button or a drag asks for.
 
 ### Branch currents add up to their group's current
 
@@ -61,6 +68,7 @@ Voltages add up in series, and are compared to the millivolt, so 3.6 V beside 3.
 The proofs are about calls that return, so they don't rule out a panic or a run that never ends. Indexes, overflow and the ranges of measurements are checked at run time wherever they aren't proved. These are only tested:
 
 - The model's numbers, against an exact answer for two cells in parallel, a separate slow model of two strings, and a count of the charge for generated cells. It hasn't been compared with a real pack.
+- That a pack comes back exactly as it was, from the browser or from a file, for generated packs, trays and conditions. So are the reason that's given for a refused file, and that nothing changes then.
 - That a run comes to an end, just as a cell reaches its limit.
 - That making the proposed swaps gives the runtime that was promised. The search checks each swap with a full run, and doesn't promise the best arrangement.
 - Reading the headings, units and numbers in pasted text, and all that the page draws. Page tests read back the figures, tables and charts for packs that were worked out by hand.
@@ -76,7 +84,7 @@ The proofs are about calls that return, so they don't rule out a panic or a run 
 - **In the placement list,** a column's numbers all have as many decimals as the finest one needs, so nothing is rounded. The downloaded list doesn't add zeros.
 - **A tray holds up to 1,000 cells.** At that size a change takes about a second to draw, and playback is jerky. The search for swaps usually takes a second or two, but 20 s for 250 equally weak groups.
 - **Two serial numbers are one cell** if they only differ in capitals, full-width letters, characters that don't show or the width of a space or a dash. A paste that has both is refused.
-- **A paste replaces the tray,** and a cell that's still listed keeps its place. If a column isn't used, a line that has only spaces between its values has to fill every column.
+- **A paste replaces the tray,** in its own order, and a cell that's still listed keeps its place. If a column isn't used, a line that has only spaces between its values has to fill every column.
 - **The nominal voltage** comes from a column that's called nominal or rated, or else from the dialog. If it would come from one that's just headed "Voltage", "V" or "전압(V)", the dialog asks whether that's nominal or measured, and the cells can't be used until you've said. It asks afresh when that heading changes, or the dialog is opened again. A measured one, such as "OCV" or "End voltage", is never read. If the only voltage has some other name, the paste is refused until it's renamed.
 
 ## Limits
@@ -94,14 +102,15 @@ It's all in site/src, with each file's tests and styles beside it.
 | The pack and its rules | `cell`, `layout`, `bench`, `circuit`, `placement`, `arrange` |
 | What an edit does, for its claims | `marks`, with the lemmas in `proofs/` |
 | The model and the search | `curve`, `flow`, `discharge`, `outcome`, `estimate`, `swaps` |
-| Reading and saving | `paste`, `columns`, `rows`, `project`, `examples` |
+| Reading and saving | `paste`, `columns`, `rows`, `project`, `pack_file`, `examples` |
 | Preparing what's shown | `outline`, `readout`, `chart`, `listing`, `wording`, `figures` |
 | The page's state | `workspace`, `selection`, `playback`, `advice`, `dialogs` |
 | Views | `app`, and the files that end in `_view` or `_views` |
 
-The page uses Stet's look, tree_view, data_table, undo, dialogs, menus, tabs, toasts, tooltips, shortcuts and icons. It leaves these parts:
+The page uses Stet's look, tree_view, data_table, the file button from uploads, undo, dialogs, menus, tabs, toasts, tooltips, shortcuts and icons. It leaves these parts:
 
 - **Panes,** apart from its divider, since the two columns have to stack on a phone.
-- **data_table's grid and uploads,** since a tray comes from a spreadsheet's clipboard, and one text box serves both to paste it and to correct it.
+- **data_table's grid,** since a tray comes from a spreadsheet's clipboard, and one text box serves both to paste it and to correct it.
+- **The rest of uploads,** since a file is read at once, and isn't sent anywhere.
 - **zoomable,** since the diagram wraps and scrolls, which keeps its text readable.
 - **sortable and combobox,** since tree_view does the dragging, and the menus already find an item by its first letters.
