@@ -36,7 +36,11 @@ pub view Dialogs() {
 }
 
 view RefusedFile(name: Text, reason: Text) {
-  <dialog.AlertDialog aria-label="File refused" style.overflow-wrap="anywhere" on.close={@open = none}>
+  <dialog.AlertDialog
+    aria-label="File refused"
+    style.overflow-wrap="anywhere"
+    on.close={@open = none}
+  >
     <form on.submit={@open = none}>
       <h2>"{name} can't be opened"</h2>
       <p>{reason}</p>
