@@ -9,26 +9,48 @@ It runs in the browser with no server, and keeps your work there. It's written i
     stet prove
     stet release        # writes the site to site/dist
 
-## Question for the owner
-
-- **Is it right that a file can't nest groups over 100 deep?** At about 140 the page can't draw the pack, and fails again at every reload, so such a file is refused. Nesting by hand has no limit. A pack that's made deeper than 100 can be saved, with a warning that its file won't open.
-
 ## Using it
 
 1. **Paste cells** from a spreadsheet: serial number, capacity, resistance and, if you have it, nominal voltage. Headings may be in English or Korean, and may give units. One that isn't understood is refused. **Edit the tray** corrects them later.
-2. **Arrange** them, as in "4 in parallel, then 6 of those in series". For any other shape, drag rows in the outline, or pick a cell or a group and use its buttons.
-3. Set the load and the limit. **Play** the discharge, or read each cell's figures under **Cells**.
-4. Make the swaps under **Even it out**, and print or download the **Placement list**.
+2. **Reject** bad ones, by the two bounds above the outline, or by picking a cell.
+3. **Arrange** the rest, as in "4 in parallel, then 6 of those in series". For any other shape, drag rows in the outline, or pick a cell or a group and use its buttons.
+4. Set the load and the limit. **Play** the discharge, or read the figures under **Cells** and **Groups**.
+5. Make the swaps under **Even it out**, and print or download the **Placement list**.
 
-Undo takes back any change to the tray, the pack, the load, the limit or the curve, until the page is closed or reloaded. The browser keeps only one pack, so an example asks before it replaces yours.
+Undo takes back any change to the tray, the rejects, the pack, the load, the limit or the curve, until the page is closed or reloaded. The browser keeps only one pack, so an example asks before it replaces yours.
+
+## Rejects
+
+A cell is rejected if it's under the least capacity, over the most resistance, or rejected by hand. A blank bound is none, and a cell exactly on one passes. A bound applies once it's entered. It has a pasted measurement's range, and is rounded to three decimals as that is. Any other entry is treated like a bad load.
+
+- The outline lists rejects apart from spares, each with all its reasons. So does the placement list, but not its download. **Cells** gives their position as "Rejected".
+- Nothing places a reject. A placed cell that becomes one leaves the pack, in the same step for Undo, and the page names it. Its group stays, even if empty. A cell that passes again is a spare.
+- A paste keeps the bounds, and says how many cells they'd reject. A cell that's still listed stays rejected by hand, under any spelling that counts as the same. One that's left out is forgotten.
+- Examples, and work that was saved before there were rejects, open with none. A bound or a rejection makes an example your own work.
+
+## Arranging
+
+**In the tray's order** takes the first cells that aren't rejected. **Matched** takes the largest of one nominal voltage, with ties going to the lower resistance and then to the tray's order. If the accepted cells have several voltages, you pick one, and the commonest is offered first. The same tray and choices always give the same pack.
+
+- For parallel groups in series, no exchange of two cells brings their two groups' capacities closer.
+- For strings in parallel, the largest cells share the first string, and so on down.
+- No shape gets less capacity than the same cells would give in the tray's order.
+
+A level with a count of 1, or one that's wired like the level before, doesn't make a new shape. In a deeper one, such as strings of parallel groups, the first two rules apply to the innermost two levels. Further out, whole strings are exchanged as cells are, and the largest cells go to the first string unless that would break the third rule.
+
+## Groups
+
+**Groups** lists the pack and every group, unless the pack is refused or unfinished. In parallel, capacities add, and so do the reciprocals of resistances. In series, the smallest capacity counts, and resistances add. A group of two or more parts has spreads, which are the largest part minus the smallest, over their mean. A series group whose parts differ in capacity names the smallest, or all that tie: a group by its position, and a cell by its serial number.
+
+A proposal of swaps gives the pack's capacity spread and highest load, now and after all the swaps. The placement list gives the bounds, and the pack's capacity and spreads. A pack of one part has no spreads in either.
 
 ## Keeping a pack in a file
 
-**Save to a file** downloads pack.json, with the tray in its order, spares included, the outline, the load, the limit and the curve. A refused or unfinished pack can be saved too. **Open a file** brings all of that back, in any browser. It asks before replacing your own work, as an example does, and is one step for Undo.
+**Save to a file** downloads pack.json, with the tray in its order, spares included, the bounds, the rejections by hand, the outline, the load, the limit and the curve. A refused or unfinished pack can be saved too. **Open a file** brings all of that back, in any browser. It asks before replacing your own work, as an example does, and is one step for Undo.
 
-A file is refused whole, with a sentence saying why, if it isn't a saved pack, is cut short, places a cell twice or one that isn't in its tray, or holds what a paste or a field would refuse. That includes two serial numbers that count as one, and more than 1,000 cells. Then nothing changes. A pack with unlike voltages in parallel opens, and is shown as refused.
+A file is refused whole, with a sentence saying why, if it isn't a saved pack, is cut short, places a cell twice, places a rejected one, places or rejects one that isn't in its tray, or holds what a paste or a field would refuse. That includes a bad bound, two serial numbers that count as one, and more than 1,000 cells. Then nothing changes. A pack with unlike voltages in parallel opens, and is shown as refused.
 
-The file is JSON, with measurements in mAh, mΩ and V, to three decimals at most. In its outline, a group comes after its parts, and gives its own number, its wiring and how many parts it has. A field that's missing or unknown is refused, and so is an empty tray. Saving warns if the file won't open again. That takes a pack that's nested too deep, or lookalike serial numbers that an earlier version of the page let in.
+The file is JSON, with measurements in mAh, mΩ and V, to three decimals at most. In its outline, a group comes after its parts, and gives its own number, its wiring and how many parts it has. The bounds and the rejections by hand are left out if there are none. Any other field that's missing or unknown is refused, and so is an empty tray. Saving warns if the file won't open again. That takes a pack that's nested too deep, or lookalike serial numbers that an earlier version of the page let in.
 
 ## The rules, and what's proved
 
@@ -89,6 +111,7 @@ The proofs are about calls that return, so they don't rule out a panic or a run 
 
 ## Limits
 
+- **A file nests groups up to 100 deep.** At about 140 the page can't draw the pack, and fails again at every reload. Nesting by hand has no limit, and a pack that's deeper than 100 is saved with a warning that its file won't open.
 - **0017 and 17 are two cells,** as are a Latin A and a Cyrillic А. So a cell that's listed again with its zeros dropped by a spreadsheet isn't caught.
 - **The search for swaps is a quick one.** On packs of 12 cells, trying every swap beat "No swap to propose" by up to 0.5% at gentle loads, and 3% at heavy ones. About one proposed swap in 50 could be left out at no cost.
 - **In a paste, 30,125 is 30125.** A decimal comma is refused, unless it could be a comma between thousands.
