@@ -2,6 +2,7 @@
 import ./bench { Bench }
 import ./cell { Tray }
 import ./layout { Group, Part, Wiring }
+import ./screening { Screening }
 
 pub type Count = Int where 1 <= it <= 1000, "A count has to be from 1 to 1,000."
 
@@ -14,11 +15,11 @@ pub fn cells_needed(levels: [Level]) -> Int {
   needed
 }
 
-// Fills the pack in the tray's order. Returns none if the tray has too few cells.
-pub fn arranged(tray: Tray, levels: [Level]) -> Bench? {
-  needed = cells_needed(levels)
-  if needed > tray.size { return none }
-  var parts = tray.keys()[..needed].map(serial => Part.cell(serial)), number = 0
+// Fills the pack in the tray's order, skipping rejects. Returns none if that leaves too few cells.
+pub fn arranged(tray: Tray, levels: [Level], screening: Screening = Screening {}) -> Bench? {
+  (needed, usable) = (cells_needed(levels), screening.accepted(tray))
+  if needed > usable.size { return none }
+  var parts = usable[..needed].map(serial => Part.cell(serial)), number = 0
   for level in levels {
     var groups = List<Part>()
     for members in parts.chunks(level.count) {
@@ -30,7 +31,7 @@ pub fn arranged(tray: Tray, levels: [Level]) -> Bench? {
   }
 
   [:group(pack)] = parts else return none
-  Bench.of(tray, pack)
+  Bench.of(tray, pack, screening: screening)
 }
 
 // A starting point for a tray of `size` cells, with groups of up to four in series.

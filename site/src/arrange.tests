@@ -18,3 +18,11 @@ test "the suggestion fits its tray" {
   size = each(1..60)
   expect size - 4 < cells_needed(suggested(size)) <= size
 }
+
+test "the tray's order skips rejects, which stay rejected" {
+  screening = Screening { by_hand: Set.of<Text>(["B", "D"]) }
+  bench = arranged(alike("ABCDEF"), [level(3, :series)], screening: screening)
+    else panic("there are four")
+  expect sketch(bench.pack) == "(ACE)" and bench.spares() == ["F"] and bench.rejects() == ["B", "D"]
+  expect arranged(alike("ABCDEF"), [level(5, :series)], screening: screening) is none
+}

@@ -2,6 +2,7 @@
 import icons { Icon }
 import widgets/dialog
 import ./arrange { Count, Level }
+import ./bench { Bench }
 import ./layout { Wiring }
 import ./selection
 import ./workspace
@@ -11,15 +12,27 @@ const max_levels = 5
 // A level as it's being typed.
 data Entry { count: Count?, wiring: Wiring }
 
+fn tally(needed: Int, usable: Size, bench: Bench) -> Text {
+  cells = needed.with_noun("cell")
+  is_whole_tray = usable == bench.tray.size
+  if needed > usable {
+    stock = if is_whole_tray { "the tray has {usable}" } else { "{usable} can be used" }
+    return "That needs {cells}, and {stock}."
+  }
+
+  share = if is_whole_tray { cells } else { "{cells} of the {usable} that can be used" }
+  "That uses {share}, and leaves {(bench.accepted().size - needed).with_noun("spare")}."
+}
+
 pub view ArrangeDialog(on.close) {
-  var entries = arrange.suggested(workspace.bench.tray.size)
+  var entries = arrange.suggested(workspace.bench.accepted().size)
     .map(level => Entry { count: level.count, wiring: level.wiring })
 
   live levels =
     @entries.filter_map(entry => entry.count.map(count => Level { count, wiring: entry.wiring }))
   live is_complete = @levels.size == @entries.size
   live needed = arrange.cells_needed(@levels)
-  live available = workspace.bench.tray.size
+  live available = workspace.bench.accepted().size
 
   fn add_level() {
     @entries.push(Entry { count: 2, wiring: @entries[@entries.size - 1].wiring.opposite() })
@@ -27,7 +40,7 @@ pub view ArrangeDialog(on.close) {
 
   fn build() {
     if not @is_complete { return }
-    built = arrange.arranged(workspace.bench.tray, @levels) else return
+    built = arrange.arranged(workspace.bench.tray, @levels, screening: workspace.bench.screening) else return
     selection.clear()
     workspace.change(bench => bench = built)
     on.close()
@@ -79,10 +92,8 @@ pub view ArrangeDialog(on.close) {
       <p class="tally" class.danger={not @is_complete or @needed > @available} role="status">
         if not @is_complete {
           "Give each level a count from 1 to 1,000."
-        } else if @needed > @available {
-          "That needs {@needed.with_noun("cell")}, and the tray has {@available}."
         } else {
-          "That uses {@needed.with_noun("cell")}, and leaves {(@available - @needed).with_noun("spare")}."
+          {tally(@needed, @available, workspace.bench)}
         }
       </p>
       <footer>

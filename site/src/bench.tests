@@ -1,4 +1,4 @@
-import ./helpers { alike, bench_of, pack_of, sketch }
+import ./helpers { alike, bench_of, bounds_of, pack_of, sketch, tray_of, uneven }
 
 fn two_pairs() -> Bench { bench_of(alike("ABCDE"), "([AB][CD])") }
 
@@ -63,4 +63,38 @@ test "an edit of a part that isn't there, or that would take the pack itself awa
   bench.rewire(9)
   expect bench.wrap(:group(number)) is none and bench.wrap(:cell("E")) is none
   expect bench.add_group(9) is none and bench == two_pairs()
+}
+
+test "a cell on a bound passes, and one beyond it leaves the pack with all its reasons" {
+  var bench = uneven()
+  bench.set_bounds(bounds_of(2000, 80))
+  expect bench.rejects() == [] and sketch(bench.pack) == "(C[BA])"
+  bench.set_bounds(Bounds { least_capacity: 2_000_001, most_resistance: 79_999 })
+  expect bench.rejects() == ["A", "B"] and sketch(bench.pack) == "(C[])"
+  bench.set_bounds(bounds_of(2600, 30))
+  bench.set_rejected("D", true)
+  expect bench.reasons("D") == [:under(2_600_000), :over(30_000), :by_hand]
+  bench.set_bounds(Bounds {})
+  expect bench.rejects() == ["D"] and bench.spares() == ["A", "B"] and sketch(bench.pack) == "(C[])"
+}
+
+test "a reject can't be placed or swapped in, until it's taken back" {
+  var bench = uneven()
+  bench.set_rejected("A", true)
+  bench.swap("A", "B")
+  bench.swap("C", "A")
+  expect not bench.place("A", 2) and not bench.move(:cell("A"), 2, none)
+  expect sketch(bench.pack) == "(C[B])" and bench.place_of("A") == "Rejected"
+  expect Bench.of(bench.tray, pack_of("(A)"), screening: bench.screening) is none
+  bench.set_rejected("A", false)
+  expect bench.place_of("A") == "Spare" and bench.place("A", 2) and bench == uneven()
+}
+
+test "groups stay when new measurements reject every cell in them" {
+  var bench = uneven()
+  bench.set_bounds(bounds_of(1000, none))
+  bench.set_rejected("D", true)
+  bench.set_tray(tray_of([("A", 999, 20, 3600), ("E", 3000, 20, 3600)]))
+  expect sketch(bench.pack) == "([])" and bench.rejects() == ["A"] and bench.spares() == ["E"]
+  expect bench.screening == Screening { bounds: bounds_of(1000, none) }
 }

@@ -1,9 +1,10 @@
 // Short ways to write a tray and a pack in a test.
 import random
 import ./bench { Bench }
-import ./cell { Cell, Tray }
+import ./cell { Cell, MicroampHours, Microohms, Tray }
 import ./circuit { Circuit }
 import ./layout { Group, Part }
+import ./screening { Bounds }
 
 // Each row has a serial number, mAh, mΩ and mV.
 pub fn tray_of(rows: [(Str, Int, Int, Int)]) -> Tray {
@@ -59,6 +60,22 @@ pub fn sketch(group: Group) -> Text {
 
 pub fn bench_of(tray: Tray, sketch: Str) -> Bench {
   Bench.of(tray, pack_of(sketch)) else panic("the sketch repeats a cell, or has an unknown one")
+}
+
+// Bounds in mAh and mΩ.
+pub fn bounds_of(least: Int?, most: Int?) -> Bounds {
+  Bounds {
+    least_capacity: least.map(amount => MicroampHours(amount * 1000)),
+    most_resistance: most.map(amount => Microohms(amount * 1000)),
+  }
+}
+
+// C is in series with the pair B and A, and D is a spare.
+pub fn uneven() -> Bench {
+  tray = tray_of([
+    ("A", 2000, 20, 3600), ("B", 3000, 80, 3600), ("C", 6000, 10, 3600), ("D", 2500, 40, 3600),
+  ])
+  bench_of(tray, "(C[BA])")
 }
 
 pub fn circuit_of(tray: Tray, sketch: Str) -> Circuit {

@@ -8,8 +8,8 @@ import ./layout { is_at, spelled, uses_in }
 import ./outcome { Outcome }
 import ./placement { places }
 
-// Measurements are in mAh, mΩ and V. A spare has no figures from the run, and nor does any cell of
-// a pack that's refused.
+// Measurements are in mAh, mΩ and V. A spare or a reject has no figures from the run, and nor does
+// any cell of a pack that's refused.
 pub data CellRow {
   serial: Text,
   position: Text,
@@ -60,7 +60,9 @@ pub fn cell_rows(bench: Bench, outcome: Outcome?) -> List<CellRow> {
     }
   }
 
-  rows + bench.spares().map(serial => measured(bench, serial, "Spare"))
+  rows
+    + bench.spares().map(serial => measured(bench, serial, "Spare"))
+    + bench.rejects().map(serial => measured(bench, serial, "Rejected"))
 }
 
 // The pack's cells by serial number. It takes a Circuit, so a refused pack can't be sent to be

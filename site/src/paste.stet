@@ -82,23 +82,36 @@ fn is_unseen(letter: Char) -> Bool {
     or (unicode.category(letter) == :control and unicode.trim("{letter}") != "")
 }
 
-// Puts a tray that's been read on the bench. A cell that's still listed keeps its place, even if
-// its serial number is spelled another way now.
+// Puts a tray that's been read on the bench. A cell that's still listed keeps its place, or stays
+// rejected by hand, even if its serial number is spelled another way now.
 pub fn use_tray(edit bench: Bench, tray: Tray) {
-  claim identical(bench.tray, tray)
+  claim identical(bench.tray, tray) and bench.screening.bounds == old bench.screening.bounds
 
-  added = tray.keys().filter(serial => not bench.tray.has(serial))
-  old_spellings = Map.of(bench.tray.keys(), serial => (serial_key(serial), serial))
-
-  // Both spellings are in the tray for a moment, so that the new one can take the old one's place.
-  var both = copy bench.tray
-  for serial, cell in tray { both[serial] = cell }
-  bench.set_tray(both)
-  for serial in added {
-    if old_spellings.get(serial_key(serial)) is some(before) { bench.swap(before, serial) }
+  // The harm to rule out: a damaged cell that comes back because it was typed differently.
+  claim every before in old bench.screening.by_hand {
+    every serial, _ in tray {
+      if serial_key(serial) == serial_key(before) { bench.screening.by_hand.has(serial) }
+    }
   }
 
+  rejected = Set.of(bench.screening.by_hand.map(serial => serial_key(serial)))
+  old_spellings = Map.of(bench.tray.keys(), serial => (serial_key(serial), serial))
+  respelled = tray.keys()
+    .filter(serial => not bench.tray.has(serial))
+    .filter_map(serial => old_spellings.get(serial_key(serial)).map(before => (before, serial)))
+
+  // Both spellings are in the tray for a moment, so that the new one can take the old one's place.
+  // Until then they have the old measurements, so that the bounds reject neither or both.
+  var both = copy bench.tray
+  for (before, serial) in respelled { both[serial] = bench.tray[before] }
+  bench.set_tray(both)
+  for (before, serial) in respelled { bench.swap(before, serial) }
   bench.set_tray(tray)
+  for serial in tray.keys() {
+    if rejected.has(serial_key(serial)) and not bench.screening.by_hand.has(serial) {
+      bench.set_rejected(serial, true)
+    }
+  }
 }
 
 // How many cells of `before` aren't in `after`, under any spelling.

@@ -11,5 +11,7 @@ pub fn Project.is_same(self, other: Project) -> Bool {
   claim result == identical(self, other)
 
   proof maps_go_by_entries()
-  self == other and @bench.tray.keys() == other.bench.tray.keys()
+  self == other
+    and @bench.tray.keys() == other.bench.tray.keys()
+    and @bench.screening.by_hand.keys() == other.bench.screening.by_hand.keys()
 }

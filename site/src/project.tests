@@ -1,4 +1,4 @@
-import ./helpers { alike, any_circuit, bench_of }
+import ./helpers { alike, any_circuit, bench_of, bounds_of, uneven }
 
 test "a project reads back, unless its text has been changed to repeat a cell or a group" {
   project = Project {
@@ -28,4 +28,20 @@ test "a project that the first version saved still opens" {
 test "any project reads back" (seed: u32, conditions: Conditions) {
   project = Project { bench: any_circuit(seed).bench, conditions }
   expect json.try_decode<Project>(json.encode(project)) == project
+}
+
+test "bounds and rejections read back, unless they've been changed to take in a placed cell" {
+  var bench = uneven()
+  bench.set_bounds(bounds_of(2000, 80))
+  bench.set_rejected("D", true)
+  project = Project { bench, conditions: Conditions { load: 2.5 } }
+  saved = json.encode(project)
+  expect json.try_decode<Project>(saved) == project
+  for (before, after) in [
+    (`["D"]`, `["A"]`),
+    (`["D"]`, `["Z"]`),
+    (`"most_resistance":80000`, `"most_resistance":79999`),
+  ] {
+    expect json.try_decode<Project>(saved.replace(before, after)) is none
+  }
 }
