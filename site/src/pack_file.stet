@@ -9,6 +9,7 @@ import ./layout { Group, uses_in }
 import ./paste { has_no_lookalikes, max_cells, serial_key }
 import ./project { Project }
 import ./rows { Row }
+import ./screening { Bounds, Screening }
 import ./wording
 
 const format_name = "Cells in Series and Parallel"
@@ -29,26 +30,37 @@ Entry is Json {
   capacity as "mAh", resistance as "milliohms", nominal as "nominal_volts"
 }
 
-// No field has a default, so one that's been deleted is noticed.
+// The bounds and the rejections are left out if there are none, as they are from older files. No
+// other field has a default, so one that's been deleted is noticed.
 data Contents {
   format: Text,
   load: Amps,
   limit: Percent,
   curve: Curve,
+  least_capacity: Measurement? = none,
+  most_resistance: Measurement? = none,
+  rejected_by_hand: List<Text>? = none,
   tray: List<Entry>,
   outline: List<Row>,
 }
 
-Contents is Json { is_saved = true }
+Contents is Json {
+  is_saved = true
+  least_capacity as "least_mAh", most_resistance as "most_milliohms"
+}
 
 pub fn write(project: Project) -> Text { "{json.pretty(json.encode(contents_of(project)))}\n" }
 
 fn contents_of(project: Project) -> Contents {
+  Screening { bounds, by_hand } = project.bench.screening
   Contents {
     format: format_name,
     load: project.conditions.load,
     limit: project.conditions.limit,
     curve: project.conditions.curve,
+    least_capacity: bounds.least_capacity.map(least => Measurement.units(least)),
+    most_resistance: bounds.most_resistance.map(most => Measurement.units(most)),
+    rejected_by_hand: if by_hand.is_empty() { none } else { by_hand.keys() },
     tray: project.bench.tray.map((serial, cell) => Entry {
       serial,
       capacity: Measurement.units(cell.capacity),
@@ -80,7 +92,7 @@ pub fn read(file: [u8]) -> Project fails Refusal {
 
   if contents.format != format_name { fail Refusal { reason: not_a_pack } }
   Project {
-    bench: bench_from(tray_from(contents.tray), contents.outline),
+    bench: bench_from(tray_from(contents.tray), screening_from(contents), contents.outline),
     conditions: Conditions { load: contents.load, limit: contents.limit, curve: contents.curve },
   }
 }
@@ -101,6 +113,8 @@ fn explain(error: json.Error, text: Str) -> Text {
     :missing => "It has no “{error.path}”."
     :invalid if error.path == "load" => wording.load_rule
     :invalid if error.path == "limit" => wording.limit_rule
+    :invalid if error.path == "least_mAh" => wording.least_capacity_rule
+    :invalid if error.path == "most_milliohms" => wording.most_resistance_rule
     :invalid if error.path != "" =>
       "It's damaged at line {line}, where “{error.path}” isn't understood."
     else => "It's damaged at line {line}."
@@ -155,7 +169,21 @@ fn Entry.cell(self) -> Cell fails Refusal {
 
 fn Entry.breaks(self, rule: Str) -> Refusal { Refusal { reason: "For “{@serial}”, {rule}" } }
 
-fn bench_from(tray: Tray, outline: [Row]) -> Bench fails Refusal {
+fn screening_from(contents: Contents) -> Screening fails Refusal {
+  bounds = Bounds {
+    least_capacity: contents.least_capacity.map(
+      least => MicroampHours.of(least.units)
+        else fail Refusal { reason: wording.least_capacity_rule }
+    ),
+    most_resistance: contents.most_resistance.map(
+      most => Microohms.of(most.units) else fail Refusal { reason: wording.most_resistance_rule }
+    ),
+  }
+
+  Screening { bounds, by_hand: Set.of(contents.rejected_by_hand else []) }
+}
+
+fn bench_from(tray: Tray, screening: Screening, outline: [Row]) -> Bench fails Refusal {
   claim if succeeds { identical(result.tray, tray) }
 
   pack = rows.rebuild(outline) else fail Refusal { reason: "Its outline doesn't make up one pack." }
@@ -165,7 +193,8 @@ fn bench_from(tray: Tray, outline: [Row]) -> Bench fails Refusal {
     }
   }
 
-  Bench.of(tray, pack) else fail Refusal { reason: why_not_a_bench(tray, pack) }
+  Bench.of(tray, pack, screening: screening)
+    else fail Refusal { reason: why_not_a_bench(tray, screening, pack) }
 }
 
 fn fits_in_levels(group: Group, levels: Int) -> Bool {
@@ -175,11 +204,19 @@ fn fits_in_levels(group: Group, levels: Int) -> Bool {
   })
 }
 
-fn why_not_a_bench(tray: Tray, pack: Group) -> Text {
+fn why_not_a_bench(tray: Tray, screening: Screening, pack: Group) -> Text {
+  for serial in screening.by_hand {
+    if not tray.has(serial) { return "It rejects “{serial}”, which isn't in its tray." }
+  }
+
   var placed = Set<Text>()
   for serial in pack.serials() {
     if not tray.has(serial) { return "It places “{serial}”, which isn't in its tray." }
     if not placed.add(serial) { return "It places “{serial}” twice." }
+    if not screening.accepts(tray, serial) {
+      reasons = wording.reasons(screening.reasons(serial, tray[serial]))
+      return "It places “{serial}”, which is rejected ({reasons})."
+    }
   }
 
   "Two of its groups have the same number."

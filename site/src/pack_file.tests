@@ -1,5 +1,5 @@
 import random
-import ./helpers { alike, any_circuit, bench_of, long_string, tray_of }
+import ./helpers { alike, any_circuit, bench_of, bounds_of, long_string, tray_of, uneven }
 
 // D is a spare, and the tray isn't in the order of its serial numbers or of the pack.
 fn sample() -> Project {
@@ -57,6 +57,40 @@ test "any tray comes back exactly" (cells: List<(Text, Cell)>, conditions: Condi
   var bench = Bench(tray)
   for serial in reverse tray.keys()[tray.size / 2..] { bench.place(serial, 1) }
   expect comes_back(Project { bench, conditions })
+}
+
+test "any bounds and rejections come back exactly" (seed: u32, bounds: Bounds, picks: List<u8>) {
+  var bench = any_circuit(seed).bench
+  bench.set_bounds(bounds)
+  for pick in picks { bench.set_rejected("K{pick % 8}", true) }
+  expect comes_back(Project { ..sample(), bench })
+}
+
+test "a file from before there were rejects opens with none" {
+  expect read(sample_file).bench.screening == Screening {}
+}
+
+test "a file is refused if it places a reject, rejects an unknown cell or has a bad bound" {
+  var bench = uneven()
+  bench.set_bounds(bounds_of(2000, 80))
+  bench.set_rejected("D", true)
+  file = json.encode(contents_of(Project { ..sample(), bench }))
+  (least, most) = (`"least_mAh":2000.000`, `"most_milliohms":80.000`)
+  (before, after, reason) = each(
+    (`{"cell":"A"}`, `{"cell":"D"}`, "It places “D”, which is rejected (by hand)."),
+    (most, `"most_milliohms":79`, "It places “B”, which is rejected (over 79 mΩ)."),
+    (least, `"least_mAh":2000.001`, "It places “A”, which is rejected (under 2000.001 mAh)."),
+    (`["D"]`, `["D","Z"]`, "It rejects “Z”, which isn't in its tray."),
+    (`["D"]`, `["a"]`, "It rejects “a”, which isn't in its tray."),
+    (`["D"]`, `"D"`, "It's damaged at line 1, where “rejected_by_hand” isn't understood."),
+    (least, `"least_mAh":0`, wording.least_capacity_rule),
+    (least, `"least_mAh":"lots"`, wording.least_capacity_rule),
+    (most, `"most_milliohms":100000.001`, wording.most_resistance_rule),
+    (most, `"most_milliohms":1e99`, wording.most_resistance_rule),
+    (most, `"most_milliohms":100000`, "It opens."),
+  )
+
+  expect file.contains(before) and reason_for(file.replace(before, after)) == reason
 }
 
 fn nested(levels: Int) -> Text { "{"(".repeat(levels)}A{")".repeat(levels)}" }

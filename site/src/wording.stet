@@ -2,10 +2,13 @@
 import ./circuit { Fault }
 import ./figures
 import ./layout { Group }
+import ./screening { Reason }
 
 // A field outside a form doesn't show its type's own message, so the page says these itself.
 pub const load_rule = "The load has to be from 0.01 to 10,000 A."
 pub const limit_rule = "The limit has to be a whole number from 0 to 90."
+pub const least_capacity_rule = "The least capacity has to be from 1 to 2,000,000 mAh, or blank."
+pub const most_resistance_rule = "The most resistance has to be from 0.01 to 100,000 mΩ, or blank."
 
 // A group goes by its position, such as "S2".
 pub fn group_name(pack: Group, number: Int) -> Text {
@@ -41,6 +44,15 @@ pub fn explain(fault: Fault, pack: Group) -> Text {
 fn branch_name(pack: Group, number: Int, index: Size) -> Text {
   route = (pack.find(:group(number)) else panic("a fault is in its pack")) + [index]
   if pack.part_at(route) is some(:cell(serial)) { serial } else { pack.position(route) }
+}
+
+// Why a cell is rejected, as in "under 2500 mAh, by hand".
+pub fn reasons(all: [Reason]) -> Text {
+  all.map(reason => match reason {
+    :under(least) => "under {figures.thousandths(least)} mAh"
+    :over(most) => "over {figures.thousandths(most)} mΩ"
+    :by_hand => "by hand"
+  }).join(", ")
 }
 
 // Lists up to three names, and counts the rest.
