@@ -40,7 +40,8 @@ pub view ArrangeDialog(on.close) {
 
   fn build() {
     if not @is_complete { return }
-    built = arrange.arranged(workspace.bench.tray, @levels, screening: workspace.bench.screening) else return
+    built = arrange.arranged(workspace.bench.tray, @levels, screening: workspace.bench.screening)
+      else return
     selection.clear()
     workspace.change(bench => bench = built)
     on.close()

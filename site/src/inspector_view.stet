@@ -48,34 +48,40 @@ view Heading(name: Text, detail: Text) {
 view CellActions(serial: Text) {
   cell = workspace.bench.tray.get(serial) else return
   place = workspace.bench.place_of(serial)
+  reasons = workspace.bench.reasons(serial)
+  is_by_hand = reasons.has(:by_hand)
 
   <Heading
     name={serial}
     detail="{place} · {thousandths(cell.capacity)} mAh · {figures.milliohms(cell.resistance)} mΩ · {figures.volts(cell.nominal)}"
   />
+  if not reasons.is_empty() { <p class="danger">"Rejected: {wording.reasons(reasons)}"</p> }
   <div class="actions">
+    if reasons.is_empty() { <PlacingButtons serial={serial}/> }
     <button
       class="small"
-      aria-pressed={selection.is_swapping}
-      on.click={selection.toggle_swapping()}
+      on.click={workspace.change(bench => bench.set_rejected(serial, not is_by_hand))}
     >
-      "Swap with…"
+      if is_by_hand { "Take back the rejection" } else { "Reject by hand" }
     </button>
-    <MoveMenu id={:cell(serial)} excluded={[]}/>
-    if @pack.find(:cell(serial)) is not none {
-      <button
-        class="small"
-        on.click={pick_new(workspace.change(bench => bench.wrap(:cell(serial))))}
-      >
-        "Nest in a new group"
-      </button>
-      <button class="small" on.click={workspace.change(bench => bench.remove(:cell(serial)))}>
-        "Make it a spare"
-      </button>
-    }
   </div>
   if selection.is_swapping {
     <p class="prompt" role="status">"Now pick the cell that {serial} should change places with."</p>
+  }
+}
+
+view PlacingButtons(serial: Text) {
+  <button class="small" aria-pressed={selection.is_swapping} on.click={selection.toggle_swapping()}>
+    "Swap with…"
+  </button>
+  <MoveMenu id={:cell(serial)} excluded={[]}/>
+  if @pack.find(:cell(serial)) is not none {
+    <button class="small" on.click={pick_new(workspace.change(bench => bench.wrap(:cell(serial))))}>
+      "Nest in a new group"
+    </button>
+    <button class="small" on.click={workspace.change(bench => bench.remove(:cell(serial)))}>
+      "Make it a spare"
+    </button>
   }
 }
 

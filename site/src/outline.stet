@@ -5,12 +5,13 @@ import ./bench { Bench }
 import ./layout { Group, Id, Part }
 import ./wording
 
-// The row that holds the cells which aren't in the pack.
+// The rows that hold the cells which aren't in the pack.
 pub const spares_row = "spares"
+pub const rejects_row = "rejects"
 
 // A row that's picked or dragged stands for the very part that it was drawn for.
 pub proof fn rows_name_their_parts(id: Id) {
-  claim id_of(row_of(id)) == some(id) and row_of(id) != spares_row
+  claim id_of(row_of(id)) == some(id) and row_of(id) != spares_row and row_of(id) != rejects_row
 }
 
 pub fn row_of(id: Id) -> Text {
@@ -36,8 +37,38 @@ pub fn items(bench: Bench) -> List<Item> {
     starts_open: true,
   }
 
-  [item(bench.pack, :group(bench.pack), []), tray]
+  var found: List<Item> = [item(bench.pack, :group(bench.pack), []), tray]
+  rejects = bench.rejects()
+  if not rejects.is_empty() {
+    found.push(Item {
+      id: rejects_row,
+      label: "Rejects",
+      detail: rejects.size.with_noun("cell"),
+      children: rejects.map(serial => reject_item(bench, serial)),
+      starts_open: true,
+    })
+  }
+
+  found
 }
+
+// A row is only one line high, so each reason has its own, with no label.
+fn reject_item(bench: Bench, serial: Text) -> Item {
+  reasons = bench.reasons(serial).map(reason => wording.reasons([reason]))
+  Item {
+    id: row_of(:cell(serial)),
+    label: serial,
+    children: reasons.map(reason => Item { id: "{reason}: {serial}", label: "", detail: reason }),
+    starts_open: true,
+  }
+}
+
+// The rejects' rows can't be dragged, and take no others.
+pub fn locked_rows(all: [Item]) -> List<Text> {
+  all.filter(top => top.id == rejects_row).flat_map(rows_in)
+}
+
+fn rows_in(top: Item) -> List<Text> { [top.id] + top.children.flat_map(inner => rows_in(inner)) }
 
 fn item(pack: Group, part: Part, route: [Size]) -> Item {
   match part {
@@ -62,6 +93,7 @@ pub fn drop(edit bench: Bench, move: Move) -> Bool {
 
   id = id_of(move.id) else return false
   parent = move.parent else return false
+  if id is :cell(serial) and not bench.accepts(serial) { return false }
   if parent == spares_row {
     if id == :group(bench.pack.number) { return false }
     bench.remove(id)

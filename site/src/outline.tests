@@ -22,3 +22,16 @@ test "a spare that's dropped where it can't go stays a spare" {
   expect not drop(edit bench, Move { id: "cell D", parent: "group 2", before: "cell C" })
   expect sketch(bench.pack) == "([AB]C)"
 }
+
+test "a reject can't be dropped anywhere, and nothing can be dropped among the rejects" {
+  var bench = bench_of(alike("ABCD"), "([AB]C)")
+  bench.set_rejected("D", true)
+  (id, parent) = each(
+    ("cell D", "group 2"),
+    ("cell D", spares_row),
+    ("cell A", rejects_row),
+    ("cell A", "cell D"),
+  )
+  expect not drop(edit bench, Move { id, parent, before: none })
+  expect locked_rows(items(bench)) == [rejects_row, "cell D", "by hand: D"]
+}

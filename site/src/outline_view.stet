@@ -11,6 +11,7 @@ import ./layout { Id }
 import ./outline
 import ./playback
 import ./selection
+import ./wording
 import ./workspace
 
 var row_picked_here = ""
@@ -30,6 +31,18 @@ task follow_window_width {
   }
 }
 
+// The notice stays until the next change, since it may have many names in it.
+task name_what_left {
+  restart on workspace.just_rejected
+
+  left = copy workspace.just_rejected
+  first = left.first() else return
+  if await toasts.show_with_button(wording.left_the_pack(left), "Show", duration: 0s) {
+    selection.clear()
+    pick(outline.row_of(:cell(first)))
+  }
+}
+
 fn drop(move: movable.Move) {
   if not workspace.change(bench => outline.drop(edit bench, move)) {
     toasts.show("That can't go there. Drop it in a group, or among the spares.")
@@ -42,7 +55,8 @@ fn pick(row: Str) {
 }
 
 pub view Outline() {
-  live rows = trees.from_items(outline.items(workspace.bench))
+  live items = outline.items(workspace.bench)
+  live rows = trees.from_items(@items)
   live tree =
     tree_view.tree(@rows, selected: @picked_row, selects_branches: true, on.select: pick(value))
 
@@ -55,7 +69,13 @@ pub view Outline() {
     <span class="measures"><span>"mAh"</span><span>"mΩ"</span></span>
     <span class="current">"Load"</span>
   </div>
-  <movable.Movable class="rows" tree={@tree} label="Outline" on.move={drop(value)}>
+  <movable.Movable
+    class="rows"
+    tree={@tree}
+    label="Outline"
+    locked={outline.locked_rows(@items)}
+    on.move={drop(value)}
+  >
     view text(row) {
       <RowText id={outline.id_of(row.id)} label={row.label} detail={row.detail}/>
     }

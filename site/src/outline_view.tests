@@ -1,15 +1,16 @@
 import test_tabs { BrowserTab, becomes_true, css }
 import ./discharge { Conditions }
 import ./helpers { alike }
-import ./page_helpers { long_serials, open_joined, open_uneven, open_with, saved_pack, verdict }
+import ./page_helpers {
+  long_serials, open_joined, open_uneven, open_with, pick_row, reject, saved_pack, unplaced,
+  verdict,
+}
 
 with test_tabs
 
 fn two_pairs() -> BrowserTab {
   open_with(alike("ABCDE"), "([AB][CD])", Conditions { load: 3.0 })
 }
-
-fn pick_row(tab: BrowserTab, label: Str) { tab.click(css(".line :is(.label, b)", text: label)) }
 
 test "the outline lists every part, with its measurements and its load" {
   tab = open_uneven()
@@ -131,4 +132,45 @@ test "rows are dragged between groups and the spares" {
   expect saved_pack(tab) is "([AB][CDE])" | "([AB][ECD])"
   tab.drag(css(".line b", text: "S1"), css(".line b", text: "Spares"))
   expect saved_pack(tab) is "([CDE])" | "([ECD])"
+}
+
+test "a cell that's rejected by hand leaves the pack by name, and is a spare once it's taken back" {
+  tab = open_uneven()
+  notice = "A is rejected, and has left the pack."
+  reject(tab, "A")
+  expect saved_pack(tab) == "(C[B])" and tab.is_visible(notice)
+  expect unplaced(tab)
+    == ["Spares 1 cell", "D 2500 40.0", "Rejects 1 cell", "A 2000 20.0", "by hand"]
+  expect tab.texts(css(".inspector .actions button")) == ["Take back the rejection"]
+  tab.click("Undo")
+  expect saved_pack(tab) == "(C[BA])" and tab.is_disabled("Undo") and not tab.is_visible(notice)
+  tab.click("Redo")
+  pick_row(tab, "C")
+  tab.click("Show")
+  tab.click("Take back the rejection")
+  expect saved_pack(tab) == "(C[B])"
+    and unplaced(tab) == ["Spares 2 cells", "A 2000 20.0", "D 2500 40.0"]
+}
+
+test "a reject isn't proposed or offered, and can't be dragged or swapped in" {
+  set_time_limit(120s)
+  tab = open_uneven()
+  expect becomes_true(2s, () => tab.texts(css(".swaps li b")) == ["A", "D"])
+  reject(tab, "D")
+  expect becomes_true(2s, () => tab.is_visible("No swap to propose"))
+  expect tab.count(css(".toast")) == 0
+  tab.drag(css(".line .label", text: "D"), css(".line b", text: "S2"))
+  tab.drag(css(".line .label", text: "D"), css(".line b", text: "Spares"))
+  pick_row(tab, "A")
+  tab.click("Swap with…")
+  pick_row(tab, "D")
+  expect tab.is_visible("D is rejected, so it can't be swapped.")
+  tab.press("escape")
+  pick_row(tab, "S2")
+  expect tab.is_disabled("Add a spare") and saved_pack(tab) == "(C[BA])"
+  tab.click("Cells")
+  expect tab.texts(css("td:nth-child(2)")) == ["S1", "S2-P1", "S2-P2", "Rejected"]
+  for serial in ["A", "B"] { reject(tab, serial) }
+  expect saved_pack(tab) == "(C[])"
+  expect verdict(tab)[1] == "S2 is empty. Put a cell in it, or remove it."
 }

@@ -4,7 +4,7 @@ import test_tabs { BrowserTab, css, open_blank_tab }
 import ./arrange { Level, arranged }
 import ./cell { Tray }
 import ./discharge { Conditions }
-import ./helpers { bench_of, sketch, tray_of }
+import ./helpers { bench_of, sketch, uneven }
 import ./layout { Wiring }
 import ./paste
 import ./project { Project }
@@ -36,10 +36,20 @@ pub const long_serials = "KR2701A0000010001 4950 18\nKR2701A0000010002 4910.5 17
 // begins by sharing 1 A to 4 A, and settles at 3 A to 2 A. A is empty after 0.9 h, which leaves
 // 0.5 Ah in B and 1.5 Ah in C. discharge.tests has the working.
 pub fn open_uneven() -> BrowserTab {
-  tray = tray_of([
-    ("A", 2000, 20, 3600), ("B", 3000, 80, 3600), ("C", 6000, 10, 3600), ("D", 2500, 40, 3600),
-  ])
-  open_with(tray, "(C[BA])", Conditions { load: 5.0, curve: :straight })
+  open_project(Project { bench: uneven(), conditions: Conditions { load: 5.0, curve: :straight } })
+}
+
+pub fn pick_row(tab: BrowserTab, label: Str) { tab.click(css(".line :is(.label, b)", text: label)) }
+
+pub fn reject(tab: BrowserTab, serial: Str) {
+  pick_row(tab, serial)
+  tab.click("Reject by hand")
+}
+
+// The outline's rows, from the spares on.
+pub fn unplaced(tab: BrowserTab) -> List<Text> {
+  lines = tab.texts(css(".line"))
+  lines[lines.find_where(line => line.starts_with("Spares")) else panic("the spares are in sight")..]
 }
 
 pub fn choose_file(tab: BrowserTab, file: [u8]) {

@@ -114,6 +114,16 @@ pub fn use_tray(edit bench: Bench, tray: Tray) {
   }
 }
 
+// The rejects of `after` that were in the pack `before`, perhaps under another spelling.
+pub fn rejected_from_pack(before: Bench, after: Bench) -> List<Text> {
+  placed = Set.of(before.pack.serials())
+  unlisted = placed.filter(serial => not after.tray.has(serial))
+  respelled = Set.of(unlisted.map(serial => serial_key(serial)))
+  after.rejects().filter(
+    serial => if before.tray.has(serial) { placed.has(serial) } else { respelled.has(serial_key(serial)) }
+  )
+}
+
 // How many cells of `before` aren't in `after`, under any spelling.
 pub fn count_leaving(before: Tray, after: Tray) -> Int {
   listed = Set.of(after.keys().map(serial => serial_key(serial)))

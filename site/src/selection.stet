@@ -1,4 +1,5 @@
 // The part that's picked, which every view highlights.
+import widgets/toasts
 import ./layout { Id }
 import ./workspace
 
@@ -15,10 +16,16 @@ pub live picked: Id? = match @last_picked {
 pub live picked_cell: Text? = if @picked is some(:cell(serial)) { serial } else { none }
 
 // While this is true, the next cell that's picked changes places with the one that's picked now.
-pub live is_swapping = @wants_swap and @picked_cell is not none
+pub live is_swapping =
+  @wants_swap and @picked_cell is some(serial) and workspace.bench.accepts(serial)
 
 pub fn pick(id: Id) {
   if @is_swapping and @picked_cell is some(first) and id is :cell(second) {
+    if not workspace.bench.accepts(second) {
+      toasts.show("{second} is rejected, so it can't be swapped.")
+      return
+    }
+
     workspace.change(bench => bench.swap(first, second))
   } else {
     @last_picked = id

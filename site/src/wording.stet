@@ -48,11 +48,18 @@ fn branch_name(pack: Group, number: Int, index: Size) -> Text {
 
 // Why a cell is rejected, as in "under 2500 mAh, by hand".
 pub fn reasons(all: [Reason]) -> Text {
-  all.map(reason => match reason {
-    :under(least) => "under {figures.thousandths(least)} mAh"
-    :over(most) => "over {figures.thousandths(most)} mΩ"
-    :by_hand => "by hand"
-  }).join(", ")
+  all
+    .map(reason => match reason {
+      :under(least) => "under {figures.thousandths(least)} mAh"
+      :over(most) => "over {figures.thousandths(most)} mΩ"
+      :by_hand => "by hand"
+    })
+    .join(", ")
+}
+
+pub fn left_the_pack(serials: [Text]) -> Text {
+  if serials is [only] { return "{only} is rejected, and has left the pack." }
+  "{serials.size} cells are rejected, and have left the pack: {serials.join(", ")}."
 }
 
 // Lists up to three names, and counts the rest.

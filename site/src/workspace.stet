@@ -9,6 +9,7 @@ import ./examples { Example }
 import ./figures
 import ./layout { Group }
 import ./outcome { Outcome }
+import ./paste
 import ./project { Project }
 
 var history = undo.History<Project>.new(max_steps: 100)
@@ -16,12 +17,20 @@ var history = undo.History<Project>.new(max_steps: 100)
 // The fields start afresh when this changes, so that no bad entry is left over from another pack.
 pub var times_replaced = 0
 
+// The cells that the latest change rejected, and so took out of the pack.
+pub var just_rejected = List<Text>()
+
 // Earlier versions of the page saved here, where a crash could take the last minute's work.
 live earlier = storage.slot("project", Example.module.project())
 
 // An Undo here would erase another tab's work, so its changes end the history.
 live store =
-  storage.slot("project", @earlier.value, area: :unsent, on.outside_change: @history.clear())
+  storage.slot("project", @earlier.value, area: :unsent, on.outside_change: forget_changes())
+
+fn forget_changes() {
+  @history.clear()
+  @just_rejected = []
+}
 
 pub live current = @store.value
 pub live bench = @store.value.bench
@@ -60,12 +69,18 @@ pub fn has_own_work() -> Bool {
 fn open(project: Project) {
   if project.is_same(@store.value) { return }
   @history.record(@store.value)
+  go_on_to(project)
+}
+
+fn go_on_to(project: Project) {
+  @just_rejected = paste.rejected_from_pack(@bench, project.bench)
   @store.set(project)
 }
 
 // Opens an example or a file.
 pub fn replace(project: Project) {
   open(project)
+  @just_rejected = []
   @times_replaced += 1
 }
 
@@ -81,10 +96,10 @@ pub fn set_conditions(conditions: Conditions) { open(Project { bench: @bench, co
 
 pub fn step_back() {
   var project = copy @store.value
-  if @history.undo(edit project) { @store.set(project) }
+  if @history.undo(edit project) { go_on_to(project) }
 }
 
 pub fn step_forward() {
   var project = copy @store.value
-  if @history.redo(edit project) { @store.set(project) }
+  if @history.redo(edit project) { go_on_to(project) }
 }
