@@ -3,7 +3,7 @@ import test_tabs { BrowserTab, css, open_blank_tab, open_tab, wait }
 import ./discharge { Conditions }
 import ./helpers { alike, bench_of }
 import ./page_helpers {
-  choose_file, enter, open_joined, open_uneven, open_with, saved_project, verdict,
+  choose_file, enter, open_joined, open_uneven, open_with, reject, saved_project, unplaced, verdict,
 }
 
 with test_tabs
@@ -120,6 +120,25 @@ test "a saved file opens in a browser that has never seen the page, as one step 
   expect theirs.count(css("tbody b")) == 3 and theirs.is_visible("Not used: D")
   theirs.click("Undo")
   expect saved_project(theirs).is_same(Example.module.project()) and theirs.is_disabled("Undo")
+}
+
+test "a file brings its bounds and its rejections to another browser, and an older one has none" {
+  set_time_limit(120s)
+  (mine, theirs) = (open_uneven(), open_tab("/", browser: "colleague"))
+  older = saved_file(mine)
+  enter(mine, "Most resistance (mΩ)", "80")
+  reject(mine, "D")
+  file = saved_file(mine)
+  choose_file(theirs, file)
+  expect theirs.value("Most resistance (mΩ)") == "80"
+  expect unplaced(theirs)[1..] == ["Rejects 1 cell", "D 2500 40.0", "by hand"]
+  choose_file(theirs, file.replace(`"cell": "A"`, `"cell": "D"`))
+  expect theirs.texts(css("dialog p")) == ["It places “D”, which is rejected (by hand)."]
+  theirs.click("Close")
+  choose_file(theirs, older)
+  theirs.click("Replace")
+  expect theirs.value("Most resistance (mΩ)") == ""
+    and unplaced(theirs) == ["Spares 1 cell", "D 2500 40.0"]
 }
 
 test "a file that's refused says why, and changes neither the pack nor what Undo does" {

@@ -4,6 +4,7 @@ import extra/tree_view
 import extra/tree_view/movable
 import extra/viewers/trees
 import widgets/toasts
+import ./bounds_view { BoundFields }
 import ./dialogs
 import ./figures { milliohms, thousandths }
 import ./inspector_view { Inspector }
@@ -65,6 +66,7 @@ pub view Outline() {
     <button class="small ghost" on.click={dialogs.edit_tray()}>"Edit the tray"</button>
     <button class="small" on.click={dialogs.arrange()}>"Arrange"</button>
   </header>
+  <BoundFields key={workspace.times_replaced}/>
   <div class="heads" aria-hidden="true">
     <span class="measures"><span>"mAh"</span><span>"mΩ"</span></span>
     <span class="current">"Load"</span>

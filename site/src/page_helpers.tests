@@ -49,7 +49,9 @@ pub fn reject(tab: BrowserTab, serial: Str) {
 // The outline's rows, from the spares on.
 pub fn unplaced(tab: BrowserTab) -> List<Text> {
   lines = tab.texts(css(".line"))
-  lines[lines.find_where(line => line.starts_with("Spares")) else panic("the spares are in sight")..]
+  lines[
+    lines.find_where(line => line.starts_with("Spares")) else panic("the spares are in sight")..
+  ]
 }
 
 pub fn choose_file(tab: BrowserTab, file: [u8]) {

@@ -119,9 +119,11 @@ pub fn rejected_from_pack(before: Bench, after: Bench) -> List<Text> {
   placed = Set.of(before.pack.serials())
   unlisted = placed.filter(serial => not after.tray.has(serial))
   respelled = Set.of(unlisted.map(serial => serial_key(serial)))
-  after.rejects().filter(
-    serial => if before.tray.has(serial) { placed.has(serial) } else { respelled.has(serial_key(serial)) }
-  )
+  after.rejects().filter(serial => if before.tray.has(serial) {
+    placed.has(serial)
+  } else {
+    respelled.has(serial_key(serial))
+  })
 }
 
 // How many cells of `before` aren't in `after`, under any spelling.

@@ -4,6 +4,7 @@ import ./cell { Cell, Millivolts }
 import ./columns { Unit }
 import ./figures
 import ./paste { Answer, Defaults, Reading, Voltage }
+import ./screening { Bounds }
 import ./workspace
 
 const sample = "Serial\tCapacity (mAh)\tResistance (mΩ)\tNominal (V)\nA-001\t3012\t31.5\t3.6\nA-002\t2874\t35.2\t3.6"
@@ -139,6 +140,8 @@ view Question(heading: Text, chosen: Voltage?, on.choose: Voltage) {
 view Findings(reading: Reading) {
   cells = reading.tray.values()
   leaving = paste.count_leaving(workspace.bench.tray, reading.tray)
+  bounds = workspace.bench.screening.bounds
+  beyond = cells.count(cell => not bounds.reasons(cell).is_empty())
 
   <div class="findings" role="status">
     if not reading.problems.is_empty() {
@@ -153,6 +156,11 @@ view Findings(reading: Reading) {
       <p class="muted">"No cells yet."</p>
     } else {
       <p><b>"{cells.size.with_noun("cell")}: "</b>{ranges(cells)}</p>
+      if beyond > 0 {
+        <p class="warning">"The bounds reject {beyond.with_noun("cell")}."</p>
+      } else if bounds != (Bounds {}) {
+        <p class="muted">"The bounds reject none of them."</p>
+      }
       if not reading.ignored.is_empty() {
         <p class="muted">"Not used: {reading.ignored.join(", ")}"</p>
       }

@@ -1,0 +1,75 @@
+// The two bounds that reject cells.
+import editing { Draft }
+import ./cell { MicroampHours, Microohms }
+import ./screening { Bounds }
+import ./wording
+import ./workspace
+
+live bounds = workspace.bench.screening.bounds
+
+fn set_bounds(changed: Bounds) { workspace.change(bench => bench.set_bounds(changed)) }
+
+fn is_capacity(amount: Int) -> Bool { MicroampHours.of(amount) is not none }
+
+fn is_resistance(amount: Int) -> Bool { Microohms.of(amount) is not none }
+
+pub view BoundFields() {
+  <div class="bounds" role="group" aria-label="Bounds that reject cells">
+    <BoundField
+      label="Least capacity (mAh)"
+      bound={@bounds.least_capacity}
+      allows={is_capacity}
+      rule={wording.least_capacity_rule}
+      on.enter={set_bounds(Bounds {
+        ..@bounds,
+        least_capacity: value.map(amount => MicroampHours(amount)),
+      })}
+    />
+    <BoundField
+      label="Most resistance (mΩ)"
+      bound={@bounds.most_resistance}
+      allows={is_resistance}
+      rule={wording.most_resistance_rule}
+      on.enter={set_bounds(Bounds {
+        ..@bounds,
+        most_resistance: value.map(amount => Microohms(amount)),
+      })}
+    />
+  </div>
+}
+
+fn draft_of(bound: Int?) -> Draft<F64> { Draft.of(F64(bound else return Draft<F64>.blank()) / 1e3) }
+
+// Amounts are in thousandths, as a cell's are. An entry that isn't allowed stays in its field until
+// it's corrected, and nothing is said of it until it has been entered.
+view BoundField(label: Str, bound: Int?, allows: fn(Int) -> Bool, rule: Str, on.enter: Int?) {
+  var draft = draft_of(bound)
+  var was_refused = false
+
+  live amount = @draft.value().map(typed => (typed * 1e3).round().to_int_clamped(0, 1 << 50))
+  live is_allowed = if @amount is some(amount) { allows(amount) } else { @draft.text().is_blank() }
+  live is_bad = @was_refused and not @is_allowed
+
+  task follow {
+    restart on bound
+
+    (@draft, @was_refused) = (draft_of(bound), false)
+  }
+
+  fn enter() {
+    @was_refused = not @is_allowed
+    if @is_allowed { on.enter(@amount) }
+  }
+
+  <label>
+    {label}
+    <input
+      inputmode="decimal"
+      placeholder="None"
+      aria-invalid={@is_bad}
+      value={edit @draft}
+      on.change={enter()}
+    />
+  </label>
+  if @is_bad { <p class="danger" role="alert">{rule}</p> }
+}
