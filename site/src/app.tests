@@ -216,6 +216,8 @@ test "the deepest pack that a file may hold is drawn, also after a reload" {
   expect tab.count(css(".circuit .group")) == 100
   tab.click("Placement list")
   expect tab.texts(css("tbody b")) == ["A", "B"]
+  tab.click("Groups")
+  expect tab.texts(css("tbody button"))[..3] == ["Pack", "S1", "S1-P1"]
 }
 
 test "every field for a number says what's allowed, until a bad entry is corrected" {
@@ -265,7 +267,7 @@ test "every field for a number says what's allowed, until a bad entry is correct
 test "every tab fits a phone" {
   tab = open_tab("/")
   tab.resize(360, 740)
-  for name in ["Discharge", "Cells", "Placement list"] {
+  for name in ["Discharge", "Cells", "Groups", "Placement list"] {
     tab.click(name)
     expect not tab.overflows_horizontally(css("html"))
   }

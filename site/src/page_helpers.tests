@@ -54,6 +54,11 @@ pub fn unplaced(tab: BrowserTab) -> List<Text> {
   ]
 }
 
+// The rows of the Groups tab.
+pub fn group_rows(tab: BrowserTab) -> List<Text> {
+  tab.texts(css("tbody td")).chunks(7).list().map(cells => Text(cells.join(" ").trim()))
+}
+
 pub fn choose_file(tab: BrowserTab, file: [u8]) {
   tab.add_file("pack.json", "application/json", file)
   tab.type(css("input[type=file]"), "pack.json")

@@ -3,6 +3,7 @@ import widgets/tabs
 import ./cells_view { CellTable }
 import ./chart_views { LoadChart, StrandedChart }
 import ./diagram_view { Diagram }
+import ./groups_view { GroupTable }
 import ./placement_view { PlacementSheet }
 import ./summary_view { Refusal, Summary }
 import ./swaps_view { Swaps }
@@ -11,6 +12,7 @@ import ./workspace
 table Tab   | label: Str {
   discharge | "Discharge"
   cells     | "Cells"
+  groups    | "Groups"
   placement | "Placement list"
 }
 
@@ -40,6 +42,10 @@ pub view Results() {
         :cells => {
           <Summary/>
           <CellTable/>
+        }
+        :groups => {
+          <Summary/>
+          if workspace.run is some(run) { <GroupTable sound={run.circuit}/> }
         }
         :placement => <Placement/>
       }

@@ -41,8 +41,9 @@ pub fn explain(fault: Fault, pack: Group) -> Text {
   }
 }
 
-fn branch_name(pack: Group, number: Int, index: Size) -> Text {
-  route = (pack.find(:group(number)) else panic("a fault is in its pack")) + [index]
+// One of a group's parts. A cell goes by its serial number.
+pub fn branch_name(pack: Group, number: Int, index: Size) -> Text {
+  route = (pack.find(:group(number)) else panic("the group is in the pack")) + [index]
   if pack.part_at(route) is some(:cell(serial)) { serial } else { pack.position(route) }
 }
 

@@ -1,0 +1,1 @@
+.names { display: block; min-width: 7em; white-space: normal; overflow-wrap: anywhere }
