@@ -3,6 +3,8 @@
 import ./circuit { Circuit }
 import ./discharge { Run }
 import ./estimate
+import ./outcome { Outcome }
+import ./rating
 
 // The search stops at this many swaps, as long as they've made a worthwhile difference.
 const usual_swaps = 12
@@ -62,4 +64,21 @@ pub fn Search.proposal(self) -> List<Swap> {
   }
 
   @tried[..count]
+}
+
+// How even a pack is. `peak_rate` is the highest load on any cell, in C.
+pub data Evenness { capacity_spread: F64?, peak_rate: F64 }
+
+pub fn Evenness.of(run: Run) -> Evenness {
+  Evenness {
+    capacity_spread: rating.of_pack(run.circuit).capacity_spread,
+    peak_rate: Outcome.of(run).hardest_worked().peak_rate(),
+  }
+}
+
+pub fn Evenness.after(run: Run, proposed: [Swap]) -> Evenness {
+  var bench = copy run.circuit.bench
+  for swap in proposed { bench.swap(swap.a, swap.b) }
+  sound = Circuit.of(bench) else panic("the search has run this very pack")
+  Evenness.of(Run.of(sound, run.conditions))
 }

@@ -2,7 +2,7 @@
 import icons { Icon }
 import ./advice
 import ./figures { duration }
-import ./swaps { Swap }
+import ./swaps { Evenness, Swap }
 import ./workspace
 
 pub view Swaps(hours: F64) {
@@ -48,6 +48,7 @@ view Proposal(proposed: List<Swap>, hours: F64) {
     <b>"{duration(best)}"</b>
     ", which is {figures.percent(best / hours - 1.0)} longer."
   </p>
+  if advice.evenness is some((now, after)) { <Prospect now={now} after={after}/> }
   <div class="row">
     if proposed.size == 1 {
       <button class="primary" on.click={advice.accept(1)}>"Make the swap"</button>
@@ -61,6 +62,18 @@ view Proposal(proposed: List<Swap>, hours: F64) {
       <Step swap={swap} hours_before={if index == 0 { hours } else { proposed[index - 1].hours }}/>
     }
   </ol>
+}
+
+view Prospect(now: Evenness, after: Evenness) {
+  loads = "from {now.peak_rate.to_fixed(2)} C to {after.peak_rate.to_fixed(2)} C"
+
+  <p class="prospect">
+    if now.capacity_spread is some(from) and after.capacity_spread is some(to) {
+      "The capacity spread goes from {figures.percent(from)} to {figures.percent(to)}, and the highest load {loads}."
+    } else {
+      "The highest load goes {loads}."
+    }
+  </p>
 }
 
 view Step(swap: Swap, hours_before: F64) {

@@ -1,7 +1,7 @@
 import test_tabs { BrowserTab, css, wait }
 import ./discharge { Conditions }
 import ./helpers { tray_of }
-import ./page_helpers { enter, open_with, saved_pack }
+import ./page_helpers { enter, open_uneven, open_with, saved_pack }
 
 with test_tabs
 
@@ -60,4 +60,28 @@ test "a corrected measurement brings a new proposal, though the outline is the s
   tab.click("Use these cells")
   wait(1s)
   expect tab.texts(css(".swaps li")) == ["A S1 with D Spare +30 min 00 s"]
+}
+
+test "a proposal says how even the pack is now, and would be" {
+  tab = open_uneven()
+  enter(tab, "Limit (% SOC)", "10")
+  wait(1s)
+  expect tab.texts(css(".swaps li b")) == ["A", "D"]
+  expect tab.texts(css(".prospect"))
+    == ["The capacity spread goes from 18.2% to 8.7%, and the highest load from 2.00 C to 1.33 C."]
+  tab.click("Make the swap")
+  expect tab.texts(css(".figures dd"))[6] == "1.33 C" and tab.count(css(".prospect")) == 0
+}
+
+// The string goes from 2,000, 2,500 and 3,000 mAh to 3,300, 3,100 and 3,000.
+test "the figures are those after all the swaps, and not after the first" {
+  expect weak_string().texts(css(".prospect"))
+    == ["The capacity spread goes from 40.0% to 9.6%, and the highest load from 0.50 C to 0.33 C."]
+}
+
+test "a pack of one part has no spread to give" {
+  tray = tray_of([("A", 2000, 30, 3600), ("B", 2500, 30, 3600)])
+  tab = open_with(tray, "(A)", Conditions { load: 1.0 })
+  wait(1s)
+  expect tab.texts(css(".prospect")) == ["The highest load goes from 0.50 C to 0.40 C."]
 }
