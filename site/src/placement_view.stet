@@ -7,6 +7,8 @@ import ./circuit { Circuit }
 import ./figures
 import ./listing { CellRow }
 import ./outcome { Outcome }
+import ./rating
+import ./wording
 import ./workspace
 
 // A long list's columns don't grow to fit what's in them. They're in a monospace font, or else
@@ -55,6 +57,8 @@ pub view PlacementSheet(sound: Circuit, outcome: Outcome) {
         <p class="about">
           "{@rows.size.with_noun("cell")}, {figures.volts(circuit.nominal(:group(bench.pack), bench.tray))} nominal. Calculated to run for {figures.duration(outcome.hours)} at {workspace.conditions.load} A."
         </p>
+        <p class="evenness">{wording.capacity_and_spreads(rating.of_pack(sound))}</p>
+        <p class="limits">{wording.bounds_in_force(bench.screening.bounds)}</p>
       </div>
       <div class="row buttons">
         <button on.click={Files.download(File([listing.placement_file(sound)], "placement.csv"))}>
@@ -78,6 +82,16 @@ pub view PlacementSheet(sound: Circuit, outcome: Outcome) {
     </data_table.Table>
     if not bench.spares().is_empty() {
       <p class="left-over">"Not used: {bench.spares().join(", ")}"</p>
+    }
+    if not bench.rejects().is_empty() {
+      <section class="rejects">
+        <h3>"Rejected"</h3>
+        <ul>
+          for serial in bench.rejects() {
+            <li><b class="code">{serial}</b>": {wording.reasons(bench.reasons(serial))}"</li>
+          }
+        </ul>
+      </section>
     }
   </section>
 }

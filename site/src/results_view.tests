@@ -1,7 +1,7 @@
-import test_tabs { BrowserTab, css, wait }
+import test_tabs { BrowserTab, css, open_tab, wait }
 import ./discharge { Conditions }
 import ./helpers { alike, is_near, tray_of }
-import ./page_helpers { long_serials, open_joined, open_uneven, open_with }
+import ./page_helpers { enter, long_serials, open_joined, open_uneven, open_with, reject }
 
 with test_tabs
 
@@ -130,6 +130,39 @@ test "the placement list names every cell that isn't used" {
   tab = open_with(alike("ABCDEF"), "(BE)", Conditions { load: 3.0 })
   tab.click("Placement list")
   expect tab.texts(css(".left-over")) == ["Not used: A, C, D, F"]
+}
+
+test "the placement list gives the pack's figures, the bounds and the rejects, also on paper" {
+  set_time_limit(120s)
+  tab = open_tab("/")
+  tab.resize(1440, 1400)
+  tab.click("Placement list")
+  expect tab.texts(css(".evenness, .limits, .rejects")) == [
+    "The pack has 10923 mAh, with spreads of 15.5% in capacity and 50.1% in resistance.",
+    "Bounds for a cell: none.",
+  ]
+  reject(tab, "OC-126")
+  enter(tab, "Least capacity (mAh)", "2500")
+  enter(tab, "Most resistance (mΩ)", "48.4")
+  tab.click("Download CSV")
+  expect tab.downloads()[0].text().lines().size == 24
+  tab.set_printing(true)
+  expect tab.texts(css(".evenness"))[0].starts_with("The pack has 8443 mAh, with spreads of ")
+  expect tab.texts(css(".limits, .left-over, .rejects li")) == [
+    "Bounds for a cell: at least 2500 mAh, and at most 48.4 mΩ.",
+    "Not used: OC-125",
+    "OC-114: under 2500 mAh, over 48.4 mΩ",
+    "OC-126: by hand",
+  ]
+}
+
+test "a pack of one part has no spreads on its list, and a notice isn't printed" {
+  tab = open_with(alike("AB"), "(AB)", Conditions { load: 3.0 })
+  tab.click("Placement list")
+  reject(tab, "B")
+  expect tab.is_visible("The pack has 3000 mAh.") and tab.is_visible("Show")
+  tab.set_printing(true)
+  expect not tab.is_visible("Show")
 }
 
 test "a refused pack has no placement list" {

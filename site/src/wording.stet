@@ -2,7 +2,8 @@
 import ./circuit { Fault }
 import ./figures
 import ./layout { Group }
-import ./screening { Reason }
+import ./rating { Rating }
+import ./screening { Bounds, Reason }
 
 // A field outside a form doesn't show its type's own message, so the page says these itself.
 pub const load_rule = "The load has to be from 0.01 to 10,000 A."
@@ -56,6 +57,20 @@ pub fn reasons(all: [Reason]) -> Text {
       :by_hand => "by hand"
     })
     .join(", ")
+}
+
+pub fn bounds_in_force(bounds: Bounds) -> Text {
+  var set = List<Text>()
+  if bounds.least_capacity is some(least) { set.push("at least {figures.thousandths(least)} mAh") }
+  if bounds.most_resistance is some(most) { set.push("at most {figures.thousandths(most)} mΩ") }
+  "Bounds for a cell: {if set.is_empty() { "none" } else { set.join(", and ") }}."
+}
+
+pub fn capacity_and_spreads(pack: Rating) -> Text {
+  capacity = "The pack has {figures.thousandths(pack.capacity)} mAh"
+  (some(of_capacity), some(of_resistance)) = (pack.capacity_spread, pack.resistance_spread)
+    else return "{capacity}."
+  "{capacity}, with spreads of {figures.percent(of_capacity)} in capacity and {figures.percent(of_resistance)} in resistance."
 }
 
 pub fn left_the_pack(serials: [Text]) -> Text {
