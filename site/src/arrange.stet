@@ -19,7 +19,12 @@ pub fn cells_needed(levels: [Level]) -> Int {
 pub fn arranged(tray: Tray, levels: [Level], screening: Screening = Screening {}) -> Bench? {
   (needed, usable) = (cells_needed(levels), screening.accepted(tray))
   if needed > usable.size { return none }
-  var parts = usable[..needed].map(serial => Part.cell(serial)), number = 0
+  filled(tray, screening, usable[..needed], levels)
+}
+
+// Puts these cells in the recipe's places, in their order.
+pub fn filled(tray: Tray, screening: Screening, serials: [Text], levels: [Level]) -> Bench? {
+  var parts = serials.map(serial => Part.cell(serial)), number = 0
   for level in levels {
     var groups = List<Part>()
     for members in parts.chunks(level.count) {
