@@ -17,6 +17,7 @@ pub view BoundFields() {
   <div class="bounds" role="group" aria-label="Bounds that reject cells">
     <BoundField
       label="Least capacity (mAh)"
+      hint="A cell with less is rejected."
       bound={@bounds.least_capacity}
       allows={is_capacity}
       rule={wording.least_capacity_rule}
@@ -27,6 +28,7 @@ pub view BoundFields() {
     />
     <BoundField
       label="Most resistance (mΩ)"
+      hint="A cell with more is rejected."
       bound={@bounds.most_resistance}
       allows={is_resistance}
       rule={wording.most_resistance_rule}
@@ -42,7 +44,14 @@ fn draft_of(bound: Int?) -> Draft<F64> { Draft.of(F64(bound else return Draft<F6
 
 // Amounts are in thousandths, as a cell's are. An entry that isn't allowed stays in its field until
 // it's corrected, and nothing is said of it until it has been entered.
-view BoundField(label: Str, bound: Int?, allows: fn(Int) -> Bool, rule: Str, on.enter: Int?) {
+view BoundField(
+  label: Str,
+  hint: Str,
+  bound: Int?,
+  allows: fn(Int) -> Bool,
+  rule: Str,
+  on.enter: Int?,
+) {
   var draft = draft_of(bound)
   var was_refused = false
 
@@ -71,5 +80,11 @@ view BoundField(label: Str, bound: Int?, allows: fn(Int) -> Bool, rule: Str, on.
       on.change={enter()}
     />
   </label>
-  if @is_bad { <p class="danger" role="alert">{rule}</p> }
+
+  // The rule's room is always kept, or the outline would move under the click that enters a bound.
+  <div class="note">
+    <p class="unseen">{rule}</p>
+    <p class="muted" class.unseen={@is_bad}>{hint}</p>
+    if @is_bad { <p class="danger" role="alert">{rule}</p> }
+  </div>
 }

@@ -26,7 +26,7 @@ test "bounds reject a cell of the example, each as one step for Undo" {
   expect tab.is_visible(wording.least_capacity_rule) and unplaced(tab) == both
   for _ in 0..2 { tab.click("Undo") }
   expect place_of(tab, "OC-114") == "S4-P2" and tab.is_disabled("Undo")
-  expect tab.value(least) == "" and tab.value(most) == "" and tab.count(css(".bounds p")) == 0
+  expect tab.value(least) == "" and tab.value(most) == "" and tab.count(css(".bounds .danger")) == 0
   for _ in 0..2 { tab.click("Redo") }
   expect tab.value(least) == "2500" and tab.value(most) == "48.4"
   for field in [least, most] { enter(tab, field, "") }
@@ -72,7 +72,7 @@ test "an example asks before it replaces a bound, and opens with none" {
   tab.click(Example.module.label)
   tab.click("Replace")
   expect saved_project(tab) == Example.module.project()
-  expect tab.value(least) == "" and tab.value(most) == "" and tab.count(css(".bounds p")) == 0
+  expect tab.value(least) == "" and tab.value(most) == "" and tab.count(css(".bounds .danger")) == 0
 }
 
 test "a paste keeps the bounds and the rejections, and is undone with the cell that it moved" {
@@ -94,4 +94,11 @@ test "a paste keeps the bounds and the rejections, and is undone with the cell t
   expect saved_project(tab).is_same(before)
   pick_row(tab, "B")
   expect tab.texts(css(".inspector header p")) == ["S2-P1 · 3000 mAh · 80.0 mΩ · 3.6 V"]
+}
+
+test "the outline stays where it is when a bound is refused" {
+  tab = open_uneven()
+  top = tab.bounding_box(css(".rows")).y
+  for field in [least, most] { enter(tab, field, "0") }
+  expect tab.count(css(".bounds .danger")) == 2 and tab.bounding_box(css(".rows")).y == top
 }
