@@ -24,7 +24,10 @@ task search {
   var search = Search(start, @uses_spares)
   while search.advance() { await sleep(1ms) }
   proposed = search.proposal()
-  if not proposed.is_empty() { @evenness = (Evenness.of(start), Evenness.after(start, proposed)) }
+  if not proposed.is_empty() {
+    @evenness = (Evenness.of(start), Evenness.after(start, proposed))
+  }
+
   @proposal = proposed
 }
 

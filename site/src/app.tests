@@ -3,7 +3,8 @@ import test_tabs { BrowserTab, css, open_blank_tab, open_tab, wait }
 import ./discharge { Conditions }
 import ./helpers { alike, bench_of }
 import ./page_helpers {
-  choose_file, enter, open_joined, open_uneven, open_with, reject, saved_project, unplaced, verdict,
+  build_in_order, choose_file, enter, open_joined, open_uneven, open_with, reject, saved_project,
+  unplaced, verdict,
 }
 
 with test_tabs
@@ -290,7 +291,7 @@ test "the largest tray is discharged and played, and gets swaps" {
   tab.click("Use these cells")
   tab.type("Count at level 1", "10")
   tab.type("Count at level 2", "100")
-  tab.click("Build the pack")
+  build_in_order(tab)
   expect verdict(tab)[0] == "K555 ends the discharge"
   expect tab.texts(css(".figures dd"))[2..4] == ["27.95 Ah", "at a nominal 360 V"]
   wait(1s)

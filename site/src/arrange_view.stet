@@ -3,14 +3,26 @@ import icons { Icon }
 import widgets/dialog
 import ./arrange { Count, Level }
 import ./bench { Bench }
+import ./cell { Millivolts }
+import ./figures
 import ./layout { Wiring }
+import ./matching
 import ./selection
 import ./workspace
 
 const max_levels = 5
 
+table Method | label: Str            | about: Str {
+  matched    | "Matched"             | "It takes the largest cells, and evens out their groups."
+  in_order   | "In the tray's order" | "It takes the first cells, as they're listed."
+}
+
 // A level as it's being typed.
 data Entry { count: Count?, wiring: Wiring }
+
+fn suggestion(usable: Size) -> List<Entry> {
+  arrange.suggested(usable).map(level => Entry { count: level.count, wiring: level.wiring })
+}
 
 fn tally(needed: Int, usable: Size, bench: Bench) -> Text {
   cells = needed.with_noun("cell")
@@ -25,14 +37,33 @@ fn tally(needed: Int, usable: Size, bench: Bench) -> Text {
 }
 
 pub view ArrangeDialog(on.close) {
-  var entries = arrange.suggested(workspace.bench.accepted().size)
-    .map(level => Entry { count: level.count, wiring: level.wiring })
+  var method = Method.matched
+  var picked: Millivolts? = none
+
+  // Another tab may reject the last cell of the voltage that was picked. With no cells at all, any
+  // voltage will do.
+  live voltages = matching.voltages(workspace.bench)
+  live nominal: Millivolts =
+    (@voltages.first_where(each => each.0 == @picked) else @voltages.first() else (3600, 0)).0
+
+  live available = match @method {
+    :matched => matching.usable(workspace.bench, @nominal).size
+    :in_order => workspace.bench.accepted().size
+  }
+
+  var entries = suggestion(@available)
 
   live levels =
     @entries.filter_map(entry => entry.count.map(count => Level { count, wiring: entry.wiring }))
   live is_complete = @levels.size == @entries.size
   live needed = arrange.cells_needed(@levels)
-  live available = workspace.bench.accepted().size
+
+  // Until the recipe has been changed, it fits the cells that can be used.
+  fn choose(way: Method, voltage: Millivolts) {
+    is_untouched = @entries == suggestion(@available)
+    (@method, @picked) = (way, voltage)
+    if is_untouched { @entries = suggestion(@available) }
+  }
 
   fn add_level() {
     @entries.push(Entry { count: 2, wiring: @entries[@entries.size - 1].wiring.opposite() })
@@ -40,8 +71,13 @@ pub view ArrangeDialog(on.close) {
 
   fn build() {
     if not @is_complete { return }
-    built = arrange.arranged(workspace.bench.tray, @levels, screening: workspace.bench.screening)
-      else return
+    (tray, screening) = (workspace.bench.tray, workspace.bench.screening)
+    attempt = match @method {
+      :matched => matching.matched(workspace.bench, @nominal, @levels)
+      :in_order => arrange.arranged(tray, @levels, screening: screening)
+    }
+
+    built = attempt else return
     selection.clear()
     workspace.change(bench => bench = built)
     on.close()
@@ -49,10 +85,34 @@ pub view ArrangeDialog(on.close) {
 
   <dialog.Dialog aria-label="Arrange the tray" on.close={on.close()}>
     <h2>"Arrange the tray"</h2>
-    <p class="muted">
-      "This replaces the outline with regular groups, filled in the tray's order."
-    </p>
+    <p class="muted">"This replaces the outline with regular groups, and skips any rejects."</p>
     <form on.submit={build()}>
+      <fieldset class="method" aria-label="How the cells are chosen">
+        for choice in Method.all {
+          <label>
+            <input
+              type="radio"
+              name="method"
+              checked={@method == choice}
+              on.change={choose(choice, @nominal)}
+            />
+            {choice.label}
+          </label>
+        }
+        <p class="muted">{@method.about}</p>
+      </fieldset>
+      if @method == :matched and @voltages.size > 1 {
+        <label>
+          "Nominal voltage"
+          <select value={@nominal} on.change={choose(@method, value)}>
+            for (millivolts, count) in @voltages key millivolts {
+              <option value="{millivolts}">
+                "{figures.volts(millivolts)} ({count.with_noun("cell")})"
+              </option>
+            }
+          </select>
+        </label>
+      }
       for index in 0..@entries.size {
         <div class="level">
           <span>

@@ -27,7 +27,7 @@ pub fn settle(edit groups: List<List<Branch>>) {
     for b in 0..groups.size {
       for a in 0..b {
         (x, y) = best_exchange(groups[a], groups[b]) else continue
-        (groups[a][x], groups[b][y]) = (groups[b][y], groups[a][x])
+        (groups[a][x], groups[b][y]) = (copy groups[b][y], copy groups[a][x])
         is_settled = false
       }
     }

@@ -1,5 +1,5 @@
 import test_tabs { BrowserTab, css }
-import ./page_helpers { enter, open_uneven, saved_pack, saved_project, verdict }
+import ./page_helpers { build_in_order, enter, open_uneven, saved_pack, saved_project, verdict }
 
 with test_tabs
 
@@ -23,7 +23,7 @@ test "a new tray is pasted, arranged and discharged" {
   tab.click("Remove the last")
   tab.type("Count at level 1", "3")
   tab.type("Wiring at level 1", "series")
-  tab.click("Build the pack")
+  build_in_order(tab)
   expect saved_pack(tab) == "(PQR)"
   expect tab.texts(css(".figures dd"))[..4]
     == ["30 min 00 s", "at 5 A", "2.50 Ah", "at a nominal 9.6 V"]
@@ -55,11 +55,11 @@ test "a tray whose lines are only reordered takes the new order, and Undo takes 
   tab.click("Use these cells")
   expect saved_project(tab).bench.tray.keys() == ["D", "C", "B", "A"]
   tab.click("Arrange")
-  tab.click("Build the pack")
+  build_in_order(tab)
   expect saved_pack(tab) == "([DC][BA])"
   for _ in 0..2 { tab.click("Undo") }
   tab.click("Arrange")
-  tab.click("Build the pack")
+  build_in_order(tab)
   expect saved_pack(tab) == "([AB][CD])"
 }
 
@@ -127,6 +127,7 @@ fn paste_text(tab: BrowserTab, text: Str) {
 
 fn use_two_in_parallel(tab: BrowserTab) {
   tab.click("Use these cells")
+  tab.click("In the tray's order")
   tab.type("Wiring at level 1", "parallel")
   tab.click("Build the pack")
 }

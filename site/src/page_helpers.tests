@@ -54,6 +54,12 @@ pub fn unplaced(tab: BrowserTab) -> List<Text> {
   ]
 }
 
+// Finishes the Arrange dialog.
+pub fn build_in_order(tab: BrowserTab) {
+  tab.click("In the tray's order")
+  tab.click("Build the pack")
+}
+
 // The rows of the Groups tab.
 pub fn group_rows(tab: BrowserTab) -> List<Text> {
   tab.texts(css("tbody td")).chunks(7).list().map(cells => Text(cells.join(" ").trim()))

@@ -1,7 +1,9 @@
 import test_tabs { BrowserTab, css, open_tab, wait }
 import ./discharge { Conditions }
 import ./helpers { alike, is_near, tray_of }
-import ./page_helpers { enter, long_serials, open_joined, open_uneven, open_with, reject }
+import ./page_helpers {
+  build_in_order, enter, long_serials, open_joined, open_uneven, open_with, reject,
+}
 
 with test_tabs
 
@@ -43,7 +45,7 @@ test "a long list is downloaded and printed whole, without the controls" {
   tab.click("Paste cells")
   tab.paste(css("textarea"), List.filled_by(120, index => "K{120 - index} 3000 30").join("\n"))
   tab.click("Use these cells")
-  tab.click("Build the pack")
+  build_in_order(tab)
   tab.click("Placement list")
 
   // The cells go into groups of four, starting from K120.

@@ -8,8 +8,8 @@ import ./screening { Bounds, Reason }
 // A field outside a form doesn't show its type's own message, so the page says these itself.
 pub const load_rule = "The load has to be from 0.01 to 10,000 A."
 pub const limit_rule = "The limit has to be a whole number from 0 to 90."
-pub const least_capacity_rule = "The least capacity has to be from 1 to 2,000,000 mAh, or blank."
-pub const most_resistance_rule = "The most resistance has to be from 0.01 to 100,000 mΩ, or blank."
+pub const least_capacity_rule = "The least capacity has to be from 1 to 2,000,000 mAh."
+pub const most_resistance_rule = "The most resistance has to be from 0.01 to 100,000 mΩ."
 
 // A group goes by its position, such as "S2".
 pub fn group_name(pack: Group, number: Int) -> Text {
@@ -68,8 +68,8 @@ pub fn bounds_in_force(bounds: Bounds) -> Text {
 
 pub fn capacity_and_spreads(pack: Rating) -> Text {
   capacity = "The pack has {figures.thousandths(pack.capacity)} mAh"
-  (some(of_capacity), some(of_resistance)) = (pack.capacity_spread, pack.resistance_spread)
-    else return "{capacity}."
+  (some(of_capacity), some(of_resistance)) =
+    (pack.capacity_spread, pack.resistance_spread) else return "{capacity}."
   "{capacity}, with spreads of {figures.percent(of_capacity)} in capacity and {figures.percent(of_resistance)} in resistance."
 }
 
