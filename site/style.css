@@ -30,3 +30,6 @@ h1, h2, h3, p { margin: 0 }
 
 .panel > header { display: flex; flex-wrap: wrap; align-items: center; justify-content: space-between; gap: 8px 16px }
 .panel h2 { font-size: 1.05em }
+
+/* A notice may name hundreds of cells, and its buttons have to stay in sight. */
+.toast > :not(button) { max-height: 8lh; overflow-y: auto }

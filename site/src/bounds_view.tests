@@ -1,6 +1,8 @@
 import test_tabs { BrowserTab, css, open_tab }
 import ./examples { Example }
-import ./page_helpers { enter, open_uneven, pick_row, reject, saved_pack, saved_project, unplaced }
+import ./page_helpers {
+  enter, open_joined, open_uneven, pick_row, reject, saved_pack, saved_project, unplaced,
+}
 
 with test_tabs
 
@@ -101,4 +103,12 @@ test "the outline stays where it is when a bound is refused" {
   top = tab.bounding_box(css(".rows")).y
   for field in [least, most] { enter(tab, field, "0") }
   expect tab.count(css(".bounds .danger")) == 2 and tab.bounding_box(css(".rows")).y == top
+}
+
+test "a notice with many names keeps its buttons in sight" {
+  set_time_limit(120s)
+  tab = open_joined(List.filled_by(100, index => "KR2701A{index} 2000 30").join("\n"), :series)
+  enter(tab, least, "2500")
+  expect tab.texts(css(".toast"))[0].contains("KR2701A98, KR2701A99.")
+  expect tab.bounding_box(css(".toast")).height < 250.0
 }
