@@ -95,6 +95,7 @@ pub fn Bench.reasons(self, serial: Text) -> List<Reason> {
 }
 
 pub fn Bench.rejects(self) -> List<Text> {
+  claim every serial: Text { result.count_of(serial) <= 1 }
   claim every serial: Text {
     result.has(serial) == (@tray.has(serial) and not is_accepted(@tray, @screening, serial))
   }
@@ -104,6 +105,7 @@ pub fn Bench.rejects(self) -> List<Text> {
 
 // The cells that could be in the pack, and aren't.
 pub fn Bench.spares(self) -> List<Text> {
+  claim every serial: Text { result.count_of(serial) <= 1 }
   claim every serial: Text {
     result.has(serial)
       == (is_accepted(@tray, @screening, serial) and uses_in(@pack.parts, :cell(serial)) == 0)

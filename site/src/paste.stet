@@ -107,7 +107,12 @@ pub fn use_tray(edit bench: Bench, tray: Tray) {
   bench.set_tray(both)
   for (before, serial) in respelled { bench.swap(before, serial) }
   bench.set_tray(tray)
-  for serial in tray.keys() {
+  for index, serial in tray.keys() {
+    invariant identical(bench.tray, tray) and bench.screening.bounds == old bench.screening.bounds
+    invariant every done in tray.keys()[..index] {
+      if rejected.has(serial_key(done)) { bench.screening.by_hand.has(done) }
+    }
+
     if rejected.has(serial_key(serial)) and not bench.screening.by_hand.has(serial) {
       bench.set_rejected(serial, true)
     }
