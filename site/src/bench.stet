@@ -180,21 +180,26 @@ pub fn Bench.set_bounds(edit self, bounds: Bounds) {
 }
 
 // Rejects any of the tray's cells by hand, or takes that back.
-pub fn Bench.set_rejected(edit self, serial: Text, is_rejected: Bool) {
+pub fn Bench.set_rejected(edit self, serials: [Text], is_rejected: Bool) {
   claim @screening.bounds == old @screening.bounds
-  claim every other: Text {
-    @screening.by_hand.has(other)
-      == if other == serial {
+  claim every serial: Text {
+    @screening.by_hand.has(serial)
+      == if serials.has(serial) {
         is_rejected and @tray.has(serial)
       } else {
-        (old @screening).by_hand.has(other)
+        (old @screening).by_hand.has(serial)
       }
   }
 
   claim only_loses_rejects(old self, self)
 
-  var by_hand = @screening.by_hand
-  if is_rejected and @tray.has(serial) { by_hand.add(serial) } else { by_hand.swap_remove(serial) }
+  listed = Set.of(serials).filter(serial => @tray.has(serial))
+  by_hand = if is_rejected {
+    @screening.by_hand.union(listed)
+  } else {
+    @screening.by_hand.difference(listed)
+  }
+
   @screen(Screening { ..@screening, by_hand })
 }
 

@@ -72,7 +72,7 @@ test "a cell on a bound passes, and one beyond it leaves the pack with all its r
   bench.set_bounds(Bounds { least_capacity: 2_000_001, most_resistance: 79_999 })
   expect bench.rejects() == ["A", "B"] and sketch(bench.pack) == "(C[])"
   bench.set_bounds(bounds_of(2600, 30))
-  bench.set_rejected("D", true)
+  bench.set_rejected(["D"], true)
   expect bench.reasons("D") == [:under(2_600_000), :over(30_000), :by_hand]
   bench.set_bounds(Bounds {})
   expect bench.rejects() == ["D"] and bench.spares() == ["A", "B"] and sketch(bench.pack) == "(C[])"
@@ -80,20 +80,20 @@ test "a cell on a bound passes, and one beyond it leaves the pack with all its r
 
 test "a reject can't be placed or swapped in, until it's taken back" {
   var bench = uneven()
-  bench.set_rejected("A", true)
+  bench.set_rejected(["A"], true)
   bench.swap("A", "B")
   bench.swap("C", "A")
   expect not bench.place("A", 2) and not bench.move(:cell("A"), 2, none)
   expect sketch(bench.pack) == "(C[B])" and bench.place_of("A") == "Rejected"
   expect Bench.of(bench.tray, pack_of("(A)"), screening: bench.screening) is none
-  bench.set_rejected("A", false)
+  bench.set_rejected(["A"], false)
   expect bench.place_of("A") == "Spare" and bench.place("A", 2) and bench == uneven()
 }
 
 test "groups stay when new measurements reject every cell in them" {
   var bench = uneven()
   bench.set_bounds(bounds_of(1000, none))
-  bench.set_rejected("D", true)
+  bench.set_rejected(["D"], true)
   bench.set_tray(tray_of([("A", 999, 20, 3600), ("E", 3000, 20, 3600)]))
   expect sketch(bench.pack) == "([])" and bench.rejects() == ["A"] and bench.spares() == ["E"]
   expect bench.screening == Screening { bounds: bounds_of(1000, none) }

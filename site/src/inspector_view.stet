@@ -60,7 +60,7 @@ view CellActions(serial: Text) {
     if reasons.is_empty() { <PlacingButtons serial={serial}/> }
     <button
       class="small"
-      on.click={workspace.change(bench => bench.set_rejected(serial, not is_by_hand))}
+      on.click={workspace.change(bench => bench.set_rejected([serial], not is_by_hand))}
     >
       if is_by_hand { "Take back the rejection" } else { "Reject by hand" }
     </button>

@@ -71,8 +71,16 @@ pub fn placement_rows(circuit: Circuit) -> List<CellRow> {
   claim lists_the_pack(result, circuit.bench)
 
   var rows = placed_rows(circuit.bench)
+  spec unsorted = rows
   text_order.sort_by(edit rows, row => row.serial)
+  proof lists_in_any_order(unsorted, rows, circuit.bench)
   rows
+}
+
+proof fn lists_in_any_order(rows: [CellRow], reordered: [CellRow], bench: Bench) {
+  require lists_the_pack(rows, bench), is_permutation(reordered, rows)
+
+  claim lists_the_pack(reordered, bench)
 }
 
 pub fn placement_file(circuit: Circuit) -> Text {

@@ -141,7 +141,7 @@ test "any recipe keeps Matched's rules" (seed: u32) {
   var tray = any_tray(size, [3, 20, 2_000_000][rng.below(3)], edit rng)
   tray["K{rng.below(size)}"].nominal = 3200
   var bench = Bench(tray)
-  bench.set_rejected("K{rng.below(size)}", true)
+  bench.set_rejected(["K{rng.below(size)}"], true)
   expect_matched(bench, levels)
   expect matched(bench, 3600, [series(usable(bench, 3600).size + 1)]) is none
 }

@@ -25,7 +25,7 @@ test "a spare that's dropped where it can't go stays a spare" {
 
 test "a reject can't be dropped anywhere, and nothing can be dropped among the rejects" {
   var bench = bench_of(alike("ABCD"), "([AB]C)")
-  bench.set_rejected("D", true)
+  bench.set_rejected(["D"], true)
   (id, parent) = each(
     ("cell D", "group 2"),
     ("cell D", spares_row),

@@ -62,7 +62,7 @@ test "any tray comes back exactly" (cells: List<(Text, Cell)>, conditions: Condi
 test "any bounds and rejections come back exactly" (seed: u32, bounds: Bounds, picks: List<u8>) {
   var bench = any_circuit(seed).bench
   bench.set_bounds(bounds)
-  for pick in picks { bench.set_rejected("K{pick % 8}", true) }
+  for pick in picks { bench.set_rejected(["K{pick % 8}"], true) }
   expect comes_back(Project { ..sample(), bench })
 }
 
@@ -73,7 +73,7 @@ test "a file from before there were rejects opens with none" {
 test "a file is refused if it places a reject, rejects an unknown cell or has a bad bound" {
   var bench = uneven()
   bench.set_bounds(bounds_of(2000, 80))
-  bench.set_rejected("D", true)
+  bench.set_rejected(["D"], true)
   file = json.encode(contents_of(Project { ..sample(), bench }))
   (least, most) = (`"least_mAh":2000.000`, `"most_milliohms":80.000`)
   (before, after, reason) = each(

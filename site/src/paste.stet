@@ -107,16 +107,7 @@ pub fn use_tray(edit bench: Bench, tray: Tray) {
   bench.set_tray(both)
   for (before, serial) in respelled { bench.swap(before, serial) }
   bench.set_tray(tray)
-  for index, serial in tray.keys() {
-    invariant identical(bench.tray, tray) and bench.screening.bounds == old bench.screening.bounds
-    invariant every done in tray.keys()[..index] {
-      if rejected.has(serial_key(done)) { bench.screening.by_hand.has(done) }
-    }
-
-    if rejected.has(serial_key(serial)) and not bench.screening.by_hand.has(serial) {
-      bench.set_rejected(serial, true)
-    }
-  }
+  bench.set_rejected(tray.keys().filter(serial => rejected.has(serial_key(serial))), true)
 }
 
 // The rejects of `after` that were in the pack `before`, perhaps under another spelling.

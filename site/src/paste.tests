@@ -328,7 +328,7 @@ test "each cell that's still listed keeps its place, however it's spelled now" (
 test "a cell that's spelled another way is judged by its new measurements, and stays rejected by hand" {
   var bench = helpers.uneven()
   bench.set_bounds(helpers.bounds_of(none, 80))
-  bench.set_rejected("D", true)
+  bench.set_rejected(["D"], true)
   use_tray(edit bench, read_tray("a 2000 20\nb 3000 81\nd 2500 40", Defaults {}).tray)
   expect sketch(bench.pack) == "([a])" and bench.rejects() == ["b", "d"]
   use_tray(edit bench, read_tray("A 2000 81\nB 3000 80", Defaults {}).tray)

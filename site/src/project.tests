@@ -33,7 +33,7 @@ test "any project reads back" (seed: u32, conditions: Conditions) {
 test "bounds and rejections read back, unless they've been changed to take in a placed cell" {
   var bench = uneven()
   bench.set_bounds(bounds_of(2000, 80))
-  bench.set_rejected("D", true)
+  bench.set_rejected(["D"], true)
   project = Project { bench, conditions: Conditions { load: 2.5 } }
   saved = json.encode(project)
   expect json.try_decode<Project>(saved) == project
