@@ -30,8 +30,6 @@ pub fn settle(edit groups: List<List<Branch>>) {
   loop {
     var is_settled = true
     for b in 0..groups.size {
-      invariant if is_settled { are_all_settled(groups, b) }
-
       for a in 0..b {
         invariant if is_settled {
           are_all_settled(groups, b) and every done in 0..a { are_settled(groups[done], groups[b]) }
