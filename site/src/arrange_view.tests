@@ -96,3 +96,39 @@ test "the suggested recipe fits the cells that can be used, until it's changed" 
   tab.click("Matched")
   expect tally_in(tab) == "That needs 3 cells, and 2 can be used."
 }
+
+test "an open dialog doesn't place a cell that another tab has just rejected" {
+  set_time_limit(120s)
+  (first, second) = (open_six(), open_tab("/"))
+  first.click("Arrange")
+  (method, pack) = each(("Matched", "([DF][EC])"), ("In the tray's order", "([BC][DE])"))
+  first.click(method)
+  reject(second, "A")
+  expect tally_in(first) == "That needs 6 cells, and 5 can be used."
+  choose_recipe(first, (2, "parallel"), (2, "series"))
+  first.click("Build the pack")
+  expect saved_pack(first) == pack
+  expect unplaced(second)[2..] == ["Rejects 1 cell", "A 3200 30.0", "by hand"]
+  expect not second.is_visible("A is rejected, and has left the pack.")
+}
+
+// Each group of ten can have 25,000 mAh, and the hundredth is on the table's last page.
+test "the largest tray is matched, screened and listed by group" {
+  set_time_limit(5m)
+  tab = open_uneven()
+  tab.click("Groups")
+  tab.click("Paste cells")
+  tab.paste(
+    css("textarea"),
+    List.filled_by(1000, index => "K{index} {2000 + index}.5 30").join("\n"),
+  )
+  tab.click("Use these cells")
+  choose_recipe(tab, (10, "parallel"), (100, "series"))
+  tab.click("Build the pack")
+  expect group_rows(tab)[0] == "Pack 360.0 25000 300.000 0.0% 0.0%"
+  tab.click("Page 5")
+  expect tab.texts(css("tbody button")) == ["S100"]
+  enter(tab, "Least capacity (mAh)", "2500")
+  expect tab.texts(css(".toast"))[0]
+    .starts_with("500 cells are rejected, and have left the pack: K0, K1,")
+}
