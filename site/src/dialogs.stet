@@ -17,9 +17,11 @@ pub fn arrange() { @open = :arrange }
 
 pub fn refuse_file(name: Text, reason: Text) { @open = :refused_file(name, reason) }
 
-// A tray that's all new leaves the pack with no cells, so arranging it comes next.
+// A tray that's all new leaves the pack with no cells, so arranging it comes next. That's not so
+// if a correction has rejected them.
 fn after_paste() {
-  @open = if workspace.bench.pack.serials().is_empty() { :arrange } else { none }
+  is_new = workspace.bench.pack.serials().is_empty() and workspace.just_rejected.is_empty()
+  @open = if is_new { :arrange } else { none }
 }
 
 pub view Dialogs() {

@@ -49,6 +49,16 @@ test "a corrected measurement keeps the outline, and changes the answer" {
   expect verdict(tab)[0] == "C ends the discharge"
 }
 
+test "a correction that rejects every placed cell keeps their groups, and doesn't open Arrange" {
+  tab = open_uneven()
+  enter(tab, "Most resistance (mΩ)", "80")
+  paste_text(tab, "A 2000 90\nB 3000 90\nC 6000 90\nD 2500 40")
+  expect tab.is_visible("The bounds reject 3 cells.")
+  tab.click("Use these cells")
+  expect saved_pack(tab) == "([])" and tab.count(css("dialog")) == 0
+  expect tab.is_visible("3 cells are rejected, and have left the pack: A, B, C.")
+}
+
 test "a tray whose lines are only reordered takes the new order, and Undo takes that back" {
   tab = open_uneven()
   paste_text(tab, "D 2500 40\nC 6000 10\nB 3000 80\nA 2000 20")
