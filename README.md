@@ -9,6 +9,10 @@ It runs in the browser with no server, and keeps your work there. It's written i
     stet prove
     stet release        # writes the site to site/dist
 
+## Question for the owner
+
+- **Is Matched right for three levels or more?** The ticket's rules can clash there. With one 9 Ah cell, six of 5 Ah and one of 1 Ah, in two strings of two pairs, putting the largest in the first string gives 16 Ah, where the tray's order may give 20. So "no less than the tray's order" comes first, as [Arranging](#arranging) says.
+
 ## Using it
 
 1. **Paste cells** from a spreadsheet: serial number, capacity, resistance and, if you have it, nominal voltage. Headings may be in English or Korean, and may give units. One that isn't understood is refused. **Edit the tray** corrects them later.
@@ -24,13 +28,13 @@ Undo takes back any change to the tray, the rejects, the pack, the load, the lim
 A cell is rejected if it's under the least capacity, over the most resistance, or rejected by hand. A blank bound is none, and a cell exactly on one passes. A bound applies once it's entered. It has a pasted measurement's range, and is rounded to three decimals as that is. Any other entry is treated like a bad load.
 
 - The outline lists rejects apart from spares, each with all its reasons. So does the placement list, but not its download. **Cells** gives their position as "Rejected".
-- Nothing places a reject. A placed cell that becomes one leaves the pack, in the same step for Undo, and the page names it. Its group stays, even if empty. A cell that passes again is a spare.
+- Nothing places a reject. A placed cell that becomes one leaves the pack, in the same step for Undo, and a notice names it until the next change. Its group stays, even if empty. A cell that passes again is a spare.
 - A paste keeps the bounds, and says how many cells they'd reject. A cell that's still listed stays rejected by hand, under any spelling that counts as the same. One that's left out is forgotten.
 - Examples, and work that was saved before there were rejects, open with none. A bound or a rejection makes an example your own work.
 
 ## Arranging
 
-**In the tray's order** takes the first cells that aren't rejected. **Matched** takes the largest of one nominal voltage, with ties going to the lower resistance and then to the tray's order. If the accepted cells have several voltages, you pick one, and the commonest is offered first. The same tray and choices always give the same pack.
+**In the tray's order** takes the first cells that aren't rejected. **Matched** takes the largest of one nominal voltage, with ties going to the lower resistance and then to the tray's order. If the accepted cells have several voltages, you pick one, and the commonest is offered first. The suggested recipe fits the cells that can be used, until you change it. The same tray and choices always give the same pack.
 
 - For parallel groups in series, no exchange of two cells brings their two groups' capacities closer.
 - For strings in parallel, the largest cells share the first string, and so on down.
@@ -59,13 +63,30 @@ The file is JSON, with measurements in mAh, mΩ and V, to three decimals at most
 It's proved that:
 
 - No pack has a serial number twice, or one that isn't in its tray, after any edit or swap, or when it's loaded. Nor do two groups get mixed up by sharing a number (`bench.stet`).
-- Placing, removing, moving, nesting, ungrouping, rewiring, adding a group, swapping and taking a new tray each make the change that was asked for, and leave every other part where it was. A tray that keeps none of the pack's cells clears its groups too. An edit is only refused if its part isn't there or can't go there, or if it would remove or nest the pack itself, and then nothing changes (`bench.stet`, `marks.stet`).
+- Placing, removing, moving, nesting, ungrouping, rewiring, adding a group, swapping and taking a new tray each make the change that was asked for, and leave every other part where it was, except a cell that the new tray rejects. A tray that lists none of the pack's cells clears its groups too. An edit is only refused if its part isn't there, is rejected or can't go there, or if it would remove or nest the pack itself, and then nothing changes (`bench.stet`, `marks.stet`).
 - No two parts of a pack have the same position, such as S2-P3 (`layout.stet`).
 - The placement list has each of the pack's cells once, with its own position and measurements. The downloaded file has a line for each row of that list, with that row's serial number and position (`listing.stet`). A serial number that a spreadsheet would change or run, such as 007, has an apostrophe put before it.
 - Once a paste is split into lines, each cell's line either joins the tray or is reported, and no two serial numbers in that tray count as the same (`paste.stet`).
 - No file that opens, however it was edited, places a cell twice, under one spelling or under two that count as the same. Its tray has from 1 to 1,000 cells, and no serial number there is blank or counts as the same as another (`pack_file.stet`).
 
 It's only tested which serial numbers count as the same, and that a cell keeps its place when its number is spelled another way. So are the list's order, the numbers in the file, the shape that Arrange builds, and which edit a button or a drag asks for.
+
+### A rejected cell is never in the pack, and every cell is in exactly one place
+
+It's proved that:
+
+- No pack has a cell that's under the least capacity, over the most resistance or rejected by hand, after any edit, swap, paste or Arrange, or when it's loaded from the browser or a file. Only the tray's own cells are rejected by hand (`bench.stet`).
+- Each cell of the tray is in the pack, among the spares or among the rejects, and only once. The rejects are just those that are beyond a bound or rejected by hand, and each has all of its reasons and no others (`bench.stet`, `screening.stet`).
+- Setting a bound, rejecting a cell or taking that back takes the rejects out of the pack, and leaves every group and every other cell where it was (`bench.stet`).
+- A paste keeps the bounds, and a cell that's still listed stays rejected by hand, under any spelling that counts as the same (`paste.stet`).
+
+It's only tested that the fields and a file give the bounds that were typed or saved, and that the outline and the placement list draw those lists and reasons. So are the notice's names, the dialog's count and Undo.
+
+### Matched never builds a pack that's refused
+
+It's proved that any pack that Matched builds passes the check for unlike voltages and empty groups, and has the same tray, bounds and rejections (`matching.stet`, `arrange.stet`). It's also proved that its search among parallel groups in series only stops when no exchange would bring two of them closer (`balance.stet`).
+
+That it builds a pack whenever there are enough cells is only tested. So are which cells it takes, and that the finished pack keeps the three rules under Arranging. Those tests use generated trays, with recipes of up to five levels, and 1,000 cells in five shapes.
 
 ### Branch currents add up to their group's current
 
@@ -90,7 +111,8 @@ Voltages add up in series, and are compared to the millivolt, so 3.6 V beside 3.
 The proofs are about calls that return, so they don't rule out a panic or a run that never ends. Indexes, overflow and the ranges of measurements are checked at run time wherever they aren't proved. These are only tested:
 
 - The model's numbers, against an exact answer for two cells in parallel, a separate slow model of two strings, and a count of the charge for generated cells. It hasn't been compared with a real pack.
-- That a pack comes back exactly as it was, from the browser or from a file, for generated packs, trays and conditions. So are the reason that's given for a refused file, and that nothing changes then.
+- That a pack comes back exactly as it was, from the browser or from a file, for generated packs, trays and conditions, and from a file for generated bounds and rejections too. So are the reason that's given for a refused file, and that nothing changes then.
+- The figures under Groups, against packs that were worked out by hand. Capacities and resistances are also checked against a separate slow model.
 - That a run comes to an end, just as a cell reaches its limit.
 - That making the proposed swaps gives the runtime that was promised. The search checks each swap with a full run, and doesn't promise the best arrangement.
 - Reading the headings, units and numbers in pasted text, and all that the page draws. Page tests read back the figures, tables and charts for packs that were worked out by hand.
@@ -104,7 +126,7 @@ The proofs are about calls that return, so they don't rule out a panic or a run 
 - **Swaps aim for runtime,** and are only between cells of one nominal voltage. Up to 12 are proposed at a time, if together they add 0.2%. When more groups than that are equally weak, it's as many as it takes to mend them all.
 - **In the outline,** a long serial number pushes its mAh and mΩ out of sight, until the outline is widened. A heading only shows while there are figures under it.
 - **In the placement list,** a column's numbers all have as many decimals as the finest one needs, so nothing is rounded. The downloaded list doesn't add zeros.
-- **A tray holds up to 1,000 cells.** At that size a change takes about a second to draw, and playback is jerky. The search for swaps usually takes a second or two, but 20 s for 250 equally weak groups.
+- **A tray holds up to 1,000 cells.** At that size a change takes about a second to draw, and playback is jerky. The search for swaps usually takes a second or two, but 20 s for 250 equally weak groups. Matched adds about a second, or three if the capacities run all the way from 1 mAh to 2,000 Ah.
 - **Two serial numbers are one cell** if they only differ in capitals, full-width letters, characters that don't show or the width of a space or a dash. A paste that has both is refused.
 - **A paste replaces the tray,** in its own order, and a cell that's still listed keeps its place. If a column isn't used, a line that has only spaces between its values has to fill every column.
 - **The nominal voltage** comes from a column that's called nominal or rated, or else from the dialog. If it would come from one that's just headed "Voltage", "V" or "전압(V)", the dialog asks whether that's nominal or measured, and the cells can't be used until you've said. It asks afresh when that heading changes, or the dialog is opened again. A measured one, such as "OCV" or "End voltage", is never read. If the only voltage has some other name, the paste is refused until it's renamed.
@@ -113,6 +135,7 @@ The proofs are about calls that return, so they don't rule out a panic or a run 
 
 - **A file nests groups up to 100 deep.** At about 140 the page can't draw the pack, and fails again at every reload. Nesting by hand has no limit, and a pack that's deeper than 100 is saved with a warning that its file won't open.
 - **0017 and 17 are two cells,** as are a Latin A and a Cyrillic А. So a cell that's listed again with its zeros dropped by a spreadsheet isn't caught.
+- **Matched evens out capacity, and not resistance,** which only breaks ties. It doesn't promise the best pack there is, since exchanging several cells at once may do better.
 - **The search for swaps is a quick one.** On packs of 12 cells, trying every swap beat "No swap to propose" by up to 0.5% at gentle loads, and 3% at heavy ones. About one proposed swap in 50 could be left out at no cost.
 - **In a paste, 30,125 is 30125.** A decimal comma is refused, unless it could be a comma between thousands.
 
@@ -122,7 +145,8 @@ It's all in site/src, with each file's tests and styles beside it.
 
 | | |
 |-|-|
-| The pack and its rules | `cell`, `layout`, `bench`, `circuit`, `placement`, `arrange` |
+| The pack and its rules | `cell`, `screening`, `layout`, `bench`, `circuit`, `placement`, `rating` |
+| Building a pack | `arrange`, `matching`, `balance` |
 | What an edit does, for its claims | `marks`, with the lemmas in `proofs/` |
 | The model and the search | `curve`, `flow`, `discharge`, `outcome`, `estimate`, `swaps` |
 | Reading and saving | `paste`, `columns`, `rows`, `project`, `pack_file`, `examples` |
