@@ -9,19 +9,25 @@ It runs in the browser with no server, and keeps your work there. It's written i
     stet prove
     stet release        # writes the site to site/dist
 
-## Question for the owner
-
-- **Is Matched right for three levels or more?** The ticket's rules can clash there. With one 9 Ah cell, six of 5 Ah and one of 1 Ah, in two strings of two pairs, putting the largest in the first string gives 16 Ah, where the tray's order may give 20. So "no less than the tray's order" comes first, as [Arranging](#arranging) says.
-
 ## Using it
 
-1. **Paste cells** from a spreadsheet: serial number, capacity, resistance and, if you have it, nominal voltage. Headings may be in English or Korean, and may give units. One that isn't understood is refused. **Edit the tray** corrects them later.
+1. **Paste cells** from a spreadsheet: serial number, capacity, resistance and, if you have it, nominal voltage. Headings may be in English or Korean, and may give units. One that isn't understood is refused. **Edit the tray** corrects them later, and **Add cells** adds another batch.
 2. **Reject** bad ones, by the two bounds above the outline, or by picking a cell.
 3. **Arrange** the rest, as in "4 in parallel, then 6 of those in series". For any other shape, drag rows in the outline, or pick a cell or a group and use its buttons.
 4. Set the load and the limit. **Play** the discharge, or read the figures under **Cells** and **Groups**.
 5. Make the swaps under **Even it out**, and print or download the **Placement list**.
 
 Undo takes back any change to the tray, the rejects, the pack, the load, the limit or the curve, until the page is closed or reloaded. The browser keeps only one pack, so an example asks before it replaces yours.
+
+## Adding a batch
+
+**Add cells** reads a batch as any paste is read, with its own headings, units and nominal voltage. The dialog says how many cells it adds, their ranges, how many the tray will then have and, if there are bounds, how many of the new cells they reject.
+
+- The new cells go to the end of the tray, in the order pasted. Each is a spare, unless the bounds reject it. It's one step for Undo, and Arrange doesn't open.
+- The pack stays as it was, even an unfinished one. So do the bounds, the rejections and the cells that were already in the tray.
+- No line is dropped without a word. If there's any problem, the dialog says what it is, and nothing is added. Nor can an empty batch be added.
+- A cell that's already in the tray is a problem, under any spelling that counts as the same, even if it's rejected or measures the same. **Edit the tray** is the way to give it new measurements.
+- So is a batch that would take the tray past 1,000 cells, rejects included.
 
 ## Rejects
 
