@@ -166,6 +166,36 @@ pub fn Bench.set_tray(edit self, tray: Tray) {
   self = Bench { tray, screening, pack }
 }
 
+// Puts new cells at the end of the tray. Unlike `set_tray`, it keeps the groups of a pack that has
+// no cells.
+pub fn Bench.add_cells(edit self, batch: Tray) {
+  require batch.all((serial, _) => not @tray.has(serial))
+  claim identical(@pack, old @pack) and identical(@screening, old @screening)
+  claim @tray.keys() == old @tray.keys() + batch.keys()
+  claim every serial, cell in batch {
+    @tray.get(serial) == cell
+      and @spares().has(serial) == @screening.bounds.reasons(cell).is_empty()
+  }
+
+  // The harm to rule out: a cell that takes another's measurements, or is no longer a reject.
+  claim every serial, cell in old @tray {
+    @tray.get(serial) == cell and @accepts(serial) == (old self).accepts(serial)
+  }
+
+  var tray = @tray
+  for index, serial in batch.keys() {
+    invariant tray.keys() == @tray.keys() + batch.keys()[..index]
+    invariant every other: Text {
+      tray.get(other)
+        == if batch.keys()[..index].has(other) { batch.get(other) } else { @tray.get(other) }
+    }
+
+    tray[serial] = batch[serial]
+  }
+
+  @tray = tray
+}
+
 // Whether `after` is `before` with its rejects taken out, and every group and other cell in place.
 pub spec fn only_loses_rejects(before: Bench, after: Bench) -> Bool {
   identical(after.tray, before.tray)

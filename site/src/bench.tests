@@ -98,3 +98,20 @@ test "groups stay when new measurements reject every cell in them" {
   expect sketch(bench.pack) == "([])" and bench.rejects() == ["A"] and bench.spares() == ["E"]
   expect bench.screening == Screening { bounds: bounds_of(1000, none) }
 }
+
+test "a batch goes to the end of the tray in its own order, as spares or rejects" {
+  var bench = uneven()
+  bench.set_bounds(bounds_of(none, 80))
+  bench.set_rejected(["D"], true)
+  bench.add_cells(tray_of([("G", 2900, 80, 3600), ("F", 2400, 81, 3600), ("E", 3100, 25, 3200)]))
+  expect bench.tray.keys() == ["A", "B", "C", "D", "G", "F", "E"]
+  expect bench.spares() == ["G", "E"] and bench.rejects() == ["D", "F"]
+  expect bench.pack == uneven().pack
+}
+
+test "a batch leaves an unfinished pack as it was" {
+  unfinished = each("()", "([])", "[()([])]", "(A[])")
+  var bench = bench_of(alike("AB"), unfinished)
+  bench.add_cells(alike("C"))
+  expect bench.pack == pack_of(unfinished)
+}
