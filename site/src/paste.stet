@@ -35,10 +35,16 @@ data Problem { message: Text }
 // How the rows are laid out. `width` is the most columns that one may have.
 data Sheet { columns: Map<Field, Column>, width: Size, defaults: Defaults }
 
-pub fn read_tray(text: Str, defaults: Defaults, answer: Answer? = none) -> Reading {
-  claim has_no_lookalikes(result.tray)
+// For a batch, `beside` is the tray that it's to be added to.
+pub fn read_tray(
+  text: Str,
+  defaults: Defaults,
+  answer: Answer? = none,
+  beside: Tray = Tray(),
+) -> Reading {
+  claim has_no_lookalikes(result.tray) and can_join(result.tray, beside)
 
-  read_rows(rows_of(text), defaults, answer) catch problem {
+  read_rows(rows_of(text), defaults, answer, beside) catch problem {
     Reading { problems: [problem.message] }
   }
 }
@@ -57,6 +63,13 @@ pub fn heading_to_ask_about(text: Str) -> Text? {
 pub spec fn has_no_lookalikes(tray: Tray) -> Bool {
   every a, _ in tray {
     every b, _ in tray { a == b or serial_key(a) != serial_key(b) }
+  }
+}
+
+// Whether the tray has room for a batch, and has none of its cells under any spelling.
+pub spec fn can_join(batch: Tray, tray: Tray) -> Bool {
+  (batch.size == 0 or tray.size + batch.size <= 1000) and every new, _ in batch {
+    every serial, _ in tray { serial_key(new) != serial_key(serial) }
   }
 }
 
@@ -144,14 +157,16 @@ pub fn write_tray(tray: Tray) -> Text {
   writer.take_text()
 }
 
-fn read_rows(rows: [Row], defaults: Defaults, answer: Answer?) -> Reading {
+fn read_rows(rows: [Row], defaults: Defaults, answer: Answer?, beside: Tray) -> Reading {
   // Only a first line with no number in it is passed over, as the headings.
   spec has_headings = rows.first() is some(top) and top.texts.all(text => measurement(text) is none)
   claim if succeeds {
     result.tray.size + result.problems.size == rows.size - if has_headings { 1 } else { 0 }
   }
 
-  claim if succeeds { has_no_lookalikes(result.tray) }
+  claim if succeeds {
+    has_no_lookalikes(result.tray) and can_join(result.tray, beside)
+  }
 
   // The harm to rule out: a voltage that nobody called nominal deciding which cells are alike.
   claim if succeeds and has_headings {
@@ -164,11 +179,11 @@ fn read_rows(rows: [Row], defaults: Defaults, answer: Answer?) -> Reading {
 
   first = rows.first() else return Reading {}
   if first.has_numbers() {
-    return read_cells(rows, Sheet { columns: columns.in_usual_order(), width: 4, defaults })
+    return read_cells(rows, Sheet { columns: columns.in_usual_order(), width: 4, defaults }, beside)
   }
 
   sheet = Sheet { columns: columns_to_read(first.texts, answer), width: first.texts.size, defaults }
-  var reading = read_cells(rows[1..], sheet)
+  var reading = read_cells(rows[1..], sheet, beside)
   for index, heading in first.texts {
     is_read = sheet.columns.any((_, column) => column.index == index)
     if not is_read and not heading.is_empty() { reading.ignored.push(heading) }
@@ -228,25 +243,31 @@ fn headed_columns(headings: [Text]) -> Map<Field, Column> {
   found
 }
 
-fn read_cells(rows: [Row], sheet: Sheet) -> Reading {
+fn read_cells(rows: [Row], sheet: Sheet, beside: Tray) -> Reading {
   // No line is dropped without a word, as it would be if a repeat overwrote the one before.
   claim if succeeds { result.tray.size + result.problems.size == rows.size }
-  claim if succeeds { has_no_lookalikes(result.tray) }
+  claim if succeeds {
+    has_no_lookalikes(result.tray) and can_join(result.tray, beside)
+  }
+
   claim if succeeds {
     every _, cell in result.tray { sheet.accounts_for(cell, rows) }
   }
 
-  if rows.size > max_cells {
+  total = beside.size + rows.size
+  if total > max_cells {
+    lead = if beside.is_empty() { "That's" } else { "The tray would then have" }
     fail Problem {
-      message: "That's {rows.size.with_commas()} cells, and a tray holds up to {max_cells.with_commas()}.",
+      message: "{lead} {total.with_commas()} cells, and a tray holds up to {max_cells.with_commas()}.",
     }
   }
 
+  in_tray = Map.of(beside.keys(), serial => (serial_key(serial), serial))
   var reading = Reading {}, first_lines = Map<Text, Size>()
   for index, row in rows {
     invariant reading.tray.size + reading.problems.size == index
     invariant every serial, _ in reading.tray { first_lines.has(serial_key(serial)) }
-    invariant has_no_lookalikes(reading.tray)
+    invariant has_no_lookalikes(reading.tray) and can_join(reading.tray, beside)
     invariant every _, cell in reading.tray { sheet.accounts_for(cell, rows) }
 
     (serial, cell) = sheet.read(row) catch problem {
@@ -255,7 +276,10 @@ fn read_cells(rows: [Row], sheet: Sheet) -> Reading {
     }
 
     key = serial_key(serial)
-    if first_lines.get(key) is some(first_line) {
+    if in_tray.get(key) is some(known) {
+      spelling = if known == serial { "" } else { ", as {known}" }
+      reading.problems.push("Line {row.line}: {serial} is already in the tray{spelling}.")
+    } else if first_lines.get(key) is some(first_line) {
       reading.problems.push("Line {row.line}: {serial} is already on line {first_line}.")
     } else {
       first_lines[key] = row.line

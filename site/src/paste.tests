@@ -305,6 +305,34 @@ test "a tray holds a thousand cells, and no more" {
   expect read(lines.join("\n")).problems == ["That's 1,001 cells, and a tray holds up to 1,000."]
 }
 
+fn read_beside(tray: Tray, text: Str) -> Reading { read_tray(text, Defaults {}, beside: tray) }
+
+test "a batch can't repeat a cell of the tray, under any spelling, or one of its own" {
+  lines = ["A 2000 20", "E 2900 30", "ｂ 3100 31", "e 2900 30", "C\u{200b} 1000 10"]
+  expect read_beside(helpers.uneven().tray, lines.join("\n")).problems == [
+    "Line 1: A is already in the tray.",
+    "Line 3: ｂ is already in the tray, as B.",
+    "Line 4: e is already on line 2.",
+    "Line 5: C\u{200b} is already in the tray, as C.",
+  ]
+}
+
+test "a batch fills the tray to a thousand cells, and no further" {
+  lines = List.filled_by(1001, index => "C{index} 3000 30")
+  (had, headings) = (each(1, 998, 1000), each("", "Serial Capacity IR\n"))
+  tray = read(lines[..had].join("\n")).tray
+  filling = read_beside(tray, headings + lines[had..1000].join("\n"))
+  expect filling.problems == [] and filling.tray.size == 1000 - had
+  expect read_beside(tray, headings + lines[had..].join("\n")).problems
+    == ["The tray would then have 1,001 cells, and a tray holds up to 1,000."]
+}
+
+test "a batch of new cells is read as any paste is" (cells: List<Cell>) {
+  batch = Map.of(List.filled_by(cells.size, index => index), index => ("N{index}", cells[index]))
+  reading = read_beside(helpers.uneven().tray, write_tray(batch))
+  expect reading == Reading { tray: batch } and reading.tray.keys() == batch.keys()
+}
+
 test "a tray that's written out reads back the same" (cells: List<Cell>) {
   var tray = Tray()
   for index, cell in cells { tray["셀 \"{index}\", 7"] = cell }
