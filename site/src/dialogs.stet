@@ -5,13 +5,15 @@ import ./paste
 import ./paste_view { PasteDialog }
 import ./workspace
 
-type Open = paste(initial: Text) | arrange | refused_file(name: Text, reason: Text)
+type Open = paste(initial: Text) | add_cells | arrange | refused_file(name: Text, reason: Text)
 
 var open: Open? = none
 
 pub fn paste_cells() { @open = :paste("") }
 
 pub fn edit_tray() { @open = :paste(paste.write_tray(workspace.bench.tray)) }
+
+pub fn add_cells() { @open = :add_cells }
 
 pub fn arrange() { @open = :arrange }
 
@@ -27,8 +29,15 @@ fn after_paste() {
 pub view Dialogs() {
   match @open {
     some(:paste(initial)) => <PasteDialog
+      purpose={:replace}
       initial={initial}
       on.accept={after_paste()}
+      on.close={@open = none}
+    />
+    some(:add_cells) => <PasteDialog
+      purpose={:add}
+      initial=""
+      on.accept={@open = none}
       on.close={@open = none}
     />
     some(:arrange) => <ArrangeDialog on.close={@open = none}/>

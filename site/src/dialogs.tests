@@ -92,7 +92,7 @@ test "Escape doesn't throw away measurements that were typed" {
 
 test "Escape closes the tray's dialog at once if nothing was entered, and otherwise asks" {
   tab = open_uneven()
-  opener = each("Paste cells", "Edit the tray")
+  opener = each("Paste cells", "Edit the tray", "Add cells")
   tab.click(opener)
   tab.press("escape")
   expect tab.count(css("dialog")) == 0

@@ -1,4 +1,4 @@
-header { display: flex; align-items: center; gap: 6px; padding: 12px 16px 4px }
+header { display: flex; flex-wrap: wrap; align-items: center; justify-content: end; gap: 6px; padding: 12px 16px 4px }
 h2 { flex: 1; font-size: 1.05em }
 
 .rows {

@@ -63,6 +63,7 @@ pub view Outline() {
 
   <header>
     <h2>"Outline"</h2>
+    <button class="small ghost" on.click={dialogs.add_cells()}>"Add cells"</button>
     <button class="small ghost" on.click={dialogs.edit_tray()}>"Edit the tray"</button>
     <button class="small" on.click={dialogs.arrange()}>"Arrange"</button>
   </header>

@@ -43,6 +43,14 @@ fn widen(tab: BrowserTab, steps: Int) {
   expect tab.bounding_box(css("aside")).width == expected
 }
 
+test "the tray's buttons fit the narrowest outline" {
+  tab = open_uneven()
+  tab.resize(1440, 900)
+  widen(tab, -5)
+  (side, last) = (tab.bounding_box(css("aside")), tab.bounding_box("Arrange"))
+  expect last.x + last.width <= side.x + side.width
+}
+
 test "measurements that make way for long serial numbers take their headings with them" {
   tab = open_joined(long_serials, :parallel)
   expect comes_to_be_headed(tab, ["Load"])

@@ -1,6 +1,6 @@
-// The dialog in which a tray's measurements are pasted, or corrected.
+// The dialog in which a tray's measurements are pasted, corrected or added to.
 import widgets/dialog
-import ./cell { Cell, Millivolts }
+import ./cell { Cell, Millivolts, Tray }
 import ./columns { Unit }
 import ./figures
 import ./paste { Answer, Defaults, Reading, Voltage }
@@ -13,8 +13,14 @@ const problems_shown = 5
 
 type Volts = F64 where 0.5 <= it <= 100.0
 
+// What becomes of the cells that are entered.
+pub table Purpose | title: Str              | button: Str {
+  replace         | "Tray measurements"     | "Use these cells"
+  add             | "Add cells to the tray" | "Add these cells"
+}
+
 // A click outside doesn't close it, since that would lose what was pasted.
-pub view PasteDialog(initial: Text, on.accept, on.close) {
+pub view PasteDialog(purpose: Purpose, initial: Text, on.accept, on.close) {
   var text = initial
   var capacity_unit = Unit.milliamp_hours
   var resistance_unit = Unit.milliohms
@@ -30,14 +36,19 @@ pub view PasteDialog(initial: Text, on.accept, on.close) {
   }
 
   live asked_about = paste.heading_to_ask_about(@text)
-  live reading = paste.read_tray(@text, @defaults, answer: @answer)
+  live beside = if purpose == :add { workspace.bench.tray } else { Tray() }
+  live reading = paste.read_tray(@text, @defaults, answer: @answer, beside: @beside)
 
   live is_ready = @nominal is not none and @reading.problems.is_empty() and @reading.tray.size > 0
 
   fn accept() {
     if not @is_ready { return }
     tray = copy @reading.tray
-    workspace.change(bench => paste.use_tray(edit bench, tray))
+    workspace.change(bench => match purpose {
+      :replace => paste.use_tray(edit bench, tray)
+      :add => bench.add_cells(tray)
+    })
+
     on.accept()
   }
 
@@ -56,13 +67,11 @@ pub view PasteDialog(initial: Text, on.accept, on.close) {
     }
   }
 
-  <dialog.AlertDialog
-    class="paste"
-    role="dialog"
-    aria-label="Tray measurements"
-    on.close={escape()}
-  >
-    <h2>"Tray measurements"</h2>
+  <dialog.AlertDialog class="paste" role="dialog" aria-label={purpose.title} on.close={escape()}>
+    <h2>{purpose.title}</h2>
+    if purpose == :add {
+      <p class="muted">"This paste adds to the cells that you have. The pack stays as it is."</p>
+    }
     <form on.submit={accept()}>
       <label>
         "Cells"
@@ -96,10 +105,10 @@ pub view PasteDialog(initial: Text, on.accept, on.close) {
           on.choose={@answer = Answer { heading, voltage: value }}
         />
       }
-      <Findings reading={@reading}/>
+      <Findings purpose={purpose} reading={@reading}/>
       <footer>
         <button type="button" on.click={on.close()}>"Cancel"</button>
-        <button class="primary" disabled={not @is_ready}>"Use these cells"</button>
+        <button class="primary" disabled={not @is_ready}>{purpose.button}</button>
       </footer>
     </form>
   </dialog.AlertDialog>
@@ -137,9 +146,10 @@ view Question(heading: Text, chosen: Voltage?, on.choose: Voltage) {
 }
 
 // Says what was understood, so that a wrong unit or column shows before it's used.
-view Findings(reading: Reading) {
+view Findings(purpose: Purpose, reading: Reading) {
   cells = reading.tray.values()
-  leaving = paste.count_leaving(workspace.bench.tray, reading.tray)
+  is_adding = purpose == :add
+  leaving = if is_adding { 0 } else { paste.count_leaving(workspace.bench.tray, reading.tray) }
   bounds = workspace.bench.screening.bounds
   beyond = cells.count(cell => not bounds.reasons(cell).is_empty())
 
@@ -155,11 +165,28 @@ view Findings(reading: Reading) {
     } else if cells.is_empty() {
       <p class="muted">"No cells yet."</p>
     } else {
-      <p><b>"{cells.size.with_noun("cell")}: "</b>{ranges(cells)}</p>
+      <p>
+        <b>
+          if is_adding { "This adds " } "{cells.size.with_noun("cell")}: "
+        </b>
+        {ranges(cells)}
+      </p>
+      if is_adding {
+        <p>
+          "The tray will then have {(workspace.bench.tray.size + cells.size).with_noun("cell")}."
+        </p>
+      }
       if beyond > 0 {
-        <p class="warning">"The bounds reject {beyond.with_noun("cell")}."</p>
+        rejected = if is_adding {
+          "{beyond.with_commas()} of the new cells"
+        } else {
+          beyond.with_noun("cell")
+        }
+        <p class="warning">"The bounds reject {rejected}."</p>
       } else if bounds != (Bounds {}) {
-        <p class="muted">"The bounds reject none of them."</p>
+        <p class="muted">
+          "The bounds reject none of {if is_adding { "the new cells" } else { "them" }}."
+        </p>
       }
       if not reading.ignored.is_empty() {
         <p class="muted">"Not used: {reading.ignored.join(", ")}"</p>

@@ -1,0 +1,174 @@
+import test_tabs { BrowserTab, css, open_tab, wait }
+import ./pack_file
+import ./page_helpers {
+  build_in_order, choose_file, enter, group_rows, open_uneven, reject, saved_pack, saved_project,
+  unplaced,
+}
+
+with test_tabs
+
+fn open_uneven_to_ten() -> BrowserTab {
+  tab = open_uneven()
+  enter(tab, "Limit (% SOC)", "10")
+  tab
+}
+
+fn enter_batch(tab: BrowserTab, lines: Str) {
+  tab.click("Add cells")
+  tab.paste(css("textarea"), lines)
+}
+
+fn findings(tab: BrowserTab) -> List<Text> { tab.texts(css(".findings p")) }
+
+fn runtime(tab: BrowserTab) -> Text { tab.texts(css(".figures dd"))[0] }
+
+test "a batch joins the spares, is used by the swaps, and is one step for Undo" {
+  set_time_limit(120s)
+  tab = open_uneven_to_ten()
+  tab.click("Add cells")
+  expect tab.texts(css("dialog h2")) == ["Add cells to the tray"]
+    and tab.value(css("textarea")) == ""
+  tab.paste(css("textarea"), "E 2900 30\nF 2400 55")
+  expect findings(tab) == [
+    "This adds 2 cells: 2400 to 2900 mAh, 30 to 55 mΩ, 3.6 V",
+    "The tray will then have 6 cells.",
+  ]
+  tab.click("Add these cells")
+  added: List<Text> = ["Spares 3 cells", "D 2500 40.0", "E 2900 30.0", "F 2400 55.0"]
+  expect unplaced(tab) == added and tab.count(css("dialog")) == 0
+  expect saved_pack(tab) == "(C[BA])" and runtime(tab) == "48 min 00 s"
+  wait(1s)
+  expect tab.texts(css(".swaps li b")) == ["A", "E"]
+    and tab.texts(css(".promise b")) == ["59 min 50 s"]
+  tab.click("Undo")
+  expect unplaced(tab) == ["Spares 1 cell", "D 2500 40.0"] and runtime(tab) == "48 min 00 s"
+  tab.click("Redo")
+  expect unplaced(tab) == added
+}
+
+test "a batch has its own headings, units and nominal voltage" {
+  tab = open_uneven_to_ten()
+  enter_batch(tab, "Resistance (Ω),Serial,Capacity (Ah)\n0.025,G,3.1")
+  tab.type("Nominal voltage (V)", "3.2")
+  expect findings(tab)[0] == "This adds 1 cell: 3100 mAh, 25 mΩ, 3.2 V"
+  tab.click("Add these cells")
+  expect unplaced(tab) == ["Spares 2 cells", "D 2500 40.0", "G 3100 25.0"]
+  expect saved_project(tab).bench.tray.values().map(cell => Int(cell.nominal))
+    == [3600, 3600, 3600, 3600, 3200]
+}
+
+test "the bounds judge a batch, and the dialog only counts the new cells that they reject" {
+  set_time_limit(120s)
+  tab = open_uneven_to_ten()
+  enter(tab, "Most resistance (mΩ)", "50")
+  reject(tab, "D")
+  enter_batch(tab, "E 2900 50")
+  expect findings(tab)[2..] == ["The bounds reject none of the new cells."]
+  tab.paste(css("textarea"), "\nF 2400 50.5")
+  expect findings(tab)[1..]
+    == ["The tray will then have 6 cells.", "The bounds reject 1 of the new cells."]
+  tab.click("Add these cells")
+  expect unplaced(tab) == [
+    "Spares 1 cell", "E 2900 50.0", "Rejects 3 cells", "B 3000 80.0", "over 50 mΩ", "D 2500 40.0",
+    "by hand", "F 2400 50.5", "over 50 mΩ",
+  ]
+  expect saved_pack(tab) == "(C[A])" and not tab.screen().contains("left the pack")
+}
+
+test "a batch keeps the groups of a pack that has no cells, and doesn't open Arrange" {
+  set_time_limit(120s)
+  tab = open_uneven_to_ten()
+  for serial in ["A", "B", "C"] { reject(tab, serial) }
+  enter_batch(tab, "E 2900 30")
+  tab.click("Add these cells")
+  expect saved_pack(tab) == "([])" and tab.count(css("dialog")) == 0
+  expect unplaced(tab)[..4] == ["Spares 2 cells", "D 2500 40.0", "E 2900 30.0", "Rejects 3 cells"]
+}
+
+test "nothing is added from a batch that has a problem, or no cells" {
+  set_time_limit(120s)
+  tab = open_uneven_to_ten()
+  reject(tab, "D")
+  before = saved_project(tab)
+  cases: List<(Text, Text)> = [
+    ("", "No cells yet."),
+    ("Serial,Capacity,Resistance", "No cells yet."),
+    ("E 2900 30\nF lots 55", "Line 2: “lots” isn't a capacity."),
+    ("E 2900 30\nA 2000 20", "Line 2: A is already in the tray."),
+    ("d 3500 20\nE 2900 30", "Line 1: d is already in the tray, as D."),
+  ]
+  tab.click("Add cells")
+  for (lines, said) in cases {
+    tab.type(css("textarea"), lines)
+    expect findings(tab) == [said] and tab.is_disabled("Add these cells")
+    tab.press_in("Nominal voltage (V)", "enter")
+    expect saved_project(tab).is_same(before)
+  }
+}
+
+test "a batch's bare voltage is asked about" {
+  tab = open_uneven_to_ten()
+  enter_batch(tab, "Serial,Capacity,Resistance,Voltage\nH,2800,35,4.12")
+  expect tab.texts(css(".question legend")) == ["Is “Voltage” nominal or measured?"]
+  expect tab.is_disabled("Add these cells")
+  tab.click("Measured")
+  tab.click("Add these cells")
+  expect saved_project(tab).bench.tray["H"]
+    == Cell { capacity: 2_800_000, resistance: 35_000, nominal: 3600 }
+}
+
+test "batches keep their order after a reload or in a file, and Arrange follows it" {
+  set_time_limit(120s)
+  (mine, theirs) = (open_uneven_to_ten(), open_tab("/", browser: "colleague"))
+  for batch in ["F 2400 55", "E 2900 30"] {
+    enter_batch(mine, batch)
+    mine.click("Add these cells")
+  }
+
+  mine.click("Save to a file")
+  choose_file(theirs, mine.downloads()[0].text())
+  mine.reload()
+  for tab in [mine, theirs] {
+    tab.click("Edit the tray")
+    expect tab.value(css("textarea")).lines()[1..].map(line => Text(line.cut('\t').0))
+      == ["A", "B", "C", "D", "F", "E"]
+    tab.click("Cancel")
+    tab.click("Arrange")
+    for index, (count, wiring) in [(2, "parallel"), (3, "series")] {
+      tab.type("Count at level {index + 1}", "{count}")
+      tab.type("Wiring at level {index + 1}", wiring)
+    }
+
+    build_in_order(tab)
+    tab.click("Groups")
+    expect saved_pack(tab) == "([AB][CD][FE])" and group_rows(tab)[3].starts_with("S3 3.6 5300 ")
+  }
+}
+
+test "an open dialog follows what another tab adds, and loses none of it" {
+  set_time_limit(120s)
+  (first, second) = (open_uneven(), open_tab("/"))
+  enter_batch(first, "E 2900 30")
+  enter_batch(second, "e 3100 25")
+  second.click("Add these cells")
+  expect findings(first) == ["Line 1: E is already in the tray, as e."]
+    and first.is_disabled("Add these cells")
+  first.type(css("textarea"), "F 2400 55")
+  expect findings(first)[1] == "The tray will then have 6 cells."
+  first.click("Add these cells")
+  expect unplaced(second) == ["Spares 3 cells", "D 2500 40.0", "e 3100 25.0", "F 2400 55.0"]
+}
+
+test "the largest batch fills the tray, whose file still opens" {
+  set_time_limit(5m)
+  tab = open_uneven()
+  enter_batch(tab, List.filled_by(996, index => "K{index} {2000 + index} 30").join("\n"))
+  expect findings(tab)[1] == "The tray will then have 1,000 cells."
+  tab.click("Add these cells")
+  expect unplaced(tab)[..3] == ["Spares 997 cells", "D 2500 40.0", "K0 2000 30.0"]
+  tab.click("Save to a file")
+  expect pack_file.read(tab.downloads()[0].text()).is_same(saved_project(tab))
+  enter_batch(tab, "E 2900 30")
+  expect findings(tab) == ["The tray would then have 1,001 cells, and a tray holds up to 1,000."]
+  expect tab.is_disabled("Add these cells")
+}
