@@ -28,6 +28,7 @@ Undo takes back any change to the tray, the rejects, the pack, the load, the lim
 - No line is dropped without a word. If there's any problem, the dialog says what it is, and nothing is added. Nor can an empty batch be added.
 - A cell that's already in the tray is a problem, under any spelling that counts as the same, even if it's rejected or measures the same. **Edit the tray** is the way to give it new measurements.
 - So is a batch that would take the tray past 1,000 cells, rejects included.
+- Quotation marks can join several lines into one, as in a note or a heading that wraps. Two ditto marks do that too, and can hide a cell. So the dialog names the lines that are joined, but still lets you add the batch.
 
 ## Rejects
 

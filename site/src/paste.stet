@@ -29,7 +29,7 @@ pub data Answer { heading: Text, voltage: Voltage }
 pub data Reading { tray: Tray = Tray(), problems: List<Text> = [], ignored: List<Text> = [] }
 
 // A row that `is_spaced` was split at its spaces, so it can't show which columns it leaves blank.
-data Row { line: Size, texts: List<Text>, is_spaced: Bool }
+data Row { line: Size, last_line: Int, texts: List<Text>, is_spaced: Bool }
 data Problem { message: Text }
 
 // How the rows are laid out. `width` is the most columns that one may have.
@@ -58,6 +58,13 @@ pub fn heading_to_ask_about(text: Str) -> Text? {
   } catch Problem(_) {
     none
   }
+}
+
+// The first and last of each run of lines that's read as one row. A quoted note may have several
+// lines, but two ditto marks in a column that isn't used hide a cell in the same way.
+pub fn joined_lines(text: Str) -> List<(Int, Int)> {
+  rows = rows_of(text) catch Problem(_) { return [] }
+  rows.filter(row => row.last_line > row.line).map(row => (Int(row.line), row.last_line))
 }
 
 pub spec fn has_no_lookalikes(tray: Tray) -> Bool {
@@ -374,7 +381,10 @@ fn rows_of(text: Str) -> List<Row> {
     if not has_row { return rows }
     texts = tidied(reader.row)
     is_spaced = reader.row is [whole] and not whole.has(',')
-    if not texts.is_empty() { rows.push(Row { line: reader.line, texts, is_spaced }) }
+    last_line = reader.line + reader.row.sum(piece => piece.bytes.count(byte => byte == '\n'))
+    if not texts.is_empty() {
+      rows.push(Row { line: reader.line, last_line, texts, is_spaced })
+    }
   }
 }
 

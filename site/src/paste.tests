@@ -333,6 +333,17 @@ test "a batch of new cells is read as any paste is" (cells: List<Cell>) {
   expect reading == Reading { tray: batch } and reading.tray.keys() == batch.keys()
 }
 
+test "each line gives a cell, or is among those that quotation marks have joined" {
+  ending = each("\n", "\r\n")
+  lines = [
+    "Serial\tCapacity\tIR\tLot", "E\t2900\t30\t\"L7\"", "", "F\t2400\t55\t\"", "G\t2500\t40\t\"",
+    "H\t2600\t35\tL8", "I\t2700\t35\t\"", "J\t2800\t35\tL9", "K\t2900\t35\t\"",
+  ]
+  expect read(lines.join(ending)).tray.keys() == ["E", "F", "H", "I"]
+  expect joined_lines(lines.join(ending)) == [(4, 5), (7, 9)]
+  expect joined_lines(lines[..3].join(ending)) == []
+}
+
 test "a tray that's written out reads back the same" (cells: List<Cell>) {
   var tray = Tray()
   for index, cell in cells { tray["셀 \"{index}\", 7"] = cell }

@@ -5,6 +5,7 @@ import ./columns { Unit }
 import ./figures
 import ./paste { Answer, Defaults, Reading, Voltage }
 import ./screening { Bounds }
+import ./wording
 import ./workspace
 
 const sample = "Serial\tCapacity (mAh)\tResistance (mΩ)\tNominal (V)\nA-001\t3012\t31.5\t3.6\nA-002\t2874\t35.2\t3.6"
@@ -105,7 +106,7 @@ pub view PasteDialog(purpose: Purpose, initial: Text, on.accept, on.close) {
           on.choose={@answer = Answer { heading, voltage: value }}
         />
       }
-      <Findings purpose={purpose} reading={@reading}/>
+      <Findings purpose={purpose} text={@text} reading={@reading}/>
       <footer>
         <button type="button" on.click={on.close()}>"Cancel"</button>
         <button class="primary" disabled={not @is_ready}>{purpose.button}</button>
@@ -146,10 +147,11 @@ view Question(heading: Text, chosen: Voltage?, on.choose: Voltage) {
 }
 
 // Says what was understood, so that a wrong unit or column shows before it's used.
-view Findings(purpose: Purpose, reading: Reading) {
+view Findings(purpose: Purpose, text: Text, reading: Reading) {
   cells = reading.tray.values()
   is_adding = purpose == :add
   leaving = if is_adding { 0 } else { paste.count_leaving(workspace.bench.tray, reading.tray) }
+  joined = if is_adding { paste.joined_lines(text) } else { [] }
   bounds = workspace.bench.screening.bounds
   beyond = cells.count(cell => not bounds.reasons(cell).is_empty())
 
@@ -196,6 +198,12 @@ view Findings(purpose: Purpose, reading: Reading) {
           "This takes {leaving.with_noun("cell")} off the tray. Any that are still listed keep their places."
         </p>
       }
+    }
+    if not joined.is_empty() {
+      spans = wording.some_of(joined.map(((first, last)) => "{first} to {last}"))
+      <p class="warning">
+        "Quotation marks join lines {spans}, so a cell on one of them may be left out."
+      </p>
     }
   </div>
 }

@@ -106,6 +106,16 @@ test "nothing is added from a batch that has a problem, or no cells" {
   }
 }
 
+test "a cell that ditto marks would hide isn't left out without a word" {
+  tab = open_uneven()
+  enter_batch(tab, "Serial,Capacity,IR,Lot\nE,2900,30,L7\nF,2400,55,\"\nG,2500,40,\"")
+  expect findings(tab)[1..] == [
+    "The tray will then have 6 cells.",
+    "Not used: Lot",
+    "Quotation marks join lines 3 to 4, so a cell on one of them may be left out.",
+  ]
+}
+
 test "a batch's bare voltage is asked about" {
   tab = open_uneven_to_ten()
   enter_batch(tab, "Serial,Capacity,Resistance,Voltage\nH,2800,35,4.12")
