@@ -82,12 +82,22 @@ It's only tested which serial numbers count as the same, and that a cell keeps i
 
 It's proved that:
 
-- No pack has a cell that's under the least capacity, over the most resistance or rejected by hand, after any edit, swap, paste or Arrange, or when it's loaded from the browser or a file. Only the tray's own cells are rejected by hand (`bench.stet`).
+- No pack has a cell that's under the least capacity, over the most resistance or rejected by hand, after any edit, swap, paste, batch or Arrange, or when it's loaded from the browser or a file. Only the tray's own cells are rejected by hand (`bench.stet`).
 - Each cell of the tray is in the pack, among the spares or among the rejects, and only once. The rejects are just those that are beyond a bound or rejected by hand, and each has all of its reasons and no others (`bench.stet`, `screening.stet`).
 - Setting a bound, rejecting a cell or taking that back takes the rejects out of the pack, and leaves every group and every other cell where it was (`bench.stet`).
 - A paste keeps the bounds, and a cell that's still listed stays rejected by hand, under any spelling that counts as the same (`paste.stet`).
 
 It's only tested that the fields and a file give the bounds that were typed or saved, and that the outline and the placement list draw those lists and reasons. So are the notice's names, the dialog's count and Undo.
+
+### Adding cells leaves the pack as it was, and drops no line without a word
+
+It's proved that:
+
+- Adding a batch changes nothing in the pack, the bounds or the rejections by hand. The tray's cells keep their order and measurements, and no reject comes back (`bench.stet`).
+- The new cells follow them in the batch's order, with their own measurements. Each is a spare unless it's beyond a bound (`bench.stet`).
+- Once a batch is split into lines, each cell's line either joins the batch or is reported. No cell of it counts as the same as one in the tray, and it doesn't take the tray past 1,000 cells (`paste.stet`).
+
+The splitting is only tested, with the warning about joined lines. So are that a good batch is accepted and read in the order pasted, that the dialog reads it beside the current tray and adds nothing while there's a problem, the dialog's figures, Undo and saving.
 
 ### Matched never builds a pack that's refused
 
@@ -135,7 +145,7 @@ The proofs are about calls that return, so they don't rule out a panic or a run 
 - **In the placement list,** a column's numbers all have as many decimals as the finest one needs, so nothing is rounded. The downloaded list doesn't add zeros.
 - **A tray holds up to 1,000 cells.** At that size a change takes about a second to draw, and playback is jerky. The search for swaps usually takes a second or two, but 20 s for 250 equally weak groups. Matched adds about a second, or three if the capacities run all the way from 1 mAh to 2,000 Ah.
 - **Two serial numbers are one cell** if they only differ in capitals, full-width letters, characters that don't show or the width of a space or a dash. A paste that has both is refused.
-- **A paste replaces the tray,** in its own order, and a cell that's still listed keeps its place. If a column isn't used, a line that has only spaces between its values has to fill every column.
+- **Paste cells replaces the tray,** in its own order, and a cell that's still listed keeps its place. If a column isn't used, a line that has only spaces between its values has to fill every column.
 - **The nominal voltage** comes from a column that's called nominal or rated, or else from the dialog. If it would come from one that's just headed "Voltage", "V" or "전압(V)", the dialog asks whether that's nominal or measured, and the cells can't be used until you've said. It asks afresh when that heading changes, or the dialog is opened again. A measured one, such as "OCV" or "End voltage", is never read. If the only voltage has some other name, the paste is refused until it's renamed.
 
 ## Limits
@@ -144,6 +154,7 @@ The proofs are about calls that return, so they don't rule out a panic or a run 
 - **0017 and 17 are two cells,** as are a Latin A and a Cyrillic А. So a cell that's listed again with its zeros dropped by a spreadsheet isn't caught.
 - **Matched evens out capacity, and not resistance,** which only breaks ties. It doesn't promise the best pack there is, since exchanging several cells at once may do better.
 - **The search for swaps is a quick one.** On packs of 12 cells, trying every swap beat "No swap to propose" by up to 0.5% at gentle loads, and 3% at heavy ones. About one proposed swap in 50 could be left out at no cost.
+- **Only Add cells warns of lines that quotation marks have joined.** In Paste cells and Edit the tray, two ditto marks in a column that isn't used can hide a cell, and only the count shows it.
 - **In a paste, 30,125 is 30125.** A decimal comma is refused, unless it could be a comma between thousands.
 
 ## The code
