@@ -17,7 +17,7 @@ It runs in the browser with no server, and keeps your work there. It's written i
 4. Set the load and the limit. **Play** the discharge, or read the figures under **Cells** and **Groups**.
 5. Make the swaps under **Even it out**, and print or download the **Placement list**.
 
-Undo takes back any change to the tray, the rejects, the pack, the load, the limit or the curve, until the page is closed or reloaded. The browser keeps only one pack, so an example asks before it replaces yours.
+Undo takes back the last 100 changes to the tray, the rejects, the pack, the load, the limit or the curve, until the page is closed or reloaded, or another tab makes a change. The browser keeps only one pack, so an example asks before it replaces yours.
 
 ## Adding a batch
 
@@ -65,18 +65,27 @@ The file is JSON, with measurements in mAh, mΩ and V, to three decimals at most
 
 ## The rules, and what's proved
 
+The proofs take each cell as it was read. How a paste is split into lines, which column is which, and its units and numbers are only tested, and [REVIEWS.md](REVIEWS.md) lists pastes that are misread.
+
 ### Each physical cell is used at most once
 
 It's proved that:
 
 - No pack has a serial number twice, or one that isn't in its tray, after any edit or swap, or when it's loaded. Nor do two groups get mixed up by sharing a number (`bench.stet`).
-- Placing, removing, moving, nesting, ungrouping, rewiring, adding a group, swapping and taking a new tray each make the change that was asked for, and leave every other part where it was, except a cell that the new tray rejects. A tray that lists none of the pack's cells clears its groups too. An edit is only refused if its part isn't there, is rejected or can't go there, or if it would remove or nest the pack itself, and then nothing changes (`bench.stet`, `marks.stet`).
+- Placing, removing, moving, nesting, ungrouping, rewiring, adding a group and swapping each make the change that was asked for, and leave every other part where it was (`bench.stet`, `marks.stet`).
+- A refused edit changes nothing. One is only refused if its part isn't there, is rejected or can't go there, or if it would remove or nest the pack itself (`bench.stet`).
 - No two parts of a pack have the same position, such as S2-P3 (`layout.stet`).
-- The placement list has each of the pack's cells once, with its own position and measurements. The downloaded file has a line for each row of that list, with that row's serial number and position (`listing.stet`). A serial number that a spreadsheet would change or run, such as 007, has an apostrophe put before it.
-- Once a paste is split into lines, each cell's line either joins the tray or is reported, and no two serial numbers in that tray count as the same (`paste.stet`).
+- The placement list has each of the pack's cells once, with its own position and measurements. The downloaded file has a line for each row of that list, with that row's serial number and position (`listing.stet`).
+- No two serial numbers in a pasted tray count as the same (`paste.stet`).
 - No file that opens, however it was edited, places a cell twice, under one spelling or under two that count as the same. Its tray has from 1 to 1,000 cells, and no serial number there is blank or counts as the same as another (`pack_file.stet`).
 
-It's only tested which serial numbers count as the same, and that a cell keeps its place when its number is spelled another way. So are the list's order, the numbers in the file, the shape that Arrange builds, and which edit a button or a drag asks for.
+These are only tested:
+
+- Which serial numbers count as the same.
+- That Paste cells and Edit the tray leave a cell in its place if it's still listed and isn't rejected. If they list none of the pack's cells, its groups are cleared too.
+- The placement list's order, and the measurements in its download.
+- That the download puts an apostrophe before a serial number that a spreadsheet would change or run, such as 007. It misses one that looks like a month and a number, such as MAR12.
+- The shape that Arrange builds, and which edit a button or a drag asks for.
 
 ### A rejected cell is never in the pack, and every cell is in exactly one place
 
@@ -87,7 +96,7 @@ It's proved that:
 - Setting a bound, rejecting a cell or taking that back takes the rejects out of the pack, and leaves every group and every other cell where it was (`bench.stet`).
 - A paste keeps the bounds, and a cell that's still listed stays rejected by hand, under any spelling that counts as the same (`paste.stet`).
 
-It's only tested that the fields and a file give the bounds that were typed or saved, and that the outline and the placement list draw those lists and reasons. So are the notice's names, the dialog's count and Undo.
+It's only tested that the bounds and rejections in force are the ones that you typed or saved, that arranging in the tray's order keeps them, and that a paste marks no other cell as rejected by hand. So are Undo and what the page shows of the rejects.
 
 ### Adding cells leaves the pack as it was, and drops no line without a word
 
@@ -95,9 +104,12 @@ It's proved that:
 
 - Adding a batch changes nothing in the pack, the bounds or the rejections by hand. The tray's cells keep their order and measurements, and no reject comes back (`bench.stet`).
 - The new cells follow them in the batch's order, with their own measurements. Each is a spare unless it's beyond a bound (`bench.stet`).
-- Once a batch is split into lines, each cell's line either joins the batch or is reported. No cell of it counts as the same as one in the tray, and it doesn't take the tray past 1,000 cells (`paste.stet`).
+- No cell of a batch counts as the same as one in the tray, and no batch takes the tray past 1,000 cells (`paste.stet`).
+- In a batch or any other paste, each line after the headings gives a cell or is reported (`paste.stet`). Lines that quotation marks have joined count as one.
 
-The splitting is only tested, with the warning about joined lines. So are that a good batch is accepted and read in the order pasted, that the dialog reads it beside the current tray and adds nothing while there's a problem, the dialog's figures, Undo and saving.
+It isn't proved that the headings really are headings. A first line with no readable number is taken for them, so a dead cell there, such as "SN001, <1 mAh, >200 mΩ", can be dropped without a word.
+
+It's only tested that a good batch is accepted in the order pasted, that the dialog checks it against the current tray, and that nothing is added while there's a problem. So are the dialog's figures, its warning about joined lines, Undo and saving.
 
 ### Matched never builds a pack that's refused
 
@@ -113,13 +125,15 @@ It's proved that:
 - Each cell's amps are its share of those very currents. Every cell starts full, and at each step loses those amps × the time, or else is held at its limit (`discharge.stet`).
 - The current that's handed to the outline and the diagram for a cell or a group is that part's own (`readout.stet`).
 
-The last branch is given what's left, so the proofs don't show that the shares are right. That's tested, by checking that parallel branches stay at one voltage in generated packs, nested up to four deep. The length of a step, that no cell goes on giving current once it's at its limit, the figures in the tables and charts, and that the page passes in the frames of the run on show are only tested too. The page rounds each figure by itself, so their last digits may not add up.
+The last branch is given what's left, so the proofs don't show that the shares are right. That's tested, by checking that parallel branches stay at one voltage in generated packs, nested up to four deep. It's also only tested that each step is the right length, that no cell goes on giving current once it's at its limit, and that the page shows the right moment of the run. The page rounds each figure by itself, so their last digits may not add up.
 
 ### Parallel branches with different nominal voltages are refused before any discharge is calculated
 
 It's proved that a run only exists for a pack with no such branches and no empty group, at any depth, and that every other pack passes the check (`circuit.stet`). The groups that a refusal names, and its words, are only tested.
 
-It's also proved that in a paste with headings, each cell's nominal voltage is the one typed in the dialog, or else comes from a column that its heading or your answer calls nominal or rated (`paste.stet`). It's only tested which headings say so, that such a column is then read, in the right unit and from the cell's own line, and that the dialog passes on the answer that you gave.
+It's also proved that in a paste with headings, a nominal voltage is either the one typed in the dialog, or comes from a column that its heading or your answer calls nominal or rated (`paste.stet`).
+
+It isn't proved that such a column is found and read correctly. If it's missed, as one headed just "Rated" is, every cell gets the typed voltage, and unlike cells can then pass in parallel. A cell whose voltage is blank gets the typed one too. With no headings, a fourth column is always taken as nominal. So check the voltages that the dialog shows.
 
 Voltages add up in series, and are compared to the millivolt, so 3.6 V beside 3.7 V is refused. A refused pack can still be edited, but has no figures, swaps or placement list.
 
@@ -132,7 +146,7 @@ The proofs are about calls that return, so they don't rule out a panic or a run 
 - The figures under Groups, against packs that were worked out by hand. Capacities and resistances are also checked against a separate slow model.
 - That a run comes to an end, just as a cell reaches its limit.
 - That making the proposed swaps gives the runtime that was promised. The search checks each swap with a full run, and doesn't promise the best arrangement.
-- Reading the headings, units and numbers in pasted text, and all that the page draws. Page tests read back the figures, tables and charts for packs that were worked out by hand.
+- All that the page draws. Page tests read back the figures, tables and charts for packs that were worked out by hand.
 
 ## What the brief left open
 
@@ -153,7 +167,7 @@ The proofs are about calls that return, so they don't rule out a panic or a run 
 - **A file nests groups up to 100 deep.** At about 140 the page can't draw the pack, and fails again at every reload. Nesting by hand has no limit, and a pack that's deeper than 100 is saved with a warning that its file won't open.
 - **0017 and 17 are two cells,** as are a Latin A and a Cyrillic А. So a cell that's listed again with its zeros dropped by a spreadsheet isn't caught.
 - **Matched evens out capacity, and not resistance,** which only breaks ties. It doesn't promise the best pack there is, since exchanging several cells at once may do better.
-- **The search for swaps is a quick one.** On packs of 12 cells, trying every swap beat "No swap to propose" by up to 0.5% at gentle loads, and 3% at heavy ones. About one proposed swap in 50 could be left out at no cost.
+- **The search for swaps is a quick one.** On packs of 12 cells, trying every swap beat "No swap to propose" by up to 0.8% at 0.2 C, and by about 5% at 1 C or 3 C. About one proposed swap in 50 could be left out at no cost.
 - **Only Add cells warns of lines that quotation marks have joined.** In Paste cells and Edit the tray, two ditto marks in a column that isn't used can hide a cell, and only the count shows it.
 - **In a paste, 30,125 is 30125.** A decimal comma is refused, unless it could be a comma between thousands.
 
