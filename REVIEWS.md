@@ -64,3 +64,45 @@ These are known or may be meant, but could hurt.
 - **Nesting by hand can make a pack that won't load.** At 160 deep it's drawn and saved, and the page then panics on a reload.
 - **Undo stops after 100 steps,** which README.md didn't say.
 - **A bound of 2,500 is refused** with "The least capacity has to be from 1 to 2,000,000 mAh", which doesn't say that the comma is the trouble. So is a load of 1,000.
+
+## 2027-01-08, at 6807d5f
+
+The code is the same as in the review above, so I looked elsewhere, and mostly at the swaps. Each case below was seen on the built page, in Chromium.
+
+- **Swaps:** packs with one bad cell, strings from two lots, ties among 1,000 cells, and every single swap in 70 packs that had none left to propose.
+- **Each cell's figures:** 120 packs, from 0.002 C to 20 C, against a separate model with finer steps. It named the same first cell, and agreed on mean loads to 1% and on stranded charge to 0.5% of a cell. Peak loads agreed to 2% for ordinary cells. For very unlike ones, the worst was 0.0065 A for 0.0092 A.
+- **Matched:** 45 recipes of up to five levels and 1,000 cells. It took the right cells, and never gave less capacity than the tray's order.
+- **The rest:** the keyboard, double clicks, edits during Play, the tables' pages, printing in dark mode and when scrolled, damaged storage, a file's encodings, and 13 odd serial numbers through Edit the tray. I found no bug there, and no proved rule broke.
+
+### Bugs, worst first
+
+**1. "No swap to propose" is said when one swap adds 23% or more.** Paste this, arrange 2 in parallel in the tray's order, and set the load to 6 A. Leave the limit at 0, the sloped curve and Use spares on.
+
+    A 3000 30
+    B 3000 200
+    C 2500 30
+
+- Right: swap B with the spare C. Doing so by hand takes the runtime from 44 min 49 s to 54 min 56 s, the stranded share from 25.3% to 0.1%, and the highest load from 1.74 C to 1.20 C. Replacing one bad cell is the plainest case of SPEC.md's "swaps that even out the groups".
+- Seen: a tick, "No swap to propose", and "The search found none that adds 0.2% to the runtime."
+- This is far beyond the miss of about 5% that README.md admits for 12 cells at 1 C. With five more pairs like A in series, which makes 12 cells at 1 C, the runtimes and the answer are the same. On the flat curve, the missed swap adds 39%, from 39 min 26 s to 54 min 58 s.
+
+**2. Equally weak strings in parallel aren't mended, even with spares for them all.** Paste A, B, C and D, each of 2000 mAh and 30 mΩ. Arrange 2 in series and 2 of those in parallel, at 5 A, a limit of 0 and the sloped curve. Then add E, F, G and H, each of 3000 mAh and 30 mΩ.
+
+- Right: four swaps take 48 min 00 s to 1 h 12 min 00 s, which is 50% more. Just A with E and B with F give 59 min 53 s. The first swap alone loses 1 min 41 s, but README.md judges swaps by what they add together, and promises "as many as it takes" for more than 12 equally weak groups.
+- Seen: "No swap to propose". It's the same for 13 such strings with 26 such spares, where the spares would add 50% too.
+- It needs no spares, and no exact ties. Two strings that each go 2000, 3000, 2000 and 3000 mAh get no proposal, though two swaps add 25%. Two strings of four, with eight spares, got none when each cell was up to 50 mAh off its lot's figure.
+
+**3. An insulation resistance in MΩ is read as the cell's resistance in mΩ.** Paste this, and arrange it:
+
+    Serial,Capacity (mAh),Insulation resistance (MΩ),Impedance
+    E,2900,500,30
+    F,2900,900,31
+
+- Right: 30 and 31 mΩ, or a refusal. README.md says that a unit that isn't understood is refused, and 500 MΩ is far over the 100 Ω that a cell may have.
+- Seen: the paste is accepted, and the placement list gives 500.0 and 900.0 mΩ. The dialog's only hints are that range and a grey "Not used: Impedance". Add cells reads "절연저항(MΩ)" and "IR (MΩ)" in the same way.
+
+### For the owner to decide
+
+- **A proposal can bring in a failed cell, and the placement list doesn't warn of it.** Put A 3000 30, B 2900 30 and C 3000 30 in series at 3 A, with the spare D 3050 1500. The page proposes B with D, for 3.4% more, and doesn't mention resistance. The 10.8 V pack then ends at 4.49 V. Discharge warns that D sags, but only after the swap. The placement list says "Calculated to run for 1 h 00 min 00 s at 3 A", with no such warning. Should swaps avoid a sag, and should the list carry the warning?
+- **With no headings, an extra value shifts the rest.** In Add cells, `Cell 27 2900 30` is accepted as 27 mAh, 2900 mΩ and 30 V. A row number before a numeric serial number, as in 1, 240001, 3000 and 30, gives a cell of 240001 mAh. Only the dialog's ranges show it.
+- **A double click on Reject by hand takes the rejection back.** The cell leaves the pack but ends as a spare, which swaps and Arrange may use again, and the notice goes.
