@@ -209,3 +209,16 @@ test "nothing is asked beside a nominal column, or when the tray is edited" {
   expect tab.count(css(".question")) == 0 and tab.is_enabled("Use these cells")
   expect tab.texts(css(".findings p")) == ["1 cell: 3000 mAh, 20 mΩ, 3.2 V"]
 }
+
+test "cells that are rated at different voltages are refused in parallel" {
+  set_time_limit(120s)
+  tab = open_uneven()
+  heading = each("Rated", "정격", "RatedV", "Vrated", "NomV")
+  paste_text(tab, "Serial,Capacity,Resistance,{heading}\nL,3000,30,3.2\nN,2900,31,3.6")
+  expect tab.texts(css(".findings p"))[0] == "2 cells: 2900 to 3000 mAh, 30 to 31 mΩ, 3.2 to 3.6 V"
+  expect tab.count(css(".question")) == 0
+  use_two_in_parallel(tab)
+  expect verdict(tab)[..2]
+    == ["This pack is refused", "Pack has 3.2 V (L) in parallel with 3.6 V (N)."]
+  expect tab.count(css(".figures")) == 0
+}
