@@ -92,6 +92,39 @@ test "the nominal voltage comes from the column that best says so, whatever is b
   }
 }
 
+// The ways to write a heading of these two words, either of which may be blank.
+fn spellings_of(a: Str, b: Str) -> List<Text> {
+  joined = ["", " ", "_", ". "].flat_map(gap => [Text("{a}{gap}{b}".trim()), "{b}{gap}{a}".trim()])
+  joined
+    + joined.map(heading => heading.lower_ascii())
+    + joined.map(heading => heading.upper_ascii())
+}
+
+const ratings: List<Text> = ["Rated", "Nom", "Nominal", "정격", "공칭"]
+
+test "a heading that only says that it's a rating gives the voltage, however it's written" {
+  (rating, is_other_first) = (each(ratings), each(false, true))
+  for word in ["", "V", "mV", "(V)", "Volt", "Volts", "Voltage", "Cell", "Cell V", "전압"] {
+    for heading in spellings_of(rating, word) {
+      for other in [none, some("Voltage"), some("OCV"), some("Rated current")] {
+        expect (heading, read_voltages(heading, other, is_other_first).tray)
+          == (heading, tray_of([("L", 3000, 30, 3200)]))
+      }
+    }
+  }
+}
+
+test "a rating of something else isn't the voltage, and nor is a word that has one inside it" {
+  heading =
+    each("Rated power (W)", "Rated current", "정격전류", "Generated", "Calibrated", "Anomaly")
+  expect read_voltages(none, heading, false).tray == tray_of([("L", 3000, 30, 3600)])
+}
+
+test "a rating that says it's of the voltage is read before one that doesn't" {
+  expect read_voltages(each("Rated voltage", "Nominal"), "Rated", each(false, true)).tray
+    == tray_of([("L", 3000, 30, 3200)])
+}
+
 test "a bare voltage is asked about, whatever is beside it, and is read as the answer says" {
   is_other_first = each(false, true)
   for heading in plain_headings + ["Voltage (V)", "전압(V)"] {
