@@ -133,7 +133,7 @@ It's proved that a run only exists for a pack with no such branches and no empty
 
 It's also proved that in a paste with headings, a nominal voltage is either the one typed in the dialog, or comes from a column that its heading or your answer calls nominal or rated (`paste.stet`).
 
-It isn't proved that such a column is found and read correctly. If it's missed, as one headed just "Rated" is, every cell gets the typed voltage, and unlike cells can then pass in parallel. A cell whose voltage is blank gets the typed one too. With no headings, a fourth column is always taken as nominal. So check the voltages that the dialog shows.
+It isn't proved that such a column is found and read correctly. If it's missed, every cell gets the typed voltage, and unlike cells can then pass in parallel. A cell whose voltage is blank gets the typed one too. With no headings, a fourth column is always taken as nominal. So check the voltages that the dialog shows.
 
 Voltages add up in series, and are compared to the millivolt, so 3.6 V beside 3.7 V is refused. A refused pack can still be edited, but has no figures, swaps or placement list.
 
@@ -160,7 +160,7 @@ The proofs are about calls that return, so they don't rule out a panic or a run 
 - **A tray holds up to 1,000 cells.** At that size a change takes about a second to draw, and playback is jerky. The search for swaps usually takes a second or two, but 20 s for 250 equally weak groups. Matched adds about a second, or three if the capacities run all the way from 1 mAh to 2,000 Ah.
 - **Two serial numbers are one cell** if they only differ in capitals, full-width letters, characters that don't show or the width of a space or a dash. A paste that has both is refused.
 - **Paste cells replaces the tray,** in its own order, and a cell that's still listed keeps its place. If a column isn't used, a line that has only spaces between its values has to fill every column.
-- **The nominal voltage** comes from a column that's called nominal or rated, or else from the dialog. If it would come from one that's just headed "Voltage", "V" or "전압(V)", the dialog asks whether that's nominal or measured, and the cells can't be used until you've said. It asks afresh when that heading changes, or the dialog is opened again. A measured one, such as "OCV" or "End voltage", is never read. If the only voltage has some other name, the paste is refused until it's renamed.
+- **The nominal voltage** comes from a column that's called nominal or rated, such as "Rated", "NomV" or "정격", or else from the dialog. If it would come from one that's just headed "Voltage", "V" or "전압(V)", the dialog asks whether that's nominal or measured, and the cells can't be used until you've said. It asks afresh when that heading changes, or the dialog is opened again. A measured one, such as "OCV" or "End voltage", is never read. If the only voltage has some other name, the paste is refused until it's renamed.
 
 ## Limits
 

@@ -41,9 +41,9 @@ pub fn Doubt.message(self) -> Text {
 }
 
 // A heading that has one of `words`, and one of `beside` if there are any, is a clue to `field`.
-// The first clue that fits a heading says what it is, and the heading with the earliest clue gets
-// the field.
-data Clue { field: Field, words: Text, beside: Text = "" }
+// If the clue `is_bare`, the heading has to be too. The first clue that fits a heading says what it
+// is, and the heading with the earliest clue gets the field.
+data Clue { field: Field, words: Text, beside: Text = "", is_bare: Bool = false }
 
 const nominal_words = "nominal vnom 공칭"
 const rated_words = "rated nom 정격"
@@ -56,6 +56,7 @@ const clues: List<Clue> = [
   Clue { field: :resistance, words: "resistance res ir dcir acir dcr acr esr r mω mohm 저항" },
   Clue { field: :nominal, words: nominal_words },
   Clue { field: :nominal, words: rated_words, beside: any_voltage },
+  Clue { field: :nominal, words: rated_words, is_bare: true },
   Clue { field: :nominal, words: voltage_words },
   Clue { field: :serial, words: "serial sn barcode 시리얼 일련 바코드" },
   Clue { field: :nominal, words: volt_symbols },
@@ -71,6 +72,10 @@ const not_nominal_words =
 
 // These are often run together with the next word, as in 공칭전압 or CapacityAh.
 const stems = "capacity resistance nominal voltage 용량 저항 공칭 정격 전압"
+
+// "Rated" and "nom" can't be stems, since "calibrated" and "anomaly" have them too. So they're only
+// parted from these, as in Vrated. Each comes before any that it begins with.
+const joined_to_ratings = "volts volt v mv cell"
 
 // The pieces that a unit may be written in, as in "m Ω" or "A·h", and the ways that one can end.
 const unit_prefixes = "m milli 밀리 μ u micro 마이크로 k kilo 킬로"
@@ -153,6 +158,7 @@ fn clue_for(heading: Str) -> Size? {
   rank = try clues.find_where(
     clue => mentions(heading, clue.words)
       and (clue.beside.is_empty() or mentions(heading, clue.beside))
+      and (not clue.is_bare or is_bare(heading))
   )
 
   // One that says both, such as "Nominal discharge voltage", is kept so that it's asked about.
@@ -169,9 +175,13 @@ pub fn says_nominal_or_rated(heading: Str) -> Bool {
 // or else say nothing that makes it some other voltage, in which case the person is asked.
 fn may_be_nominal(heading: Str) -> Bool {
   if mentions(heading, not_nominal_words) { return false }
-  (says_nominal_or_rated(heading) and mentions(heading, any_voltage))
-    or words_in(heading)
-      .all(word => is_among(word, "{nominal_words} {rated_words} {any_voltage} cell in 셀"))
+  (says_nominal_or_rated(heading) and mentions(heading, any_voltage)) or is_bare(heading)
+}
+
+// Whether a heading speaks of nothing but a cell's rating or its voltage.
+fn is_bare(heading: Str) -> Bool {
+  words_in(heading)
+    .all(word => is_among(word, "{nominal_words} {rated_words} {any_voltage} cell in 셀"))
 }
 
 fn is_among(word: Str, words: Str) -> Bool { words.words().any(each => each == word) }
@@ -196,5 +206,19 @@ fn words_in(heading: Str) -> List<Text> {
   }
 
   for stem in stems.words() { spaced = spaced.replace(stem, " {stem} ") }
-  spaced.words().list().map(word => Text(word))
+  spaced.words().list().flat_map(word => parted_at_rating(word) else [Text(word)])
+}
+
+// The words that a rating is run together with, unless there's anything else among them.
+fn parted_at_rating(word: Str) -> List<Text>? {
+  if is_among(word, nominal_words) { return none }
+  known = "{rated_words} {joined_to_ratings}"
+  var pieces = List<Text>(), rest = word
+  while not rest.is_empty() {
+    piece = try known.words().first_where(each => rest.starts_with(each))
+    pieces.push(piece)
+    rest = rest[piece.size..]
+  }
+
+  if pieces.any(piece => is_among(piece, rated_words)) { pieces } else { none }
 }
