@@ -1,4 +1,5 @@
 import test_tabs { BrowserTab, css, open_tab, wait }
+import ./helpers
 import ./pack_file
 import ./page_helpers {
   build_in_order, choose_file, enter, group_rows, open_uneven, reject, saved_pack, saved_project,
@@ -181,4 +182,21 @@ test "the largest batch fills the tray, whose file still opens" {
   enter_batch(tab, "E 2900 30")
   expect findings(tab) == ["The tray would then have 1,001 cells, and a tray holds up to 1,000."]
   expect tab.is_disabled("Add these cells")
+}
+
+test "a rated capacity isn't taken for the measured one" {
+  set_time_limit(120s)
+  tab = open_uneven()
+  rated = each("Rated capacity", "정격용량", "Nominal capacity")
+  lines = "Serial,{rated},Measured,IR\nE,3000,2950,30\nF,3000,2100,30"
+  enter_batch(tab, lines)
+  expect tab.is_disabled("Add these cells")
+  expect findings(tab) == [
+    "“{rated}” is a rating, and the measured capacity is needed. Head its column “Measured capacity”.",
+  ]
+  tab.type(css("textarea"), lines.replace("Measured", "Measured capacity"))
+  expect findings(tab).has("Not used: {rated}")
+  tab.click("Add these cells")
+  expect saved_project(tab).bench.tray.values()[4..]
+    == helpers.tray_of([("E", 2950, 30, 3600), ("F", 2100, 30, 3600)]).values()
 }
