@@ -94,6 +94,11 @@ pub fn in_usual_order() -> Map<Field, Column> {
 }
 
 pub fn from_headings(headings: [Text]) -> Map<Field, Column> {
+  // The harm to rule out: a datasheet's capacity making uneven cells look alike.
+  claim if succeeds and result.get(:capacity) is some(column) {
+    headings.get(column.index) is some(heading) and not says_nominal_or_rated(heading)
+  }
+
   fits = headings.map(clue_for)
   var found = Map<Field, Column>()
   for rank, clue in clues {

@@ -188,6 +188,32 @@ test "a voltage that's called nominal is never just left out" {
   expect read_voltages(heading, "Voltage", false).problems.size == 1
 }
 
+test "a capacity that's called a rating is never read, however it's written" {
+  rating = each(ratings + ["Rating", "명목"])
+  measured = tray_of([("E", 2950, 30, 3600)])
+  for word in [
+    "Capacity", "Cap", "mAh", "(Ah)", "Cap (mAh)", "C (mAh)", "Q (Ah)", "CellCapacity",
+    "DischargeCapacity", "용량", "방전용량",
+  ] {
+    for heading in spellings_of(rating, word) {
+      alone = read("Serial,{heading},Measured,IR\nE,3000,2950,30")
+      expect (heading, alone.tray, alone.problems.map(said => said.contains("measured capacity")))
+        == (heading, Tray(), [true])
+      for text in [
+        "Serial,{heading},Capacity,IR\nE,3000,2950,30",
+        "Serial,용량,{heading},{heading},IR\nE,2950,3000,3000,30",
+      ] {
+        expect (heading, read(text).tray) == (heading, measured) and read(text).ignored.has(heading)
+      }
+    }
+  }
+}
+
+test "a capacity isn't called a rating by a word that has one inside it" {
+  heading = each("Integrated capacity", "CalibratedCapacity", "OPERATING CAPACITY", "Binomial mAh")
+  expect read("Serial,{heading},IR\nE,2950,30").tray == tray_of([("E", 2950, 30, 3600)])
+}
+
 test "a heading's unit is read as it's meant, though it's written in pieces" {
   expect read("Serial,Capacity (A·h),IR (milli-ohm)\nA,3,30").tray
     == tray_of([("A", 3000, 30, 3600)])
