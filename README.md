@@ -160,6 +160,7 @@ The proofs are about calls that return, so they don't rule out a panic or a run 
 - **A tray holds up to 1,000 cells.** At that size a change takes about a second to draw, and playback is jerky. The search for swaps usually takes a second or two, but 20 s for 250 equally weak groups. Matched adds about a second, or three if the capacities run all the way from 1 mAh to 2,000 Ah.
 - **Two serial numbers are one cell** if they only differ in capitals, full-width letters, characters that don't show or the width of a space or a dash. A paste that has both is refused.
 - **Paste cells replaces the tray,** in its own order, and a cell that's still listed keeps its place. If a column isn't used, a line that has only spaces between its values has to fill every column.
+- **A capacity that's called rated or nominal is never read,** in English or Korean. Another capacity column is used if there is one, and otherwise the paste is refused.
 - **The nominal voltage** comes from a column that's called nominal or rated, such as "Rated", "NomV" or "정격", or else from the dialog. If it would come from one that's just headed "Voltage", "V" or "전압(V)", the dialog asks whether that's nominal or measured, and the cells can't be used until you've said. It asks afresh when that heading changes, or the dialog is opened again. A measured one, such as "OCV" or "End voltage", is never read. If the only voltage has some other name, the paste is refused until it's renamed.
 
 ## Limits

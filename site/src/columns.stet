@@ -25,6 +25,7 @@ pub data Column { index: Size, unit: Unit? = none }
 // A guess at any of these headings could silently give the wrong measurements.
 pub type Doubt =
   | ambiguous(field: Field, first: Text, second: Text)
+  | rated_capacity(heading: Text)
   | unclear_voltage(heading: Text)
   | unknown_unit(field: Field, heading: Text)
 
@@ -32,6 +33,7 @@ pub fn Doubt.message(self) -> Text {
   match self {
     :ambiguous(field, first, second) =>
       "Both “{first}” and “{second}” could be the {field.label}. Rename the one that isn't."
+    :rated_capacity(heading) => "“{heading}” is a rating, and the measured capacity is needed. Head its column “Measured capacity”."
     :unclear_voltage(heading) => "“{heading}” may not be the nominal voltage. Rename it “Nominal” if it is, or “Other” if it isn't."
     :unknown_unit(field, heading) => {
       symbols = Unit.all.filter(unit => unit.field == field).map(unit => unit.symbol)
@@ -75,7 +77,7 @@ const stems = "capacity resistance nominal voltage 용량 저항 공칭 정격 �
 
 // "Rated" and "nom" can't be stems, since "calibrated" and "anomaly" have them too. So they're only
 // parted from these, as in Vrated. Each comes before any that it begins with.
-const joined_to_ratings = "volts volt v mv cell"
+const joined_to_ratings = "volts volt v mv cell discharge charge cap c q mah ah"
 
 // The pieces that a unit may be written in, as in "m Ω" or "A·h", and the ways that one can end.
 const unit_prefixes = "m milli 밀리 μ u micro 마이크로 k kilo 킬로"
@@ -99,7 +101,7 @@ pub fn from_headings(headings: [Text]) -> Map<Field, Column> {
     headings.get(column.index) is some(heading) and not says_nominal_or_rated(heading)
   }
 
-  fits = headings.map(clue_for)
+  fits = headings.map(heading => if is_rated_capacity(heading) { none } else { clue_for(heading) })
   var found = Map<Field, Column>()
   for rank, clue in clues {
     if found.has(clue.field) { continue }
@@ -116,7 +118,19 @@ pub fn from_headings(headings: [Text]) -> Map<Field, Column> {
     found[clue.field] = Column { index, unit }
   }
 
+  if not found.has(:capacity) and headings.first_where(is_rated_capacity) is some(heading) {
+    fail Doubt.rated_capacity(heading)
+  }
+
   found
+}
+
+fn is_rated_capacity(heading: Text) -> Bool {
+  rank = clue_for(heading) else return false
+
+  // "Rating" has to be a word by itself, since "operating" has it too.
+  clues[rank].field == :capacity
+    and (says_nominal_or_rated(heading) or mentions(heading, "명목") or words_in(heading).has("rating"))
 }
 
 // A unit that's passed over would leave the column out by a thousand times, so it's refused.
@@ -199,11 +213,11 @@ fn mentions(heading: Str, words: Str) -> Bool {
     .any(word => own.any(each => each == word or (word.size >= 6 and each.contains(word))))
 }
 
-// A word ends at anything but a letter, around a stem, and where Korean meets another script, as in
+// A word ends at anything but a letter, around a stem or a capitalized "Rated", and where Korean meets another script, as in
 // 용량Ah.
 fn words_in(heading: Str) -> List<Text> {
   var spaced = "", was_korean = false
-  for letter in unicode.name_key(unicode.nfkc(heading)).chars {
+  for letter in unicode.name_key(unicode.nfkc(heading).replace("Rated", " Rated ")).chars {
     is_korean = letter is '가'..='힣'
     if is_korean != was_korean { spaced.push(' ') }
     spaced.push_char(if unicode.is_letter(letter) { letter } else { ' ' })
@@ -217,7 +231,8 @@ fn words_in(heading: Str) -> List<Text> {
 // The words that a rating is run together with, unless there's anything else among them.
 fn parted_at_rating(word: Str) -> List<Text>? {
   if is_among(word, nominal_words) { return none }
-  known = "{rated_words} {joined_to_ratings}"
+  ratings = "{rated_words} rating"
+  known = "{ratings} {joined_to_ratings}"
   var pieces = List<Text>(), rest = word
   while not rest.is_empty() {
     piece = try known.words().first_where(each => rest.starts_with(each))
@@ -225,5 +240,5 @@ fn parted_at_rating(word: Str) -> List<Text>? {
     rest = rest[piece.size..]
   }
 
-  if pieces.any(piece => is_among(piece, rated_words)) { pieces } else { none }
+  if pieces.any(piece => is_among(piece, ratings)) { pieces } else { none }
 }

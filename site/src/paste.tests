@@ -209,6 +209,11 @@ test "a capacity that's called a rating is never read, however it's written" {
   }
 }
 
+test "capitals show a rating among any other words" {
+  expect read("Serial,MfrRatedTypCapacity,Capacity,IR\nE,3000,2950,30").tray
+    == tray_of([("E", 2950, 30, 3600)])
+}
+
 test "a capacity isn't called a rating by a word that has one inside it" {
   heading = each("Integrated capacity", "CalibratedCapacity", "OPERATING CAPACITY", "Binomial mAh")
   expect read("Serial,{heading},IR\nE,2950,30").tray == tray_of([("E", 2950, 30, 3600)])
