@@ -11,7 +11,7 @@ It runs in the browser with no server, and keeps your work there. It's written i
 
 ## Using it
 
-1. **Paste cells** from a spreadsheet: serial number, capacity, resistance and, if you have it, nominal voltage. Headings may be in English or Korean, and may give units. One that isn't understood is refused. **Edit the tray** corrects them later, and **Add cells** adds another batch.
+1. **Paste cells** from a spreadsheet: serial number, capacity, resistance and, if you have it, nominal voltage. Headings may be in English or Korean, and may give units. The dialog names the heading that it read for each value, or says that the voltage is the typed one. **Edit the tray** corrects them later, and **Add cells** adds another batch.
 2. **Reject** bad ones, by the two bounds above the outline, or by picking a cell.
 3. **Arrange** the rest, as in "4 in parallel, then 6 of those in series". For any other shape, drag rows in the outline, or pick a cell or a group and use its buttons.
 4. Set the load and the limit. **Play** the discharge, or read the figures under **Cells** and **Groups**.
@@ -165,6 +165,7 @@ The proofs are about calls that return, so they don't rule out a panic or a run 
 
 ## Limits
 
+- **Headings are partly a guess.** So check the ones that the dialog names. A capacity that's headed "Design" or "Typical" is taken for the measured one, and a voltage that's headed "Spec" isn't read.
 - **A file nests groups up to 100 deep.** At about 140 the page can't draw the pack, and fails again at every reload. Nesting by hand has no limit, and a pack that's deeper than 100 is saved with a warning that its file won't open.
 - **0017 and 17 are two cells,** as are a Latin A and a Cyrillic А. So a cell that's listed again with its zeros dropped by a spreadsheet isn't caught.
 - **Matched evens out capacity, and not resistance,** which only breaks ties. It doesn't promise the best pack there is, since exchanging several cells at once may do better.

@@ -1,5 +1,8 @@
 import test_tabs { BrowserTab, css }
-import ./page_helpers { build_in_order, enter, open_uneven, saved_pack, saved_project, verdict }
+import ./page_helpers {
+  build_in_order, by_own_headings, by_position, enter, open_uneven, saved_pack, saved_project,
+  verdict,
+}
 
 with test_tabs
 
@@ -15,6 +18,7 @@ test "a new tray is pasted, arranged and discharged" {
   tab.type("Nominal voltage (V)", "3.2")
   expect tab.texts(css(".findings p")) == [
     "5 cells: 2500 to 4000 mAh, 28.5 to 31 mΩ, 3.2 V",
+    "The serial number comes from “ID”, the capacity from “Capacity” and the resistance from “DCIR”. The nominal voltage is the typed one.",
     "Not used: Lot",
     "This takes 4 cells off the tray. Any that are still listed keep their places.",
   ]
@@ -77,7 +81,8 @@ test "a cell that's listed again in small letters keeps its place" {
   tab = open_uneven()
   tab.click("Paste cells")
   tab.type(css("textarea"), "a 2000 20\nB 3000 80\nC 6000 10\nD 2500 40")
-  expect tab.texts(css(".findings p")) == ["4 cells: 2000 to 6000 mAh, 10 to 80 mΩ, 3.6 V"]
+  expect tab.texts(css(".findings p"))
+    == ["4 cells: 2000 to 6000 mAh, 10 to 80 mΩ, 3.6 V", by_position]
   tab.click("Use these cells")
   expect saved_pack(tab) == "(C[Ba])"
 }
@@ -152,8 +157,11 @@ test "like cells aren't refused for the voltages that a tester measured" {
   tab.click("Measured")
   expect tab.texts(css(".question p"))
     == ["Every cell gets the nominal voltage that's typed above."]
-  expect tab.texts(css(".findings p"))[..2]
-    == ["2 cells: 4910 to 4950 mAh, 18.2 to 18.9 mΩ, 3.6 V", "Not used: Voltage (V)"]
+  expect tab.texts(css(".findings p"))[..3] == [
+    "2 cells: 4910 to 4950 mAh, 18.2 to 18.9 mΩ, 3.6 V",
+    "The serial number comes from “Serial”, the capacity from “Capacity (mAh)” and the resistance from “IR (mΩ)”. The nominal voltage is the typed one.",
+    "Not used: Voltage (V)",
+  ]
   use_two_in_parallel(tab)
   expect verdict(tab)[0] == "A1 ends the discharge"
   expect tab.texts(css(".figures dd"))[..2] == ["1 h 58 min 19 s", "at 5 A"]
@@ -201,13 +209,16 @@ test "nothing is asked beside a nominal column, or when the tray is edited" {
   tab = open_uneven()
   paste_text(tab, "Serial\tCapacity\tIR\tVoltage\tNominal (V)\nL1\t3000\t20\t3.30\t3.2")
   expect tab.count(css(".question")) == 0
-  expect tab.texts(css(".findings p"))[..2]
-    == ["1 cell: 3000 mAh, 20 mΩ, 3.2 V", "Not used: Voltage"]
+  expect tab.texts(css(".findings p"))[..3] == [
+    "1 cell: 3000 mAh, 20 mΩ, 3.2 V",
+    "The serial number comes from “Serial”, the capacity from “Capacity” and the resistance from “IR”. The nominal voltage comes from “Nominal (V)”.",
+    "Not used: Voltage",
+  ]
   tab.click("Use these cells")
   tab.click("Build the pack")
   tab.click("Edit the tray")
   expect tab.count(css(".question")) == 0 and tab.is_enabled("Use these cells")
-  expect tab.texts(css(".findings p")) == ["1 cell: 3000 mAh, 20 mΩ, 3.2 V"]
+  expect tab.texts(css(".findings p")) == ["1 cell: 3000 mAh, 20 mΩ, 3.2 V", by_own_headings]
 }
 
 test "cells that are rated at different voltages are refused in parallel" {

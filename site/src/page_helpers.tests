@@ -32,6 +32,12 @@ pub fn open_joined(lines: Str, wiring: Wiring) -> BrowserTab {
 
 pub const long_serials = "KR2701A0000010001 4950 18\nKR2701A0000010002 4910.5 17.88"
 
+// What the paste dialog says of three columns with no headings.
+pub const by_position = "The serial number comes from column 1, the capacity from column 2 and the resistance from column 3. The nominal voltage is the typed one."
+
+// And what it says under Edit the tray.
+pub const by_own_headings = "The serial number comes from “Serial”, the capacity from “Capacity (mAh)” and the resistance from “Resistance (mΩ)”. The nominal voltage comes from “Nominal (V)”."
+
 // C is in series with the pair B and A, and D is a spare. At 5 A on the straight curve, the pair
 // begins by sharing 1 A to 4 A, and settles at 3 A to 2 A. A is empty after 0.9 h, which leaves
 // 0.5 Ah in B and 1.5 Ah in C. discharge.tests has the working.

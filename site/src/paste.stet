@@ -24,9 +24,15 @@ pub table Voltage | label: Str {
 // What the person says of a column whose heading is just "Voltage" or the like.
 pub data Answer { heading: Text, voltage: Voltage }
 
-// The tray is only to be used if there are no problems. `ignored` has the headings that weren't
-// read.
-pub data Reading { tray: Tray = Tray(), problems: List<Text> = [], ignored: List<Text> = [] }
+// The tray is only to be used if there are no problems. `headings` has the one that was read for
+// each field, and `ignored` has the rest. `typed_voltages` counts the cells that give no voltage.
+pub data Reading {
+  tray: Tray = Tray(),
+  problems: List<Text> = [],
+  headings: Map<Field, Text> = Map(),
+  ignored: List<Text> = [],
+  typed_voltages: Int = 0,
+}
 
 // A row that `is_spaced` was split at its spaces, so it can't show which columns it leaves blank.
 data Row { line: Size, last_line: Int, texts: List<Text>, is_spaced: Bool }
@@ -191,6 +197,7 @@ fn read_rows(rows: [Row], defaults: Defaults, answer: Answer?, beside: Tray) -> 
 
   sheet = Sheet { columns: columns_to_read(first.texts, answer), width: first.texts.size, defaults }
   var reading = read_cells(rows[1..], sheet, beside)
+  for field, column in sheet.columns { reading.headings[field] = first.texts[column.index] }
   for index, heading in first.texts {
     is_read = sheet.columns.any((_, column) => column.index == index)
     if not is_read and not heading.is_empty() { reading.ignored.push(heading) }
@@ -291,6 +298,7 @@ fn read_cells(rows: [Row], sheet: Sheet, beside: Tray) -> Reading {
     } else {
       first_lines[key] = row.line
       reading.tray[serial] = cell
+      if sheet.text(row, :nominal) is none { reading.typed_voltages += 1 }
     }
   }
 

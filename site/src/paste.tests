@@ -3,6 +3,14 @@ import ./helpers { any_circuit, sketch, tray_of }
 
 fn read(text: Str) -> Reading { read_tray(text, Defaults {}) }
 
+// The headings that were read, in the order of the fields.
+fn headed(headings: [Text]) -> Map<Field, Text> {
+  Map.of(Field.all[..headings.size], field => (field, headings[Int(field)]))
+}
+
+const usual_headings = headed(["Serial", "Capacity", "IR"])
+const written_headings = headed(["Serial", "Capacity (mAh)", "Resistance (mΩ)", "Nominal (V)"])
+
 // Reads the text with this answer to whatever is asked about it.
 fn read_as(voltage: Voltage, text: Str, defaults: Defaults = Defaults {}) -> Reading {
   answer = heading_to_ask_about(text).map(heading => Answer { heading, voltage })
@@ -140,8 +148,12 @@ test "a bare voltage is asked about, whatever is beside it, and is read as the a
 }
 
 test "a measured column isn't read at all, and no other bare one takes its place" {
-  expect read_as(:measured, "Serial,Capacity,IR,V,Voltage\nA,3000,30,3.2,n/a")
-    == Reading { tray: tray_of([("A", 3000, 30, 3600)]), ignored: ["V", "Voltage"] }
+  expect read_as(:measured, "Serial,Capacity,IR,V,Voltage\nA,3000,30,3.2,n/a") == Reading {
+    tray: tray_of([("A", 3000, 30, 3600)]),
+    headings: usual_headings,
+    ignored: ["V", "Voltage"],
+    typed_voltages: 1,
+  }
 }
 
 test "an answer only counts for the heading that was asked about" (voltage: Voltage) {
@@ -158,8 +170,12 @@ test "nothing is asked of a paste with no headings, or with ones that are refuse
 
 test "alone, a measured voltage is left out, and one that's unclear is asked about" {
   for other in measured_headings {
-    expect read_voltages(none, other, false)
-      == Reading { tray: tray_of([("L", 3000, 30, 3600)]), ignored: [other] }
+    expect read_voltages(none, other, false) == Reading {
+      tray: tray_of([("L", 3000, 30, 3600)]),
+      headings: usual_headings,
+      ignored: [other],
+      typed_voltages: 1,
+    }
   }
 
   for other in unclear_headings {
@@ -394,7 +410,8 @@ test "a batch fills the tray to a thousand cells, and no further" {
 test "a batch of new cells is read as any paste is" (cells: List<Cell>) {
   batch = Map.of(List.filled_by(cells.size, index => index), index => ("N{index}", cells[index]))
   reading = read_beside(helpers.uneven().tray, write_tray(batch))
-  expect reading == Reading { tray: batch } and reading.tray.keys() == batch.keys()
+  expect reading == Reading { tray: batch, headings: written_headings }
+    and reading.tray.keys() == batch.keys()
 }
 
 test "each line gives a cell, or is among those that quotation marks have joined" {
@@ -411,7 +428,7 @@ test "each line gives a cell, or is among those that quotation marks have joined
 test "a tray that's written out reads back the same" (cells: List<Cell>) {
   var tray = Tray()
   for index, cell in cells { tray["셀 \"{index}\", 7"] = cell }
-  expect read(write_tray(tray)) == Reading { tray }
+  expect read(write_tray(tray)) == Reading { tray, headings: written_headings }
 }
 
 test "each cell that's still listed keeps its place, however it's spelled now" (seed: u32) {

@@ -1,7 +1,7 @@
 // The dialog in which a tray's measurements are pasted, corrected or added to.
 import widgets/dialog
 import ./cell { Cell, Millivolts, Tray }
-import ./columns { Unit }
+import ./columns { Field, Unit }
 import ./figures
 import ./paste { Answer, Defaults, Reading, Voltage }
 import ./screening { Bounds }
@@ -164,6 +164,7 @@ view Findings(purpose: Purpose, text: Text, reading: Reading) {
       if reading.problems.size > problems_shown {
         <p class="danger">"And {reading.problems.size - problems_shown} more."</p>
       }
+      if not reading.headings.is_empty() { <p>{sources(reading)}</p> }
     } else if cells.is_empty() {
       <p class="muted">"No cells yet."</p>
     } else {
@@ -190,6 +191,7 @@ view Findings(purpose: Purpose, text: Text, reading: Reading) {
           "The bounds reject none of {if is_adding { "the new cells" } else { "them" }}."
         </p>
       }
+      <p>{sources(reading)}</p>
       if not reading.ignored.is_empty() {
         <p class="muted">"Not used: {reading.ignored.join(", ")}"</p>
       }
@@ -206,6 +208,27 @@ view Findings(purpose: Purpose, text: Text, reading: Reading) {
       </p>
     }
   </div>
+}
+
+// Headings are partly a guess, so this says where each of the four values was found.
+fn sources(reading: Reading) -> Text {
+  (typed, given) = (reading.typed_voltages, reading.tray.size - reading.typed_voltages)
+  has_column = if reading.headings.is_empty() { given > 0 } else { reading.headings.has(:nominal) }
+  voltage = if not has_column {
+    "is the typed one"
+  } else if typed == 0 {
+    "comes from {source(reading, :nominal)}"
+  } else {
+    "comes from {source(reading, :nominal)}, but is the typed one for {typed.with_noun("cell")}"
+  }
+
+  "The serial number comes from {source(reading, :serial)}, the capacity from {source(reading, :capacity)} and the resistance from {source(reading, :resistance)}. The nominal voltage {voltage}."
+}
+
+fn source(reading: Reading, field: Field) -> Text {
+  heading =
+    reading.headings.get(field) else return "column {columns.in_usual_order()[field].index + 1}"
+  "“{heading}”"
 }
 
 fn ranges(cells: [Cell]) -> Text {

@@ -2,8 +2,8 @@ import test_tabs { BrowserTab, css, open_tab, wait }
 import ./helpers
 import ./pack_file
 import ./page_helpers {
-  build_in_order, choose_file, enter, group_rows, open_uneven, reject, saved_pack, saved_project,
-  unplaced,
+  build_in_order, by_position, choose_file, enter, group_rows, open_uneven, reject, saved_pack,
+  saved_project, unplaced,
 }
 
 with test_tabs
@@ -33,6 +33,7 @@ test "a batch joins the spares, is used by the swaps, and is one step for Undo" 
   expect findings(tab) == [
     "This adds 2 cells: 2400 to 2900 mAh, 30 to 55 mΩ, 3.6 V",
     "The tray will then have 6 cells.",
+    by_position,
   ]
   tab.click("Add these cells")
   added: List<Text> = ["Spares 3 cells", "D 2500 40.0", "E 2900 30.0", "F 2400 55.0"]
@@ -64,10 +65,10 @@ test "the bounds judge a batch, and the dialog only counts the new cells that th
   enter(tab, "Most resistance (mΩ)", "50")
   reject(tab, "D")
   enter_batch(tab, "E 2900 50")
-  expect findings(tab)[2..] == ["The bounds reject none of the new cells."]
+  expect findings(tab)[2..] == ["The bounds reject none of the new cells.", by_position]
   tab.paste(css("textarea"), "\nF 2400 50.5")
   expect findings(tab)[1..]
-    == ["The tray will then have 6 cells.", "The bounds reject 1 of the new cells."]
+    == ["The tray will then have 6 cells.", "The bounds reject 1 of the new cells.", by_position]
   tab.click("Add these cells")
   expect unplaced(tab) == [
     "Spares 1 cell", "E 2900 50.0", "Rejects 3 cells", "B 3000 80.0", "over 50 mΩ", "D 2500 40.0",
@@ -112,6 +113,7 @@ test "a cell that ditto marks would hide isn't left out without a word" {
   enter_batch(tab, "Serial,Capacity,IR,Lot\nE,2900,30,L7\nF,2400,55,\"\nG,2500,40,\"")
   expect findings(tab)[1..] == [
     "The tray will then have 6 cells.",
+    "The serial number comes from “Serial”, the capacity from “Capacity” and the resistance from “IR”. The nominal voltage is the typed one.",
     "Not used: Lot",
     "Quotation marks join lines 3 to 4, so a cell on one of them may be left out.",
   ]
@@ -199,4 +201,38 @@ test "a rated capacity isn't taken for the measured one" {
   tab.click("Add these cells")
   expect saved_project(tab).bench.tray.values()[4..]
     == helpers.tray_of([("E", 2950, 30, 3600), ("F", 2100, 30, 3600)]).values()
+}
+
+test "the dialog names the heading that it read for each value" {
+  tab = open_uneven()
+  enter_batch(tab, "Barcode,DCIR (mΩ),Capacity (Ah),Lot\nE,30,2.9,L7")
+  expect findings(tab) == [
+    "This adds 1 cell: 2900 mAh, 30 mΩ, 3.6 V",
+    "The tray will then have 5 cells.",
+    "The serial number comes from “Barcode”, the capacity from “Capacity (Ah)” and the resistance from “DCIR (mΩ)”. The nominal voltage is the typed one.",
+    "Not used: Lot",
+  ]
+}
+
+test "the dialog says where the voltage comes from, and how many cells get the typed one" {
+  set_time_limit(120s)
+  tab = open_uneven()
+  cases: List<(Text, Text)> = [
+    ("ID,mAh,IR,Rated\nE,2900,30,3.6", "comes from “Rated”."),
+    (
+      "ID,mAh,IR,Rated\nE,2900,30,3.2\nF,2900,30,",
+      "comes from “Rated”, but is the typed one for 1 cell.",
+    ),
+    ("ID,mAh,IR,Rated\nE,2900,30,3000", "comes from “Rated”."),
+    ("E 2900 30 3.2", "comes from column 4."),
+    (
+      "E 2900 30 3.2\nF 2900 30\nG 2900 30",
+      "comes from column 4, but is the typed one for 2 cells.",
+    ),
+  ]
+  tab.click("Add cells")
+  for (lines, said) in cases {
+    tab.type(css("textarea"), lines)
+    expect findings(tab).filter_map(line => line.cut_text(". The nominal voltage ").1) == [said]
+  }
 }
