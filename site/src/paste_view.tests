@@ -236,3 +236,21 @@ test "the dialog says where the voltage comes from, and how many cells get the t
     expect findings(tab).filter_map(line => line.cut_text(". The nominal voltage ").1) == [said]
   }
 }
+
+test "a dead cell on the first line is reported, and isn't taken for headings" {
+  set_time_limit(120s)
+  tab = open_uneven()
+  (opener, button) = each(("Add cells", "Add these cells"), ("Paste cells", "Use these cells"))
+  tab.click(opener)
+  for first in ["SN001,<1 mAh,>200 mΩ", "CELL-01,CAP NG,IR NG", "S001,용량 불량,저항 불량"] {
+    tab.type(css("textarea"), "{first}\nSN002,3000 mAh,30 mΩ")
+    expect findings(tab) == [
+      "Line 1: “{first.cut(',').0}” looks like a cell with no readable measurements. If it's a heading, take the digits out of it.",
+    ]
+    expect tab.is_disabled(button)
+  }
+
+  tab.type(css("textarea"), "Serial,Capacity,DCIR at 50%\nSN002,3000 mAh,30 mΩ")
+  tab.click(button)
+  expect saved_project(tab).bench.tray.keys().last() == "SN002"
+}
