@@ -177,6 +177,19 @@ fn read_rows(rows: [Row], defaults: Defaults, answer: Answer?, beside: Tray) -> 
     result.tray.size + result.problems.size == rows.size - if has_headings { 1 } else { 0 }
   }
 
+  // The harm to rule out: a cell that vanishes, because its line was taken for the headings.
+  claim if succeeds and has_headings {
+    result.headings.get(:serial) is some(heading) and not has_digit(heading)
+  }
+
+  claim if succeeds and has_headings {
+    every text in rows[0].texts {
+      text.is_empty()
+        or result.ignored.has(text)
+        or any _, heading in result.headings { heading == text }
+    }
+  }
+
   claim if succeeds {
     has_no_lookalikes(result.tray) and can_join(result.tray, beside)
   }
@@ -219,6 +232,8 @@ spec fn gives(row: Row, index: Int, cell: Cell) -> Bool {
 }
 
 fn Row.has_numbers(self) -> Bool { @texts.any(text => measurement(text) is not none) }
+
+fn has_digit(text: Str) -> Bool { text.chars.any(letter => unicode.is_digit(letter)) }
 
 fn columns_to_read(headings: [Text], answer: Answer?) -> Map<Field, Column> {
   claim if succeeds and result.get(:nominal) is some(column) {

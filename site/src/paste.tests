@@ -309,6 +309,23 @@ test "each bad line is reported by its number" {
   ]
 }
 
+test "a dead cell is reported by its line, wherever it is and whatever it says" {
+  serial = each("SN001", "CELL-01", "S001", "ID7", "셀1", "ＳＮ００１", "7 barcode")
+  (separator, before) = (each(",", "\t"), each("", "\n\n", "A,3000,30\n"))
+  line = before.bytes.count(byte => byte == '\n') + 1
+  for capacity in ["<1 mAh", "CAP NG", "용량 불량", "NG", ""] {
+    for resistance in [">200 mΩ", "IR NG", "저항 불량", "OL"] {
+      for voltage in ["", "<0.5 V"] {
+        text =
+          "{before}{serial},{capacity},{resistance},{voltage}\nB,3000,30".replace(",", separator)
+        expect (text, read(text).problems.map(said => said.starts_with("Line {line}: ")))
+          == (text, [true])
+        expect heading_to_ask_about(text) is none
+      }
+    }
+  }
+}
+
 test "a heading of two words doesn't shift the columns of a table that has only spaces" {
   expect read_as(each(Voltage.all), "Cell No Capacity IR Voltage\nA 3000 30 3.6").problems
     == ["Line 2: it has 4 columns, where 5 were expected."]
