@@ -106,8 +106,9 @@ It's proved that:
 - The new cells follow them in the batch's order, with their own measurements. Each is a spare unless it's beyond a bound (`bench.stet`).
 - No cell of a batch counts as the same as one in the tray, and no batch takes the tray past 1,000 cells (`paste.stet`).
 - In a batch or any other paste, each line after the headings gives a cell or is reported (`paste.stet`). Lines that quotation marks have joined count as one.
+- A first line is never passed over if the serial number's heading has a digit, and each of its headings is handed to the dialog, as read or as not used (`paste.stet`).
 
-It isn't proved that the headings really are headings. A first line with no readable number is taken for them, so a dead cell there, such as "SN001, <1 mAh, >200 mΩ", can be dropped without a word.
+A first line with no readable number is taken for the headings. If the serial number's heading has a digit, as in "SN001, <1 mAh, >200 mΩ", the line is reported as a problem. A dead cell with no digit there can still pass for headings, and then the dialog quotes it as such.
 
 It's only tested that a good batch is accepted in the order pasted, that the dialog checks it against the current tray, and that nothing is added while there's a problem. So are the dialog's figures, its warning about joined lines, Undo and saving.
 

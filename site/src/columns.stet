@@ -130,7 +130,9 @@ fn is_rated_capacity(heading: Text) -> Bool {
 
   // "Rating" has to be a word by itself, since "operating" has it too.
   clues[rank].field == :capacity
-    and (says_nominal_or_rated(heading) or mentions(heading, "명목") or words_in(heading).has("rating"))
+    and (says_nominal_or_rated(heading)
+      or mentions(heading, "명목")
+      or words_in(heading).has("rating"))
 }
 
 // A unit that's passed over would leave the column out by a thousand times, so it's refused.
@@ -213,8 +215,8 @@ fn mentions(heading: Str, words: Str) -> Bool {
     .any(word => own.any(each => each == word or (word.size >= 6 and each.contains(word))))
 }
 
-// A word ends at anything but a letter, around a stem or a capitalized "Rated", and where Korean meets another script, as in
-// 용량Ah.
+// A word ends at anything but a letter, around a stem or a capitalized "Rated", and where Korean
+// meets another script, as in 용량Ah.
 fn words_in(heading: Str) -> List<Text> {
   var spaced = "", was_korean = false
   for letter in unicode.name_key(unicode.nfkc(heading).replace("Rated", " Rated ")).chars {

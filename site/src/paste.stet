@@ -60,7 +60,7 @@ pub fn heading_to_ask_about(text: Str) -> Text? {
   {
     rows = rows_of(text)
     first = try rows.first()
-    if first.has_numbers() { none } else { bare_voltage(headed_columns(first.texts), first.texts) }
+    if first.has_numbers() { none } else { bare_voltage(headed_columns(first), first.texts) }
   } catch Problem(_) {
     none
   }
@@ -208,14 +208,13 @@ fn read_rows(rows: [Row], defaults: Defaults, answer: Answer?, beside: Tray) -> 
     return read_cells(rows, Sheet { columns: columns.in_usual_order(), width: 4, defaults }, beside)
   }
 
-  sheet = Sheet { columns: columns_to_read(first.texts, answer), width: first.texts.size, defaults }
+  sheet = Sheet { columns: columns_to_read(first, answer), width: first.texts.size, defaults }
   var reading = read_cells(rows[1..], sheet, beside)
-  for field, column in sheet.columns { reading.headings[field] = first.texts[column.index] }
-  for index, heading in first.texts {
-    is_read = sheet.columns.any((_, column) => column.index == index)
-    if not is_read and not heading.is_empty() { reading.ignored.push(heading) }
-  }
-
+  reading.headings =
+    Map.of(sheet.columns.keys(), field => (field, first.texts[sheet.columns[field].index]))
+  reading.ignored = first.texts.filter(
+    text => not text.is_empty() and not reading.headings.any((_, heading) => heading == text)
+  )
   reading
 }
 
@@ -235,13 +234,19 @@ fn Row.has_numbers(self) -> Bool { @texts.any(text => measurement(text) is not n
 
 fn has_digit(text: Str) -> Bool { text.chars.any(letter => unicode.is_digit(letter)) }
 
-fn columns_to_read(headings: [Text], answer: Answer?) -> Map<Field, Column> {
+fn columns_to_read(first: Row, answer: Answer?) -> Map<Field, Column> {
   claim if succeeds and result.get(:nominal) is some(column) {
-    headings.get(column.index) is some(heading) and is_vouched_for(heading, answer)
+    first.texts.get(column.index) is some(heading) and is_vouched_for(heading, answer)
   }
 
-  var found = headed_columns(headings)
-  heading = bare_voltage(found, headings) else return found
+  claim if succeeds {
+    result.get(:serial) is some(column)
+      and first.texts.get(column.index) is some(heading)
+      and not has_digit(heading)
+  }
+
+  var found = headed_columns(first)
+  heading = bare_voltage(found, first.texts) else return found
   match answer {
     some(said) if said.heading == heading => if said.voltage == :measured {
       _ = found.swap_remove(:nominal)
@@ -258,8 +263,17 @@ fn bare_voltage(found: Map<Field, Column>, headings: [Text]) -> Text? {
   if columns.says_nominal_or_rated(heading) { none } else { heading }
 }
 
-fn headed_columns(headings: [Text]) -> Map<Field, Column> {
-  found = columns.from_headings(headings) catch doubt { fail Problem { message: doubt.message() } }
+fn headed_columns(first: Row) -> Map<Field, Column> {
+  found = columns.from_headings(first.texts) catch doubt {
+    fail Problem { message: doubt.message() }
+  }
+
+  // A dead cell, such as "SN001, <1 mAh, >200 mΩ", has a clue to each column and no number.
+  if found.get(:serial) is some(column) and has_digit(first.texts[column.index]) {
+    fail Problem {
+      message: "Line {first.line}: “{first.texts[column.index]}” looks like a cell with no readable measurements. If it's a heading, take the digits out of it.",
+    }
+  }
 
   for field in [Field.serial, :capacity, :resistance] {
     if not found.has(field) {
