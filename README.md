@@ -28,7 +28,7 @@ Undo takes back the last 100 changes to the tray, the rejects, the pack, the loa
 - No line is dropped without a word. If there's any problem, the dialog says what it is, and nothing is added. Nor can an empty batch be added.
 - A cell that's already in the tray is a problem, under any spelling that counts as the same, even if it's rejected or measures the same. **Edit the tray** is the way to give it new measurements.
 - So is a batch that would take the tray past 1,000 cells, rejects included.
-- Quotation marks can join several lines into one, as in a note or a heading that wraps. Two ditto marks do that too, and can hide a cell. So the dialog names the lines that are joined, but still lets you add the batch.
+- Quotation marks can join several lines into one, as in a note or a heading that wraps. Two ditto marks do that too, and can hide a cell. So the dialog names the lines that are joined, but still lets you add the batch. Paste cells and Edit the tray do the same.
 
 ## Rejects
 
@@ -171,7 +171,6 @@ The proofs are about calls that return, so they don't rule out a panic or a run 
 - **0017 and 17 are two cells,** as are a Latin A and a Cyrillic А. So a cell that's listed again with its zeros dropped by a spreadsheet isn't caught.
 - **Matched evens out capacity, and not resistance,** which only breaks ties. It doesn't promise the best pack there is, since exchanging several cells at once may do better.
 - **The search for swaps is a quick one.** On packs of 12 cells, trying every swap beat "No swap to propose" by up to 0.8% at 0.2 C, and by about 5% at 1 C or 3 C. About one proposed swap in 50 could be left out at no cost.
-- **Only Add cells warns of lines that quotation marks have joined.** In Paste cells and Edit the tray, two ditto marks in a column that isn't used can hide a cell, and only the count shows it.
 - **In a paste, 30,125 is 30125.** A decimal comma is refused, unless it could be a comma between thousands.
 
 ## The code

@@ -233,3 +233,15 @@ test "cells that are rated at different voltages are refused in parallel" {
     == ["This pack is refused", "Pack has 3.2 V (L) in parallel with 3.6 V (N)."]
   expect tab.count(css(".figures")) == 0
 }
+
+test "a tray warns of lines that quotation marks have joined, and can still be used" {
+  set_time_limit(120s)
+  tab = open_uneven()
+  tab.click(each("Paste cells", "Edit the tray"))
+  tab.type(css("textarea"), "Serial,Capacity,IR,Lot\nE,2900,30,L7\nF,2400,55,\"\nG,2500,40,\"")
+  expect tab.texts(css(".findings b")) == ["2 cells:"]
+  expect tab.texts(css(".findings .warning"))
+    == ["Quotation marks join lines 3 to 4, so a cell on one of them may be left out."]
+  tab.click("Use these cells")
+  expect saved_project(tab).bench.tray.keys() == ["E", "F"]
+}

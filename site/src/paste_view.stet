@@ -151,7 +151,7 @@ view Findings(purpose: Purpose, text: Text, reading: Reading) {
   cells = reading.tray.values()
   is_adding = purpose == :add
   leaving = if is_adding { 0 } else { paste.count_leaving(workspace.bench.tray, reading.tray) }
-  joined = if is_adding { paste.joined_lines(text) } else { [] }
+  joined = paste.joined_lines(text)
   bounds = workspace.bench.screening.bounds
   beyond = cells.count(cell => not bounds.reasons(cell).is_empty())
 
