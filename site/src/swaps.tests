@@ -4,6 +4,7 @@ import ./bench { Bench }
 import ./cell { Cell, Tray }
 import ./curve { Curve }
 import ./discharge { Conditions }
+import ./figures { duration }
 import ./helpers { alike, circuit_of, is_near, long_string, tray_of }
 
 const gentle = Conditions { load: 0.5 }
@@ -130,4 +131,28 @@ test "making the swaps gives the runtimes that were promised, and a longer one i
   }
 
   if swaps.last() is some(last) { expect last.hours > Run.of(circuit, conditions).end().hours }
+}
+
+fn hours_of(circuit: Circuit, conditions: Conditions) -> F64 {
+  Run.of(circuit, conditions).end().hours
+}
+
+// `long` groups in series, each of `wide` cells, or else `wide` strings of `long` in parallel.
+fn in_order(tray: Tray, wide: Count, long: Count, is_strings: Bool) -> Circuit {
+  (across, along) =
+    (Level { count: wide, wiring: :parallel }, Level { count: long, wiring: :series })
+  levels: List<Level> = if is_strings { [along, across] } else { [across, along] }
+  Circuit.of(arranged(tray, levels) else panic("too few cells")) else panic("it's refused")
+}
+
+test "a cell of high resistance is swapped for a smaller spare" {
+  pairs: Count = each(1, 50)
+  var tray = tray_of([("A", 3000, 30, 3600), ("B", 3000, 200, 3600)])
+  for index in 2..pairs * 2 { tray["K{index}"] = tray["A"] }
+  tray["C"] = Cell { ..tray["A"], capacity: 2_500_000 }
+  (circuit, conditions) = (in_order(tray, 2, pairs, false), Conditions { load: 6.0 })
+  expect duration(hours_of(circuit, conditions)) == "44 min 49 s"
+  expect propose(circuit, conditions, true).map(swap => "{swap.a} {swap.b} {duration(swap.hours)}")
+    == ["B C 54 min 56 s"]
+  expect propose(circuit, conditions, false) == []
 }
