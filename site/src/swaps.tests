@@ -156,3 +156,136 @@ test "a cell of high resistance is swapped for a smaller spare" {
     == ["B C 54 min 56 s"]
   expect propose(circuit, conditions, false) == []
 }
+
+fn after(circuit: Circuit, a: Text, b: Text) -> Circuit {
+  var bench = copy circuit.bench
+  bench.swap(a, b)
+  Circuit.of(bench) else panic("a swap was refused")
+}
+
+// Takes proposals until none is left, and checks that each keeps its promise.
+fn settled(start: Circuit, conditions: Conditions, uses_spares: Bool) -> Circuit {
+  var circuit = start
+  loop {
+    (swaps, before) = (propose(circuit, conditions, uses_spares), hours_of(circuit, conditions))
+    last = swaps.last() else return circuit
+    for swap in swaps {
+      bench = circuit.bench
+      expect (swap.a_place, swap.b_place) == (bench.place_of(swap.a), bench.place_of(swap.b))
+      expect bench.accepts(swap.a) and bench.accepts(swap.b)
+      expect bench.tray[swap.a].nominal == bench.tray[swap.b].nominal
+      expect uses_spares or not [swap.a_place, swap.b_place].has("Spare")
+      circuit = after(circuit, swap.a, swap.b)
+      expect hours_of(circuit, conditions) == swap.hours
+    }
+
+    expect last.hours > before * 1.00199
+  }
+}
+
+// The longest that the pack runs after one of these cells is swapped with any other that's allowed.
+fn best_single(circuit: Circuit, cells: [Text], conditions: Conditions, uses_spares: Bool) -> F64 {
+  (bench, placed) = (circuit.bench, circuit.bench.pack.serials())
+  var best = 0.0
+  for a in cells {
+    for b in if uses_spares { bench.accepted() } else { placed } {
+      if bench.tray[a].nominal != bench.tray[b].nominal { continue }
+      best = max(best, hours_of(after(circuit, a, b), conditions))
+    }
+  }
+
+  best
+}
+
+// Cells of 25 to 35 mΩ, within `spread` of this many mAh.
+fn add_lot(edit tray: Tray, edit rng: random.Rng, count: Int, capacity: Int, spread: Int) {
+  for _ in 0..count {
+    tray["K{tray.size}"] = Cell {
+      capacity: (capacity - spread + rng.below(2 * spread + 1)) * 1000,
+      resistance: 25_000 + rng.below(10_001),
+      nominal: 3600,
+    }
+  }
+}
+
+// A load of 0.2, 1 or 3 C.
+fn any_conditions(edit rng: random.Rng, wide: Count, curve: Curve) -> Conditions {
+  Conditions { load: F64(wide) * [0.6, 3.0, 9.0][rng.below(3)], limit: rng.below(2) * 20, curve }
+}
+
+test "a small tray is never left with a swap that adds 0.2%" (
+  seed: u32,
+  curve: Curve,
+  is_strings: Bool,
+  uses_spares: Bool,
+) {
+  set_time_limit(120s)
+  var tray = Tray(), rng = random.new(seed)
+  (wide, long) = (Count(2 + rng.below(2)), Count(1 + rng.below(3)))
+  add_lot(edit tray, edit rng, wide * long + rng.below(4), 2800, 400)
+  for _ in 0..rng.below(3) {
+    tray["K{rng.below(tray.size)}"].resistance = 60_000 + rng.below(240_000)
+  }
+
+  tray["L"] = Cell { capacity: 5_000_000, resistance: 10_000, nominal: 3200 }
+  conditions = any_conditions(edit rng, wide, curve)
+  end = settled(in_order(tray, wide, long, is_strings), conditions, uses_spares)
+  expect best_single(end, end.bench.pack.serials(), conditions, uses_spares)
+    < hours_of(end, conditions) * 1.002
+}
+
+test "nor is a tray of forty cells, or a pack of any shape" {
+  set_time_limit(120s)
+  seed = each(0..6)
+  var rng = random.new(seed), bench = copy helpers.any_circuit(seed).bench
+  var tray = copy bench.tray
+  add_lot(edit tray, edit rng, 40 - tray.size, 3000, 1500)
+  bench.set_tray(tray)
+  conditions = any_conditions(edit rng, 4, Curve.all[seed % 3])
+  end = settled(Circuit.of(bench) else panic("it's refused"), conditions, true)
+  expect tray.size == 40
+  expect best_single(end, end.bench.pack.serials(), conditions, true)
+    < hours_of(end, conditions) * 1.002
+}
+
+test "a large pack's proposal does about as well as the best swap of its bad cell" (
+  seed: u32,
+  curve: Curve,
+  is_strings: Bool,
+) {
+  set_time_limit(120s)
+  var tray = Tray(), rng = random.new(seed)
+  wide = Count(2 + rng.below(5))
+  long = Count(48 / wide)
+  add_lot(edit tray, edit rng, wide * long, 3000, 30)
+  add_lot(edit tray, edit rng, 1 + rng.below(8), 2700, 250)
+  bad = "K{rng.below(wide * long)}"
+  tray[bad].resistance = 150_000 + rng.below(350_000)
+  (circuit, conditions) =
+    (in_order(tray, wide, long, is_strings), any_conditions(edit rng, wide, curve))
+  proposed = propose(circuit, conditions, true).last()?.hours else hours_of(circuit, conditions)
+  expect proposed > best_single(circuit, [bad], conditions, true) * 0.99
+}
+
+test "groups that each have a bad cell are all mended, though only the last swap gains" {
+  set_time_limit(120s)
+  count = each(2, 14)
+  var tray = Tray()
+  for index in 0..60 + count {
+    tray["K{index}"] = Cell {
+      capacity: if index < 60 { 3_000_000 } else { 2_500_000 },
+      resistance: if index < count * 3 and index % 3 == 0 { 200_000 } else { 30_000 },
+      nominal: 3600,
+    }
+  }
+
+  // With a spare in each bad cell's place, a group has 8.5 Ah.
+  swaps = propose(in_order(tray, 3, 20, false), Conditions { load: 9.0 }, true)
+  expect swaps.size >= count and swaps[swaps.size - 1].hours > 0.995 * 8.5 / 9.0
+}
+
+test "a swap that adds just 0.2% is proposed" {
+  capacity = each(1000, 1500, 2000, 2500)
+  tray = sized([capacity, 3000, capacity + capacity / 500])
+  expect propose(circuit_of(tray, "(AB)"), gentle, true).size == 1
+}
