@@ -55,6 +55,13 @@ A level with a count of 1, or one that's wired like the level before, doesn't ma
 
 A proposal of swaps gives the pack's capacity spread and highest load, now and after all the swaps. The placement list gives the bounds, and the pack's capacity and spreads. A pack of one part has no spreads in either.
 
+## Swaps
+
+Swaps aim for runtime alone, and are only between cells of one nominal voltage. It's the bound on resistance that keeps a failed cell out. Up to 12 are proposed at a time, if together they add 0.2%. When more groups than that are equally weak, it's as many as it takes to add that much.
+
+- On a tray of up to 40 cells, "No swap to propose" means that no single swap adds 0.2%.
+- In a pack of any size, a cell that holds its group back is tried against cells that have at most two thirds of its resistance.
+
 ## Keeping a pack in a file
 
 **Save to a file** downloads pack.json, with the tray in its order, spares included, the bounds, the rejections by hand, the outline, the load, the limit and the curve. A refused or unfinished pack can be saved too. **Open a file** brings all of that back, in any browser. It asks before replacing your own work, as an example does, and is one step for Undo.
@@ -155,7 +162,6 @@ The proofs are about calls that return, so they don't rule out a panic or a run 
 - **The load** is from 0.01 to 10,000 A, and the limit a whole number from 0 to 90. Any other entry stays in its field, with what's allowed beside it, and the figures stay those of the last good value.
 - **A cell's limit is a state of charge,** and not a voltage, since cells in parallel would all reach a voltage together. The page warns if the load sags a cell below two thirds of its nominal voltage.
 - **Stranded charge** is what the cells still have above the limit, added up over all of them. So in a series pack it can be more than the Ah delivered.
-- **Swaps aim for runtime,** and are only between cells of one nominal voltage. Up to 12 are proposed at a time, if together they add 0.2%. When more groups than that are equally weak, it's as many as it takes to mend them all.
 - **In the outline,** a long serial number pushes its mAh and mΩ out of sight, until the outline is widened. A heading only shows while there are figures under it.
 - **In the placement list,** a column's numbers all have as many decimals as the finest one needs, so nothing is rounded. The downloaded list doesn't add zeros.
 - **A tray holds up to 1,000 cells.** At that size a change takes about a second to draw, and playback is jerky. The search for swaps usually takes a second or two, but 20 s for 250 equally weak groups. Matched adds about a second, or three if the capacities run all the way from 1 mAh to 2,000 Ah.
@@ -170,7 +176,7 @@ The proofs are about calls that return, so they don't rule out a panic or a run 
 - **A file nests groups up to 100 deep.** At about 140 the page can't draw the pack, and fails again at every reload. Nesting by hand has no limit, and a pack that's deeper than 100 is saved with a warning that its file won't open.
 - **0017 and 17 are two cells,** as are a Latin A and a Cyrillic А. So a cell that's listed again with its zeros dropped by a spreadsheet isn't caught.
 - **Matched evens out capacity, and not resistance,** which only breaks ties. It doesn't promise the best pack there is, since exchanging several cells at once may do better.
-- **The search for swaps is a quick one.** On packs of 12 cells, trying every swap beat "No swap to propose" by up to 0.8% at 0.2 C, and by about 5% at 1 C or 3 C. About one proposed swap in 50 could be left out at no cost.
+- **On a tray of more than 40 cells, the search for swaps is a quick one,** and can miss one that adds a few percent. At any size, a proposal isn't the best arrangement there is, and may have a swap that could be left out at no cost.
 - **In a paste, 30,125 is 30125.** A decimal comma is refused, unless it could be a comma between thousands.
 
 ## The code
@@ -182,7 +188,7 @@ It's all in site/src, with each file's tests and styles beside it.
 | The pack and its rules | `cell`, `screening`, `layout`, `bench`, `circuit`, `placement`, `rating` |
 | Building a pack | `arrange`, `matching`, `balance` |
 | What an edit does, for its claims | `marks`, with the lemmas in `proofs/` |
-| The model and the search | `curve`, `flow`, `discharge`, `outcome`, `estimate`, `swaps` |
+| The model and the search | `curve`, `flow`, `discharge`, `outcome`, `estimate`, `laggards`, `swaps` |
 | Reading and saving | `paste`, `columns`, `rows`, `project`, `pack_file`, `examples` |
 | Preparing what's shown | `outline`, `readout`, `chart`, `listing`, `wording`, `figures` |
 | The page's state | `workspace`, `selection`, `playback`, `advice`, `dialogs` |

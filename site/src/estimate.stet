@@ -26,13 +26,8 @@ pub fn best_candidates(
   var lineup = Lineup.of(run, uses_spares)
   rates = lineup.rates(run)
   pairs = lineup.pairs_to_try(rates)
-  usual_rate = (1.0 - run.conditions.floor()) / run.end().hours
-
-  highest = rates.max_by(rate => rate.sort_key()) else panic("a circuit has a cell")
-  relief = strain([highest], usual_rate) - strain([highest / (1.0 + least_gain)], usual_rate)
-
-  // A swap within one group changes nothing but the rounding.
-  to_beat = strain(rates, usual_rate) * (1.0 - 1e-6) - relief
+  usual_rate = limiting_rate(run)
+  to_beat = eased(rates, usual_rate, least_gain)
   var found = List<Candidate>()
   for (a, b) in pairs {
     lineup.swap(a, b)
@@ -46,6 +41,28 @@ pub fn best_candidates(
   found.sort_by(candidate => candidate.strain.sort_key())
   found.truncate(count)
   found
+}
+
+// The strain in a full run, on the scale of the run `before` the swap.
+pub fn strain_of(run: Run, before: Run) -> F64 { strain(mean_rates(run), limiting_rate(before)) }
+
+// What that has to get under, to be eased as `best_candidates` says.
+pub fn strain_to_beat(run: Run, least_gain: F64) -> F64 {
+  eased(mean_rates(run), limiting_rate(run), least_gain)
+}
+
+fn mean_rates(run: Run) -> List<F64> {
+  run.end().levels.map(level => (1.0 - level) / run.end().hours)
+}
+
+fn limiting_rate(run: Run) -> F64 { (1.0 - run.conditions.floor()) / run.end().hours }
+
+fn eased(rates: [F64], usual_rate: F64, least_gain: F64) -> F64 {
+  highest = rates.max_by(rate => rate.sort_key()) else panic("a circuit has a cell")
+  relief = strain([highest], usual_rate) - strain([highest / (1.0 + least_gain)], usual_rate)
+
+  // A swap within one group changes nothing but the rounding.
+  strain(rates, usual_rate) * (1.0 - 1e-6) - relief
 }
 
 fn strain(rates: [F64], usual_rate: F64) -> F64 {

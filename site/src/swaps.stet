@@ -1,8 +1,9 @@
-// Looks for swaps that even out the groups. A quick estimate ranks the candidates, and the full
-// model then has to confirm each one, so every runtime that's promised has been calculated.
+// Looks for swaps that even out the groups. Several methods suggest them, and each swap then gets a
+// run of the full model, so every runtime that's promised has been calculated.
 import ./circuit { Circuit }
 import ./discharge { Run }
 import ./estimate
+import ./laggards
 import ./outcome { Outcome }
 import ./rating
 
@@ -16,54 +17,156 @@ pub const worthwhile_gain = 0.002
 // swap may leave the runtime as it was, to within this share.
 pub const level_margin = 0.0001
 
-// How many of the best estimates get a full run before the search gives up.
+// How many of the best estimates get a full run before that method gives up.
 const shortlist_size = 8
+
+// With up to this many cells to swap, every swap is tried before the search says that there's none.
+const small_tray = 40
 
 // The places are where the cells stand after the swaps before this one. `hours` is the runtime once
 // this one has been made too.
 pub data Swap { a: Text, a_place: Text, b: Text, b_place: Text, hours: F64 }
 
-// A search goes a swap at a time, so that the page can answer in between.
-pub type Search { start_hours: F64, latest: Run, uses_spares: Bool, tried: List<Swap> = [] }
+// Each method starts afresh from the pack as it stands. The last tries one cell against all the
+// others, by its index among those that may be swapped.
+type Method = by_estimate | by_laggards | by_trying(index: Size)
 
-pub fn Search.new(run: Run, uses_spares: Bool) -> Search {
-  Search { start_hours: run.end().hours, latest: run, uses_spares }
+// A search goes a swap at a time, so that the page can answer in between. `tried` has the current
+// method's swaps, which lead to `latest`, and `best` is what the earlier methods have to propose.
+pub type Search {
+  start: Run,
+  uses_spares: Bool,
+  method: Method = :by_estimate,
+  latest: Run,
+  tried: List<Swap> = [],
+  best: List<Swap> = [],
 }
 
-// Tries to add a swap, and returns false once there are no more to find.
-pub fn Search.advance(edit self) -> Bool {
-  is_overtime = @tried.size >= usual_swaps
-  if is_overtime and (not @proposal().is_empty() or @tried.size >= @latest.end().levels.size) {
-    return false
-  }
+pub fn Search.new(run: Run, uses_spares: Bool) -> Search {
+  Search { start: run, latest: run, uses_spares }
+}
 
-  // A large pack may have dozens of equally weak groups. So the search goes on while it's mending
-  // them, but not to polish a pack that's already even.
-  least_gain = if is_overtime { worthwhile_gain } else { 0.0 }
+// Does a little more of the search, and returns false once it's over.
+pub fn Search.advance(edit self) -> Bool {
+  if @may_go_on() and @add_swap() { return true }
+  found = @worthwhile()
+  hours_to_beat = @best.last()?.hours else @start.end().hours
+  if found.last() is some(last) and adds_enough(hours_to_beat, last.hours) { @best = found }
+  @method = @next_method() else return false
+  if not @tried.is_empty() { (@latest, @tried) = (copy @start, []) }
+  true
+}
+
+pub fn Search.proposal(self) -> List<Swap> { @best }
+
+fn Search.next_method(self) -> Method? {
+  match @method {
+    :by_estimate => :by_laggards
+    :by_laggards => if @best.is_empty() and @swappable().size <= small_tray {
+      :by_trying(0)
+    } else {
+      none
+    }
+    :by_trying(index) => if index + 1 < @start.end().levels.size {
+      :by_trying(index + 1)
+    } else {
+      none
+    }
+  }
+}
+
+// A large pack may have dozens of equally weak groups. So a method goes on past the usual number
+// while there's nothing to propose.
+fn Search.may_go_on(self) -> Bool {
+  @tried.size < usual_swaps
+    or (@best.is_empty() and @worthwhile().is_empty() and @tried.size < @start.end().levels.size)
+}
+
+// Returns false if the method has no more to offer.
+fn Search.add_swap(edit self) -> Bool {
+  match @method {
+    :by_estimate => @add_by_estimate()
+    :by_laggards => @add_best(laggards.pairs_to_try(@latest, @uses_spares))
+    :by_trying(index) => @tried.is_empty() and @add_best(@pairs_from(index))
+  }
+}
+
+fn Search.add_by_estimate(edit self) -> Bool {
+  // Past the usual number, a swap has to mend a weak group, and not polish a pack that's even.
+  least_gain = if @tried.size >= usual_swaps { worthwhile_gain } else { 0.0 }
   for candidate in estimate.best_candidates(@latest, @uses_spares, shortlist_size, least_gain) {
-    var bench = copy @latest.circuit.bench
-    (a, b) = (candidate.a, candidate.b)
-    (a_place, b_place) = (bench.place_of(a), bench.place_of(b))
-    bench.swap(a, b)
-    run = Run.of(Circuit.of(bench) else continue, @latest.conditions)
-    hours = run.end().hours
-    if hours < @latest.end().hours * (1.0 - level_margin) { continue }
-    @tried.push(Swap { a, a_place, b, b_place, hours })
-    @latest = run
+    run = @run_after(candidate.a, candidate.b)
+    if not @keeps_level(run) { continue }
+    @add(candidate.a, candidate.b, run)
     return true
   }
 
   false
 }
 
-// The swaps to propose, which stop at the last one that made a worthwhile difference.
-pub fn Search.proposal(self) -> List<Swap> {
-  var count: Size = 0, hours = @start_hours
+// Adds the swap that gains the most. If none gains enough, it's the one that most eases the strain,
+// since another group may be just as weak.
+fn Search.add_best(edit self, pairs: [(Text, Text)]) -> Bool {
+  var best: (Text, Text)? = none
+  var best_score = (0.0, estimate.strain_to_beat(@latest, worthwhile_gain))
+  for (a, b) in pairs {
+    run = @run_after(a, b)
+    gain = if adds_enough(@latest.end().hours, run.end().hours) { run.end().hours } else { 0.0 }
+    score = (-gain, estimate.strain_of(run, @latest))
+    if @keeps_level(run) and score < best_score { (best, best_score) = ((a, b), score) }
+  }
+
+  (a, b) = best else return false
+  @add(a, b, @run_after(a, b))
+  true
+}
+
+// The pack's cells, and then any spares that may be used.
+fn Search.swappable(self) -> List<Text> {
+  bench = @start.circuit.bench
+  bench.pack.serials() + if @uses_spares { bench.spares() } else { [] }
+}
+
+// One cell with each after it that has the same nominal voltage, and isn't just like it.
+fn Search.pairs_from(self, index: Size) -> List<(Text, Text)> {
+  (serials, tray) = (@swappable(), @start.circuit.bench.tray)
+  cell = tray[serials[index]]
+  serials[index + 1..]
+    .filter(other => tray[other].nominal == cell.nominal and tray[other] != cell)
+    .map(other => (serials[index], other))
+}
+
+fn Search.run_after(self, a: Text, b: Text) -> Run {
+  var bench = copy @latest.circuit.bench
+  bench.swap(a, b)
+  sound = Circuit.of(bench) else panic("only cells of one nominal voltage are swapped")
+  Run.of(sound, @latest.conditions)
+}
+
+fn Search.keeps_level(self, run: Run) -> Bool {
+  run.end().hours >= @latest.end().hours * (1.0 - level_margin)
+}
+
+fn Search.add(edit self, a: Text, b: Text, take run: Run) {
+  bench = @latest.circuit.bench
+  (a_place, b_place) = (bench.place_of(a), bench.place_of(b))
+  @tried.push(Swap { a, a_place, b, b_place, hours: run.end().hours })
+  @latest = run
+}
+
+// The current method's swaps, up to the last one that made a worthwhile difference.
+fn Search.worthwhile(self) -> List<Swap> {
+  var count: Size = 0, hours = @start.end().hours
   for index, swap in @tried {
-    if swap.hours > hours * (1.0 + worthwhile_gain) { (count, hours) = (index + 1, swap.hours) }
+    if adds_enough(hours, swap.hours) { (count, hours) = (index + 1, swap.hours) }
   }
 
   @tried[..count]
+}
+
+// A gain of just the worthwhile share counts, however the run has rounded it.
+fn adds_enough(hours_before: F64, hours: F64) -> Bool {
+  hours >= hours_before * (1.0 + worthwhile_gain - 1e-9)
 }
 
 // How even a pack is. `peak_rate` is the highest load on any cell, in C.

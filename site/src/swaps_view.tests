@@ -85,3 +85,14 @@ test "a pack of one part has no spread to give" {
   wait(1s)
   expect tab.texts(css(".prospect")) == ["The highest load goes from 0.50 C to 0.40 C."]
 }
+
+test "a cell of high resistance is swapped out, if spares may be used" {
+  tray = tray_of([("A", 3000, 30, 3600), ("B", 3000, 200, 3600), ("C", 2500, 30, 3600)])
+  tab = open_with(tray, "[AB]", Conditions { load: 6.0 })
+  wait(1s)
+  expect tab.texts(css(".swaps li")) == ["B P2 with C Spare +10 min 08 s"]
+  expect tab.texts(css(".promise b")) == ["54 min 56 s"]
+  tab.click("Use spares")
+  wait(1s)
+  expect tab.is_visible("No swap to propose")
+}

@@ -1,0 +1,87 @@
+// Finds cells whose resistance keeps them from taking their share of the load. The estimate can't,
+// since near the limit it's capacity that counts, so this goes by how a full run ended.
+import ./cell { Cell, Tray }
+import ./discharge { Run }
+import ./layout { Group, Route }
+import ./placement
+
+// How many cells are suspected at a time, and how many of the pack's others each is tried against.
+const suspect_count = 2
+
+// A cell is only worth trying in another's place if that has at least this many times its
+// resistance. So a pack of ordinary cells costs no runs.
+const least_ratio = 1.5
+
+// A placed cell at the end of the run. `drop` is the volts that its resistance was taking.
+data Ending { serial: Text, route: Route, cell: Cell, level: F64, drop: F64 }
+
+// The swaps that might relieve the first cell to reach its limit, each with the laggard first.
+pub fn pairs_to_try(run: Run, uses_spares: Bool) -> List<(Text, Text)> {
+  bench = run.circuit.bench
+  endings = endings_of(run)
+  spares = if uses_spares { bench.spares() } else { [] }
+  var pairs = List<(Text, Text)>()
+  for suspect in suspects(bench.pack, endings) {
+    var fullest = endings
+      .filter(
+        other => can_relieve(other.cell, suspect.cell) and group_of(other) != group_of(suspect)
+      )
+      .sorted_by(other => (-other.level).sort_key())
+    fullest.truncate(suspect_count)
+    for partner in ever_better(suspect.cell, spares, bench.tray)
+        + fullest.map(other => other.serial) {
+      pairs.push((suspect.serial, partner))
+    }
+  }
+
+  pairs
+}
+
+fn endings_of(run: Run) -> List<Ending> {
+  (places, cells) = (placement.places(run.circuit.bench.pack), run.circuit.cells())
+  List.filled_by(cells.size, index => Ending {
+    serial: places[index].serial,
+    route: places[index].route,
+    cell: cells[index],
+    level: run.end().levels[index],
+    drop: run.end().amps[index] * cells[index].ohms(),
+  })
+}
+
+// Of the cells that share a load with the first to reach its limit, those with the largest drops.
+fn suspects(pack: Group, endings: [Ending]) -> List<Ending> {
+  first = endings.min_by(ending => ending.level.sort_key()) else panic("a circuit has a cell")
+  depth = List
+      .filled_by(first.route.size, depth => depth)
+      .find_where(
+        depth => pack.part_at(first.route[..depth]) is some(:group(group))
+          and group.wiring == :parallel
+          and group.parts.size > 1
+      )
+    else return []
+
+  var sharing = endings
+    .filter(ending => ending.route.starts_with(first.route[..depth]))
+    .sorted_by(ending => (-ending.drop).sort_key())
+  sharing.truncate(suspect_count)
+  sharing
+}
+
+fn group_of(ending: Ending) -> [Size] { ending.route[..ending.route.size - 1] }
+
+fn can_relieve(cell: Cell, suspect: Cell) -> Bool {
+  cell.nominal == suspect.nominal and cell.ohms() * least_ratio <= suspect.ohms()
+}
+
+// The largest spare that could relieve the suspect, then the largest that could relieve that one,
+// and so on. Which is best depends on the load and the curve.
+fn ever_better(suspect: Cell, spares: [Text], tray: Tray) -> List<Text> {
+  var found = List<Text>(), last = suspect
+  for serial in spares.sorted_by(serial => (-tray[serial].capacity, tray[serial].resistance)) {
+    if not can_relieve(tray[serial], last) { continue }
+    found.push(serial)
+    last = tray[serial]
+  }
+
+  found
+}
