@@ -289,3 +289,18 @@ test "a swap that adds just 0.2% is proposed" {
   tray = sized([capacity, 3000, capacity + capacity / 500])
   expect propose(circuit_of(tray, "(AB)"), gentle, true).size == 1
 }
+
+test "equally weak strings are all mended from the spares" {
+  set_time_limit(120s)
+  wide: Count = each(2, 13)
+  var tray = Tray()
+  for index in 0..wide * 4 {
+    tray["K{index}"] = sized([if index < wide * 2 { 2000 } else { 3000 }])["A"]
+  }
+
+  (circuit, conditions) = (in_order(tray, wide, 2, true), Conditions { load: F64(wide) * 2.5 })
+  expect duration(hours_of(circuit, conditions)) == "48 min 00 s"
+  end = settled(circuit, conditions, true)
+  expect duration(hours_of(end, conditions)) == "1 h 12 min 00 s"
+  expect end.bench.spares() == tray.keys()[..wide * 2]
+}

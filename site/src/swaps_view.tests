@@ -96,3 +96,20 @@ test "a cell of high resistance is swapped out, if spares may be used" {
   wait(1s)
   expect tab.is_visible("No swap to propose")
 }
+
+test "a swap that loses time by itself is proposed with the one that it's for, and shows its loss" {
+  tray = tray_of([
+    ("A", 2000, 30, 3600), ("B", 3000, 30, 3600), ("C", 2000, 30, 3600), ("D", 3000, 30, 3600),
+    ("E", 2000, 30, 3600), ("F", 3000, 30, 3600), ("G", 2000, 30, 3600), ("H", 3000, 30, 3600),
+  ])
+  tab = open_with(tray, "[(ABCD)(EFGH)]", Conditions { load: 5.0 })
+  wait(1s)
+  expect tab.texts(css(".figures dd"))[0] == "48 min 00 s"
+  expect tab.texts(css(".promise b")) == ["59 min 53 s"]
+  [loss, gain] = tab.texts(css(".swaps li .gain")) else panic("expected two swaps")
+  expect loss.starts_with("−") and gain.starts_with("+")
+  tab.click("Make all the swaps")
+  wait(1s)
+  expect saved_pack(tab) == "[(FBHD)(EAGC)]" and tab.texts(css(".figures dd"))[0] == "59 min 53 s"
+  expect tab.is_visible("No swap to propose")
+}
