@@ -6,6 +6,7 @@ import ./curve { Curve }
 import ./discharge { Conditions }
 import ./figures { duration }
 import ./helpers { alike, circuit_of, is_near, long_string, tray_of }
+import ./matching
 
 const gentle = Conditions { load: 0.5 }
 
@@ -303,4 +304,74 @@ test "equally weak strings are all mended from the spares" {
   end = settled(circuit, conditions, true)
   expect duration(hours_of(end, conditions)) == "1 h 12 min 00 s"
   expect end.bench.spares() == tray.keys()[..wide * 2]
+}
+
+// Expects that taking the proposals for this recipe comes within 2% of what Matched gives.
+fn expect_near_matched(tray: Tray, levels: [Level], conditions: Conditions, uses_spares: Bool) {
+  bench = arranged(tray, levels) else panic("too few cells")
+  allowed = if uses_spares { tray.keys() } else { bench.pack.serials() }
+  own = Bench(Map.of(allowed, serial => (serial, tray[serial])))
+  goal = matching.matched(own, 3600, levels) else panic("too few cells")
+  end = settled(Circuit.of(bench) else panic("it's refused"), conditions, uses_spares)
+  expect hours_of(end, conditions)
+    > 0.98 * hours_of(Circuit.of(goal) else panic("it's refused"), conditions)
+}
+
+// A weak lot and a good one. The pack's cells are all from the first, unless they're mixed.
+fn weak_and_good(edit rng: random.Rng, placed: Int, spares: Int, is_mixed: Bool) -> Tray {
+  var tray = Tray()
+  (weak, spread) = (2000 + rng.below(900), [0, 50, 300][rng.below(3)])
+  for index in 0..placed + spares {
+    is_weak = if is_mixed { rng.below(2) == 0 } else { index < placed }
+    add_lot(edit tray, edit rng, 1, if is_weak { weak } else { 3000 }, spread)
+  }
+
+  tray
+}
+
+test "strings in parallel end within 2% of Matched" (
+  seed: u32,
+  curve: Curve,
+  is_mixed: Bool,
+  uses_spares: Bool,
+) {
+  set_time_limit(120s)
+  var rng = random.new(seed)
+  (wide, long) = (Count(2 + rng.below(2)), Count(1 + rng.below(4)))
+  tray = weak_and_good(edit rng, wide * long, rng.below(wide * long + 2), is_mixed)
+  levels = [Level { count: long, wiring: :series }, Level { count: wide, wiring: :parallel }]
+  expect_near_matched(tray, levels, any_conditions(edit rng, wide, curve), uses_spares)
+}
+
+test "so do long strings, large packs of them, and recipes that nest them or only seem to" {
+  set_time_limit(120s)
+  (recipe, spares) = each(
+    ("20S 2P", 0),
+    ("13S 2P", 14),
+    ("2S 10P", 20),
+    ("15S 4P", 60),
+    ("2S 1P 2S 2P 2P 1S", 16),
+    ("2P 3S 2P", 12),
+    ("3S 2P 2S", 12),
+  )
+  levels = recipe.words().list().map(word => Level {
+    count: word[..word.size - 1].to_int() else panic("a level has a count"),
+    wiring: if word.ends_with("S") { :series } else { :parallel },
+  })
+
+  var rng = random.new(spares)
+  tray = weak_and_good(edit rng, arrange.cells_needed(levels), spares, each(false, true))
+  expect_near_matched(tray, levels, Conditions { load: 6.0 }, true)
+}
+
+test "strings aren't mended with a reject, or with a cell of another voltage" {
+  tray = tray_of([
+    ("A", 2000, 30, 3600), ("B", 2000, 30, 3600), ("C", 2000, 30, 3600), ("D", 2000, 30, 3600),
+    ("E", 3000, 30, 3600), ("F", 3000, 30, 3600), ("L", 4000, 30, 3200), ("M", 4000, 30, 3200),
+    ("R", 4000, 30, 3600), ("S", 4000, 30, 3600),
+  ])
+  var bench = helpers.bench_of(tray, "[(AB)(CD)]")
+  bench.set_rejected(["R", "S"], true)
+  end = settled(Circuit.of(bench) else panic("it's refused"), Conditions { load: 5.0 }, true)
+  expect helpers.sketch(end.bench.pack) == "[(EF)(CD)]"
 }
