@@ -57,10 +57,11 @@ A proposal of swaps gives the pack's capacity spread and highest load, now and a
 
 ## Swaps
 
-Swaps aim for runtime alone, and are only between cells of one nominal voltage. It's the bound on resistance that keeps a failed cell out. Up to 12 are proposed at a time, if together they add 0.2%. When more groups than that are equally weak, it's as many as it takes to add that much.
+Swaps aim for runtime alone, and are only between cells of one nominal voltage. It's the bound on resistance that keeps a failed cell out. Up to 12 are proposed at a time, if together they add 0.2%. When it takes more to add that much, as when more groups than that are equally weak, it's as many as it takes. A swap may lose time by itself, and then its loss is shown beside it.
 
 - On a tray of up to 40 cells, "No swap to propose" means that no single swap adds 0.2%.
 - In a pack of any size, a cell that holds its group back is tried against cells that have at most two thirds of its resistance.
+- Strings in parallel, of one voltage, are also swapped toward what Matched would build. With Use spares off, that's Matched on the pack's own cells. On a tray of up to 40 cells, taking proposals until none is left comes within 2% of Matched's runtime, and a larger pack comes within 5%. More than 12 such swaps are only proposed if the whole way adds 5%, or 0.2% for every 12.
 
 ## Keeping a pack in a file
 
@@ -188,7 +189,7 @@ It's all in site/src, with each file's tests and styles beside it.
 | The pack and its rules | `cell`, `screening`, `layout`, `bench`, `circuit`, `placement`, `rating` |
 | Building a pack | `arrange`, `matching`, `balance` |
 | What an edit does, for its claims | `marks`, with the lemmas in `proofs/` |
-| The model and the search | `curve`, `flow`, `discharge`, `outcome`, `estimate`, `laggards`, `swaps` |
+| The model and the search | `curve`, `flow`, `discharge`, `outcome`, `estimate`, `laggards`, `regrouping`, `swaps` |
 | Reading and saving | `paste`, `columns`, `rows`, `project`, `pack_file`, `examples` |
 | Preparing what's shown | `outline`, `readout`, `chart`, `listing`, `wording`, `figures` |
 | The page's state | `workspace`, `selection`, `playback`, `advice`, `dialogs` |

@@ -6,12 +6,17 @@ import ./estimate
 import ./laggards
 import ./outcome { Outcome }
 import ./rating
+import ./regrouping
 
 // The search stops at this many swaps, as long as they've made a worthwhile difference.
 const usual_swaps = 12
 
 // Swaps that add less than this share to the runtime aren't worth the handling.
 pub const worthwhile_gain = 0.002
+
+// The way to Matched may be hundreds of swaps long. So it's only followed past the usual number if
+// each such number is worthwhile on average, or if the whole way adds this share.
+const rebuilding_gain = 0.05
 
 // When two groups are equally weak, mending one gains nothing until the other is mended too. So a
 // swap may leave the runtime as it was, to within this share.
@@ -27,9 +32,9 @@ const small_tray = 40
 // this one has been made too.
 pub data Swap { a: Text, a_place: Text, b: Text, b_place: Text, hours: F64 }
 
-// Each method starts afresh from the pack as it stands. The last tries one cell against all the
-// others, by its index among those that may be swapped.
-type Method = by_estimate | by_laggards | by_trying(index: Size)
+// Each method starts afresh from the pack as it stands. `by_trying` pairs one of the pack's cells
+// with all the rest, and `by_plan` makes its swaps in turn, even those that lose time.
+type Method = by_estimate | by_laggards | by_trying(index: Size) | by_plan(List<(Text, Text)>)
 
 // A search goes a swap at a time, so that the page can answer in between. `tried` has the current
 // method's swaps, which lead to `latest`, and `best` is what the earlier methods have to propose.
@@ -62,17 +67,19 @@ pub fn Search.proposal(self) -> List<Swap> { @best }
 fn Search.next_method(self) -> Method? {
   match @method {
     :by_estimate => :by_laggards
-    :by_laggards => if @best.is_empty() and @swappable().size <= small_tray {
-      :by_trying(0)
-    } else {
-      none
-    }
-    :by_trying(index) => if index + 1 < @start.end().levels.size {
-      :by_trying(index + 1)
-    } else {
-      none
-    }
+    :by_laggards if @best.is_empty() and @swappable().size <= small_tray => :by_trying(0)
+    :by_trying(index) if index + 1 < @start.end().levels.size => :by_trying(index + 1)
+    :by_laggards | :by_trying(_) => :by_plan(@plan())
+    :by_plan(_) => none
   }
+}
+
+fn Search.plan(self) -> List<(Text, Text)> {
+  plan = regrouping.toward_matched(@start.circuit, @swappable()) else return []
+  hours = Run.of(plan.goal, @start.conditions).end().hours
+  least_gain = min(worthwhile_gain * F64(plan.swaps.size) / F64(usual_swaps), rebuilding_gain)
+  is_worth_it = hours >= @start.end().hours * (1.0 + least_gain)
+  if is_worth_it { plan.swaps } else { plan.swaps[..min(usual_swaps, plan.swaps.size)] }
 }
 
 // A large pack may have dozens of equally weak groups. So a method goes on past the usual number
@@ -88,6 +95,11 @@ fn Search.add_swap(edit self) -> Bool {
     :by_estimate => @add_by_estimate()
     :by_laggards => @add_best(laggards.pairs_to_try(@latest, @uses_spares))
     :by_trying(index) => @tried.is_empty() and @add_best(@pairs_from(index))
+    :by_plan(swaps) => {
+      (a, b) = swaps.get(@tried.size) else return false
+      @add(a, b, @run_after(a, b))
+      true
+    }
   }
 }
 

@@ -13,4 +13,5 @@ li small, li :global(svg) { color: var(--muted-foreground) }
 li small { display: inline-block }
 
 .gain { text-align: end; white-space: nowrap }
-span.gain { color: var(--primary-text); font-weight: 600 }
+span.gain { font-weight: 600 }
+span.gain:not(.warning) { color: var(--primary-text) }

@@ -1,4 +1,4 @@
-// The proposed swaps, with what each would gain.
+// The proposed swaps, with what each would gain or lose.
 import icons { Icon }
 import ./advice
 import ./figures { duration }
@@ -85,6 +85,8 @@ view Step(swap: Swap, hours_before: F64) {
     " "
     if swap.hours > hours_before * (1.0 + swaps.level_margin) {
       <span class="gain">"+{duration(swap.hours - hours_before)}"</span>
+    } else if swap.hours < hours_before and duration(hours_before - swap.hours) != duration(0.0) {
+      <span class="gain warning">"−{duration(hours_before - swap.hours)}"</span>
     } else {
       <small class="gain">"pays off later"</small>
     }

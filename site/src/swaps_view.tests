@@ -106,9 +106,11 @@ test "a swap that loses time by itself is proposed with the one that it's for, a
   wait(1s)
   expect tab.texts(css(".figures dd"))[0] == "48 min 00 s"
   expect tab.texts(css(".promise b")) == ["59 min 53 s"]
-  [loss, gain] = tab.texts(css(".swaps li .gain")) else panic("expected two swaps")
-  expect loss.starts_with("−") and gain.starts_with("+")
-  tab.click("Make all the swaps")
+  expect tab.texts(css(".swaps li .gain")) == ["−2 min 51 s", "+14 min 44 s"]
+  tab.click("Only the first")
+  wait(1s)
+  expect tab.texts(css(".figures dd"))[0] == "45 min 09 s"
+  tab.click("Make the swap")
   wait(1s)
   expect saved_pack(tab) == "[(FBHD)(EAGC)]" and tab.texts(css(".figures dd"))[0] == "59 min 53 s"
   expect tab.is_visible("No swap to propose")
