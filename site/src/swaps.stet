@@ -1,7 +1,7 @@
 // Looks for swaps that even out the groups. Several methods suggest them, and each swap then gets a
 // run of the full model, so every runtime that's promised has been calculated.
 import ./circuit { Circuit }
-import ./discharge { Run }
+import ./discharge { Conditions, Run }
 import ./estimate
 import ./laggards
 import ./outcome { Outcome }
@@ -139,21 +139,30 @@ fn Search.swappable(self) -> List<Text> {
   bench.pack.serials() + if @uses_spares { bench.spares() } else { [] }
 }
 
-// One cell with each after it that has the same nominal voltage, and isn't just like it.
+// One cell with each after it that has the same nominal voltage, unless that swap can't add enough.
 fn Search.pairs_from(self, index: Size) -> List<(Text, Text)> {
   (serials, tray) = (@swappable(), @start.circuit.bench.tray)
   cell = tray[serials[index]]
   serials[index + 1..]
     .filter(other => tray[other].nominal == cell.nominal and tray[other] != cell)
     .map(other => (serials[index], other))
+    .filter(
+      ((a, b)) => adds_enough(@start.end().hours, most_hours(@swapped(a, b), @start.conditions))
+    )
 }
 
-fn Search.run_after(self, a: Text, b: Text) -> Run {
+// No pack gives more than its capacity, which is far quicker to work out than a run.
+fn most_hours(sound: Circuit, conditions: Conditions) -> F64 {
+  F64(rating.of_pack(sound).capacity) / 1e6 * (1.0 - conditions.floor()) / conditions.load
+}
+
+fn Search.swapped(self, a: Text, b: Text) -> Circuit {
   var bench = copy @latest.circuit.bench
   bench.swap(a, b)
-  sound = Circuit.of(bench) else panic("only cells of one nominal voltage are swapped")
-  Run.of(sound, @latest.conditions)
+  Circuit.of(bench) else panic("only cells of one nominal voltage are swapped")
 }
+
+fn Search.run_after(self, a: Text, b: Text) -> Run { Run.of(@swapped(a, b), @latest.conditions) }
 
 fn Search.keeps_level(self, run: Run) -> Bool {
   run.end().hours >= @latest.end().hours * (1.0 - level_margin)

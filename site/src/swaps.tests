@@ -285,6 +285,14 @@ test "groups that each have a bad cell are all mended, though only the last swap
   expect swaps.size >= count and swaps[swaps.size - 1].hours > 0.995 * 8.5 / 9.0
 }
 
+test "no pack outlasts its capacity, by which swaps are ruled out" (
+  seed: u32,
+  conditions: Conditions,
+) {
+  circuit = helpers.any_circuit(seed)
+  expect hours_of(circuit, conditions) <= most_hours(circuit, conditions) * (1.0 + 1e-6)
+}
+
 test "a swap that adds just 0.2% is proposed" {
   capacity = each(1000, 1500, 2000, 2500)
   tray = sized([capacity, 3000, capacity + capacity / 500])
