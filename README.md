@@ -60,8 +60,8 @@ A proposal of swaps gives the pack's capacity spread and highest load, now and a
 Swaps aim for runtime alone, and are only between cells of one nominal voltage. It's the bound on resistance that keeps a failed cell out. Up to 12 are proposed at a time, if together they add 0.2%. When it takes more to add that much, as when more groups than that are equally weak, it's as many as it takes. A swap may lose time by itself, and then its loss is shown beside it.
 
 - On a tray of up to 40 cells, "No swap to propose" means that no single swap adds 0.2%.
-- In a pack of any size, a cell that holds its group back is tried against cells that have at most two thirds of its resistance.
-- Strings in parallel, of one voltage, are also swapped toward what Matched would build. With Use spares off, that's Matched on the pack's own cells. On a tray of up to 40 cells, taking proposals until none is left comes within 2% of Matched's runtime, and a larger pack comes within 5%. More than 12 such swaps are only proposed if the whole way adds 5%, or 0.2% for every 12.
+- In a pack of any size, a cell that holds its group back, and has 1.5 times the pack's median resistance or more, is tried against spares and other cells that have much less.
+- Strings in parallel, of one voltage, are also swapped toward what Matched would build. With Use spares off, that's Matched on the pack's own cells. On a tray of up to 40 cells, taking proposals until none is left comes within 2% of Matched's runtime. More than 12 such swaps are only proposed if the whole way to Matched adds 10%, or 0.2% for every 12.
 
 ## Keeping a pack in a file
 

@@ -8,8 +8,8 @@ import ./placement
 // How many cells are suspected at a time, and how many of the pack's others each is tried against.
 const suspect_count = 2
 
-// A cell is only worth trying in another's place if that has at least this many times its
-// resistance. So a pack of ordinary cells costs no runs.
+// A suspect has at least this many times the resistance of the pack's middling cell, and of any
+// that's tried in its place. So a pack of ordinary cells costs no runs.
 const least_ratio = 1.5
 
 // A placed cell at the end of the run. `drop` is the volts that its resistance was taking.
@@ -48,7 +48,8 @@ fn endings_of(run: Run) -> List<Ending> {
   })
 }
 
-// Of the cells that share a load with the first to reach its limit, those with the largest drops.
+// The cells of high resistance that share a load with the first to reach its limit, with the
+// largest drop first.
 fn suspects(pack: Group, endings: [Ending]) -> List<Ending> {
   first = endings.min_by(ending => ending.level.sort_key()) else panic("a circuit has a cell")
   depth = List
@@ -60,8 +61,10 @@ fn suspects(pack: Group, endings: [Ending]) -> List<Ending> {
       )
     else return []
 
+  median = endings.sorted_by(ending => ending.cell.resistance)[(endings.size - 1) / 2].cell
   var sharing = endings
     .filter(ending => ending.route.starts_with(first.route[..depth]))
+    .filter(ending => ending.cell.ohms() >= median.ohms() * least_ratio)
     .sorted_by(ending => (-ending.drop).sort_key())
   sharing.truncate(suspect_count)
   sharing

@@ -20,10 +20,15 @@ pub fn toward_matched(pack: Circuit, serials: [Text]) -> Plan? {
   if cells.any(cell => cell.nominal != cells[0].nominal) { return none }
 
   allowed = Set.of(serials)
-  tray = Map.of(bench.tray.keys().filter(serial => allowed.has(serial)), serial => (serial, bench.tray[serial]))
-  built = matching.matched(Bench(tray), cells[0].nominal, shape) else panic("the pack's own cells would do")
+  tray = Map.of(
+    bench.tray.keys().filter(serial => allowed.has(serial)),
+    serial => (serial, bench.tray[serial]),
+  )
+  built = matching.matched(Bench(tray), cells[0].nominal, shape)
+    else panic("the pack's own cells would do")
   goal = Circuit.of(built) else panic("Matched is never refused")
-  wanted = aligned(goal.cells(), cells, shape).chunks(shape[0].count).list().map(group => group.list())
+  wanted =
+    aligned(goal.cells(), cells, shape).chunks(shape[0].count).list().map(group => group.list())
   Plan { swaps: swaps_to(wanted, serials, tray), goal }
 }
 
@@ -46,10 +51,13 @@ fn shape_of(part: Part) -> List<Level>? {
 fn aligned(goal: [Cell], now: [Cell], shape: [Level]) -> List<Cell> {
   if shape.size < 2 { return goal }
   inner = shape[..shape.size - 1]
-  (wanted, present) = (goal.chunks(cells_needed(inner)).list(), now.chunks(cells_needed(inner)).list())
+  (wanted, present) =
+    (goal.chunks(cells_needed(inner)).list(), now.chunks(cells_needed(inner)).list())
   var pairings = List<(Int, Size, Size)>()
   for from, part in wanted {
-    for to, cells in present { pairings.push((-cells.count(cell => part.has(cell)), from, to)) }
+    for to, cells in present {
+      pairings.push((-cells.count(cell => part.has(cell)), from, to))
+    }
   }
 
   var sources = Map<Size, Size>(), taken = Set<Size>()
@@ -70,16 +78,22 @@ data Seat { serial: Text, cell: Cell, group: Size?, home: Size? = none }
 // first, and its smallest cell first, so that the early swaps are worth making by themselves.
 fn swaps_to(wanted: [List<Cell>], serials: [Text], tray: Tray) -> List<(Text, Text)> {
   size = wanted[0].size
-  var seats = with_homes(List.filled_by(serials.size, at => Seat {
-    serial: serials[at],
-    cell: tray[serials[at]],
-    group: if at / size < wanted.size { at / size } else { none },
-  }), wanted)
+  var seats = with_homes(
+    List.filled_by(serials.size, at => Seat {
+      serial: serials[at],
+      cell: tray[serials[at]],
+      group: if at / size < wanted.size { at / size } else { none },
+    }),
+    wanted,
+  )
 
   gains = List.filled_by(wanted.size, group => {
-    smallest(wanted[group]) - smallest(seats[group * size..(group + 1) * size].map(seat => seat.cell))
+    smallest(wanted[group])
+      - smallest(seats[group * size..(group + 1) * size].map(seat => seat.cell))
   })
-  order = List.filled_by(wanted.size * size, at => Size(at))
+
+  order = List
+    .filled_by(wanted.size * size, at => Size(at))
     .sorted_by(at => (-gains[at / size], at / size, seats[at].cell.capacity))
   var swaps = List<(Text, Text)>()
   for at in order {
@@ -103,7 +117,12 @@ fn with_homes(take seats: List<Seat>, take wanted: List<List<Cell>>) -> List<Sea
   for is_staying in [true, false] {
     for edit seat in seats {
       if seat.home is not none { continue }
-      choice = if is_staying { seat.group } else { wanted.find_where(cells => cells.has(seat.cell)) }
+      choice = if is_staying {
+        seat.group
+      } else {
+        wanted.find_where(cells => cells.has(seat.cell))
+      }
+
       group = choice else continue
       wanted[group].remove(wanted[group].find(seat.cell) else continue)
       seat.home = group

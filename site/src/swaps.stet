@@ -16,7 +16,7 @@ pub const worthwhile_gain = 0.002
 
 // The way to Matched may be hundreds of swaps long. So it's only followed past the usual number if
 // each such number is worthwhile on average, or if the whole way adds this share.
-const rebuilding_gain = 0.05
+const rebuilding_gain = 0.1
 
 // When two groups are equally weak, mending one gains nothing until the other is mended too. So a
 // swap may leave the runtime as it was, to within this share.
