@@ -73,7 +73,7 @@ The file is JSON, with measurements in mAh, mΩ and V, to three decimals at most
 
 ## The rules, and what's proved
 
-The proofs take each cell as it was read. How a paste is split into lines, which column is which, and its units and numbers are only tested, and [REVIEWS.md](REVIEWS.md) lists pastes that are misread.
+The proofs take each cell as it was read. How a paste is split into lines, which column is which, and its units and numbers are only tested, apart from what's said below of headings. Limits lists pastes that are misread.
 
 ### Each physical cell is used at most once
 
@@ -114,11 +114,11 @@ It's proved that:
 - The new cells follow them in the batch's order, with their own measurements. Each is a spare unless it's beyond a bound (`bench.stet`).
 - No cell of a batch counts as the same as one in the tray, and no batch takes the tray past 1,000 cells (`paste.stet`).
 - In a batch or any other paste, each line after the headings gives a cell or is reported (`paste.stet`). Lines that quotation marks have joined count as one.
-- A first line is never passed over if the serial number's heading has a digit, and each of its headings is handed to the dialog, as read or as not used (`paste.stet`).
+- A first line is only passed over if the heading that's read for the serial number has no digit. Each of its headings is then handed to the dialog, as read or as not used (`paste.stet`).
 
-A first line with no readable number is taken for the headings. If the serial number's heading has a digit, as in "SN001, <1 mAh, >200 mΩ", the line is reported as a problem. A dead cell with no digit there can still pass for headings, and then the dialog quotes it as such.
+It isn't proved that the headings really are headings. A first line with no readable number is taken for them. If the serial number's heading has a digit, as in "SN001, <1 mAh, >200 mΩ", the line is reported as a problem. A dead cell with no digit there can still pass for headings, and then the dialog quotes it as such.
 
-It's only tested that a good batch is accepted in the order pasted, that the dialog checks it against the current tray, and that nothing is added while there's a problem. So are the dialog's figures, its warning about joined lines, Undo and saving.
+It's only tested that a good batch is accepted in the order pasted, that the dialog checks it against the current tray, and that nothing is added while there's a problem. So are the dialog's figures, the headings that it names, its warning about joined lines, Undo and saving.
 
 ### Matched never builds a pack that's refused
 
@@ -146,6 +146,10 @@ It isn't proved that such a column is found and read correctly. If it's missed, 
 
 Voltages add up in series, and are compared to the millivolt, so 3.6 V beside 3.7 V is refused. A refused pack can still be edited, but has no figures, swaps or placement list.
 
+### A rated capacity isn't taken for the measured one
+
+It's proved that the capacity's column is never one whose heading is recognized as saying rated or nominal (`columns.stet`). Which spellings are recognized is only tested, and so are the choice of another column and the refusal when there's none.
+
 ### The rest
 
 The proofs are about calls that return, so they don't rule out a panic or a run that never ends. Indexes, overflow and the ranges of measurements are checked at run time wherever they aren't proved. These are only tested:
@@ -154,30 +158,42 @@ The proofs are about calls that return, so they don't rule out a panic or a run 
 - That a pack comes back exactly as it was, from the browser or from a file, for generated packs, trays and conditions, and from a file for generated bounds and rejections too. So are the reason that's given for a refused file, and that nothing changes then.
 - The figures under Groups, against packs that were worked out by hand. Capacities and resistances are also checked against a separate slow model.
 - That a run comes to an end, just as a cell reaches its limit.
-- That making the proposed swaps gives the runtime that was promised. The search checks each swap with a full run, and doesn't promise the best arrangement.
+- That making the proposed swaps gives the runtime that was promised, which is longer than before. The search checks each swap with a full run.
+- The rules under Swaps. Generated packs are compared with trying every swap, and with Matched.
 - All that the page draws. Page tests read back the figures, tables and charts for packs that were worked out by hand.
 
 ## What the brief left open
 
 - **The model.** Every cell starts full, and is an open-circuit voltage behind a fixed resistance. One of three rough curves, scaled to each cell's nominal voltage, serves the whole pack (`curve.stet`). The load is a steady current. There's no heat, wiring resistance or relaxation, so it's for comparing arrangements, and not for rating a pack.
 - **The load** is from 0.01 to 10,000 A, and the limit a whole number from 0 to 90. Any other entry stays in its field, with what's allowed beside it, and the figures stay those of the last good value.
-- **A cell's limit is a state of charge,** and not a voltage, since cells in parallel would all reach a voltage together. The page warns if the load sags a cell below two thirds of its nominal voltage.
+- **A cell's limit is a state of charge,** and not a voltage, since cells in parallel would all reach a voltage together. Discharge warns if the load sags a cell below two thirds of its nominal voltage.
 - **Stranded charge** is what the cells still have above the limit, added up over all of them. So in a series pack it can be more than the Ah delivered.
 - **In the outline,** a long serial number pushes its mAh and mΩ out of sight, until the outline is widened. A heading only shows while there are figures under it.
 - **In the placement list,** a column's numbers all have as many decimals as the finest one needs, so nothing is rounded. The downloaded list doesn't add zeros.
-- **A tray holds up to 1,000 cells.** At that size a change takes about a second to draw, and playback is jerky. The search for swaps usually takes a second or two, but 20 s for 250 equally weak groups. Matched adds about a second, or three if the capacities run all the way from 1 mAh to 2,000 Ah.
+- **A tray holds up to 1,000 cells.** At that size a change takes about a second to draw, and playback is jerky. The search for swaps usually takes a second or two, up to about 6 s for a proposal of dozens, and 20 s for 250 equally weak groups. Matched adds about a second, or three if the capacities run all the way from 1 mAh to 2,000 Ah.
 - **Two serial numbers are one cell** if they only differ in capitals, full-width letters, characters that don't show or the width of a space or a dash. A paste that has both is refused.
 - **Paste cells replaces the tray,** in its own order, and a cell that's still listed keeps its place. If a column isn't used, a line that has only spaces between its values has to fill every column.
 - **A capacity that's called rated or nominal is never read,** in English or Korean. Another capacity column is used if there is one, and otherwise the paste is refused.
-- **The nominal voltage** comes from a column that's called nominal or rated, such as "Rated", "NomV" or "정격", or else from the dialog. If it would come from one that's just headed "Voltage", "V" or "전압(V)", the dialog asks whether that's nominal or measured, and the cells can't be used until you've said. It asks afresh when that heading changes, or the dialog is opened again. A measured one, such as "OCV" or "End voltage", is never read. If the only voltage has some other name, the paste is refused until it's renamed.
+- **The nominal voltage** comes from a column that's called nominal or rated, such as "Rated", "NomV" or "정격", or else from the dialog. If it would come from one that's just headed "Voltage", "V" or "전압(V)", the dialog asks whether that's nominal or measured, and the cells can't be used until you've said. It asks afresh when that heading changes, or the dialog is opened again. A measured one, such as "OCV" or "End voltage", is never read. If the only voltage is of some other kind, such as "Typical voltage", the paste is refused until it's renamed.
 
 ## Limits
 
-- **Headings are partly a guess.** So check the ones that the dialog names. A capacity that's headed "Design" or "Typical" is taken for the measured one, and a voltage that's headed "Spec" isn't read.
+[REVIEWS.md](REVIEWS.md) has cases for most of these. Its other findings have been mended.
+
+- **Headings are partly a guess,** so check the ones that the dialog names. "Design capacity" is taken for the measured one, and a voltage under "Spec" or "Rated value" isn't read. "Discharge time (s)" can be taken for the serial number, and "Insulation resistance (MΩ)" for the resistance, in mΩ.
+- **Not every unknown unit is refused.** A capacity in "As" or "암페어시" is read in the dialog's unit.
+- **With no headings, columns go by their order.** An extra value shifts the rest, as in "Cell 27 2900 30", and a fourth is taken as nominal even if it was measured. With headings or without, a blank voltage is the typed one.
+- **A spreadsheet's last row,** such as "Average", becomes a cell.
+- **A semicolon in a note** gets a paste with commas refused, for a wrong reason.
 - **A file nests groups up to 100 deep.** At about 140 the page can't draw the pack, and fails again at every reload. Nesting by hand has no limit, and a pack that's deeper than 100 is saved with a warning that its file won't open.
-- **0017 and 17 are two cells,** as are a Latin A and a Cyrillic А. So a cell that's listed again with its zeros dropped by a spreadsheet isn't caught.
+- **0017 and 17 are two cells,** as are a Latin A and a Cyrillic А. So a cell that's listed again with its zeros dropped by a spreadsheet, or with the download's apostrophe, isn't caught, and doesn't stay rejected by hand.
+- **The downloaded list doesn't protect a serial number that looks like a date,** such as MAR12.
+- **Edit the tray can undo another tab's correction,** if that's made while the dialog is open. It also clears the groups of a pack that has no cells.
+- **A mistyped bound can empty the pack,** and only Undo puts the cells back. A bound or a load with a comma, such as 2,500, is refused without saying that the comma is the trouble.
+- **A double click on Reject by hand** takes the rejection back, and leaves the cell a spare.
+- **With no bound on resistance, a proposal can bring in a failed cell.** Discharge then warns of its sag, but the placement list doesn't.
 - **Matched evens out capacity, and not resistance,** which only breaks ties. It doesn't promise the best pack there is, since exchanging several cells at once may do better.
-- **On a tray of more than 40 cells, the search for swaps is a quick one,** and can miss one that adds a few percent. At any size, a proposal isn't the best arrangement there is, and may have a swap that could be left out at no cost.
+- **On a tray of more than 40 cells, the search for swaps is a quick one,** and can miss one that adds a few percent. At any size, a proposal isn't the best arrangement there is, and may have a swap that could be left out at no cost. If you make only the first swap of a long proposal and it loses time, the next proposal may be to take it back.
 - **In a paste, 30,125 is 30125.** A decimal comma is refused, unless it could be a comma between thousands.
 
 ## The code
