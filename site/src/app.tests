@@ -3,8 +3,8 @@ import test_tabs { BrowserTab, css, open_blank_tab, open_tab, wait }
 import ./discharge { Conditions }
 import ./helpers { alike, bench_of }
 import ./page_helpers {
-  build_in_order, choose_file, enter, open_joined, open_uneven, open_with, reject, saved_project,
-  unplaced, verdict,
+  build_in_order, choose_file, enter, figure, open_joined, open_uneven, open_uneven_to_ten,
+  open_with, reject, saved_project, unplaced, verdict,
 }
 
 with test_tabs
@@ -100,12 +100,6 @@ test "Save to a file downloads the pack as it stands, with a load that's only ju
 fn saved_file(tab: BrowserTab) -> Text {
   tab.click("Save to a file")
   (tab.downloads().last() else panic("a file was downloaded")).text()
-}
-
-fn open_uneven_to_ten() -> BrowserTab {
-  tab = open_uneven()
-  enter(tab, "Limit (% SOC)", "10")
-  tab
 }
 
 test "a saved file opens in a browser that has never seen the page, as one step for Undo" {
@@ -293,7 +287,7 @@ test "the largest tray is discharged and played, and gets swaps" {
   tab.type("Count at level 2", "100")
   build_in_order(tab)
   expect verdict(tab)[0] == "K555 ends the discharge"
-  expect tab.texts(css(".figures dd"))[2..4] == ["27.95 Ah", "at a nominal 360 V"]
+  expect figure(tab, "Delivered") == ["27.95 Ah", "at a nominal 360 V"]
   wait(1s)
   expect tab.texts(css(".swaps li b")).size > 0
   tab.click("Play")

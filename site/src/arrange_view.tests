@@ -1,5 +1,8 @@
 import test_tabs { BrowserTab, css, open_tab }
-import ./page_helpers { enter, group_rows, open_joined, open_uneven, reject, saved_pack, unplaced }
+import ./page_helpers {
+  choose_recipe, enter, group_rows, open_joined, open_uneven, paste_into, reject, saved_pack,
+  unplaced,
+}
 
 with test_tabs
 
@@ -7,13 +10,6 @@ fn open_six() -> BrowserTab {
   tab = open_joined("A 3200 30\nB 2800 35\nC 2800 30\nD 3100 30\nE 2900 30\nF 2800 30", :series)
   tab.click("Groups")
   tab
-}
-
-fn choose_recipe(tab: BrowserTab, inner: (Int, Str), outer: (Int, Str)) {
-  for index, (count, wiring) in [inner, outer] {
-    tab.type("Count at level {index + 1}", "{count}")
-    tab.type("Wiring at level {index + 1}", wiring)
-  }
 }
 
 fn tally_in(tab: BrowserTab) -> Text { tab.texts(css(".tally")).join("") }
@@ -117,9 +113,9 @@ test "the largest tray is matched, screened and listed by group" {
   set_time_limit(5m)
   tab = open_uneven()
   tab.click("Groups")
-  tab.click("Paste cells")
-  tab.paste(
-    css("textarea"),
+  paste_into(
+    tab,
+    "Paste cells",
     List.filled_by(1000, index => "K{index} {2000 + index}.5 30").join("\n"),
   )
   tab.click("Use these cells")

@@ -1,8 +1,8 @@
 import test_tabs { BrowserTab, css, open_tab }
 import ./examples { Example }
 import ./page_helpers {
-  by_own_headings, by_position, enter, open_joined, open_uneven, pick_row, reject, saved_pack,
-  saved_project, unplaced,
+  by_own_headings, by_position, enter, findings, open_joined, open_uneven, pick_row, reject,
+  saved_pack, saved_project, unplaced,
 }
 
 with test_tabs
@@ -85,10 +85,10 @@ test "a paste keeps the bounds and the rejections, and is undone with the cell t
   reject(tab, "D")
   before = saved_project(tab)
   tab.click("Edit the tray")
-  expect tab.texts(css(".findings p"))[1..] == ["The bounds reject none of them.", by_own_headings]
+  expect findings(tab)[1..] == ["The bounds reject none of them.", by_own_headings]
   b = each("B", "b")
   tab.type(css("textarea"), "A 2000 20\n{b} 3000 81\nC 6000 10\nd 2500 40")
-  expect tab.texts(css(".findings p"))[1..] == ["The bounds reject 1 cell.", by_position]
+  expect findings(tab)[1..] == ["The bounds reject 1 cell.", by_position]
   tab.click("Use these cells")
   expect saved_pack(tab) == "(C[A])" and tab.is_visible("{b} is rejected, and has left the pack.")
   expect unplaced(tab)[1..]

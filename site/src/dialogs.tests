@@ -1,7 +1,7 @@
 import test_tabs { BrowserTab, css }
 import ./page_helpers {
-  build_in_order, by_own_headings, by_position, enter, open_uneven, saved_pack, saved_project,
-  verdict,
+  build_in_order, by_own_headings, by_position, enter, figure, findings, open_uneven, paste_into,
+  saved_pack, saved_project, verdict,
 }
 
 with test_tabs
@@ -16,7 +16,7 @@ test "a new tray is pasted, arranged and discharged" {
   )
   tab.type("Capacity is in", "Ah")
   tab.type("Nominal voltage (V)", "3.2")
-  expect tab.texts(css(".findings p")) == [
+  expect findings(tab) == [
     "5 cells: 2500 to 4000 mAh, 28.5 to 31 mΩ, 3.2 V",
     "The serial number comes from “ID”, the capacity from “Capacity” and the resistance from “DCIR”. The nominal voltage is the typed one.",
     "Not used: Lot",
@@ -29,15 +29,14 @@ test "a new tray is pasted, arranged and discharged" {
   tab.type("Wiring at level 1", "series")
   build_in_order(tab)
   expect saved_pack(tab) == "(PQR)"
-  expect tab.texts(css(".figures dd"))[..4]
-    == ["30 min 00 s", "at 5 A", "2.50 Ah", "at a nominal 9.6 V"]
+  expect figure(tab, "Runtime") == ["30 min 00 s", "at 5 A"]
+  expect figure(tab, "Delivered") == ["2.50 Ah", "at a nominal 9.6 V"]
 }
 
 test "a tray that lists a cell twice isn't accepted, and Cancel changes nothing" {
   tab = open_uneven()
-  tab.click("Paste cells")
-  tab.type(css("textarea"), "P 3000 30\nQ 3000 30\nP 2900 31")
-  expect tab.texts(css(".findings p")) == ["Line 3: P is already on line 1."]
+  paste_into(tab, "Paste cells", "P 3000 30\nQ 3000 30\nP 2900 31")
+  expect findings(tab) == ["Line 3: P is already on line 1."]
   expect tab.is_disabled("Use these cells")
   enter(tab, "Nominal voltage (V)", "3.7")
   tab.click("Cancel")
@@ -56,7 +55,7 @@ test "a corrected measurement keeps the outline, and changes the answer" {
 test "a correction that rejects every placed cell keeps their groups, and doesn't open Arrange" {
   tab = open_uneven()
   enter(tab, "Most resistance (mΩ)", "80")
-  paste_text(tab, "A 2000 90\nB 3000 90\nC 6000 90\nD 2500 40")
+  paste_into(tab, "Paste cells", "A 2000 90\nB 3000 90\nC 6000 90\nD 2500 40")
   expect tab.is_visible("The bounds reject 3 cells.")
   tab.click("Use these cells")
   expect saved_pack(tab) == "([])" and tab.count(css("dialog")) == 0
@@ -65,7 +64,7 @@ test "a correction that rejects every placed cell keeps their groups, and doesn'
 
 test "a tray whose lines are only reordered takes the new order, and Undo takes that back" {
   tab = open_uneven()
-  paste_text(tab, "D 2500 40\nC 6000 10\nB 3000 80\nA 2000 20")
+  paste_into(tab, "Paste cells", "D 2500 40\nC 6000 10\nB 3000 80\nA 2000 20")
   tab.click("Use these cells")
   expect saved_project(tab).bench.tray.keys() == ["D", "C", "B", "A"]
   tab.click("Arrange")
@@ -79,18 +78,15 @@ test "a tray whose lines are only reordered takes the new order, and Undo takes 
 
 test "a cell that's listed again in small letters keeps its place" {
   tab = open_uneven()
-  tab.click("Paste cells")
-  tab.type(css("textarea"), "a 2000 20\nB 3000 80\nC 6000 10\nD 2500 40")
-  expect tab.texts(css(".findings p"))
-    == ["4 cells: 2000 to 6000 mAh, 10 to 80 mΩ, 3.6 V", by_position]
+  paste_into(tab, "Paste cells", "a 2000 20\nB 3000 80\nC 6000 10\nD 2500 40")
+  expect findings(tab) == ["4 cells: 2000 to 6000 mAh, 10 to 80 mΩ, 3.6 V", by_position]
   tab.click("Use these cells")
   expect saved_pack(tab) == "(C[Ba])"
 }
 
 test "Escape doesn't throw away measurements that were typed" {
   tab = open_uneven()
-  tab.click("Paste cells")
-  tab.type(css("textarea"), "P 3000 30")
+  paste_into(tab, "Paste cells", "P 3000 30")
   tab.press("escape")
   expect tab.count(css("textarea")) == 1
 }
@@ -125,8 +121,7 @@ test "a recipe that's half filled, or too large, can't be built" {
 
 test "a new tray that isn't arranged leaves an empty pack that says what to do" {
   tab = open_uneven()
-  tab.click("Paste cells")
-  tab.type(css("textarea"), "P 3000 30")
+  paste_into(tab, "Paste cells", "P 3000 30")
   tab.click("Use these cells")
   tab.click("Cancel")
   expect verdict(tab)[0] == "The pack has no cells yet"
@@ -134,11 +129,6 @@ test "a new tray that isn't arranged leaves an empty pack that says what to do" 
 
 const tester_export =
   "Serial\tCapacity (mAh)\tIR (mΩ)\tVoltage (V)\nA1\t4950\t18.2\t3.652\nA2\t4910\t18.9\t3.649"
-
-fn paste_text(tab: BrowserTab, text: Str) {
-  tab.click("Paste cells")
-  tab.paste(css("textarea"), text)
-}
 
 fn use_two_in_parallel(tab: BrowserTab) {
   tab.click("Use these cells")
@@ -150,21 +140,21 @@ fn use_two_in_parallel(tab: BrowserTab) {
 test "like cells aren't refused for the voltages that a tester measured" {
   tab = open_uneven()
   tab.type("Voltage curve", "Sloped, like NMC")
-  paste_text(tab, tester_export)
+  paste_into(tab, "Paste cells", tester_export)
   expect tab.is_disabled("Use these cells")
   expect tab.texts(css(".question legend")) == ["Is “Voltage (V)” nominal or measured?"]
   expect not tab.is_checked("Nominal") and not tab.is_checked("Measured")
   tab.click("Measured")
   expect tab.texts(css(".question p"))
     == ["Every cell gets the nominal voltage that's typed above."]
-  expect tab.texts(css(".findings p"))[..3] == [
+  expect findings(tab)[..3] == [
     "2 cells: 4910 to 4950 mAh, 18.2 to 18.9 mΩ, 3.6 V",
     "The serial number comes from “Serial”, the capacity from “Capacity (mAh)” and the resistance from “IR (mΩ)”. The nominal voltage is the typed one.",
     "Not used: Voltage (V)",
   ]
   use_two_in_parallel(tab)
   expect verdict(tab)[0] == "A1 ends the discharge"
-  expect tab.texts(css(".figures dd"))[..2] == ["1 h 58 min 19 s", "at 5 A"]
+  expect figure(tab, "Runtime") == ["1 h 58 min 19 s", "at 5 A"]
 }
 
 const lfp_and_nmc = "바코드\t용량\t저항\t전압(V)\nL1\t3000\t20\t3.2\nN1\t3000\t20\t3.6"
@@ -177,7 +167,7 @@ fn is_unanswered(tab: BrowserTab) -> Bool {
 
 test "a bare voltage that's said to be nominal refuses unlike cells, and is asked about next time" {
   tab = open_uneven()
-  paste_text(tab, lfp_and_nmc)
+  paste_into(tab, "Paste cells", lfp_and_nmc)
   tab.press_in("Nominal voltage (V)", "enter")
   expect is_unanswered(tab) and saved_pack(tab) == "(C[BA])"
   tab.click("Measured")
@@ -186,14 +176,14 @@ test "a bare voltage that's said to be nominal refuses unlike cells, and is aske
   use_two_in_parallel(tab)
   expect verdict(tab)[..2]
     == ["This pack is refused", "Pack has 3.2 V (L1) in parallel with 3.6 V (N1)."]
-  paste_text(tab, lfp_and_nmc)
+  paste_into(tab, "Paste cells", lfp_and_nmc)
   expect is_unanswered(tab)
 }
 
 test "an answer outlasts a change to the cells, but not one to its heading" {
   tab = open_uneven()
   answer = each("Nominal", "Measured")
-  paste_text(tab, tester_export)
+  paste_into(tab, "Paste cells", tester_export)
   tab.click(answer)
   tab.paste(css("textarea"), "\nA3\t4900\t18\t3.65")
   expect tab.is_checked(answer) and tab.texts(css(".findings b")) == ["3 cells:"]
@@ -207,9 +197,13 @@ test "an answer outlasts a change to the cells, but not one to its heading" {
 
 test "nothing is asked beside a nominal column, or when the tray is edited" {
   tab = open_uneven()
-  paste_text(tab, "Serial\tCapacity\tIR\tVoltage\tNominal (V)\nL1\t3000\t20\t3.30\t3.2")
+  paste_into(
+    tab,
+    "Paste cells",
+    "Serial\tCapacity\tIR\tVoltage\tNominal (V)\nL1\t3000\t20\t3.30\t3.2",
+  )
   expect tab.count(css(".question")) == 0
-  expect tab.texts(css(".findings p"))[..3] == [
+  expect findings(tab)[..3] == [
     "1 cell: 3000 mAh, 20 mΩ, 3.2 V",
     "The serial number comes from “Serial”, the capacity from “Capacity” and the resistance from “IR”. The nominal voltage comes from “Nominal (V)”.",
     "Not used: Voltage",
@@ -218,15 +212,19 @@ test "nothing is asked beside a nominal column, or when the tray is edited" {
   tab.click("Build the pack")
   tab.click("Edit the tray")
   expect tab.count(css(".question")) == 0 and tab.is_enabled("Use these cells")
-  expect tab.texts(css(".findings p")) == ["1 cell: 3000 mAh, 20 mΩ, 3.2 V", by_own_headings]
+  expect findings(tab) == ["1 cell: 3000 mAh, 20 mΩ, 3.2 V", by_own_headings]
 }
 
 test "cells that are rated at different voltages are refused in parallel" {
   set_time_limit(120s)
   tab = open_uneven()
   heading = each("Rated", "정격", "RatedV", "Vrated", "NomV")
-  paste_text(tab, "Serial,Capacity,Resistance,{heading}\nL,3000,30,3.2\nN,2900,31,3.6")
-  expect tab.texts(css(".findings p"))[0] == "2 cells: 2900 to 3000 mAh, 30 to 31 mΩ, 3.2 to 3.6 V"
+  paste_into(
+    tab,
+    "Paste cells",
+    "Serial,Capacity,Resistance,{heading}\nL,3000,30,3.2\nN,2900,31,3.6",
+  )
+  expect findings(tab)[0] == "2 cells: 2900 to 3000 mAh, 30 to 31 mΩ, 3.2 to 3.6 V"
   expect tab.count(css(".question")) == 0
   use_two_in_parallel(tab)
   expect verdict(tab)[..2]

@@ -1,4 +1,4 @@
-// Opens the page on a pack whose figures can be worked out by hand.
+// Ways to open the page in a test, to work it, and to read back what it shows.
 import json
 import test_tabs { BrowserTab, css, open_blank_tab }
 import ./arrange { Level, arranged }
@@ -45,6 +45,21 @@ pub fn open_uneven() -> BrowserTab {
   open_project(Project { bench: uneven(), conditions: Conditions { load: 5.0, curve: :straight } })
 }
 
+pub fn open_uneven_to_ten() -> BrowserTab {
+  tab = open_uneven()
+  enter(tab, "Limit (% SOC)", "10")
+  tab
+}
+
+// Opens the paste dialog by one of its three buttons, and pastes the text there.
+pub fn paste_into(tab: BrowserTab, opener: Str, text: Str) {
+  tab.click(opener)
+  tab.paste(css("textarea"), text)
+}
+
+// What the paste dialog says that it has read.
+pub fn findings(tab: BrowserTab) -> List<Text> { tab.texts(css(".findings p")) }
+
 pub fn pick_row(tab: BrowserTab, label: Str) { tab.click(css(".line :is(.label, b)", text: label)) }
 
 pub fn reject(tab: BrowserTab, serial: Str) {
@@ -60,16 +75,26 @@ pub fn unplaced(tab: BrowserTab) -> List<Text> {
   ]
 }
 
+// Fills in the two levels of the Arrange dialog.
+pub fn choose_recipe(tab: BrowserTab, inner: (Int, Str), outer: (Int, Str)) {
+  for index, (count, wiring) in [inner, outer] {
+    tab.type("Count at level {index + 1}", "{count}")
+    tab.type("Wiring at level {index + 1}", wiring)
+  }
+}
+
 // Finishes the Arrange dialog.
 pub fn build_in_order(tab: BrowserTab) {
   tab.click("In the tray's order")
   tab.click("Build the pack")
 }
 
-// The rows of the Groups tab.
-pub fn group_rows(tab: BrowserTab) -> List<Text> {
-  tab.texts(css("tbody td")).chunks(7).list().map(cells => Text(cells.join(" ").trim()))
+// The rows of the table that's in sight, which has `width` columns.
+pub fn table_rows(tab: BrowserTab, width: Size) -> List<Text> {
+  tab.texts(css("tbody td")).chunks(width).list().map(cells => Text(cells.join(" ").trim()))
 }
+
+pub fn group_rows(tab: BrowserTab) -> List<Text> { table_rows(tab, 7) }
 
 pub fn choose_file(tab: BrowserTab, file: [u8]) {
   tab.add_file("pack.json", "application/json", file)
@@ -77,6 +102,14 @@ pub fn choose_file(tab: BrowserTab, file: [u8]) {
 }
 
 pub fn verdict(tab: BrowserTab) -> List<Text> { tab.texts(css(".verdict :is(h2, li, p)")) }
+
+// The figure that has this title under the verdict, and then the note below it.
+pub fn figure(tab: BrowserTab, title: Text) -> List<Text> {
+  at = tab.texts(css(".figures dt")).find(title) else panic("no figure has that title")
+  tab.texts(css(".figures dd"))[2 * at..2 * at + 2]
+}
+
+pub fn runtime(tab: BrowserTab) -> Text { figure(tab, "Runtime")[0] }
 
 pub fn enter(tab: BrowserTab, field: Str, text: Str) {
   tab.type(field, text)

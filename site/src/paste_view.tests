@@ -2,26 +2,11 @@ import test_tabs { BrowserTab, css, open_tab, wait }
 import ./helpers
 import ./pack_file
 import ./page_helpers {
-  build_in_order, by_position, choose_file, enter, group_rows, open_uneven, reject, saved_pack,
-  saved_project, unplaced,
+  build_in_order, by_position, choose_file, choose_recipe, enter, findings, group_rows, open_uneven,
+  open_uneven_to_ten, paste_into, reject, runtime, saved_pack, saved_project, unplaced,
 }
 
 with test_tabs
-
-fn open_uneven_to_ten() -> BrowserTab {
-  tab = open_uneven()
-  enter(tab, "Limit (% SOC)", "10")
-  tab
-}
-
-fn enter_batch(tab: BrowserTab, lines: Str) {
-  tab.click("Add cells")
-  tab.paste(css("textarea"), lines)
-}
-
-fn findings(tab: BrowserTab) -> List<Text> { tab.texts(css(".findings p")) }
-
-fn runtime(tab: BrowserTab) -> Text { tab.texts(css(".figures dd"))[0] }
 
 test "a batch joins the spares, is used by the swaps, and is one step for Undo" {
   set_time_limit(120s)
@@ -50,7 +35,7 @@ test "a batch joins the spares, is used by the swaps, and is one step for Undo" 
 
 test "a batch has its own headings, units and nominal voltage" {
   tab = open_uneven_to_ten()
-  enter_batch(tab, "Resistance (Ω),Serial,Capacity (Ah)\n0.025,G,3.1")
+  paste_into(tab, "Add cells", "Resistance (Ω),Serial,Capacity (Ah)\n0.025,G,3.1")
   tab.type("Nominal voltage (V)", "3.2")
   expect findings(tab)[0] == "This adds 1 cell: 3100 mAh, 25 mΩ, 3.2 V"
   tab.click("Add these cells")
@@ -64,7 +49,7 @@ test "the bounds judge a batch, and the dialog only counts the new cells that th
   tab = open_uneven_to_ten()
   enter(tab, "Most resistance (mΩ)", "50")
   reject(tab, "D")
-  enter_batch(tab, "E 2900 50")
+  paste_into(tab, "Add cells", "E 2900 50")
   expect findings(tab)[2..] == ["The bounds reject none of the new cells.", by_position]
   tab.paste(css("textarea"), "\nF 2400 50.5")
   expect findings(tab)[1..]
@@ -81,7 +66,7 @@ test "a batch keeps the groups of a pack that has no cells, and doesn't open Arr
   set_time_limit(120s)
   tab = open_uneven_to_ten()
   for serial in ["A", "B", "C"] { reject(tab, serial) }
-  enter_batch(tab, "E 2900 30")
+  paste_into(tab, "Add cells", "E 2900 30")
   tab.click("Add these cells")
   expect saved_pack(tab) == "([])" and tab.count(css("dialog")) == 0
   expect unplaced(tab)[..4] == ["Spares 2 cells", "D 2500 40.0", "E 2900 30.0", "Rejects 3 cells"]
@@ -110,7 +95,7 @@ test "nothing is added from a batch that has a problem, or no cells" {
 
 test "a cell that ditto marks would hide isn't left out without a word" {
   tab = open_uneven()
-  enter_batch(tab, "Serial,Capacity,IR,Lot\nE,2900,30,L7\nF,2400,55,\"\nG,2500,40,\"")
+  paste_into(tab, "Add cells", "Serial,Capacity,IR,Lot\nE,2900,30,L7\nF,2400,55,\"\nG,2500,40,\"")
   expect findings(tab)[1..] == [
     "The tray will then have 6 cells.",
     "The serial number comes from “Serial”, the capacity from “Capacity” and the resistance from “IR”. The nominal voltage is the typed one.",
@@ -121,7 +106,7 @@ test "a cell that ditto marks would hide isn't left out without a word" {
 
 test "a batch's bare voltage is asked about" {
   tab = open_uneven_to_ten()
-  enter_batch(tab, "Serial,Capacity,Resistance,Voltage\nH,2800,35,4.12")
+  paste_into(tab, "Add cells", "Serial,Capacity,Resistance,Voltage\nH,2800,35,4.12")
   expect tab.texts(css(".question legend")) == ["Is “Voltage” nominal or measured?"]
   expect tab.is_disabled("Add these cells")
   tab.click("Measured")
@@ -134,7 +119,7 @@ test "batches keep their order after a reload or in a file, and Arrange follows 
   set_time_limit(120s)
   (mine, theirs) = (open_uneven_to_ten(), open_tab("/", browser: "colleague"))
   for batch in ["F 2400 55", "E 2900 30"] {
-    enter_batch(mine, batch)
+    paste_into(mine, "Add cells", batch)
     mine.click("Add these cells")
   }
 
@@ -147,11 +132,7 @@ test "batches keep their order after a reload or in a file, and Arrange follows 
       == ["A", "B", "C", "D", "F", "E"]
     tab.click("Cancel")
     tab.click("Arrange")
-    for index, (count, wiring) in [(2, "parallel"), (3, "series")] {
-      tab.type("Count at level {index + 1}", "{count}")
-      tab.type("Wiring at level {index + 1}", wiring)
-    }
-
+    choose_recipe(tab, (2, "parallel"), (3, "series"))
     build_in_order(tab)
     tab.click("Groups")
     expect saved_pack(tab) == "([AB][CD][FE])" and group_rows(tab)[3].starts_with("S3 3.6 5300 ")
@@ -161,8 +142,8 @@ test "batches keep their order after a reload or in a file, and Arrange follows 
 test "an open dialog follows what another tab adds, and loses none of it" {
   set_time_limit(120s)
   (first, second) = (open_uneven(), open_tab("/"))
-  enter_batch(first, "E 2900 30")
-  enter_batch(second, "e 3100 25")
+  paste_into(first, "Add cells", "E 2900 30")
+  paste_into(second, "Add cells", "e 3100 25")
   second.click("Add these cells")
   expect findings(first) == ["Line 1: E is already in the tray, as e."]
     and first.is_disabled("Add these cells")
@@ -175,13 +156,17 @@ test "an open dialog follows what another tab adds, and loses none of it" {
 test "the largest batch fills the tray, whose file still opens" {
   set_time_limit(5m)
   tab = open_uneven()
-  enter_batch(tab, List.filled_by(996, index => "K{index} {2000 + index} 30").join("\n"))
+  paste_into(
+    tab,
+    "Add cells",
+    List.filled_by(996, index => "K{index} {2000 + index} 30").join("\n"),
+  )
   expect findings(tab)[1] == "The tray will then have 1,000 cells."
   tab.click("Add these cells")
   expect unplaced(tab)[..3] == ["Spares 997 cells", "D 2500 40.0", "K0 2000 30.0"]
   tab.click("Save to a file")
   expect pack_file.read(tab.downloads()[0].text()).is_same(saved_project(tab))
-  enter_batch(tab, "E 2900 30")
+  paste_into(tab, "Add cells", "E 2900 30")
   expect findings(tab) == ["The tray would then have 1,001 cells, and a tray holds up to 1,000."]
   expect tab.is_disabled("Add these cells")
 }
@@ -191,7 +176,7 @@ test "a rated capacity isn't taken for the measured one" {
   tab = open_uneven()
   rated = each("Rated capacity", "정격용량", "Nominal capacity")
   lines = "Serial,{rated},Measured,IR\nE,3000,2950,30\nF,3000,2100,30"
-  enter_batch(tab, lines)
+  paste_into(tab, "Add cells", lines)
   expect tab.is_disabled("Add these cells")
   expect findings(tab) == [
     "“{rated}” is a rating, and the measured capacity is needed. Head its column “Measured capacity”.",
@@ -205,7 +190,7 @@ test "a rated capacity isn't taken for the measured one" {
 
 test "the dialog names the heading that it read for each value" {
   tab = open_uneven()
-  enter_batch(tab, "Barcode,DCIR (mΩ),Capacity (Ah),Lot\nE,30,2.9,L7")
+  paste_into(tab, "Add cells", "Barcode,DCIR (mΩ),Capacity (Ah),Lot\nE,30,2.9,L7")
   expect findings(tab) == [
     "This adds 1 cell: 2900 mAh, 30 mΩ, 3.6 V",
     "The tray will then have 5 cells.",

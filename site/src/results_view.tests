@@ -1,20 +1,17 @@
-import test_tabs { BrowserTab, css, open_tab, wait }
+import test_tabs { BrowserTab, css, open_tab }
 import ./discharge { Conditions }
 import ./helpers { alike, is_near, tray_of }
 import ./page_helpers {
-  build_in_order, enter, long_serials, open_joined, open_uneven, open_with, reject,
+  build_in_order, enter, long_serials, open_joined, open_uneven, open_with, paste_into, reject,
+  table_rows,
 }
 
 with test_tabs
 
-fn rows(tab: BrowserTab, width: Size) -> List<Text> {
-  tab.texts(css("tbody td")).chunks(width).list().map(cells => Text(cells.join(" ").trim()))
-}
-
 test "the table has every cell's figures, and sorts by them" {
   tab = open_uneven()
   tab.click("Cells")
-  expect rows(tab, 9) == [
+  expect table_rows(tab, 9) == [
     "C S1 6000 10.0 3.6 5.00 A 5.00 A 0.83 C 1499.9 mAh",
     "B S2-P1 3000 80.0 3.6 2.78 A 3.00 A 1.00 C 499.9 mAh",
     "A S2-P2 2000 20.0 3.6 2.22 A 4.00 A 2.00 C First to its limit",
@@ -27,7 +24,8 @@ test "the table has every cell's figures, and sorts by them" {
 test "the placement list is by serial number, and follows a swap" {
   tab = open_uneven()
   tab.click("Placement list")
-  expect rows(tab, 6) == ["A S2-P2 2000 20.0 3.6", "B S2-P1 3000 80.0 3.6", "C S1 6000 10.0 3.6"]
+  expect table_rows(tab, 6)
+    == ["A S2-P2 2000 20.0 3.6", "B S2-P1 3000 80.0 3.6", "C S1 6000 10.0 3.6"]
   expect tab.texts(css(".about"))
     == ["3 cells, 7.2 V nominal. Calculated to run for 54 min 00 s at 5 A."]
   tab.click(css(".line .label", text: "A"))
@@ -42,8 +40,7 @@ test "the placement list is by serial number, and follows a swap" {
 test "a long list is downloaded and printed whole, without the controls" {
   set_time_limit(120s)
   tab = open_uneven()
-  tab.click("Paste cells")
-  tab.paste(css("textarea"), List.filled_by(120, index => "K{120 - index} 3000 30").join("\n"))
+  paste_into(tab, "Paste cells", List.filled_by(120, index => "K{120 - index} 3000 30").join("\n"))
   tab.click("Use these cells")
   build_in_order(tab)
   tab.click("Placement list")
@@ -54,7 +51,7 @@ test "a long list is downloaded and printed whole, without the controls" {
   expect tab.downloads()[0].text().lines()[1..].join("\n")
     == placed.map(start => "{start.replace(" ", ",")},3000,30,3.6").join("\n")
   tab.set_printing(true)
-  expect rows(tab, 6) == placed.map(start => "{start} 3000 30.0 3.6")
+  expect table_rows(tab, 6) == placed.map(start => "{start} 3000 30.0 3.6")
   expect tab.texts(css("tbody b")) == List.filled_by(120, index => "K{index + 1}")
   expect not tab.is_visible("Print") and not tab.is_visible("Arrange")
   tab.set_printing(false)
@@ -88,7 +85,7 @@ test "nothing in the placement list is cut off, on any screen" {
 test "the placement list lines up its decimal points" {
   tab = open_joined(long_serials, :parallel)
   tab.click("Placement list")
-  expect rows(tab, 6)
+  expect table_rows(tab, 6)
     == ["KR2701A0000010001 P1 4950.0 18.00 3.6", "KR2701A0000010002 P2 4910.5 17.88 3.6"]
 }
 

@@ -1,7 +1,7 @@
-import test_tabs { css, open_blank_tab, open_tab }
+import test_tabs { css, open_blank_tab }
 import ./cell { Cell }
 import ./helpers { alike, tray_of }
-import ./page_helpers { enter, open_uneven, open_with, verdict }
+import ./page_helpers { enter, figure, open_uneven, open_with, runtime, verdict }
 
 with test_tabs
 
@@ -11,16 +11,11 @@ test "the verdict and the figures are as worked out by hand" {
     "A ends the discharge",
     "It sits at S2-P2, and reaches the limit after 54 min 00 s, with 2.00 Ah stranded in 2 other cells.",
   ]
-  expect tab.texts(css(".figures dd")) == [
-    "54 min 00 s",
-    "at 5 A",
-    "4.50 Ah",
-    "at a nominal 7.2 V",
-    "18.2%",
-    "of the cells' usable 11.00 Ah",
-    "2.00 C",
-    "4.00 A in A",
-  ]
+  expect tab.texts(css(".figures dt")) == ["Runtime", "Delivered", "Stranded", "Highest load"]
+  expect figure(tab, "Runtime") == ["54 min 00 s", "at 5 A"]
+  expect figure(tab, "Delivered") == ["4.50 Ah", "at a nominal 7.2 V"]
+  expect figure(tab, "Stranded") == ["18.2%", "of the cells' usable 11.00 Ah"]
+  expect figure(tab, "Highest load") == ["2.00 C", "4.00 A in A"]
 
   tab.click("S2-P2")
   expect tab.texts(css(".inspector header p")) == ["S2-P2 · 2000 mAh · 20.0 mΩ · 3.6 V"]
@@ -34,10 +29,10 @@ test "the load and the limit change the runtime, and a bad entry changes nothing
   ]
   enter(tab, "Load (A)", "1.5")
   enter(tab, "Limit (% SOC)", "25")
-  expect tab.texts(css(".figures dd"))[0] == "1 h 30 min 00 s"
+  expect runtime(tab) == "1 h 30 min 00 s"
   for bad in ["0", "-2", "lots", ""] { enter(tab, "Load (A)", bad) }
   enter(tab, "Limit (% SOC)", "100")
-  expect tab.texts(css(".figures dd"))[0] == "1 h 30 min 00 s"
+  expect runtime(tab) == "1 h 30 min 00 s"
 }
 
 test "a load that sags a cell too far gets a warning" {
@@ -98,7 +93,7 @@ test "a load may be typed in full-width digits, or with the decimal mark of one'
   tab.visit("/")
   for (typed, shown) in [("８", "at 8 A"), (" 2,5 ", "at 2.5 A")] {
     enter(tab, "Load (A)", typed)
-    expect tab.texts(css(".figures dd"))[1] == shown and tab.count(css(".conditions p")) == 0
+    expect figure(tab, "Runtime")[1] == shown and tab.count(css(".conditions p")) == 0
   }
 }
 
@@ -107,12 +102,12 @@ test "a bad load or limit is told what's allowed, and the figures stay" {
   enter(tab, "Limit (% SOC)", "10")
   enter(tab, "Load (A)", "0")
   expect tab.is_visible("The load has to be from 0.01 to 10,000 A.")
-  expect tab.texts(css(".figures dd"))[..2] == ["48 min 00 s", "at 5 A"]
+  expect figure(tab, "Runtime") == ["48 min 00 s", "at 5 A"]
   enter(tab, "Load (A)", "5")
   expect not tab.is_visible("The load has to be from 0.01 to 10,000 A.")
   for bad in ["95", "2.5"] {
     enter(tab, "Limit (% SOC)", bad)
     expect tab.is_visible("The limit has to be a whole number from 0 to 90.")
-    expect tab.texts(css(".figures dd"))[..2] == ["48 min 00 s", "at 5 A"]
+    expect figure(tab, "Runtime") == ["48 min 00 s", "at 5 A"]
   }
 }

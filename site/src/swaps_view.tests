@@ -1,7 +1,7 @@
 import test_tabs { BrowserTab, css, wait }
 import ./discharge { Conditions }
 import ./helpers { tray_of }
-import ./page_helpers { enter, open_uneven, open_with, saved_pack }
+import ./page_helpers { enter, figure, open_uneven, open_with, runtime, saved_pack }
 
 with test_tabs
 
@@ -27,7 +27,7 @@ test "the swaps are listed with their gains, and making them keeps the promise" 
   expect tab.texts(css(".battery.proposed b")) == ["B"]
   tab.click("Make all the swaps")
   wait(1s)
-  expect saved_pack(tab) == "(DEC)" and tab.texts(css(".figures dd"))[0] == "3 h 00 min 00 s"
+  expect saved_pack(tab) == "(DEC)" and runtime(tab) == "3 h 00 min 00 s"
   expect tab.is_visible("No swap to propose") and tab.count(css(".battery.proposed")) == 0
   tab.click("Undo")
   expect saved_pack(tab) == "(ABC)"
@@ -70,7 +70,7 @@ test "a proposal says how even the pack is now, and would be" {
   expect tab.texts(css(".prospect"))
     == ["The capacity spread goes from 18.2% to 8.7%, and the highest load from 2.00 C to 1.33 C."]
   tab.click("Make the swap")
-  expect tab.texts(css(".figures dd"))[6] == "1.33 C" and tab.count(css(".prospect")) == 0
+  expect figure(tab, "Highest load")[0] == "1.33 C" and tab.count(css(".prospect")) == 0
 }
 
 // The string goes from 2,000, 2,500 and 3,000 mAh to 3,300, 3,100 and 3,000.
@@ -104,14 +104,14 @@ test "a swap that loses time by itself is proposed with the one that it's for, a
   ])
   tab = open_with(tray, "[(ABCD)(EFGH)]", Conditions { load: 5.0 })
   wait(1s)
-  expect tab.texts(css(".figures dd"))[0] == "48 min 00 s"
+  expect runtime(tab) == "48 min 00 s"
   expect tab.texts(css(".promise b")) == ["59 min 53 s"]
   expect tab.texts(css(".swaps li .gain")) == ["−2 min 51 s", "+14 min 44 s"]
   tab.click("Only the first")
   wait(1s)
-  expect tab.texts(css(".figures dd"))[0] == "45 min 09 s"
+  expect runtime(tab) == "45 min 09 s"
   tab.click("Make the swap")
   wait(1s)
-  expect saved_pack(tab) == "[(FBHD)(EAGC)]" and tab.texts(css(".figures dd"))[0] == "59 min 53 s"
+  expect saved_pack(tab) == "[(FBHD)(EAGC)]" and runtime(tab) == "59 min 53 s"
   expect tab.is_visible("No swap to propose")
 }
