@@ -74,6 +74,17 @@ test "Matched uses the voltage that's picked" {
   expect not tab.is_visible("Nominal voltage")
 }
 
+test "a recipe that's half filled, or too large, can't be built" {
+  tab = open_uneven()
+  tab.click("Arrange")
+  tab.click("Add a level")
+  expect tab.texts(css(".tally")) == ["That needs 8 cells, and the tray has 4."]
+  expect tab.is_disabled("Build the pack")
+  enter(tab, "Count at level 3", "")
+  expect tab.texts(css(".tally")) == ["Give each level a count from 1 to 1,000."]
+  expect saved_pack(tab) == "(C[BA])"
+}
+
 test "nothing can be built when every cell is rejected" {
   tab = open_uneven()
   enter(tab, "Least capacity (mAh)", "7000")
