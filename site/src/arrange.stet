@@ -10,6 +10,10 @@ pub type Count = Int where 1 <= it <= 1000, "A count has to be from 1 to 1,000."
 // A recipe's first level joins cells, and each later one joins the groups of the level before.
 pub data Level { count: Count, wiring: Wiring }
 
+pub fn in_parallel(count: Count) -> Level { Level { count, wiring: :parallel } }
+
+pub fn in_series(count: Count) -> Level { Level { count, wiring: :series } }
+
 pub fn cells_needed(levels: [Level]) -> Int {
   var needed = 1
   for level in levels { needed *= level.count }
@@ -92,10 +96,6 @@ proof fn stay_alike(parts: [Part], groups: [Part], level: Level, tray: Tray) {
 // A starting point for a tray of `size` cells, with groups of up to four in series.
 pub fn suggested(size: Int) -> List<Level> {
   side_by_side = if size >= 12 { 4 } else if size >= 4 { 2 } else { 1 }
-  in_line = Level { count: (size / side_by_side).clamp(1, 1000), wiring: :series }
-  if side_by_side == 1 {
-    [in_line]
-  } else {
-    [Level { count: side_by_side, wiring: :parallel }, in_line]
-  }
+  in_line = in_series((size / side_by_side).clamp(1, 1000))
+  if side_by_side == 1 { [in_line] } else { [in_parallel(side_by_side), in_line] }
 }

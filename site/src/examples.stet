@@ -1,5 +1,5 @@
 // Made-up trays that show what the page does.
-import ./arrange { Level, arranged }
+import ./arrange { Level, arranged, in_parallel, in_series }
 import ./discharge { Conditions }
 import ./paste
 import ./project { Project }
@@ -80,10 +80,6 @@ pub fn Example.project(self) -> Project {
     :mixed => built(mixed_cells, [in_parallel(3), in_series(2)], Conditions { load: 6.0 })
   }
 }
-
-fn in_parallel(count: arrange.Count) -> Level { Level { count, wiring: :parallel } }
-
-fn in_series(count: arrange.Count) -> Level { Level { count, wiring: :series } }
 
 fn built(measurements: Str, levels: [Level], conditions: Conditions) -> Project {
   tray = paste.read_tray(measurements, paste.Defaults {}).tray

@@ -1,8 +1,10 @@
 // Short ways to write a tray and a pack in a test.
 import random
+import ./arrange { Level, arranged }
 import ./bench { Bench }
 import ./cell { Cell, MicroampHours, Microohms, Tray }
 import ./circuit { Circuit }
+import ./discharge { Conditions, Run }
 import ./layout { Group, Part }
 import ./screening { Bounds }
 
@@ -14,6 +16,11 @@ pub fn tray_of(rows: [(Str, Int, Int, Int)]) -> Tray {
   }
 
   tray
+}
+
+// Cells of these many mAh, lettered from A. They're all 30 mΩ and 3.6 V.
+pub fn lettered(capacities: [Int]) -> Tray {
+  tray_of(List.filled_by(capacities.size, at => ("ABCDEFGH"[at..at + 1], capacities[at], 30, 3600)))
 }
 
 // Cells that are all alike, with a letter each for a serial number.
@@ -78,8 +85,17 @@ pub fn uneven() -> Bench {
   bench_of(tray, "(C[BA])")
 }
 
-pub fn circuit_of(tray: Tray, sketch: Str) -> Circuit {
-  Circuit.of(bench_of(tray, sketch)) else panic("the sketch is refused")
+pub fn sound(bench: Bench) -> Circuit { Circuit.of(bench) else panic("the pack is refused") }
+
+pub fn circuit_of(tray: Tray, sketch: Str) -> Circuit { sound(bench_of(tray, sketch)) }
+
+// The pack that a recipe makes of a tray, in the tray's order.
+pub fn circuit_by_recipe(tray: Tray, levels: [Level]) -> Circuit {
+  sound(arranged(tray, levels) else panic("the tray has too few cells"))
+}
+
+pub fn hours_of(circuit: Circuit, conditions: Conditions) -> F64 {
+  Run.of(circuit, conditions).end().hours
 }
 
 pub fn is_near(actual: F64, expected: F64, tolerance: F64) -> Bool {
@@ -99,15 +115,14 @@ pub fn long_string(size: Size) -> Circuit {
     pack.parts.push(:cell("K{index}"))
   }
 
-  Circuit.of(Bench.of(tray, pack) else panic("a cell is repeated")) else panic("it's refused")
+  sound(Bench.of(tray, pack) else panic("a cell is repeated"))
 }
 
 // A pack of uneven 3.6 V cells, nested up to four deep, whose parallel branches all match.
 pub fn any_circuit(seed: Int) -> Circuit {
   var builder = Builder { rng: random.new(seed) }
   pack = builder.group(1 + builder.rng.below(3), 4)
-  Circuit.of(Bench.of(builder.tray, pack) else panic("a part is repeated"))
-    else panic("it's refused")
+  sound(Bench.of(builder.tray, pack) else panic("a part is repeated"))
 }
 
 type Builder { rng: random.Rng, tray: Tray = Tray(), groups: Int = 0 }

@@ -1,11 +1,7 @@
-import ./arrange { Level, arranged }
+import ./arrange { in_parallel, in_series }
 import ./cell { Cell, Tray }
 import ./discharge { Conditions, Run }
-import ./helpers { alike, is_near, long_string }
-
-fn circuit_for(tray: Tray, levels: [Level]) -> Circuit {
-  Circuit.of(arranged(tray, levels) else panic("too few cells")) else panic("the pack is refused")
-}
+import ./helpers { alike, circuit_by_recipe, is_near, long_string }
 
 // K1000 is first in the tray and K1 is last, and no two cells have the same measurements.
 test "the largest tray's file has every cell, in its own position and with its own figures" {
@@ -18,8 +14,8 @@ test "the largest tray's file has every cell, in its own position and with its o
     }
   }
 
-  levels = [Level { count: 25, wiring: :parallel }, Level { count: 40, wiring: :series }]
-  lines = placement_file(circuit_for(tray, levels)).split_text("\r\n").list()
+  levels = [in_parallel(25), in_series(40)]
+  lines = placement_file(circuit_by_recipe(tray, levels)).split_text("\r\n").list()
   expect lines[0] == "\u{feff}Serial,Position,Capacity (mAh),Resistance (mΩ),Nominal (V)"
   expect lines.size == 1002 and lines[1001] == ""
   for number in 1..=1000 {
@@ -40,7 +36,7 @@ test "a serial number that a spreadsheet would split, shorten or run is written 
 
   var tray = Tray()
   tray[serial] = alike("A")["A"]
-  file = placement_file(circuit_for(tray, [Level { count: 1, wiring: :series }]))
+  file = placement_file(circuit_by_recipe(tray, [in_series(1)]))
   expect csv.rows(file, ',')[1] == [shown, "S1", "3000", "30", "3.6"]
 }
 

@@ -1,23 +1,10 @@
 import random
-import ./arrange { Count, arranged }
+import ./arrange { arranged, in_parallel, in_series }
 import ./cell { Cell, Tray }
-import ./circuit { Circuit }
 import ./examples { Example }
-import ./helpers { sketch, tray_of }
+import ./helpers { lettered, sketch, sound }
 import ./layout { Group, Part }
 import ./rating
-
-fn parallel(count: Count) -> Level { Level { count, wiring: :parallel } }
-
-fn series(count: Count) -> Level { Level { count, wiring: :series } }
-
-fn lettered(cells: [(Int, Int)]) -> Bench {
-  Bench(
-    tray_of(
-      List.filled_by(cells.size, at => ("ABCDEFGH"[at..at + 1], cells[at].0, cells[at].1, 3600))
-    )
-  )
-}
 
 fn built(bench: Bench, levels: [Level]) -> Bench {
   matched(bench, 3600, levels) else panic("there are enough cells")
@@ -25,26 +12,28 @@ fn built(bench: Bench, levels: [Level]) -> Bench {
 
 // The pack's and each group's, in µAh. It panics if the pack is refused.
 fn capacities(bench: Bench) -> List<Int> {
-  rating.of_groups(Circuit.of(bench) else panic("it's refused")).map(group => group.capacity)
+  rating.of_groups(sound(bench)).map(group => group.capacity)
 }
 
 test "the largest cells are taken, and ties go to the lower resistance and then the tray's order" {
-  bench = lettered([(3200, 30), (2800, 35), (2800, 30), (3100, 30), (2900, 30), (2800, 30)])
-  pairs = built(bench, [parallel(2), series(2)])
+  var tray = lettered([3200, 2800, 2800, 3100, 2900, 2800])
+  tray["B"].resistance = 35_000
+  bench = Bench(tray)
+  pairs = built(bench, [in_parallel(2), in_series(2)])
   expect sketch(pairs.pack) == "([AC][DE])" and pairs.spares() == ["B", "F"]
-  strings = built(bench, [series(2), parallel(2)])
+  strings = built(bench, [in_series(2), in_parallel(2)])
   expect sketch(strings.pack) == "[(AD)(EC)]" and capacities(strings)[0] == 5_900_000
 }
 
 test "groups are evened out where dealing the cells in turn leaves them apart" {
-  bench = lettered([(3000, 30), (3000, 30), (2900, 30), (2900, 30), (2900, 30), (2700, 30)])
-  pack = built(bench, [parallel(3), series(2)])
+  bench = Bench(lettered([3000, 3000, 2900, 2900, 2900, 2700]))
+  pack = built(bench, [in_parallel(3), in_series(2)])
   expect sketch(pack.pack) == "([ABF][CDE])"
     and capacities(pack) == [8_700_000, 8_700_000, 8_700_000]
 }
 
 test "only one voltage is used, though a cell of another is the largest" {
-  (bench, levels) = (Example.mixed.project().bench, [parallel(3), series(2)])
+  (bench, levels) = (Example.mixed.project().bench, [in_parallel(3), in_series(2)])
   expect voltages(bench) == [(3600, 6), (3200, 1)] and matched(bench, 3200, levels) is none
   pack = built(bench, levels)
   expect sketch(pack.pack) == "([NMC-03NMC-06NMC-05][NMC-01NMC-04NMC-02])"
@@ -53,8 +42,8 @@ test "only one voltage is used, though a cell of another is the largest" {
 
 // With the four largest in one string, the pack would have 10 + 6 Ah.
 test "strings of groups don't gather the largest cells if the tray's order does better" {
-  bench = lettered([9000, 1000, 5000, 5000, 5000, 5000, 5000, 5000].map(capacity => (capacity, 30)))
-  expect capacities(built(bench, [parallel(2), series(2), parallel(2)]))[0] == 20_000_000
+  bench = Bench(lettered([9000, 1000, 5000, 5000, 5000, 5000, 5000, 5000]))
+  expect capacities(built(bench, [in_parallel(2), in_series(2), in_parallel(2)]))[0] == 20_000_000
 }
 
 // What follows checks the rules on the pack that's built, and shares nothing with the search.
@@ -134,7 +123,7 @@ test "any recipe keeps Matched's rules" (seed: u32) {
   var rng = random.new(seed), levels = List<Level>()
   for _ in 0..=rng.below(5) {
     count = 1 + rng.below(min(5, 96 / cells_needed(levels)))
-    levels.push(if rng.below(2) == 0 { series(count) } else { parallel(count) })
+    levels.push(if rng.below(2) == 0 { in_series(count) } else { in_parallel(count) })
   }
 
   size = cells_needed(levels) + 2 + rng.below(6)
@@ -143,7 +132,7 @@ test "any recipe keeps Matched's rules" (seed: u32) {
   var bench = Bench(tray)
   bench.set_rejected(["K{rng.below(size)}"], true)
   expect_matched(bench, levels)
-  expect matched(bench, 3600, [series(usable(bench, 3600).size + 1)]) is none
+  expect matched(bench, 3600, [in_series(usable(bench, 3600).size + 1)]) is none
 }
 
 // Here the tray's order is already the best there is, which a search from elsewhere seldom finds.
@@ -154,17 +143,17 @@ test "a tray that's in a perfect order loses nothing" (seed: u32) {
       2_500_000 - tray["K{last - 1}"].capacity - tray["K{last - 2}"].capacity
   }
 
-  expect capacities(built(Bench(tray), [parallel(3), series(4)]))[0] == 2_500_000
+  expect capacities(built(Bench(tray), [in_parallel(3), in_series(4)]))[0] == 2_500_000
 }
 
 test "a thousand cells keep the rules in any shape" {
   set_time_limit(120s)
   levels: List<Level> = each(
-    [parallel(2), series(500)],
-    [parallel(25), series(40)],
-    [parallel(500), series(2)],
-    [series(100), parallel(10)],
-    [parallel(5), series(2), parallel(5), series(4), parallel(5)],
+    [in_parallel(2), in_series(500)],
+    [in_parallel(25), in_series(40)],
+    [in_parallel(500), in_series(2)],
+    [in_series(100), in_parallel(10)],
+    [in_parallel(5), in_series(2), in_parallel(5), in_series(4), in_parallel(5)],
   )
 
   var rng = random.new(1)

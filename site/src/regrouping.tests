@@ -1,7 +1,9 @@
 import random
-import ./arrange { Count, arranged }
-import ./discharge { Conditions, Run }
-import ./helpers { alike, circuit_of, is_near, tray_of }
+import ./arrange { Count, in_parallel, in_series }
+import ./discharge { Conditions }
+import ./helpers {
+  alike, circuit_by_recipe, circuit_of, hours_of, is_near, lettered, sound, tray_of,
+}
 
 fn plan_for(pack: Circuit) -> Plan? {
   toward_matched(pack, pack.bench.pack.serials() + pack.bench.spares())
@@ -16,29 +18,26 @@ test "a plan ends at Matched's runtime, with a swap at most for each place" (
   seed: u32,
 ) {
   levels = [
-    Level { count: Count(counts[0]), wiring: :parallel },
-    Level { count: Count(counts[1]), wiring: :series },
-    Level { count: Count(counts[2] + 1), wiring: :parallel },
+    in_parallel(Count(counts[0])),
+    in_series(Count(counts[1])),
+    in_parallel(Count(counts[2] + 1)),
   ]
   var tray = Tray(), rng = random.new(seed)
   for index in 0..cells_needed(levels) + spares {
     tray["K{index}"] = Cell { ..alike("A")["A"], capacity: 2_000_000 + rng.below(4) * 300_000 }
   }
 
-  var bench = arranged(tray, levels) else panic("too few cells")
-  plan = plan_for(Circuit.of(bench) else panic("it's refused")) else panic("it has strings")
+  start = circuit_by_recipe(tray, levels)
+  plan = plan_for(start) else panic("it has strings")
+  var bench = copy start.bench
   for (a, b) in plan.swaps { bench.swap(a, b) }
-  [reached, goal] = [Circuit.of(bench) else panic("a swap was refused"), plan.goal].map(
-    pack => Run.of(pack, Conditions { load: 5.0 }).end().hours
-  ) else panic("there are two")
-  expect is_near(reached, goal, 1e-6) and plan.swaps.size <= cells_needed(levels)
+  conditions = Conditions { load: 5.0 }
+  expect is_near(hours_of(sound(bench), conditions), hours_of(plan.goal, conditions), 1e-6)
+  expect plan.swaps.size <= cells_needed(levels)
 }
 
 test "a string that's good already is left where it is" {
-  tray = tray_of([
-    ("A", 2900, 30, 3600), ("B", 2800, 30, 3600), ("C", 2100, 30, 3600), ("D", 2000, 30, 3600),
-    ("E", 3000, 30, 3600), ("F", 3100, 30, 3600),
-  ])
+  tray = lettered([2900, 2800, 2100, 2000, 3000, 3100])
   expect plan_for(circuit_of(tray, each("[(AB)(CD)]", "([(A(B))([C]D)])")))?.swaps
     == [("D", "E"), ("C", "F")]
 }

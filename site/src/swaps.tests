@@ -1,11 +1,13 @@
 import random
-import ./arrange { Count, Level, arranged }
+import ./arrange { Count, Level, in_parallel, in_series }
 import ./bench { Bench }
 import ./cell { Cell, Tray }
 import ./curve { Curve }
 import ./discharge { Conditions }
 import ./figures { duration }
-import ./helpers { alike, circuit_of, is_near, long_string, tray_of }
+import ./helpers {
+  alike, circuit_by_recipe, circuit_of, hours_of, is_near, lettered, long_string, sound, tray_of,
+}
 import ./matching
 
 const gentle = Conditions { load: 0.5 }
@@ -16,152 +18,10 @@ fn propose(circuit: Circuit, conditions: Conditions, uses_spares: Bool) -> List<
   search.proposal()
 }
 
-fn sized(capacities: [Int]) -> Tray {
-  tray_of(List.filled_by(capacities.size, at => ("ABCDEFGH"[at..at + 1], capacities[at], 30, 3600)))
-}
-
-test "one swap evens out a weak pair and a strong one" {
-  [swap] = propose(circuit_of(sized([2000, 2200, 3000, 3200]), "([AB][CD])"), gentle, false)
-    else panic("expected one swap")
-
-  // Either A and D end up together, or B and C do. Both pairs then have 5.2 Ah.
-  expect [swap.a, swap.b].sorted().join("") is "AC" | "BD"
-  expect is_near(swap.hours, 10.4, 0.02)
-}
-
-test "two groups that are equally weak are both mended, though the first swap gains nothing" {
-  circuit =
-    circuit_of(sized([2000, 2000, 2000, 2000, 3000, 3000, 3000, 3000]), "([AB][CD][EF][GH])")
-  expect propose(circuit, gentle, false).map(swap => swap.hours.to_fixed(1)) == ["8.0", "10.0"]
-}
-
-test "weak cells are gathered into one string, since a string is as weak as its worst" {
-  swaps = propose(circuit_of(sized([2000, 3000, 2000, 3000]), "[(AB)(CD)]"), gentle, false)
-  expect swaps.size == 1 and is_near(swaps[0].hours, 10.0, 0.02)
-}
-
-test "a spare is only brought in if that's allowed, and never one of another voltage" {
-  tray = tray_of([
-    ("A", 2000, 30, 3600), ("B", 3000, 30, 3600), ("C", 2900, 30, 3600), ("L", 5000, 30, 3200),
-    ("H", 5000, 30, 3700),
-  ])
-  expect propose(circuit_of(tray, "(AB)"), gentle, false) == []
-  expect propose(circuit_of(tray, "(AB)"), gentle, true).map(swap => (swap.a, swap.b))
-    == [("A", "C")]
-}
-
-test "nothing is proposed for a pack that's already even" {
-  expect propose(circuit_of(alike("ABCDE"), "([AB][CD])"), gentle, true) == []
-}
-
-test "a swap is only proposed if it adds 0.2%" {
-  expect propose(circuit_of(sized([2000, 3000, 2003]), "(AB)"), gentle, true) == []
-  expect propose(circuit_of(sized([2000, 3000, 2005]), "(AB)"), gentle, true).size == 1
-}
-
-test "no more than twelve swaps are proposed, and the weakest cells go first" {
-  string = long_string(20).bench
-  var tray = copy string.tray
-  for index in 0..20 { tray["N{index}"] = alike("A")["A"] }
-  circuit = Circuit.of(Bench.of(tray, string.pack) else panic("a cell is repeated"))
-    else panic("it's refused")
-  expect propose(circuit, gentle, true).map(swap => "{swap.a} {swap.a_place} {swap.b_place}")
-    == List.filled_by(12, index => "K{index} S{index + 1} Spare")
-}
-
-// `long` groups in series, each of `wide` cells. The first half of the cells have 2,500 mAh and the
-// rest have 3,000, plus up to `spread` mAh.
-fn two_lots(wide: Count, long: Count, spread: Int) -> Circuit {
-  var tray = Tray(), rng = random.new(wide * long)
-  for index in 0..wide * long {
-    lot = if index < wide * long / 2 { 2_500_000 } else { 3_000_000 }
-    tray["K{index}"] = Cell { ..alike("A")["A"], capacity: lot + rng.below(spread * 1000 + 1) }
-  }
-
-  levels = [Level { count: wide, wiring: :parallel }, Level { count: long, wiring: :series }]
-  Circuit.of(arranged(tray, levels) else panic("too few cells")) else panic("it's refused")
-}
-
-test "fourteen groups that are equally weak are all mended, though it takes over twelve swaps" {
-  swaps = propose(two_lots(2, 28, 0), gentle, false)
-  expect swaps.size == 14 and is_near(swaps[13].hours, 11.0, 0.02)
-}
-
-// No group can outlast the mean, and with half of its cells from each lot it comes close to that.
-test "once no swap is proposed, two lots of cells are evenly spread, whatever the pack's size" {
-  set_time_limit(120s)
-  (wide, long) = each((2, 6), (2, 24), (2, 26), (2, 48), (4, 8), (4, 28))
-  var circuit = two_lots(wide, long, each(0, 10))
-  loop {
-    swaps = propose(circuit, gentle, false)
-    if swaps.is_empty() { break }
-    var bench = copy circuit.bench
-    for swap in swaps { bench.swap(swap.a, swap.b) }
-    circuit = Circuit.of(bench) else panic("a swap was refused")
-  }
-
-  mean = F64(circuit.bench.tray.values().sum(cell => Int(cell.capacity))) / 1e6 / F64(long)
-  expect Run.of(circuit, gentle).end().hours * gentle.load > 0.995 * mean
-}
-
-test "making the swaps gives the runtimes that were promised, and a longer one in the end" (
-  wear: [(u8, u8); 8],
-  is_strings: Bool,
-  curve: Curve,
-) {
-  var tray = Tray()
-  for at, (fade, growth) in wear {
-    tray["ABCDEFGH"[at..at + 1]] = Cell {
-      capacity: 3_400_000 - Int(fade) * 5000,
-      resistance: 20_000 + Int(growth) * 300,
-      nominal: 3600,
-    }
-  }
-
-  circuit = circuit_of(tray, if is_strings { "[(ABC)(DEF)]" } else { "([AB][CD][EF])" })
-  conditions = Conditions { load: 6.0, limit: 5, curve }
-  swaps = propose(circuit, conditions, true)
-  var bench = copy circuit.bench, hours = Run.of(circuit, conditions).end().hours
-  for swap in swaps {
-    expect is_strings or swap.hours >= hours * 0.9999
-    expect (swap.a_place, swap.b_place) == (bench.place_of(swap.a), bench.place_of(swap.b))
-    hours = swap.hours
-    bench.swap(swap.a, swap.b)
-    expect Run.of(Circuit.of(bench) else panic("a swap was refused"), conditions).end().hours
-      == swap.hours
-  }
-
-  if swaps.last() is some(last) { expect last.hours > Run.of(circuit, conditions).end().hours }
-}
-
-fn hours_of(circuit: Circuit, conditions: Conditions) -> F64 {
-  Run.of(circuit, conditions).end().hours
-}
-
-// `long` groups in series, each of `wide` cells, or else `wide` strings of `long` in parallel.
-fn in_order(tray: Tray, wide: Count, long: Count, is_strings: Bool) -> Circuit {
-  (across, along) =
-    (Level { count: wide, wiring: :parallel }, Level { count: long, wiring: :series })
-  levels: List<Level> = if is_strings { [along, across] } else { [across, along] }
-  Circuit.of(arranged(tray, levels) else panic("too few cells")) else panic("it's refused")
-}
-
-test "a cell of high resistance is swapped for a smaller spare" {
-  pairs: Count = each(1, 50)
-  var tray = tray_of([("A", 3000, 30, 3600), ("B", 3000, 200, 3600)])
-  for index in 2..pairs * 2 { tray["K{index}"] = tray["A"] }
-  tray["C"] = Cell { ..tray["A"], capacity: 2_500_000 }
-  (circuit, conditions) = (in_order(tray, 2, pairs, false), Conditions { load: 6.0 })
-  expect duration(hours_of(circuit, conditions)) == "44 min 49 s"
-  expect propose(circuit, conditions, true).map(swap => "{swap.a} {swap.b} {duration(swap.hours)}")
-    == ["B C 54 min 56 s"]
-  expect propose(circuit, conditions, false) == []
-}
-
 fn after(circuit: Circuit, a: Text, b: Text) -> Circuit {
   var bench = copy circuit.bench
   bench.swap(a, b)
-  Circuit.of(bench) else panic("a swap was refused")
+  sound(bench)
 }
 
 // Takes proposals until none is left, and checks that each keeps its promise.
@@ -198,6 +58,33 @@ fn best_single(circuit: Circuit, cells: [Text], conditions: Conditions, uses_spa
   best
 }
 
+// Expects that taking the proposals for this recipe comes within 2% of what Matched gives.
+fn expect_near_matched(tray: Tray, levels: [Level], conditions: Conditions, uses_spares: Bool) {
+  start = circuit_by_recipe(tray, levels)
+  allowed = if uses_spares { tray.keys() } else { start.bench.pack.serials() }
+  own = Bench(Map.of(allowed, serial => (serial, tray[serial])))
+  goal = matching.matched(own, 3600, levels) else panic("too few cells")
+  end = settled(start, conditions, uses_spares)
+  expect hours_of(end, conditions) > 0.98 * hours_of(sound(goal), conditions)
+}
+
+// `long` groups in series, each of `wide` cells, or else `wide` strings of `long` in parallel.
+fn grid(wide: Count, long: Count, is_strings: Bool = false) -> List<Level> {
+  (across, along) = (in_parallel(wide), in_series(long))
+  if is_strings { [along, across] } else { [across, along] }
+}
+
+// The first half of the cells have 2,500 mAh and the rest have 3,000, plus up to `spread` mAh.
+fn two_lots(size: Int, spread: Int) -> Tray {
+  var tray = Tray(), rng = random.new(size)
+  for index in 0..size {
+    lot = if index < size / 2 { 2_500_000 } else { 3_000_000 }
+    tray["K{index}"] = Cell { ..alike("A")["A"], capacity: lot + rng.below(spread * 1000 + 1) }
+  }
+
+  tray
+}
+
 // Cells of 25 to 35 mΩ, within `spread` of this many mAh.
 fn add_lot(edit tray: Tray, edit rng: random.Rng, count: Int, capacity: Int, spread: Int) {
   for _ in 0..count {
@@ -209,10 +96,173 @@ fn add_lot(edit tray: Tray, edit rng: random.Rng, count: Int, capacity: Int, spr
   }
 }
 
+// A weak lot and a good one. The pack's cells are all from the first, unless they're mixed.
+fn weak_and_good(edit rng: random.Rng, placed: Int, spares: Int, is_mixed: Bool) -> Tray {
+  var tray = Tray()
+  (weak, spread) = (2000 + rng.below(900), [0, 50, 300][rng.below(3)])
+  for index in 0..placed + spares {
+    is_weak = if is_mixed { rng.below(2) == 0 } else { index < placed }
+    add_lot(edit tray, edit rng, 1, if is_weak { weak } else { 3000 }, spread)
+  }
+
+  tray
+}
+
 // A load of 0.2, 1 or 3 C.
 fn any_conditions(edit rng: random.Rng, wide: Count, curve: Curve) -> Conditions {
   Conditions { load: F64(wide) * [0.6, 3.0, 9.0][rng.below(3)], limit: rng.below(2) * 20, curve }
 }
+
+// Any proposal.
+
+test "nothing is proposed for a pack that's already even" {
+  expect propose(circuit_of(alike("ABCDE"), "([AB][CD])"), gentle, true) == []
+}
+
+test "a spare is only brought in if that's allowed, and never one of another voltage" {
+  tray = tray_of([
+    ("A", 2000, 30, 3600), ("B", 3000, 30, 3600), ("C", 2900, 30, 3600), ("L", 5000, 30, 3200),
+    ("H", 5000, 30, 3700),
+  ])
+  expect propose(circuit_of(tray, "(AB)"), gentle, false) == []
+  expect propose(circuit_of(tray, "(AB)"), gentle, true).map(swap => (swap.a, swap.b))
+    == [("A", "C")]
+}
+
+test "a swap is only proposed if it adds 0.2%" {
+  expect propose(circuit_of(lettered([2000, 3000, 2003]), "(AB)"), gentle, true) == []
+  expect propose(circuit_of(lettered([2000, 3000, 2005]), "(AB)"), gentle, true).size == 1
+}
+
+test "a swap that adds just 0.2% is proposed" {
+  capacity = each(1000, 1500, 2000, 2500)
+  tray = lettered([capacity, 3000, capacity + capacity / 500])
+  expect propose(circuit_of(tray, "(AB)"), gentle, true).size == 1
+}
+
+test "no more than twelve swaps are proposed, and the weakest cells go first" {
+  string = long_string(20).bench
+  var tray = copy string.tray
+  for index in 0..20 { tray["N{index}"] = alike("A")["A"] }
+  circuit = sound(Bench.of(tray, string.pack) else panic("a cell is repeated"))
+  expect propose(circuit, gentle, true).map(swap => "{swap.a} {swap.a_place} {swap.b_place}")
+    == List.filled_by(12, index => "K{index} S{index + 1} Spare")
+}
+
+test "making the swaps gives the runtimes that were promised, and a longer one in the end" (
+  wear: [(u8, u8); 8],
+  is_strings: Bool,
+  curve: Curve,
+) {
+  var tray = Tray()
+  for at, (fade, growth) in wear {
+    tray["ABCDEFGH"[at..at + 1]] = Cell {
+      capacity: 3_400_000 - Int(fade) * 5000,
+      resistance: 20_000 + Int(growth) * 300,
+      nominal: 3600,
+    }
+  }
+
+  circuit = circuit_of(tray, if is_strings { "[(ABC)(DEF)]" } else { "([AB][CD][EF])" })
+  conditions = Conditions { load: 6.0, limit: 5, curve }
+  swaps = propose(circuit, conditions, true)
+  var bench = copy circuit.bench, hours = hours_of(circuit, conditions)
+  for swap in swaps {
+    expect is_strings or swap.hours >= hours * 0.9999
+    expect (swap.a_place, swap.b_place) == (bench.place_of(swap.a), bench.place_of(swap.b))
+    hours = swap.hours
+    bench.swap(swap.a, swap.b)
+    expect hours_of(sound(bench), conditions) == swap.hours
+  }
+
+  if swaps.last() is some(last) { expect last.hours > hours_of(circuit, conditions) }
+}
+
+// Groups of uneven capacity.
+
+test "one swap evens out a weak pair and a strong one" {
+  [swap] = propose(circuit_of(lettered([2000, 2200, 3000, 3200]), "([AB][CD])"), gentle, false)
+    else panic("expected one swap")
+
+  // Either A and D end up together, or B and C do. Both pairs then have 5.2 Ah.
+  expect [swap.a, swap.b].sorted().join("") is "AC" | "BD"
+  expect is_near(swap.hours, 10.4, 0.02)
+}
+
+test "two groups that are equally weak are both mended, though the first swap gains nothing" {
+  circuit =
+    circuit_of(lettered([2000, 2000, 2000, 2000, 3000, 3000, 3000, 3000]), "([AB][CD][EF][GH])")
+  expect propose(circuit, gentle, false).map(swap => swap.hours.to_fixed(1)) == ["8.0", "10.0"]
+}
+
+test "fourteen groups that are equally weak are all mended, though it takes over twelve swaps" {
+  swaps = propose(circuit_by_recipe(two_lots(56, 0), grid(2, 28)), gentle, false)
+  expect swaps.size == 14 and is_near(swaps[13].hours, 11.0, 0.02)
+}
+
+// No group can outlast the mean, and with half of its cells from each lot it comes close to that.
+test "once no swap is proposed, two lots of cells are evenly spread, whatever the pack's size" {
+  set_time_limit(120s)
+  (wide, long) = each((2, 6), (2, 24), (2, 26), (2, 48), (4, 8), (4, 28))
+  tray = two_lots(wide * long, each(0, 10))
+  end = settled(circuit_by_recipe(tray, grid(wide, long)), gentle, false)
+  mean = F64(tray.values().sum(cell => Int(cell.capacity))) / 1e6 / F64(long)
+  expect hours_of(end, gentle) * gentle.load > 0.995 * mean
+}
+
+// Cells of high resistance.
+
+test "a cell of high resistance is swapped for a smaller spare" {
+  pairs: Count = each(1, 50)
+  var tray = tray_of([("A", 3000, 30, 3600), ("B", 3000, 200, 3600)])
+  for index in 2..pairs * 2 { tray["K{index}"] = tray["A"] }
+  tray["C"] = Cell { ..tray["A"], capacity: 2_500_000 }
+  (circuit, conditions) = (circuit_by_recipe(tray, grid(2, pairs)), Conditions { load: 6.0 })
+  expect duration(hours_of(circuit, conditions)) == "44 min 49 s"
+  expect propose(circuit, conditions, true).map(swap => "{swap.a} {swap.b} {duration(swap.hours)}")
+    == ["B C 54 min 56 s"]
+  expect propose(circuit, conditions, false) == []
+}
+
+test "groups that each have a bad cell are all mended, though only the last swap gains" {
+  set_time_limit(120s)
+  count = each(2, 14)
+  var tray = Tray()
+  for index in 0..60 + count {
+    tray["K{index}"] = Cell {
+      capacity: if index < 60 { 3_000_000 } else { 2_500_000 },
+      resistance: if index < count * 3 and index % 3 == 0 { 200_000 } else { 30_000 },
+      nominal: 3600,
+    }
+  }
+
+  // With a spare in each bad cell's place, a group has 8.5 Ah.
+  swaps = propose(circuit_by_recipe(tray, grid(3, 20)), Conditions { load: 9.0 }, true)
+  expect swaps.size >= count and swaps[swaps.size - 1].hours > 0.995 * 8.5 / 9.0
+}
+
+test "a large pack's proposal does about as well as the best swap of its bad cell" (
+  seed: u32,
+  curve: Curve,
+  is_strings: Bool,
+) {
+  set_time_limit(120s)
+  var tray = Tray(), rng = random.new(seed)
+  wide = Count(2 + rng.below(5))
+  long = Count(48 / wide)
+  add_lot(edit tray, edit rng, wide * long, 3000, 30)
+  add_lot(edit tray, edit rng, 1 + rng.below(8), 2700, 250)
+  bad = "K{rng.below(wide * long)}"
+  tray[bad].resistance = 150_000 + rng.below(350_000)
+  (circuit, conditions) = (
+    circuit_by_recipe(tray, grid(wide, long, is_strings: is_strings)),
+    any_conditions(edit rng, wide, curve),
+  )
+  proposed = propose(circuit, conditions, true).last()?.hours else hours_of(circuit, conditions)
+  expect proposed > best_single(circuit, [bad], conditions, true) * 0.99
+}
+
+// Small trays, where every swap is tried.
 
 test "a small tray is never left with a swap that adds 0.2%" (
   seed: u32,
@@ -230,7 +280,11 @@ test "a small tray is never left with a swap that adds 0.2%" (
 
   tray["L"] = Cell { capacity: 5_000_000, resistance: 10_000, nominal: 3200 }
   conditions = any_conditions(edit rng, wide, curve)
-  end = settled(in_order(tray, wide, long, is_strings), conditions, uses_spares)
+  end = settled(
+    circuit_by_recipe(tray, grid(wide, long, is_strings: is_strings)),
+    conditions,
+    uses_spares,
+  )
   expect best_single(end, end.bench.pack.serials(), conditions, uses_spares)
     < hours_of(end, conditions) * 1.002
 }
@@ -243,46 +297,10 @@ test "nor is a tray of forty cells, or a pack of any shape" {
   add_lot(edit tray, edit rng, 40 - tray.size, 3000, 1500)
   bench.set_tray(tray)
   conditions = any_conditions(edit rng, 4, Curve.all[seed % 3])
-  end = settled(Circuit.of(bench) else panic("it's refused"), conditions, true)
+  end = settled(sound(bench), conditions, true)
   expect tray.size == 40
   expect best_single(end, end.bench.pack.serials(), conditions, true)
     < hours_of(end, conditions) * 1.002
-}
-
-test "a large pack's proposal does about as well as the best swap of its bad cell" (
-  seed: u32,
-  curve: Curve,
-  is_strings: Bool,
-) {
-  set_time_limit(120s)
-  var tray = Tray(), rng = random.new(seed)
-  wide = Count(2 + rng.below(5))
-  long = Count(48 / wide)
-  add_lot(edit tray, edit rng, wide * long, 3000, 30)
-  add_lot(edit tray, edit rng, 1 + rng.below(8), 2700, 250)
-  bad = "K{rng.below(wide * long)}"
-  tray[bad].resistance = 150_000 + rng.below(350_000)
-  (circuit, conditions) =
-    (in_order(tray, wide, long, is_strings), any_conditions(edit rng, wide, curve))
-  proposed = propose(circuit, conditions, true).last()?.hours else hours_of(circuit, conditions)
-  expect proposed > best_single(circuit, [bad], conditions, true) * 0.99
-}
-
-test "groups that each have a bad cell are all mended, though only the last swap gains" {
-  set_time_limit(120s)
-  count = each(2, 14)
-  var tray = Tray()
-  for index in 0..60 + count {
-    tray["K{index}"] = Cell {
-      capacity: if index < 60 { 3_000_000 } else { 2_500_000 },
-      resistance: if index < count * 3 and index % 3 == 0 { 200_000 } else { 30_000 },
-      nominal: 3600,
-    }
-  }
-
-  // With a spare in each bad cell's place, a group has 8.5 Ah.
-  swaps = propose(in_order(tray, 3, 20, false), Conditions { load: 9.0 }, true)
-  expect swaps.size >= count and swaps[swaps.size - 1].hours > 0.995 * 8.5 / 9.0
 }
 
 test "no pack outlasts its capacity, by which swaps are ruled out" (
@@ -293,10 +311,11 @@ test "no pack outlasts its capacity, by which swaps are ruled out" (
   expect hours_of(circuit, conditions) <= most_hours(circuit, conditions) * (1.0 + 1e-6)
 }
 
-test "a swap that adds just 0.2% is proposed" {
-  capacity = each(1000, 1500, 2000, 2500)
-  tray = sized([capacity, 3000, capacity + capacity / 500])
-  expect propose(circuit_of(tray, "(AB)"), gentle, true).size == 1
+// Strings in parallel.
+
+test "weak cells are gathered into one string, since a string is as weak as its worst" {
+  swaps = propose(circuit_of(lettered([2000, 3000, 2000, 3000]), "[(AB)(CD)]"), gentle, false)
+  expect swaps.size == 1 and is_near(swaps[0].hours, 10.0, 0.02)
 }
 
 test "equally weak strings are all mended from the spares" {
@@ -304,37 +323,15 @@ test "equally weak strings are all mended from the spares" {
   wide: Count = each(2, 13)
   var tray = Tray()
   for index in 0..wide * 4 {
-    tray["K{index}"] = sized([if index < wide * 2 { 2000 } else { 3000 }])["A"]
+    tray["K{index}"] = lettered([if index < wide * 2 { 2000 } else { 3000 }])["A"]
   }
 
-  (circuit, conditions) = (in_order(tray, wide, 2, true), Conditions { load: F64(wide) * 2.5 })
+  (circuit, conditions) =
+    (circuit_by_recipe(tray, grid(wide, 2, is_strings: true)), Conditions { load: F64(wide) * 2.5 })
   expect duration(hours_of(circuit, conditions)) == "48 min 00 s"
   end = settled(circuit, conditions, true)
   expect duration(hours_of(end, conditions)) == "1 h 12 min 00 s"
   expect end.bench.spares() == tray.keys()[..wide * 2]
-}
-
-// Expects that taking the proposals for this recipe comes within 2% of what Matched gives.
-fn expect_near_matched(tray: Tray, levels: [Level], conditions: Conditions, uses_spares: Bool) {
-  bench = arranged(tray, levels) else panic("too few cells")
-  allowed = if uses_spares { tray.keys() } else { bench.pack.serials() }
-  own = Bench(Map.of(allowed, serial => (serial, tray[serial])))
-  goal = matching.matched(own, 3600, levels) else panic("too few cells")
-  end = settled(Circuit.of(bench) else panic("it's refused"), conditions, uses_spares)
-  expect hours_of(end, conditions)
-    > 0.98 * hours_of(Circuit.of(goal) else panic("it's refused"), conditions)
-}
-
-// A weak lot and a good one. The pack's cells are all from the first, unless they're mixed.
-fn weak_and_good(edit rng: random.Rng, placed: Int, spares: Int, is_mixed: Bool) -> Tray {
-  var tray = Tray()
-  (weak, spread) = (2000 + rng.below(900), [0, 50, 300][rng.below(3)])
-  for index in 0..placed + spares {
-    is_weak = if is_mixed { rng.below(2) == 0 } else { index < placed }
-    add_lot(edit tray, edit rng, 1, if is_weak { weak } else { 3000 }, spread)
-  }
-
-  tray
 }
 
 test "strings in parallel end within 2% of Matched" (
@@ -347,7 +344,7 @@ test "strings in parallel end within 2% of Matched" (
   var rng = random.new(seed)
   (wide, long) = (Count(2 + rng.below(2)), Count(1 + rng.below(4)))
   tray = weak_and_good(edit rng, wide * long, rng.below(wide * long + 2), is_mixed)
-  levels = [Level { count: long, wiring: :series }, Level { count: wide, wiring: :parallel }]
+  levels = grid(wide, long, is_strings: true)
   expect_near_matched(tray, levels, any_conditions(edit rng, wide, curve), uses_spares)
 }
 
@@ -380,6 +377,6 @@ test "strings aren't mended with a reject, or with a cell of another voltage" {
   ])
   var bench = helpers.bench_of(tray, "[(AB)(CD)]")
   bench.set_rejected(["R", "S"], true)
-  end = settled(Circuit.of(bench) else panic("it's refused"), Conditions { load: 5.0 }, true)
+  end = settled(sound(bench), Conditions { load: 5.0 }, true)
   expect helpers.sketch(end.bench.pack) is "[(EF)(CD)]" | "[(AB)(EF)]"
 }

@@ -1,6 +1,6 @@
 import test_tabs { BrowserTab, css, wait }
 import ./discharge { Conditions }
-import ./helpers { tray_of }
+import ./helpers { lettered, tray_of }
 import ./page_helpers { enter, figure, open_uneven, open_with, runtime, saved_pack }
 
 with test_tabs
@@ -8,10 +8,7 @@ with test_tabs
 // In series, the smallest cell sets the runtime. That's 2 h now, 2.5 h without A, and 3 h without
 // B.
 fn weak_string() -> BrowserTab {
-  tray = tray_of([
-    ("A", 2000, 30, 3600), ("B", 2500, 30, 3600), ("C", 3000, 30, 3600), ("D", 3300, 30, 3600),
-    ("E", 3100, 30, 3600),
-  ])
+  tray = lettered([2000, 2500, 3000, 3300, 3100])
   tab = open_with(tray, "(ABC)", Conditions { load: 1.0 })
   wait(1s)
   tab
@@ -80,7 +77,7 @@ test "the figures are those after all the swaps, and not after the first" {
 }
 
 test "a pack of one part has no spread to give" {
-  tray = tray_of([("A", 2000, 30, 3600), ("B", 2500, 30, 3600)])
+  tray = lettered([2000, 2500])
   tab = open_with(tray, "(A)", Conditions { load: 1.0 })
   wait(1s)
   expect tab.texts(css(".prospect")) == ["The highest load goes from 0.50 C to 0.40 C."]
@@ -98,10 +95,7 @@ test "a cell of high resistance is swapped out, if spares may be used" {
 }
 
 test "a swap that loses time by itself is proposed with the one that it's for, and shows its loss" {
-  tray = tray_of([
-    ("A", 2000, 30, 3600), ("B", 3000, 30, 3600), ("C", 2000, 30, 3600), ("D", 3000, 30, 3600),
-    ("E", 2000, 30, 3600), ("F", 3000, 30, 3600), ("G", 2000, 30, 3600), ("H", 3000, 30, 3600),
-  ])
+  tray = lettered([2000, 3000, 2000, 3000, 2000, 3000, 2000, 3000])
   tab = open_with(tray, "[(ABCD)(EFGH)]", Conditions { load: 5.0 })
   wait(1s)
   expect runtime(tab) == "48 min 00 s"
