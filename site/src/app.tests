@@ -3,11 +3,46 @@ import test_tabs { BrowserTab, css, open_blank_tab, open_tab, wait }
 import ./discharge { Conditions }
 import ./helpers { alike, bench_of }
 import ./page_helpers {
-  build_in_order, choose_file, enter, figure, open_joined, open_uneven, open_uneven_to_ten,
-  open_with, reject, saved_project, unplaced, verdict,
+  build_in_order, choose_file, choose_recipe, enter, figure, open_joined, open_uneven,
+  open_uneven_to_ten, open_with, paste_into, reject, saved_project, table_rows, unplaced, verdict,
 }
 
 with test_tabs
+
+// This is README.md's example, so change the two together.
+test "a first visit goes from a paste to a placement list" {
+  set_time_limit(120s)
+  tab = open_tab("/")
+  lines = """
+    Serial,Capacity (mAh),Resistance (mΩ)
+    A,2000,30
+    B,2200,30
+    C,3000,30
+    D,3200,30
+    E,3100,30
+    """
+  paste_into(tab, "Paste cells", lines)
+  tab.click("Use these cells")
+  choose_recipe(tab, (2, "parallel"), (2, "series"))
+  build_in_order(tab)
+  enter(tab, "Load (A)", "5")
+  expect verdict(tab) == [
+    "A ends the discharge",
+    "It sits at S1-P1, and reaches the limit after 50 min 23 s, with 2.00 Ah stranded in 3 other cells.",
+  ]
+  wait(1s)
+  expect tab.texts(css(".swaps li b")) == ["A", "E", "B", "C"]
+  expect tab.texts(css(".promise b")) == ["1 h 04 min 41 s"]
+  tab.click("Make all the swaps")
+  tab.click("Placement list")
+  expect table_rows(tab, 6) == [
+    "B S2-P1 2200 30.0 3.6",
+    "C S1-P2 3000 30.0 3.6",
+    "D S2-P2 3200 30.0 3.6",
+    "E S1-P1 3100 30.0 3.6",
+  ]
+  expect tab.is_visible("Not used: A")
+}
 
 test "an example replaces the project, and Undo and Redo go back and forth" {
   tab = open_uneven()
@@ -20,6 +55,14 @@ test "an example replaces the project, and Undo and Redo go back and forth" {
   expect verdict(tab)[0] == "A ends the discharge"
   tab.click("Redo")
   expect verdict(tab)[0] == "This pack is refused" and tab.is_disabled("Redo")
+}
+
+test "Undo takes back the last hundred changes, and no more" {
+  set_time_limit(5m)
+  tab = open_with(alike("A"), "(A)", Conditions { load: 5.0 })
+  for load in 6..=106 { enter(tab, "Load (A)", "{load}") }
+  for _ in 0..100 { tab.click("Undo") }
+  expect tab.value("Load (A)") == "6" and tab.is_disabled("Undo")
 }
 
 test "a look at an example doesn't lose one's own pack" {

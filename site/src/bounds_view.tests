@@ -59,6 +59,15 @@ test "a bad bound stays in its field and is told the range, and the last good on
   expect tab.value(field) == highest
 }
 
+test "a bound is rounded to three decimals, as a measurement is" {
+  tab = open_uneven()
+  enter(tab, least, "2000.0004")
+  expect tab.value(least) == "2000" and saved_pack(tab) == "(C[BA])"
+  enter(tab, least, "2000.0006")
+  expect tab.value(least) == "2000.001" and saved_pack(tab) == "(C[B])"
+  expect unplaced(tab)[2..] == ["Rejects 1 cell", "A 2000 20.0", "under 2000.001 mAh"]
+}
+
 test "every cell that a bound takes from the pack is named" {
   tab = open_tab("/")
   enter(tab, least, "2764")

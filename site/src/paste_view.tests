@@ -80,6 +80,26 @@ test "a rated capacity isn't taken for the measured one" {
     == helpers.tray_of([("E", 2950, 30, 3600), ("F", 2100, 30, 3600)]).values()
 }
 
+test "a unit that isn't understood is refused, with the ones that are" {
+  tab = open_uneven()
+  paste_into(tab, "Add cells", "Serial,Capacity,Resistance (kΩ)\nE,2900,30")
+  expect findings(tab)
+    == ["The unit in “Resistance (kΩ)” isn't understood. Give the resistance in µΩ or mΩ or Ω."]
+  expect tab.is_disabled("Add these cells")
+}
+
+test "five problems are listed and the rest are counted, and the headings are still named" {
+  tab = open_uneven()
+  lines = List.filled_by(7, index => "E{index + 1},x,30")
+  paste_into(tab, "Add cells", "Serial,Capacity,IR\n{lines.join("\n")}")
+  expect findings(tab)[..5] == List.filled_by(5, index => "Line {index + 2}: “x” isn't a capacity.")
+  expect findings(tab)[5..] == [
+    "And 2 more.",
+    "The serial number comes from “Serial”, the capacity from “Capacity” and the resistance from “IR”. The nominal voltage is the typed one.",
+  ]
+  expect tab.is_disabled("Add these cells")
+}
+
 test "a dead cell on the first line is reported, and isn't taken for headings" {
   set_time_limit(120s)
   tab = open_uneven()

@@ -334,6 +334,21 @@ test "equally weak strings are all mended from the spares" {
   expect end.bench.spares() == tray.keys()[..wide * 2]
 }
 
+test "a string of twenty is rebuilt for 0.5%, but not for 0.25%" {
+  set_time_limit(120s)
+  (spare, count, promised) = each((3030, 20, some("1 h 00 min 18 s")), (3015, 0, none))
+  var tray = Tray()
+  for index in 0..60 {
+    tray["K{index}"] = lettered([if index < 40 { 3000 } else { spare }])["A"]
+  }
+
+  circuit = circuit_by_recipe(tray, grid(2, 20, is_strings: true))
+  conditions = Conditions { load: 6.0 }
+  expect duration(hours_of(circuit, conditions)) == "1 h 00 min 00 s"
+  swaps = propose(circuit, conditions, true)
+  expect swaps.size == count and swaps.last().map(last => duration(last.hours)) == promised
+}
+
 test "strings in parallel end within 2% of Matched" (
   seed: u32,
   curve: Curve,

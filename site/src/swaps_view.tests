@@ -94,6 +94,15 @@ test "a cell of high resistance is swapped out, if spares may be used" {
   expect tab.is_visible("No swap to propose")
 }
 
+test "a swap that only gains with the next one is marked as paying off later" {
+  tray = lettered([2000, 2000, 2000, 2000, 3000, 3000, 3000, 3000])
+  tab = open_with(tray, "([AB][CD][EF][GH])", Conditions { load: 5.0 })
+  wait(1s)
+  expect runtime(tab) == "48 min 00 s" and tab.texts(css(".promise b")) == ["59 min 53 s"]
+  expect tab.texts(css(".swaps li b")) == ["A", "H", "C", "E"]
+  expect tab.texts(css(".swaps li .gain")) == ["pays off later", "+11 min 53 s"]
+}
+
 test "a swap that loses time by itself is proposed with the one that it's for, and shows its loss" {
   tray = lettered([2000, 3000, 2000, 3000, 2000, 3000, 2000, 3000])
   tab = open_with(tray, "[(ABCD)(EFGH)]", Conditions { load: 5.0 })
@@ -108,4 +117,15 @@ test "a swap that loses time by itself is proposed with the one that it's for, a
   wait(1s)
   expect saved_pack(tab) == "[(FBHD)(EAGC)]" and runtime(tab) == "59 min 53 s"
   expect tab.is_visible("No swap to propose")
+}
+
+test "groups of one part don't change what's proposed for two strings" {
+  set_time_limit(120s)
+  tray = lettered([2000, 2000, 2000, 2000, 3000, 3000, 3000, 3000])
+  tab = open_with(tray, each("[(AB)(CD)]", "[(A(B))([C]D)]"), Conditions { load: 5.0 })
+  wait(1s)
+  expect tab.texts(css(".swaps li b")) == ["A", "E", "B", "F", "C", "G", "D", "H"]
+  expect tab.texts(css(".promise b")) == ["1 h 12 min 00 s"]
+  expect tab.texts(css(".swaps li .gain"))
+    == ["−1 min 41 s", "+13 min 34 s", "−3 min 06 s", "+15 min 13 s"]
 }
