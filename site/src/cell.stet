@@ -15,6 +15,9 @@ pub data Cell { capacity: MicroampHours, resistance: Microohms, nominal: Millivo
 // Every cell that was measured, by its serial number, whether or not it's in the pack.
 pub type Tray = Map<Text, Cell>
 
+// At this size, a change already takes the page about a second to draw.
+pub const max_cells = 1000
+
 pub fn Cell.amp_hours(self) -> F64 { F64(@capacity) / 1e6 }
 
 pub fn Cell.ohms(self) -> F64 { F64(@resistance) / 1e6 }

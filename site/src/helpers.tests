@@ -6,6 +6,7 @@ import ./cell { Cell, MicroampHours, Microohms, Tray }
 import ./circuit { Circuit }
 import ./discharge { Conditions, Run }
 import ./layout { Group, Part }
+import ./paste { Defaults, Reading, read_tray }
 import ./screening { Bounds }
 
 // Each row has a serial number, mAh, mΩ and mV.
@@ -32,6 +33,9 @@ pub fn alike(letters: Str) -> Tray {
 
   tray
 }
+
+// Reads a paste, with the dialog's fields as they are at first.
+pub fn read_paste(text: Str) -> Reading { read_tray(text, Defaults {}) }
 
 // Reads a pack such as "(A[BC])", where round brackets are in series and square ones in parallel.
 // Its groups are numbered from 1, in the order that they open.

@@ -2,14 +2,14 @@
 import json { Json }
 import scan
 import ./bench { Bench }
-import ./cell { Cell, MicroampHours, Microohms, Millivolts, Tray }
+import ./cell { Cell, MicroampHours, Microohms, Millivolts, Tray, max_cells }
 import ./curve { Curve }
 import ./discharge { Amps, Conditions, Percent }
 import ./layout { Group, uses_in }
-import ./paste { has_no_lookalikes, max_cells, serial_key }
 import ./project { Project }
 import ./rows { Row }
 import ./screening { Bounds, Screening }
+import ./serials { has_no_lookalikes, serial_key }
 import ./wording
 
 const format_name = "Cells in Series and Parallel"

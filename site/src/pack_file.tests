@@ -1,5 +1,8 @@
 import random
-import ./helpers { alike, any_circuit, bench_of, bounds_of, long_string, tray_of, uneven }
+import ./helpers {
+  alike, any_circuit, bench_of, bounds_of, long_string, read_paste, tray_of, uneven,
+}
+import ./paste
 
 // D is a spare, and the tray isn't in the order of its serial numbers or of the pack.
 fn sample() -> Project {
@@ -187,7 +190,7 @@ test "whatever damage a file opens with, a paste would take its tray" (seed: u32
   marks = `AaBCD019-e. ",:[]{}\`
   for _ in 0..=rng.below(2) { file[rng.below(file.size)] = marks[rng.below(marks.size)] }
   opened = read(file) catch _ { return }
-  pasted = paste.read_tray(paste.write_tray(opened.bench.tray), paste.Defaults {})
+  pasted = read_paste(paste.write_tray(opened.bench.tray))
   expect pasted.problems == [] and pasted.tray.values() == opened.bench.tray.values()
   expect comes_back(opened)
 }

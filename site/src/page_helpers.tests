@@ -4,9 +4,8 @@ import test_tabs { BrowserTab, css, open_blank_tab }
 import ./arrange { Level, arranged }
 import ./cell { Tray }
 import ./discharge { Conditions }
-import ./helpers { bench_of, sketch, uneven }
+import ./helpers { bench_of, read_paste, sketch, uneven }
 import ./layout { Wiring }
-import ./paste
 import ./project { Project }
 
 pub fn open_project(project: Project) -> BrowserTab {
@@ -23,7 +22,7 @@ pub fn open_with(tray: Tray, layout: Str, conditions: Conditions) -> BrowserTab 
 
 // Opens the page, 1,440 wide, on these pasted lines with all their cells in one group.
 pub fn open_joined(lines: Str, wiring: Wiring) -> BrowserTab {
-  tray = paste.read_tray(lines, paste.Defaults {}).tray
+  tray = read_paste(lines).tray
   bench = arranged(tray, [Level { count: tray.size, wiring }]) else panic("there are cells")
   tab = open_project(Project { bench, conditions: Conditions { load: 5.0 } })
   tab.resize(1440, 900)

@@ -1,13 +1,10 @@
 // Reads a tray of measurements, as they're pasted from a spreadsheet or a tester's export.
 import csv
 import unicode
-import ./bench { Bench }
-import ./cell { Cell, MicroampHours, Microohms, Millivolts, Tray }
+import ./cell { Cell, MicroampHours, Microohms, Millivolts, Tray, max_cells }
 import ./columns { Column, Field, Unit }
 import ./figures { thousandths }
-
-// At this size, a change already takes the page about a second to draw.
-pub const max_cells = 1000
+import ./serials { has_no_lookalikes, serial_key }
 
 // What's taken for granted where the text doesn't say.
 pub data Defaults {
@@ -73,85 +70,11 @@ pub fn joined_lines(text: Str) -> List<(Int, Int)> {
   rows.filter(row => row.last_line > row.line).map(row => (Int(row.line), row.last_line))
 }
 
-pub spec fn has_no_lookalikes(tray: Tray) -> Bool {
-  every a, _ in tray {
-    every b, _ in tray { a == b or serial_key(a) != serial_key(b) }
-  }
-}
-
 // Whether the tray has room for a batch, and has none of its cells under any spelling.
 pub spec fn can_join(batch: Tray, tray: Tray) -> Bool {
   (batch.size == 0 or tray.size + batch.size <= 1000) and every new, _ in batch {
     every serial, _ in tray { serial_key(new) != serial_key(serial) }
   }
-}
-
-// "a17" and "A17" are surely one cell, which would otherwise get two places in the pack. So are two
-// that only differ in full-width letters, in characters that don't show or in the width of a space
-// or a dash.
-pub fn serial_key(serial: Str) -> Text {
-  var shown = ""
-  for letter in unicode.nfkc(serial).chars {
-    if is_dash(letter) { shown.push('-') } else if not is_unseen(letter) { shown.push_char(letter) }
-  }
-
-  unicode.name_key(unicode.words(shown).join(" "))
-}
-
-fn is_dash(letter: Char) -> Bool {
-  unicode.category(letter) == :dash_punctuation or letter == '−'
-}
-
-// A barcode scanner may add control characters. Those that break a line count as spaces.
-fn is_unseen(letter: Char) -> Bool {
-  unicode.is_default_ignorable(letter)
-    or (unicode.category(letter) == :control and unicode.trim("{letter}") != "")
-}
-
-// Puts a tray that's been read on the bench. A cell that's still listed keeps its place, or stays
-// rejected by hand, even if its serial number is spelled another way now.
-pub fn use_tray(edit bench: Bench, tray: Tray) {
-  claim identical(bench.tray, tray) and bench.screening.bounds == old bench.screening.bounds
-
-  // The harm to rule out: a damaged cell that comes back because it was typed differently.
-  claim every before in old bench.screening.by_hand {
-    every serial, _ in tray {
-      if serial_key(serial) == serial_key(before) { bench.screening.by_hand.has(serial) }
-    }
-  }
-
-  rejected = Set.of(bench.screening.by_hand.map(serial => serial_key(serial)))
-  old_spellings = Map.of(bench.tray.keys(), serial => (serial_key(serial), serial))
-  respelled = tray.keys()
-    .filter(serial => not bench.tray.has(serial))
-    .filter_map(serial => old_spellings.get(serial_key(serial)).map(before => (before, serial)))
-
-  // Both spellings are in the tray for a moment, so that the new one can take the old one's place.
-  // Until then they have the old measurements, so that the bounds reject neither or both.
-  var both = copy bench.tray
-  for (before, serial) in respelled { both[serial] = bench.tray[before] }
-  bench.set_tray(both)
-  for (before, serial) in respelled { bench.swap(before, serial) }
-  bench.set_tray(tray)
-  bench.set_rejected(tray.keys().filter(serial => rejected.has(serial_key(serial))), true)
-}
-
-// The rejects of `after` that were in the pack `before`, perhaps under another spelling.
-pub fn rejected_from_pack(before: Bench, after: Bench) -> List<Text> {
-  placed = Set.of(before.pack.serials())
-  unlisted = placed.filter(serial => not after.tray.has(serial))
-  respelled = Set.of(unlisted.map(serial => serial_key(serial)))
-  after.rejects().filter(serial => if before.tray.has(serial) {
-    placed.has(serial)
-  } else {
-    respelled.has(serial_key(serial))
-  })
-}
-
-// How many cells of `before` aren't in `after`, under any spelling.
-pub fn count_leaving(before: Tray, after: Tray) -> Int {
-  listed = Set.of(after.keys().map(serial => serial_key(serial)))
-  before.count((serial, _) => not listed.has(serial_key(serial)))
 }
 
 // Writes a tray so that `read_tray` gives it back.

@@ -1,7 +1,4 @@
-import random
-import ./helpers { any_circuit, sketch, tray_of }
-
-fn read(text: Str) -> Reading { read_tray(text, Defaults {}) }
+import ./helpers { read_paste, tray_of }
 
 // The headings that were read, in the order of the fields.
 fn headed(headings: [Text]) -> Map<Field, Text> {
@@ -41,13 +38,14 @@ test "the defaults only fill in what the text doesn't say" {
 }
 
 test "a measured voltage isn't taken for the nominal one" {
-  reading = read("Serial,OCV (V),Capacity,Capacity (Wh),IR\nA,3.912,3000,11,30")
+  reading = read_paste("Serial,OCV (V),Capacity,Capacity (Wh),IR\nA,3.912,3000,11,30")
   expect reading.tray == tray_of([("A", 3000, 30, 3600)])
   expect reading.ignored == ["OCV (V)", "Capacity (Wh)"]
 }
 
 test "a tester's end voltage doesn't hide that two cells are rated differently" {
-  reading = read("Serial,Capacity,IR,End voltage,Rated (V)\nA,3000,30,2.5,3.6\nL,3000,30,2.5,3.2")
+  reading =
+    read_paste("Serial,Capacity,IR,End voltage,Rated (V)\nA,3000,30,2.5,3.6\nL,3000,30,2.5,3.2")
   expect reading.tray == tray_of([("A", 3000, 30, 3600), ("L", 3000, 30, 3200)])
 }
 
@@ -85,7 +83,7 @@ fn with_voltages(nominal: Text?, other: Text?, is_other_first: Bool) -> Text {
 }
 
 fn read_voltages(nominal: Text?, other: Text?, is_other_first: Bool) -> Reading {
-  read(with_voltages(nominal, other, is_other_first))
+  read_paste(with_voltages(nominal, other, is_other_first))
 }
 
 test "the nominal voltage comes from the column that best says so, whatever is beside it" {
@@ -139,7 +137,8 @@ test "a bare voltage is asked about, whatever is beside it, and is read as the a
     for other in [none] + never_nominal.map(each => some(each)) {
       text = with_voltages(heading, other, is_other_first)
       expect heading_to_ask_about(text) == heading
-      expect read(text) == Reading { problems: ["Say whether “{heading}” is nominal or measured."] }
+      expect read_paste(text)
+        == Reading { problems: ["Say whether “{heading}” is nominal or measured."] }
       expect read_as(:nominal, text).tray == tray_of([("L", 3000, 30, 3200)])
       measured = read_as(:measured, text, defaults: Defaults { nominal: 3700 })
       expect measured.tray == tray_of([("L", 3000, 30, 3700)]) and measured.ignored.has(heading)
@@ -159,7 +158,8 @@ test "a measured column isn't read at all, and no other bare one takes its place
 test "an answer only counts for the heading that was asked about" (voltage: Voltage) {
   for heading in ["Voltage", "Nominal", "OCV", "Test V"] {
     text = with_voltages(heading, none, false)
-    expect read_tray(text, Defaults {}, answer: Answer { heading: "V", voltage }) == read(text)
+    expect read_tray(text, Defaults {}, answer: Answer { heading: "V", voltage })
+      == read_paste(text)
   }
 }
 
@@ -212,31 +212,32 @@ test "a capacity that's called a rating is never read, however it's written" {
     "DischargeCapacity", "용량", "방전용량",
   ] {
     for heading in spellings_of(rating, word) {
-      alone = read("Serial,{heading},Measured,IR\nE,3000,2950,30")
+      alone = read_paste("Serial,{heading},Measured,IR\nE,3000,2950,30")
       expect (heading, alone.tray, alone.problems.map(said => said.contains("measured capacity")))
         == (heading, Tray(), [true])
       for text in [
         "Serial,{heading},Capacity,IR\nE,3000,2950,30",
         "Serial,용량,{heading},{heading},IR\nE,2950,3000,3000,30",
       ] {
-        expect (heading, read(text).tray) == (heading, measured) and read(text).ignored.has(heading)
+        expect (heading, read_paste(text).tray) == (heading, measured)
+          and read_paste(text).ignored.has(heading)
       }
     }
   }
 }
 
 test "capitals show a rating among any other words" {
-  expect read("Serial,MfrRatedTypCapacity,Capacity,IR\nE,3000,2950,30").tray
+  expect read_paste("Serial,MfrRatedTypCapacity,Capacity,IR\nE,3000,2950,30").tray
     == tray_of([("E", 2950, 30, 3600)])
 }
 
 test "a capacity isn't called a rating by a word that has one inside it" {
   heading = each("Integrated capacity", "CalibratedCapacity", "OPERATING CAPACITY", "Binomial mAh")
-  expect read("Serial,{heading},IR\nE,2950,30").tray == tray_of([("E", 2950, 30, 3600)])
+  expect read_paste("Serial,{heading},IR\nE,2950,30").tray == tray_of([("E", 2950, 30, 3600)])
 }
 
 test "a heading's unit is read as it's meant, though it's written in pieces" {
-  expect read("Serial,Capacity (A·h),IR (milli-ohm)\nA,3,30").tray
+  expect read_paste("Serial,Capacity (A·h),IR (milli-ohm)\nA,3,30").tray
     == tray_of([("A", 3000, 30, 3600)])
 }
 
@@ -285,9 +286,9 @@ test "a heading's unit is read at its true size, or else refused" {
 }
 
 test "a percentage isn't taken for a measurement" {
-  expect read("Serial,Capacity (%),IR\nA,95,30").problems[0]
+  expect read_paste("Serial,Capacity (%),IR\nA,95,30").problems[0]
     .ends_with("none of them is the capacity.")
-  expect read("Serial,Capacity (%),Capacity,IR,IR %\nA,95,3000,30,120").tray
+  expect read_paste("Serial,Capacity (%),Capacity,IR,IR %\nA,95,3000,30,120").tray
     == tray_of([("A", 3000, 30, 3600)])
 }
 
@@ -296,7 +297,7 @@ test "each bad line is reported by its number" {
     "A\t3000\t30", "", "a\t3100\t31", "B\t3000", "C\t3,6\t30", "D\t3000\t0", "E\t30 V\t30",
     "\t3000\t30", "F\t1\t2\t3\t4", "G\t-5\t30", "H\t3000\t30\t360",
   ]
-  expect read(lines.join("\n")).problems == [
+  expect read_paste(lines.join("\n")).problems == [
     "Line 3: a is already on line 1.",
     "Line 4: the resistance is missing.",
     "Line 5: “3,6” isn't a capacity.",
@@ -318,7 +319,7 @@ test "a dead cell is reported by its line, wherever it is and whatever it says" 
       for voltage in ["", "<0.5 V"] {
         text =
           "{before}{serial},{capacity},{resistance},{voltage}\nB,3000,30".replace(",", separator)
-        expect (text, read(text).problems.map(said => said.starts_with("Line {line}: ")))
+        expect (text, read_paste(text).problems.map(said => said.starts_with("Line {line}: ")))
           == (text, [true])
         expect heading_to_ask_about(text) is none
       }
@@ -338,7 +339,7 @@ test "a line that leaves out a column is never read from the wrong ones" {
   var line: List<Text> = ["17", "90", "30", if has_volts { "3.2" } else { "" }]
   headings.insert(lot_at, "Lot")
   line.insert(lot_at, if has_lot { "7" } else { "" })
-  reading = read("{headings.join("\t")}\n{line.join(separator)}")
+  reading = read_paste("{headings.join("\t")}\n{line.join(separator)}")
 
   // Commas show where a blank is, and spaces don't.
   is_clear = separator == "," or (has_lot and has_volts)
@@ -352,54 +353,18 @@ test "a line that leaves out a column is never read from the wrong ones" {
   expect reading.problems.is_empty() == is_clear
 }
 
-test "a serial number that reads the same as an earlier one is refused" {
-  again = each(
-    "셀 A17",
-    "셀 a17",
-    "셀 Ａ１７",
-    "셀  A17",
-    "셀\u{a0}A17",
-    "셀 A\u{200b}17",
-    "\u{1109}\u{1166}\u{11af} A17",
-  )
-  expect read("셀 A17\t3000\t30\n{again}\t2900\t31").problems
-    == ["Line 2: {again} is already on line 1."]
-}
-
-test "a cell can't be listed again with a non-breaking hyphen, or under a name that doesn't show" {
-  expect read("OC-1\t3000\t30\nOC\u{2011}1\t3000\t30\n\u{3164}\t3000\t30").problems
-    == ["Line 2: OC\u{2011}1 is already on line 1.", "Line 3: the serial number is missing."]
-}
-
-test "no dash, and no character that doesn't show, makes a new serial number" {
-  for code in 0..0x10000 {
-    letter = Char.of(code) else continue
-    is_control = unicode.category(letter) == :control and unicode.trim("{letter}") != ""
-    if unicode.category(letter) == :dash_punctuation or letter == '−' {
-      expect read("A-1\t3000\t30\nA{letter}1\t3000\t30").problems
-        == ["Line 2: A{letter}1 is already on line 1."]
-    } else if unicode.is_default_ignorable(letter) or is_control {
-      expect read("A1\t3000\t30\nA{letter}1\t3000\t30\n{letter}\t3000\t30").problems
-        == ["Line 2: A{letter}1 is already on line 1.", "Line 3: the serial number is missing."]
-    }
-  }
-}
-
-test "serial numbers that can be told apart are all kept" {
-  serials = ["A17", "A-17", "A 17", "A017", "A71", "Á17", "셀17", "설17"]
-  expect read(serials.map(serial => "{serial}\t3000\t30").join("\n")).tray.size == serials.size
-}
-
 test "headings that are missing or ambiguous aren't guessed at" {
-  expect read("Serial,Capacity\nA,3000").problems[0].ends_with("none of them is the resistance.")
-  expect read("Serial,Capacity,ACIR,DCIR\nA,3000,18,30").problems
+  expect read_paste("Serial,Capacity\nA,3000").problems[0]
+    .ends_with("none of them is the resistance.")
+  expect read_paste("Serial,Capacity,ACIR,DCIR\nA,3000,18,30").problems
     == ["Both “ACIR” and “DCIR” could be the resistance. Rename the one that isn't."]
 }
 
 test "a tray holds a thousand cells, and no more" {
   lines = List.filled_by(1001, index => "C{index} 3000 30")
-  expect read(lines[..1000].join("\n")).tray.size == 1000
-  expect read(lines.join("\n")).problems == ["That's 1,001 cells, and a tray holds up to 1,000."]
+  expect read_paste(lines[..1000].join("\n")).tray.size == 1000
+  expect read_paste(lines.join("\n")).problems
+    == ["That's 1,001 cells, and a tray holds up to 1,000."]
 }
 
 fn read_beside(tray: Tray, text: Str) -> Reading { read_tray(text, Defaults {}, beside: tray) }
@@ -417,7 +382,7 @@ test "a batch can't repeat a cell of the tray, under any spelling, or one of its
 test "a batch fills the tray to a thousand cells, and no further" {
   lines = List.filled_by(1001, index => "C{index} 3000 30")
   (had, headings) = (each(1, 998, 1000), each("", "Serial Capacity IR\n"))
-  tray = read(lines[..had].join("\n")).tray
+  tray = read_paste(lines[..had].join("\n")).tray
   filling = read_beside(tray, headings + lines[had..1000].join("\n"))
   expect filling.problems == [] and filling.tray.size == 1000 - had
   expect read_beside(tray, headings + lines[had..].join("\n")).problems
@@ -437,7 +402,7 @@ test "each line gives a cell, or is among those that quotation marks have joined
     "Serial\tCapacity\tIR\tLot", "E\t2900\t30\t\"L7\"", "", "F\t2400\t55\t\"", "G\t2500\t40\t\"",
     "H\t2600\t35\tL8", "I\t2700\t35\t\"", "J\t2800\t35\tL9", "K\t2900\t35\t\"",
   ]
-  expect read(lines.join(ending)).tray.keys() == ["E", "F", "H", "I"]
+  expect read_paste(lines.join(ending)).tray.keys() == ["E", "F", "H", "I"]
   expect joined_lines(lines.join(ending)) == [(4, 5), (7, 9)]
   expect joined_lines(lines[..3].join(ending)) == []
 }
@@ -445,33 +410,7 @@ test "each line gives a cell, or is among those that quotation marks have joined
 test "a tray that's written out reads back the same" (cells: List<Cell>) {
   var tray = Tray()
   for index, cell in cells { tray["셀 \"{index}\", 7"] = cell }
-  expect read(write_tray(tray)) == Reading { tray, headings: written_headings }
-}
-
-test "each cell that's still listed keeps its place, however it's spelled now" (seed: u32) {
-  var bench = copy any_circuit(seed).bench, rng = random.new(seed), tray = Tray()
-  var kept = List<Text>()
-  for serial, cell in bench.tray {
-    if not kept.is_empty() and rng.below(4) == 0 { continue }
-    kept.push(serial)
-    tray[serial.replace("K", ["K", "k", "Ｋ", "K\u{200b}"][rng.below(4)])] = cell
-  }
-
-  expected = sketch(bench.pack.with_only(kept))
-  use_tray(edit bench, tray)
-  expect sketch(bench.pack).replace("k", "K").replace("Ｋ", "K").replace("\u{200b}", "") == expected
-}
-
-test "a cell that's spelled another way is judged by its new measurements, and stays rejected by hand" {
-  var bench = helpers.uneven()
-  bench.set_bounds(helpers.bounds_of(none, 80))
-  bench.set_rejected(["D"], true)
-  use_tray(edit bench, read_tray("a 2000 20\nb 3000 81\nd 2500 40", Defaults {}).tray)
-  expect sketch(bench.pack) == "([a])" and bench.rejects() == ["b", "d"]
-  use_tray(edit bench, read_tray("A 2000 81\nB 3000 80", Defaults {}).tray)
-  expect sketch(bench.pack) == "([])" and bench.rejects() == ["A"] and bench.spares() == ["B"]
-  use_tray(edit bench, helpers.uneven().tray)
-  expect bench.rejects() == []
+  expect read_paste(write_tray(tray)) == Reading { tray, headings: written_headings }
 }
 
 test "no text makes the reader panic" (text: Text) { _ = read_as(each(Voltage.all), text) }

@@ -5,6 +5,7 @@ import ./columns { Field, Unit }
 import ./figures
 import ./paste { Answer, Defaults, Reading, Voltage }
 import ./screening { Bounds }
+import ./tray_change
 import ./wording
 import ./workspace
 
@@ -46,7 +47,7 @@ pub view PasteDialog(purpose: Purpose, initial: Text, on.accept, on.close) {
     if not @is_ready { return }
     tray = copy @reading.tray
     workspace.change(bench => match purpose {
-      :replace => paste.use_tray(edit bench, tray)
+      :replace => tray_change.use_tray(edit bench, tray)
       :add => bench.add_cells(tray)
     })
 
@@ -150,7 +151,12 @@ view Question(heading: Text, chosen: Voltage?, on.choose: Voltage) {
 view Findings(purpose: Purpose, text: Text, reading: Reading) {
   cells = reading.tray.values()
   is_adding = purpose == :add
-  leaving = if is_adding { 0 } else { paste.count_leaving(workspace.bench.tray, reading.tray) }
+  leaving = if is_adding {
+    0
+  } else {
+    tray_change.count_leaving(workspace.bench.tray, reading.tray)
+  }
+
   joined = paste.joined_lines(text)
   bounds = workspace.bench.screening.bounds
   beyond = cells.count(cell => not bounds.reasons(cell).is_empty())

@@ -9,8 +9,8 @@ import ./examples { Example }
 import ./figures
 import ./layout { Group }
 import ./outcome { Outcome }
-import ./paste
 import ./project { Project }
+import ./tray_change
 
 var history = undo.History<Project>.new(max_steps: 100)
 
@@ -73,7 +73,7 @@ fn open(project: Project) {
 }
 
 fn go_on_to(project: Project) {
-  @just_rejected = paste.rejected_from_pack(@bench, project.bench)
+  @just_rejected = tray_change.rejected_from_pack(@bench, project.bench)
   @store.set(project)
 }
 
