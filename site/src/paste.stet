@@ -5,6 +5,7 @@ import ./cell { Cell, MicroampHours, Microohms, Millivolts, Tray, max_cells }
 import ./columns { Column, Field, Unit }
 import ./figures { thousandths }
 import ./serials { has_no_lookalikes, serial_key }
+import ./splitting { Line }
 
 // What's taken for granted where the text doesn't say.
 pub data Defaults {
@@ -21,21 +22,23 @@ pub table Voltage | label: Str {
 // What the person says of a column whose heading is just "Voltage" or the like.
 pub data Answer { heading: Text, voltage: Voltage }
 
-// The tray is only to be used if there are no problems. `headings` has the one that was read for
-// each field, and `ignored` has the rest. `typed_voltages` counts the cells that give no voltage.
+// Where a field's values were found. Columns are counted from 1.
+pub type Origin = heading(Text) | column(Int)
+
+// All that there is to say of a paste.
 pub data Reading {
-  tray: Tray = Tray(),
+  tray: Tray = Tray(),  // It's only to be used if there are no problems.
   problems: List<Text> = [],
-  headings: Map<Field, Text> = Map(),
-  ignored: List<Text> = [],
-  typed_voltages: Int = 0,
+  origins: Map<Field, Origin> = Map(),  // A field that wasn't read has none.
+  ignored: List<Text> = [],             // The headings that weren't read.
+  typed_voltages: Int = 0,              // How many cells give no voltage.
+  asks_about: Text? = none,             // The heading that needs an Answer, even if it has one now.
+  joined_lines: List<(Int, Int)> = [],
 }
 
-// A row that `is_spaced` was split at its spaces, so it can't show which columns it leaves blank.
-data Row { line: Size, last_line: Int, texts: List<Text>, is_spaced: Bool }
 data Problem { message: Text }
 
-// How the rows are laid out. `width` is the most columns that one may have.
+// How the lines are laid out. `width` is the most columns that one may have.
 data Sheet { columns: Map<Field, Column>, width: Size, defaults: Defaults }
 
 // For a batch, `beside` is the tray that it's to be added to.
@@ -47,27 +50,19 @@ pub fn read_tray(
 ) -> Reading {
   claim has_no_lookalikes(result.tray) and can_join(result.tray, beside)
 
-  read_rows(rows_of(text), defaults, answer, beside) catch problem {
+  lines = splitting.lines_of(text) catch error {
+    return Reading { problems: ["Line {error.line}: {error.kind.message()}."] }
+  }
+
+  reading = read_lines(lines, defaults, answer, beside) catch problem {
     Reading { problems: [problem.message] }
   }
-}
 
-// The heading that `read_tray` needs an answer about, if there is one.
-pub fn heading_to_ask_about(text: Str) -> Text? {
-  {
-    rows = rows_of(text)
-    first = try rows.first()
-    if first.has_numbers() { none } else { bare_voltage(headed_columns(first), first.texts) }
-  } catch Problem(_) {
-    none
+  Reading {
+    ..reading,
+    asks_about: heading_to_ask_about(lines),
+    joined_lines: splitting.joined(lines),
   }
-}
-
-// The first and last of each run of lines that's read as one row. A quoted note may have several
-// lines, but two ditto marks in a column that isn't used hide a cell in the same way.
-pub fn joined_lines(text: Str) -> List<(Int, Int)> {
-  rows = rows_of(text) catch Problem(_) { return [] }
-  rows.filter(row => row.last_line > row.line).map(row => (Int(row.line), row.last_line))
 }
 
 // Whether the tray has room for a batch, and has none of its cells under any spelling.
@@ -93,23 +88,24 @@ pub fn write_tray(tray: Tray) -> Text {
   writer.take_text()
 }
 
-fn read_rows(rows: [Row], defaults: Defaults, answer: Answer?, beside: Tray) -> Reading {
+fn read_lines(lines: [Line], defaults: Defaults, answer: Answer?, beside: Tray) -> Reading {
   // Only a first line with no number in it is passed over, as the headings.
-  spec has_headings = rows.first() is some(top) and top.texts.all(text => measurement(text) is none)
+  spec has_headings =
+    lines.first() is some(top) and top.texts.all(text => measurement(text) is none)
   claim if succeeds {
-    result.tray.size + result.problems.size == rows.size - if has_headings { 1 } else { 0 }
+    result.tray.size + result.problems.size == lines.size - if has_headings { 1 } else { 0 }
   }
 
   // The harm to rule out: a cell that vanishes, because its line was taken for the headings.
   claim if succeeds and has_headings {
-    result.headings.get(:serial) is some(heading) and not has_digit(heading)
+    result.origins.get(:serial) is some(:heading(heading)) and not has_digit(heading)
   }
 
   claim if succeeds and has_headings {
-    every text in rows[0].texts {
+    every text in lines[0].texts {
       text.is_empty()
         or result.ignored.has(text)
-        or any _, heading in result.headings { heading == text }
+        or any _, origin in result.origins { origin == :heading(text) }
     }
   }
 
@@ -120,25 +116,40 @@ fn read_rows(rows: [Row], defaults: Defaults, answer: Answer?, beside: Tray) -> 
   // The harm to rule out: a voltage that nobody called nominal deciding which cells are alike.
   claim if succeeds and has_headings {
     every _, cell in result.tray {
-      cell.nominal == defaults.nominal or any index, heading in rows[0].texts {
-        is_vouched_for(heading, answer) and any row in rows { gives(row, index, cell) }
+      cell.nominal == defaults.nominal or any index, heading in lines[0].texts {
+        is_vouched_for(heading, answer) and any line in lines { gives(line, index, cell) }
       }
     }
   }
 
-  first = rows.first() else return Reading {}
-  if first.has_numbers() {
-    return read_cells(rows, Sheet { columns: columns.in_usual_order(), width: 4, defaults }, beside)
+  first = lines.first() else return Reading {}
+  if has_numbers(first) {
+    sheet = Sheet { columns: columns.in_usual_order(), width: Field.all.size, defaults }
+    var reading = read_cells(lines, sheet, beside)
+    reading.origins = sheet.origins(index => Origin.column(index + 1))
+
+    // Only a cell that gives a voltage shows that there's a column for it.
+    if reading.typed_voltages == reading.tray.size { _ = reading.origins.swap_remove(:nominal) }
+    return reading
   }
 
   sheet = Sheet { columns: columns_to_read(first, answer), width: first.texts.size, defaults }
-  var reading = read_cells(rows[1..], sheet, beside)
-  reading.headings =
-    Map.of(sheet.columns.keys(), field => (field, first.texts[sheet.columns[field].index]))
+  var reading = read_cells(lines[1..], sheet, beside)
+  reading.origins = sheet.origins(index => Origin.heading(first.texts[index]))
   reading.ignored = first.texts.filter(
-    text => not text.is_empty() and not reading.headings.any((_, heading) => heading == text)
+    text => not text.is_empty() and not reading.origins.any((_, origin) => origin == :heading(text))
   )
   reading
+}
+
+fn Sheet.origins(self, of_column: fn(Size) -> Origin) -> Map<Field, Origin> {
+  Map.of(@columns.keys(), field => (field, of_column(@columns[field].index)))
+}
+
+fn heading_to_ask_about(lines: [Line]) -> Text? {
+  first = try lines.first()
+  if has_numbers(first) { return none }
+  bare_voltage(headed_columns(first), first.texts) catch Problem(_) { none }
 }
 
 spec fn is_vouched_for(heading: Text, answer: Answer?) -> Bool {
@@ -146,18 +157,20 @@ spec fn is_vouched_for(heading: Text, answer: Answer?) -> Bool {
     or (answer is some(said) and said.heading == heading and said.voltage == :nominal)
 }
 
-// Whether this column of `row` has the cell's nominal voltage, in some unit.
-spec fn gives(row: Row, index: Int, cell: Cell) -> Bool {
-  row.texts.get(index) is some(text) and measurement(text) is some((number, _)) and any unit: Unit {
-    cell.nominal == (number * unit.scale).round().to_int_clamped(0, 1 << 50)
-  }
+// Whether this column of `line` has the cell's nominal voltage, in some unit.
+spec fn gives(line: Line, index: Int, cell: Cell) -> Bool {
+  line.texts.get(index) is some(text)
+    and measurement(text) is some((number, _))
+    and any unit: Unit {
+      cell.nominal == (number * unit.scale).round().to_int_clamped(0, 1 << 50)
+    }
 }
 
-fn Row.has_numbers(self) -> Bool { @texts.any(text => measurement(text) is not none) }
+fn has_numbers(line: Line) -> Bool { line.texts.any(text => measurement(text) is not none) }
 
 fn has_digit(text: Str) -> Bool { text.chars.any(letter => unicode.is_digit(letter)) }
 
-fn columns_to_read(first: Row, answer: Answer?) -> Map<Field, Column> {
+fn columns_to_read(first: Line, answer: Answer?) -> Map<Field, Column> {
   claim if succeeds and result.get(:nominal) is some(column) {
     first.texts.get(column.index) is some(heading) and is_vouched_for(heading, answer)
   }
@@ -186,7 +199,7 @@ fn bare_voltage(found: Map<Field, Column>, headings: [Text]) -> Text? {
   if columns.says_nominal_or_rated(heading) { none } else { heading }
 }
 
-fn headed_columns(first: Row) -> Map<Field, Column> {
+fn headed_columns(first: Line) -> Map<Field, Column> {
   found = columns.from_headings(first.texts) catch doubt {
     fail Problem { message: doubt.message() }
   }
@@ -194,7 +207,7 @@ fn headed_columns(first: Row) -> Map<Field, Column> {
   // A dead cell, such as "SN001, <1 mAh, >200 mΩ", has a clue to each column and no number.
   if found.get(:serial) is some(column) and has_digit(first.texts[column.index]) {
     fail Problem {
-      message: "Line {first.line}: “{first.texts[column.index]}” looks like a cell with no readable measurements. If it's a heading, take the digits out of it.",
+      message: "Line {first.number}: “{first.texts[column.index]}” looks like a cell with no readable measurements. If it's a heading, take the digits out of it.",
     }
   }
 
@@ -209,18 +222,18 @@ fn headed_columns(first: Row) -> Map<Field, Column> {
   found
 }
 
-fn read_cells(rows: [Row], sheet: Sheet, beside: Tray) -> Reading {
+fn read_cells(lines: [Line], sheet: Sheet, beside: Tray) -> Reading {
   // No line is dropped without a word, as it would be if a repeat overwrote the one before.
-  claim if succeeds { result.tray.size + result.problems.size == rows.size }
+  claim if succeeds { result.tray.size + result.problems.size == lines.size }
   claim if succeeds {
     has_no_lookalikes(result.tray) and can_join(result.tray, beside)
   }
 
   claim if succeeds {
-    every _, cell in result.tray { sheet.accounts_for(cell, rows) }
+    every _, cell in result.tray { sheet.accounts_for(cell, lines) }
   }
 
-  total = beside.size + rows.size
+  total = beside.size + lines.size
   if total > max_cells {
     lead = if beside.is_empty() { "That's" } else { "The tray would then have" }
     fail Problem {
@@ -230,27 +243,27 @@ fn read_cells(rows: [Row], sheet: Sheet, beside: Tray) -> Reading {
 
   in_tray = Map.of(beside.keys(), serial => (serial_key(serial), serial))
   var reading = Reading {}, first_lines = Map<Text, Size>()
-  for index, row in rows {
+  for index, line in lines {
     invariant reading.tray.size + reading.problems.size == index
     invariant every serial, _ in reading.tray { first_lines.has(serial_key(serial)) }
     invariant has_no_lookalikes(reading.tray) and can_join(reading.tray, beside)
-    invariant every _, cell in reading.tray { sheet.accounts_for(cell, rows) }
+    invariant every _, cell in reading.tray { sheet.accounts_for(cell, lines) }
 
-    (serial, cell) = sheet.read(row) catch problem {
-      reading.problems.push("Line {row.line}: {problem.message}")
+    (serial, cell) = sheet.read(line) catch problem {
+      reading.problems.push("Line {line.number}: {problem.message}")
       continue
     }
 
     key = serial_key(serial)
     if in_tray.get(key) is some(known) {
       spelling = if known == serial { "" } else { ", as {known}" }
-      reading.problems.push("Line {row.line}: {serial} is already in the tray{spelling}.")
+      reading.problems.push("Line {line.number}: {serial} is already in the tray{spelling}.")
     } else if first_lines.get(key) is some(first_line) {
-      reading.problems.push("Line {row.line}: {serial} is already on line {first_line}.")
+      reading.problems.push("Line {line.number}: {serial} is already on line {first_line}.")
     } else {
-      first_lines[key] = row.line
+      first_lines[key] = line.number
       reading.tray[serial] = cell
-      if sheet.text(row, :nominal) is none { reading.typed_voltages += 1 }
+      if sheet.text(line, :nominal) is none { reading.typed_voltages += 1 }
     }
   }
 
@@ -258,44 +271,44 @@ fn read_cells(rows: [Row], sheet: Sheet, beside: Tray) -> Reading {
 }
 
 // Whether the cell's nominal voltage is the typed one, or else is in the sheet's column for it.
-spec fn Sheet.accounts_for(self, cell: Cell, rows: [Row]) -> Bool {
+spec fn Sheet.accounts_for(self, cell: Cell, lines: [Line]) -> Bool {
   cell.nominal == @defaults.nominal
     or (@columns.get(:nominal) is some(column)
-      and any row in rows { gives(row, column.index, cell) })
+      and any line in lines { gives(line, column.index, cell) })
 }
 
-fn Sheet.read(self, row: Row) -> (Text, Cell) {
+fn Sheet.read(self, line: Line) -> (Text, Cell) {
   claim if succeeds and result.1.nominal != @defaults.nominal {
-    @columns.get(:nominal) is some(column) and gives(row, column.index, result.1)
+    @columns.get(:nominal) is some(column) and gives(line, column.index, result.1)
   }
 
-  may_be_shifted = row.is_spaced and row.texts.size < @width and @columns.size < @width
-  if row.texts.size > @width or may_be_shifted {
-    fail Problem { message: "it has {row.texts.size} columns, where {@width} were expected." }
+  may_be_shifted = line.is_spaced and line.texts.size < @width and @columns.size < @width
+  if line.texts.size > @width or may_be_shifted {
+    fail Problem { message: "it has {line.texts.size} columns, where {@width} were expected." }
   }
 
-  serial = @text(row, :serial) else ""
+  serial = @text(line, :serial) else ""
   if serial_key(serial).is_empty() { fail Problem { message: "the serial number is missing." } }
-  capacity = MicroampHours.of(@amount(row, @defaults.capacity))
+  capacity = MicroampHours.of(@amount(line, @defaults.capacity))
     else fail Problem { message: cell.capacity_rule }
-  resistance = Microohms.of(@amount(row, @defaults.resistance))
+  resistance = Microohms.of(@amount(line, @defaults.resistance))
     else fail Problem { message: cell.resistance_rule }
-  millivolts = if @text(row, :nominal) is none { @defaults.nominal } else { @amount(row, :volts) }
+  millivolts = if @text(line, :nominal) is none { @defaults.nominal } else { @amount(line, :volts) }
   nominal = Millivolts.of(millivolts) else fail Problem { message: cell.nominal_rule }
   (serial, Cell { capacity, resistance, nominal })
 }
 
-// What a row has for a field, unless that's blank.
-fn Sheet.text(self, row: Row, field: Field) -> Text? {
-  text = try row.texts.get((try @columns.get(field)).index)
+// What a line has for a field, unless that's blank.
+fn Sheet.text(self, line: Line, field: Field) -> Text? {
+  text = try line.texts.get((try @columns.get(field)).index)
   if text.is_empty() { none } else { text }
 }
 
 // A unit that's written beside the number counts first, then the heading's, and then the `usual`
 // one.
-fn Sheet.amount(self, row: Row, usual: Unit) -> Int {
+fn Sheet.amount(self, line: Line, usual: Unit) -> Int {
   field = usual.field
-  text = @text(row, field) else fail Problem { message: "the {field.label} is missing." }
+  text = @text(line, field) else fail Problem { message: "the {field.label} is missing." }
   unreadable = Problem { message: "“{text}” isn't a {field.label}." }
   (number, own_unit) = measurement(text) else fail unreadable
   unit = own_unit else @columns[field].unit else usual
@@ -321,43 +334,4 @@ fn without_commas(number: Str) -> Text? {
   if groups.size > 1 and (groups[0].size is not 1..=3 or groups[0].starts_with("0")) { return none }
   if groups[1..].any(group => group.size != 3) { return none }
   number.replace(",", "")
-}
-
-// Splits the text at its tabs, or else its semicolons, its commas or its spaces.
-fn rows_of(text: Str) -> List<Row> {
-  separator: csv.Separator = match text {
-    _ if text.has('\t') => '\t'
-    _ if text.has(';') => ';'
-    _ if text.has(',') => ','
-    else => '\t'
-  }
-
-  var reader = csv.reader(text, separator), rows = List<Row>()
-  loop {
-    has_row = reader.next() catch error {
-      fail Problem { message: "Line {error.line}: {error.kind.message()}." }
-    }
-
-    if not has_row { return rows }
-    texts = tidied(reader.row)
-    is_spaced = reader.row is [whole] and not whole.has(',')
-    last_line = reader.line + reader.row.sum(piece => piece.bytes.count(byte => byte == '\n'))
-    if not texts.is_empty() {
-      rows.push(Row { line: reader.line, last_line, texts, is_spaced })
-    }
-  }
-}
-
-// Trims a row, and splits one that came out whole. A tab can't be typed in a text box, so a line
-// that's added by hand has commas or spaces, whatever the rest have.
-fn tidied(row: [Text]) -> List<Text> {
-  pieces: List<Str> = match row {
-    [whole] if whole.has(',') => whole.split(',').list()
-    [whole] => whole.words().list()
-    else => row.map(text => text[..])
-  }
-
-  var texts = pieces.map(piece => Text(unicode.trim(piece)))
-  while texts.last() == "" { texts.pop() }
-  texts
 }

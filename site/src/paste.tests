@@ -1,8 +1,8 @@
 import ./helpers { read_paste, tray_of }
 
 // The headings that were read, in the order of the fields.
-fn headed(headings: [Text]) -> Map<Field, Text> {
-  Map.of(Field.all[..headings.size], field => (field, headings[Int(field)]))
+fn headed(headings: [Text]) -> Map<Field, Origin> {
+  Map.of(Field.all[..headings.size], field => (field, Origin.heading(headings[Int(field)])))
 }
 
 const usual_headings = headed(["Serial", "Capacity", "IR"])
@@ -10,7 +10,7 @@ const written_headings = headed(["Serial", "Capacity (mAh)", "Resistance (mΩ)",
 
 // Reads the text with this answer to whatever is asked about it.
 fn read_as(voltage: Voltage, text: Str, defaults: Defaults = Defaults {}) -> Reading {
-  answer = heading_to_ask_about(text).map(heading => Answer { heading, voltage })
+  answer = read_paste(text).asks_about.map(heading => Answer { heading, voltage })
   read_tray(text, defaults, answer: answer)
 }
 
@@ -93,7 +93,7 @@ test "the nominal voltage comes from the column that best says so, whatever is b
     expect read_voltages(nominal, none, is_other_first).tray == rated
     for other in never_nominal + plain_headings + unclear_headings {
       expect read_voltages(nominal, other, is_other_first).tray == rated
-      expect heading_to_ask_about(with_voltages(nominal, other, is_other_first)) is none
+      expect read_paste(with_voltages(nominal, other, is_other_first)).asks_about is none
     }
   }
 }
@@ -136,9 +136,12 @@ test "a bare voltage is asked about, whatever is beside it, and is read as the a
   for heading in plain_headings + ["Voltage (V)", "전압(V)"] {
     for other in [none] + never_nominal.map(each => some(each)) {
       text = with_voltages(heading, other, is_other_first)
-      expect heading_to_ask_about(text) == heading
-      expect read_paste(text)
-        == Reading { problems: ["Say whether “{heading}” is nominal or measured."] }
+      expect read_paste(text).asks_about == heading
+      expect read_paste(text) == Reading {
+        problems: ["Say whether “{heading}” is nominal or measured."],
+        asks_about: heading,
+      }
+
       expect read_as(:nominal, text).tray == tray_of([("L", 3000, 30, 3200)])
       measured = read_as(:measured, text, defaults: Defaults { nominal: 3700 })
       expect measured.tray == tray_of([("L", 3000, 30, 3700)]) and measured.ignored.has(heading)
@@ -149,9 +152,10 @@ test "a bare voltage is asked about, whatever is beside it, and is read as the a
 test "a measured column isn't read at all, and no other bare one takes its place" {
   expect read_as(:measured, "Serial,Capacity,IR,V,Voltage\nA,3000,30,3.2,n/a") == Reading {
     tray: tray_of([("A", 3000, 30, 3600)]),
-    headings: usual_headings,
+    origins: usual_headings,
     ignored: ["V", "Voltage"],
     typed_voltages: 1,
+    asks_about: "Voltage",
   }
 }
 
@@ -165,14 +169,14 @@ test "an answer only counts for the heading that was asked about" (voltage: Volt
 
 test "nothing is asked of a paste with no headings, or with ones that are refused" {
   text = each("", "V 3000 30 3.2", "Serial,Capacity,V\nA,3000,3.2", "Serial,Capacity,IR,Test V")
-  expect heading_to_ask_about(text) is none
+  expect read_paste(text).asks_about is none
 }
 
 test "alone, a measured voltage is left out, and one that's unclear is asked about" {
   for other in measured_headings {
     expect read_voltages(none, other, false) == Reading {
       tray: tray_of([("L", 3000, 30, 3600)]),
-      headings: usual_headings,
+      origins: usual_headings,
       ignored: [other],
       typed_voltages: 1,
     }
@@ -321,7 +325,7 @@ test "a dead cell is reported by its line, wherever it is and whatever it says" 
           "{before}{serial},{capacity},{resistance},{voltage}\nB,3000,30".replace(",", separator)
         expect (text, read_paste(text).problems.map(said => said.starts_with("Line {line}: ")))
           == (text, [true])
-        expect heading_to_ask_about(text) is none
+        expect read_paste(text).asks_about is none
       }
     }
   }
@@ -392,7 +396,7 @@ test "a batch fills the tray to a thousand cells, and no further" {
 test "a batch of new cells is read as any paste is" (cells: List<Cell>) {
   batch = Map.of(List.filled_by(cells.size, index => index), index => ("N{index}", cells[index]))
   reading = read_beside(helpers.uneven().tray, write_tray(batch))
-  expect reading == Reading { tray: batch, headings: written_headings }
+  expect reading == Reading { tray: batch, origins: written_headings }
     and reading.tray.keys() == batch.keys()
 }
 
@@ -403,14 +407,24 @@ test "each line gives a cell, or is among those that quotation marks have joined
     "H\t2600\t35\tL8", "I\t2700\t35\t\"", "J\t2800\t35\tL9", "K\t2900\t35\t\"",
   ]
   expect read_paste(lines.join(ending)).tray.keys() == ["E", "F", "H", "I"]
-  expect joined_lines(lines.join(ending)) == [(4, 5), (7, 9)]
-  expect joined_lines(lines[..3].join(ending)) == []
+  expect read_paste(lines.join(ending)).joined_lines == [(4, 5), (7, 9)]
+  expect read_paste(lines[..3].join(ending)).joined_lines == []
+}
+
+test "joined lines and a question are still given when the paste is refused" {
+  lines = List.filled_by(1001, index => "C{index},3000,30,3.6,")
+  reading = read_as(:nominal, "Serial,Capacity,IR,V,\"Lot\nnumber\"\n{lines.join("\n")}")
+  expect reading == Reading {
+    problems: ["That's 1,001 cells, and a tray holds up to 1,000."],
+    asks_about: "V",
+    joined_lines: [(1, 2)],
+  }
 }
 
 test "a tray that's written out reads back the same" (cells: List<Cell>) {
   var tray = Tray()
   for index, cell in cells { tray["셀 \"{index}\", 7"] = cell }
-  expect read_paste(write_tray(tray)) == Reading { tray, headings: written_headings }
+  expect read_paste(write_tray(tray)) == Reading { tray, origins: written_headings }
 }
 
 test "no text makes the reader panic" (text: Text) { _ = read_as(each(Voltage.all), text) }

@@ -1,9 +1,9 @@
 // The dialog in which a tray's measurements are pasted, corrected or added to.
 import widgets/dialog
 import ./cell { Cell, Millivolts, Tray }
-import ./columns { Field, Unit }
+import ./columns { Unit }
 import ./figures
-import ./paste { Answer, Defaults, Reading, Voltage }
+import ./paste { Answer, Defaults, Origin, Reading, Voltage }
 import ./screening { Bounds }
 import ./tray_change
 import ./wording
@@ -37,11 +37,15 @@ pub view PasteDialog(purpose: Purpose, initial: Text, on.accept, on.close) {
     nominal: @nominal else 3600,
   }
 
-  live asked_about = paste.heading_to_ask_about(@text)
   live beside = if purpose == :add { workspace.bench.tray } else { Tray() }
   live reading = paste.read_tray(@text, @defaults, answer: @answer, beside: @beside)
 
   live is_ready = @nominal is not none and @reading.problems.is_empty() and @reading.tray.size > 0
+
+  // An answer is asked for afresh if its heading goes, even if it then comes back.
+  fn drop_stale_answer() {
+    if @answer is some(said) and said.heading != @reading.asks_about { @answer = none }
+  }
 
   fn accept() {
     if not @is_ready { return }
@@ -83,7 +87,7 @@ pub view PasteDialog(purpose: Purpose, initial: Text, on.accept, on.close) {
           wrap="off"
           placeholder={sample}
           value={edit @text}
-          on.input={if @answer?.heading != @asked_about { @answer = none }}
+          on.input={drop_stale_answer()}
         ></textarea>
         <small>
           "A line for each cell: serial number, capacity, resistance and, if you have it, nominal voltage. With headings, in English or Korean, the columns can be in any order."
@@ -100,14 +104,14 @@ pub view PasteDialog(purpose: Purpose, initial: Text, on.accept, on.close) {
       if @volts is none {
         <p class="danger" role="alert">"The nominal voltage has to be from 0.5 to 100 V."</p>
       }
-      if @asked_about is some(heading) {
+      if @reading.asks_about is some(heading) {
         <Question
           heading={heading}
           chosen={@answer?.voltage}
           on.choose={@answer = Answer { heading, voltage: value }}
         />
       }
-      <Findings purpose={purpose} text={@text} reading={@reading}/>
+      <Findings purpose={purpose} reading={@reading}/>
       <footer>
         <button type="button" on.click={on.close()}>"Cancel"</button>
         <button class="primary" disabled={not @is_ready}>{purpose.button}</button>
@@ -148,7 +152,7 @@ view Question(heading: Text, chosen: Voltage?, on.choose: Voltage) {
 }
 
 // Says what was understood, so that a wrong unit or column shows before it's used.
-view Findings(purpose: Purpose, text: Text, reading: Reading) {
+view Findings(purpose: Purpose, reading: Reading) {
   cells = reading.tray.values()
   is_adding = purpose == :add
   leaving = if is_adding {
@@ -157,7 +161,7 @@ view Findings(purpose: Purpose, text: Text, reading: Reading) {
     tray_change.count_leaving(workspace.bench.tray, reading.tray)
   }
 
-  joined = paste.joined_lines(text)
+  joined = reading.joined_lines
   bounds = workspace.bench.screening.bounds
   beyond = cells.count(cell => not bounds.reasons(cell).is_empty())
 
@@ -170,7 +174,7 @@ view Findings(purpose: Purpose, text: Text, reading: Reading) {
       if reading.problems.size > problems_shown {
         <p class="danger">"And {reading.problems.size - problems_shown} more."</p>
       }
-      if not reading.headings.is_empty() { <p>{sources(reading)}</p> }
+      if reading.origins.get(:serial) is some(:heading(_)) { <p>{origins(reading)}</p> }
     } else if cells.is_empty() {
       <p class="muted">"No cells yet."</p>
     } else {
@@ -197,7 +201,7 @@ view Findings(purpose: Purpose, text: Text, reading: Reading) {
           "The bounds reject none of {if is_adding { "the new cells" } else { "them" }}."
         </p>
       }
-      <p>{sources(reading)}</p>
+      <p>{origins(reading)}</p>
       if not reading.ignored.is_empty() {
         <p class="muted">"Not used: {reading.ignored.join(", ")}"</p>
       }
@@ -217,24 +221,23 @@ view Findings(purpose: Purpose, text: Text, reading: Reading) {
 }
 
 // Headings are partly a guess, so this says where each of the four values was found.
-fn sources(reading: Reading) -> Text {
-  (typed, given) = (reading.typed_voltages, reading.tray.size - reading.typed_voltages)
-  has_column = if reading.headings.is_empty() { given > 0 } else { reading.headings.has(:nominal) }
-  voltage = if not has_column {
-    "is the typed one"
-  } else if typed == 0 {
-    "comes from {source(reading, :nominal)}"
-  } else {
-    "comes from {source(reading, :nominal)}, but is the typed one for {typed.with_noun("cell")}"
+fn origins(reading: Reading) -> Text {
+  (found, typed) = (reading.origins, reading.typed_voltages)
+  voltage = match found.get(:nominal) {
+    none => "is the typed one"
+    some(origin) if typed == 0 => "comes from {name_of(origin)}"
+    some(origin) =>
+      "comes from {name_of(origin)}, but is the typed one for {typed.with_noun("cell")}"
   }
 
-  "The serial number comes from {source(reading, :serial)}, the capacity from {source(reading, :capacity)} and the resistance from {source(reading, :resistance)}. The nominal voltage {voltage}."
+  "The serial number comes from {name_of(found[:serial])}, the capacity from {name_of(found[:capacity])} and the resistance from {name_of(found[:resistance])}. The nominal voltage {voltage}."
 }
 
-fn source(reading: Reading, field: Field) -> Text {
-  heading =
-    reading.headings.get(field) else return "column {columns.in_usual_order()[field].index + 1}"
-  "“{heading}”"
+fn name_of(origin: Origin) -> Text {
+  match origin {
+    :heading(heading) => "“{heading}”"
+    :column(number) => "column {number}"
+  }
 }
 
 fn ranges(cells: [Cell]) -> Text {
