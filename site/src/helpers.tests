@@ -4,9 +4,10 @@ import ./arrange { Level, arranged }
 import ./bench { Bench }
 import ./cell { Cell, MicroampHours, Microohms, Tray }
 import ./circuit { Circuit }
+import ./columns { Field }
 import ./discharge { Conditions, Run }
 import ./layout { Group, Part }
-import ./paste { Defaults, Reading, read_tray }
+import ./paste { Answer, Defaults, Origin, Reading, Voltage, read_tray }
 import ./screening { Bounds }
 
 // Each row has a serial number, mAh, mΩ and mV.
@@ -36,6 +37,17 @@ pub fn alike(letters: Str) -> Tray {
 
 // Reads a paste, with the dialog's fields as they are at first.
 pub fn read_paste(text: Str) -> Reading { read_tray(text, Defaults {}) }
+
+// Reads the text with this answer to whatever is asked about it.
+pub fn read_as(voltage: Voltage, text: Str, defaults: Defaults = Defaults {}) -> Reading {
+  answer = read_paste(text).asks_about.map(heading => Answer { heading, voltage })
+  read_tray(text, defaults, answer: answer)
+}
+
+// The headings that were read, in the order of the fields.
+pub fn headed(headings: [Text]) -> Map<Field, Origin> {
+  Map.of(Field.all[..headings.size], field => (field, Origin.heading(headings[Int(field)])))
+}
 
 // Reads a pack such as "(A[BC])", where round brackets are in series and square ones in parallel.
 // Its groups are numbered from 1, in the order that they open.
