@@ -4,8 +4,8 @@ import ./arrange { Level, arranged }
 import ./bench { Bench }
 import ./cell { Cell, MicroampHours, Microohms, Tray }
 import ./circuit { Circuit }
-import ./columns { Field }
 import ./discharge { Conditions, Run }
+import ./heading { Field }
 import ./layout { Group, Part }
 import ./paste { Answer, Defaults, Origin, Reading, Voltage, read_tray }
 import ./screening { Bounds }

@@ -2,8 +2,9 @@
 import csv
 import unicode
 import ./cell { Cell, MicroampHours, Microohms, Millivolts, Tray, max_cells }
-import ./columns { Column, Field, Unit }
+import ./columns { Column, Unit }
 import ./figures { thousandths }
+import ./heading { Field, says_nominal_or_rated }
 import ./serials { has_no_lookalikes, serial_key }
 import ./splitting { Line }
 
@@ -149,11 +150,11 @@ fn Sheet.origins(self, of_column: fn(Size) -> Origin) -> Map<Field, Origin> {
 fn heading_to_ask_about(lines: [Line]) -> Text? {
   first = try lines.first()
   if has_numbers(first) { return none }
-  bare_voltage(headed_columns(first), first.texts) catch Problem(_) { none }
+  needing_answer(headed_columns(first), first.texts) catch Problem(_) { none }
 }
 
 spec fn is_vouched_for(heading: Text, answer: Answer?) -> Bool {
-  columns.says_nominal_or_rated(heading)
+  says_nominal_or_rated(heading)
     or (answer is some(said) and said.heading == heading and said.voltage == :nominal)
 }
 
@@ -182,7 +183,7 @@ fn columns_to_read(first: Line, answer: Answer?) -> Map<Field, Column> {
   }
 
   var found = headed_columns(first)
-  heading = bare_voltage(found, first.texts) else return found
+  heading = needing_answer(found, first.texts) else return found
   match answer {
     some(said) if said.heading == heading => if said.voltage == :measured {
       _ = found.swap_remove(:nominal)
@@ -193,10 +194,9 @@ fn columns_to_read(first: Line, answer: Answer?) -> Map<Field, Column> {
   found
 }
 
-// A tester heads the voltage that it measures just as a datasheet heads the nominal one.
-fn bare_voltage(found: Map<Field, Column>, headings: [Text]) -> Text? {
-  heading = headings[(try found.get(:nominal)).index]
-  if columns.says_nominal_or_rated(heading) { none } else { heading }
+fn needing_answer(found: Map<Field, Column>, headings: [Text]) -> Text? {
+  column = try found.get(:nominal)
+  if column.needs_answer { headings[column.index] } else { none }
 }
 
 fn headed_columns(first: Line) -> Map<Field, Column> {
