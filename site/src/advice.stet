@@ -1,5 +1,6 @@
 // The swaps that are proposed for the pack as it stands. They're looked for after every change.
-import ./swaps { Evenness, Search, Swap }
+import ./evenness { Evenness }
+import ./swaps { Search, Swap }
 import ./workspace
 
 pub var uses_spares = true

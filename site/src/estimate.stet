@@ -12,18 +12,13 @@ const sharpness = 64
 
 pub data Candidate { a: Text, b: Text, strain: F64 }
 
-// The pack's cells in the outline's order, followed by any spares that may be used.
+// The pack's cells in the outline's order, followed by the spares, with the largest first.
 data Lineup { serials: List<Text>, cells: List<Cell>, sources: List<Source>, placed: Size }
 
 // Returns up to `count` swaps that ease the strain on the pack, with the best first. Each eases it
 // by at least as much as making its most strained cell last longer by the share `least_gain`.
-pub fn best_candidates(
-  run: Run,
-  uses_spares: Bool,
-  count: Size,
-  least_gain: F64,
-) -> List<Candidate> {
-  var lineup = Lineup.of(run, uses_spares)
+pub fn best_candidates(run: Run, spares: [Text], count: Size, least_gain: F64) -> List<Candidate> {
+  var lineup = Lineup.of(run, spares)
   rates = lineup.rates(run)
   pairs = lineup.pairs_to_try(rates)
   usual_rate = limiting_rate(run)
@@ -71,14 +66,11 @@ fn strain(rates: [F64], usual_rate: F64) -> F64 {
   total
 }
 
-fn Lineup.of(run: Run, uses_spares: Bool) -> Lineup {
+fn Lineup.of(run: Run, spares: [Text]) -> Lineup {
   bench = run.circuit.bench
   var serials = bench.pack.serials()
   placed = serials.size
-  if uses_spares {
-    serials.append(bench.spares().sorted_by(serial => -bench.tray[serial].capacity))
-  }
-
+  serials.append(spares.sorted_by(serial => -bench.tray[serial].capacity))
   cells = serials.map(serial => bench.tray[serial])
 
   // How far the cells end up apart depends on the curve's slope near the limit.

@@ -5,8 +5,11 @@ import ./discharge { Run }
 import ./layout { Group, Route }
 import ./placement
 
-// How many cells are suspected at a time, and how many of the pack's others each is tried against.
-const suspect_count = 2
+// How many cells are suspected at a time.
+const most_suspects = 2
+
+// How many of the pack's other cells each suspect is tried against.
+const most_partners = 2
 
 // A suspect has at least this many times the resistance of the pack's middling cell, and of any
 // that's tried in its place. So a pack of ordinary cells costs no runs.
@@ -16,10 +19,9 @@ const least_ratio = 1.5
 data Ending { serial: Text, route: Route, cell: Cell, level: F64, drop: F64 }
 
 // The swaps that might relieve the first cell to reach its limit, each with the laggard first.
-pub fn pairs_to_try(run: Run, uses_spares: Bool) -> List<(Text, Text)> {
+pub fn pairs_to_try(run: Run, spares: [Text]) -> List<(Text, Text)> {
   bench = run.circuit.bench
   endings = endings_of(run)
-  spares = if uses_spares { bench.spares() } else { [] }
   var pairs = List<(Text, Text)>()
   for suspect in suspects(bench.pack, endings) {
     var fullest = endings
@@ -27,7 +29,7 @@ pub fn pairs_to_try(run: Run, uses_spares: Bool) -> List<(Text, Text)> {
         other => can_relieve(other.cell, suspect.cell) and group_of(other) != group_of(suspect)
       )
       .sorted_by(other => (-other.level).sort_key())
-    fullest.truncate(suspect_count)
+    fullest.truncate(most_partners)
     for partner in ever_better(suspect.cell, spares, bench.tray)
         + fullest.map(other => other.serial) {
       pairs.push((suspect.serial, partner))
@@ -66,7 +68,7 @@ fn suspects(pack: Group, endings: [Ending]) -> List<Ending> {
     .filter(ending => ending.route.starts_with(first.route[..depth]))
     .filter(ending => ending.cell.ohms() >= median.ohms() * least_ratio)
     .sorted_by(ending => (-ending.drop).sort_key())
-  sharing.truncate(suspect_count)
+  sharing.truncate(most_suspects)
   sharing
 }
 

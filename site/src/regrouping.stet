@@ -11,14 +11,14 @@ import ./matching
 pub data Plan { swaps: List<(Text, Text)>, goal: Circuit }
 
 // There's only a plan for a pack that a recipe could have built, from cells of one voltage, and
-// that has strings in parallel. `serials` are its cells in the outline's order, and then the spares
-// that may be used.
-pub fn toward_matched(pack: Circuit, serials: [Text]) -> Plan? {
+// that has strings in parallel. It may bring in any of these `spares`.
+pub fn toward_matched(pack: Circuit, spares: [Text]) -> Plan? {
   (bench, cells) = (pack.bench, pack.cells())
   shape = try shape_of(:group(bench.pack))
   if (try shape.last()).wiring == :series and shape.size <= 2 { return none }
   if cells.any(cell => cell.nominal != cells[0].nominal) { return none }
 
+  serials = bench.pack.serials() + spares
   allowed = Set.of(serials)
   tray = Map.of(
     bench.tray.keys().filter(serial => allowed.has(serial)),

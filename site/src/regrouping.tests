@@ -5,9 +5,7 @@ import ./helpers {
   alike, circuit_by_recipe, circuit_of, hours_of, is_near, lettered, sound, tray_of,
 }
 
-fn plan_for(pack: Circuit) -> Plan? {
-  toward_matched(pack, pack.bench.pack.serials() + pack.bench.spares())
-}
+fn plan_for(pack: Circuit) -> Plan? { toward_matched(pack, pack.bench.spares()) }
 
 type Few = Int where 1 <= it <= 3
 

@@ -1,9 +1,9 @@
 // The proposed swaps, with what each would gain or lose.
 import icons { Icon }
 import ./advice
+import ./evenness { Evenness }
 import ./figures { duration }
-import ./swaps { Evenness, Swap }
-import ./workspace
+import ./swaps { Swap }
 
 pub view Swaps(hours: F64) {
   <section class="panel swaps" aria-label="Swaps" tabindex="-1">
