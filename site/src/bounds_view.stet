@@ -1,6 +1,7 @@
 // The two bounds that reject cells.
 import editing { Draft }
 import ./cell { MicroampHours, Microohms }
+import ./entry { kept_entry }
 import ./screening { Bounds }
 import ./wording
 import ./workspace
@@ -42,8 +43,14 @@ pub view BoundFields() {
 
 fn draft_of(bound: Int?) -> Draft<F64> { Draft.of(F64(bound else return Draft<F64>.blank()) / 1e3) }
 
-// Amounts are in thousandths, as a cell's are. An entry that isn't allowed stays in its field until
-// it's corrected, and nothing is said of it until it has been entered.
+// A blank field is allowed, and means no bound. So that's `some(none)`, and a bad entry is none.
+fn bound_in(draft: Draft<F64>, allows: fn(Int) -> Bool) -> Int?? {
+  if draft.text().is_blank() { return some(none) }
+  amount = ((try draft.value()) * 1e3).round().to_int_clamped(0, 1 << 50)
+  if allows(amount) { some(some(amount)) } else { none }
+}
+
+// Amounts are in thousandths, as a cell's are.
 view BoundField(
   label: Str,
   hint: Str,
@@ -53,38 +60,29 @@ view BoundField(
   on.enter: Int?,
 ) {
   var draft = draft_of(bound)
-  var was_refused = false
 
-  live amount = @draft.value().map(typed => (typed * 1e3).round().to_int_clamped(0, 1 << 50))
-  live is_allowed = if @amount is some(amount) { allows(amount) } else { @draft.text().is_blank() }
-  live is_bad = @was_refused and not @is_allowed
-
-  task follow {
-    restart on bound
-
-    (@draft, @was_refused) = (draft_of(bound), false)
-  }
-
-  fn enter() {
-    @was_refused = not @is_allowed
-    if @is_allowed { on.enter(@amount) }
-  }
+  live entry = kept_entry(
+    bound,
+    () => bound_in(@draft, allows),
+    on.accept: on.enter(value),
+    on.reset: @draft = draft_of(bound),
+  )
 
   <label>
     {label}
     <input
       inputmode="decimal"
       placeholder="None"
-      aria-invalid={@is_bad}
+      aria-invalid={@entry.is_bad}
       value={edit @draft}
-      on.change={enter()}
+      on.change={@entry.enter()}
     />
   </label>
 
   // The rule's room is always kept, or the outline would move under the click that enters a bound.
   <div class="note">
     <p class="unseen">{rule}</p>
-    <p class="muted" class.unseen={@is_bad}>{hint}</p>
-    if @is_bad { <p class="danger" role="alert">{rule}</p> }
+    <p class="muted" class.unseen={@entry.is_bad}>{hint}</p>
+    if @entry.is_bad { <p class="danger" role="alert">{rule}</p> }
   </div>
 }

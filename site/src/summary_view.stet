@@ -4,6 +4,7 @@ import icons { Icon }
 import ./circuit
 import ./curve { Curve }
 import ./discharge { Conditions }
+import ./entry { kept_entry }
 import ./figures { decimals, duration, percent }
 import ./outcome { Outcome }
 import ./selection
@@ -106,60 +107,41 @@ view Figures(outcome: Outcome) {
   }
 }
 
-// A draft keeps an entry that isn't allowed, so it stays in its field until it's corrected.
 view ConditionFields(conditions: Conditions) {
   var load = Draft.of(conditions.load)
   var limit = Draft.of(conditions.limit)
 
-  // Nothing is said while typing has only begun, since 0.5 begins with a 0.
-  var was_load_refused = false
-  var was_limit_refused = false
-  live is_load_bad = @was_load_refused and @load.value() is none
-  live is_limit_bad = @was_limit_refused and @limit.value() is none
+  live load_entry = kept_entry(
+    conditions.load,
+    () => @load.value(),
+    on.accept: workspace.set_conditions(Conditions { ..workspace.conditions, load: value }),
+    on.reset: @load = Draft.of(conditions.load),
+  )
 
-  task follow_load {
-    restart on conditions.load
-
-    (@load, @was_load_refused) = (Draft.of(conditions.load), false)
-  }
-
-  task follow_limit {
-    restart on conditions.limit
-
-    (@limit, @was_limit_refused) = (Draft.of(conditions.limit), false)
-  }
-
-  fn enter_load() {
-    @was_load_refused = @load.value() is none
-    if @load.value() is some(load) {
-      workspace.set_conditions(Conditions { ..workspace.conditions, load })
-    }
-  }
-
-  fn enter_limit() {
-    @was_limit_refused = @limit.value() is none
-    if @limit.value() is some(limit) {
-      workspace.set_conditions(Conditions { ..workspace.conditions, limit })
-    }
-  }
+  live limit_entry = kept_entry(
+    conditions.limit,
+    () => @limit.value(),
+    on.accept: workspace.set_conditions(Conditions { ..workspace.conditions, limit: value }),
+    on.reset: @limit = Draft.of(conditions.limit),
+  )
 
   <div class="conditions">
     <label>
       "Load (A)"
       <input
         inputmode="decimal"
-        aria-invalid={@is_load_bad}
+        aria-invalid={@load_entry.is_bad}
         value={edit @load}
-        on.change={enter_load()}
+        on.change={@load_entry.enter()}
       />
     </label>
     <label data-tip="The discharge ends when any cell is down to this state of charge">
       "Limit (% SOC)"
       <input
         inputmode="numeric"
-        aria-invalid={@is_limit_bad}
+        aria-invalid={@limit_entry.is_bad}
         value={edit @limit}
-        on.change={enter_limit()}
+        on.change={@limit_entry.enter()}
       />
     </label>
     <label>
@@ -171,7 +153,7 @@ view ConditionFields(conditions: Conditions) {
         for choice in Curve.all { <option value={choice.name}>{choice.label}</option> }
       </select>
     </label>
-    if @is_load_bad { <p class="danger" role="alert">{wording.load_rule}</p> }
-    if @is_limit_bad { <p class="danger" role="alert">{wording.limit_rule}</p> }
+    if @load_entry.is_bad { <p class="danger" role="alert">{wording.load_rule}</p> }
+    if @limit_entry.is_bad { <p class="danger" role="alert">{wording.limit_rule}</p> }
   </div>
 }
