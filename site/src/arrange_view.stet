@@ -8,6 +8,7 @@ import ./figures
 import ./layout { Wiring }
 import ./matching
 import ./selection
+import ./wording
 import ./workspace
 
 const max_levels = 5
@@ -152,7 +153,7 @@ pub view ArrangeDialog(on.close) {
       </div>
       <p class="tally" class.danger={not @is_complete or @needed > @available} role="status">
         if not @is_complete {
-          "Give each level a count from 1 to 1,000."
+          {wording.count_rule}
         } else {
           {tally(@needed, @available, workspace.bench)}
         }

@@ -2,13 +2,8 @@
 // unit that people write them in, so nominal voltages add up and compare exactly.
 
 pub type MicroampHours = Int where 1000 <= it <= 2_000_000_000
-pub const capacity_rule = "the capacity has to be from 1 mAh to 2,000 Ah."
-
 pub type Microohms = Int where 10 <= it <= 100_000_000
-pub const resistance_rule = "the resistance has to be from 0.01 mΩ to 100 Ω."
-
 pub type Millivolts = Int where 500 <= it <= 100_000
-pub const nominal_rule = "the nominal voltage has to be from 0.5 V to 100 V."
 
 pub data Cell { capacity: MicroampHours, resistance: Microohms, nominal: Millivolts }
 

@@ -161,9 +161,9 @@ fn tray_from(entries: [Entry]) -> Tray fails Refusal {
 
 fn Entry.cell(self) -> Cell fails Refusal {
   Cell {
-    capacity: MicroampHours.of(@capacity.units) else fail @breaks(cell.capacity_rule),
-    resistance: Microohms.of(@resistance.units) else fail @breaks(cell.resistance_rule),
-    nominal: Millivolts.of(@nominal.units) else fail @breaks(cell.nominal_rule),
+    capacity: MicroampHours.of(@capacity.units) else fail @breaks(wording.capacity_rule),
+    resistance: Microohms.of(@resistance.units) else fail @breaks(wording.resistance_rule),
+    nominal: Millivolts.of(@nominal.units) else fail @breaks(wording.nominal_rule),
   }
 }
 

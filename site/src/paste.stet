@@ -7,6 +7,7 @@ import ./figures { thousandths }
 import ./heading { Field, says_nominal_or_rated }
 import ./serials { has_no_lookalikes, serial_key }
 import ./splitting { Line }
+import ./wording
 
 // What's taken for granted where the text doesn't say.
 pub data Defaults {
@@ -290,11 +291,11 @@ fn Sheet.read(self, line: Line) -> (Text, Cell) {
   serial = @text(line, :serial) else ""
   if serial_key(serial).is_empty() { fail Problem { message: "the serial number is missing." } }
   capacity = MicroampHours.of(@amount(line, @defaults.capacity))
-    else fail Problem { message: cell.capacity_rule }
+    else fail Problem { message: wording.capacity_rule }
   resistance = Microohms.of(@amount(line, @defaults.resistance))
-    else fail Problem { message: cell.resistance_rule }
+    else fail Problem { message: wording.resistance_rule }
   millivolts = if @text(line, :nominal) is none { @defaults.nominal } else { @amount(line, :volts) }
-  nominal = Millivolts.of(millivolts) else fail Problem { message: cell.nominal_rule }
+  nominal = Millivolts.of(millivolts) else fail Problem { message: wording.nominal_rule }
   (serial, Cell { capacity, resistance, nominal })
 }
 

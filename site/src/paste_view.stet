@@ -102,7 +102,7 @@ pub view PasteDialog(purpose: Purpose, initial: Text, on.accept, on.close) {
         </label>
       </fieldset>
       if @volts is none {
-        <p class="danger" role="alert">"The nominal voltage has to be from 0.5 to 100 V."</p>
+        <p class="danger" role="alert">{wording.typed_voltage_rule}</p>
       }
       if @reading.asks_about is some(heading) {
         <Question

@@ -105,7 +105,7 @@ test "a bad load or limit is told what's allowed, and the figures stay" {
   expect figure(tab, "Runtime") == ["48 min 00 s", "at 5 A"]
   enter(tab, "Load (A)", "5")
   expect not tab.is_visible("The load has to be from 0.01 to 10,000 A.")
-  for bad in ["95", "2.5"] {
+  for bad in ["95", "2.5", "10.0"] {
     enter(tab, "Limit (% SOC)", bad)
     expect tab.is_visible("The limit has to be a whole number from 0 to 90.")
     expect figure(tab, "Runtime") == ["48 min 00 s", "at 5 A"]

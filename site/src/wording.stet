@@ -1,15 +1,31 @@
-// What the page calls the parts of a pack, and how it explains a refusal.
+// What the page calls the parts of a pack, and how it explains a range or a refusal.
+import json { Json }
 import ./circuit { Fault }
+import ./discharge { Amps, Percent }
 import ./figures
 import ./layout { Group }
 import ./rating { Rating }
 import ./screening { Bounds, Reason }
 
-// A field outside a form doesn't show its type's own message, so the page says these itself.
-pub const load_rule = "The load has to be from 0.01 to 10,000 A."
-pub const limit_rule = "The limit has to be a whole number from 0 to 90."
+// What each field allows. A type's own message only shows when a form is sent, so the page says
+// these itself.
+pub const load_rule = own_message<Amps>()
+pub const limit_rule = own_message<Percent>()
 pub const least_capacity_rule = "The least capacity has to be from 1 to 2,000,000 mAh."
 pub const most_resistance_rule = "The most resistance has to be from 0.01 to 100,000 mΩ."
+pub const typed_voltage_rule = "The nominal voltage has to be from 0.5 to 100 V."
+pub const count_rule = "Give each level a count from 1 to 1,000."
+
+// What a measurement allows. Each of these follows the line or the cell that breaks it.
+pub const capacity_rule = "the capacity has to be from 1 mAh to 2,000 Ah."
+pub const resistance_rule = "the resistance has to be from 0.01 mΩ to 100 Ω."
+pub const nominal_rule = "the nominal voltage has to be from 0.5 V to 100 V."
+
+// The message in a number type's `where`, which only a reader that refuses a value hands over.
+fn own_message<T: Json + Owned>() -> Text {
+  _ = json.decode<T>("-1") catch error { return error.reason.unquoted() }
+  panic("the type allows a negative number")
+}
 
 // A group goes by its position, such as "S2".
 pub fn group_name(pack: Group, number: Int) -> Text {
