@@ -4,6 +4,7 @@ import ./balance { Branch }
 import ./bench { Bench }
 import ./cell { Millivolts }
 import ./circuit { is_sound }
+import ./shapes
 
 // A chosen cell's place among the rest, where 0 is the best.
 type Rank = Size
@@ -40,28 +41,13 @@ pub fn matched(bench: Bench, nominal: Millivolts, levels: [Level]) -> Bench? {
   chosen = indexes(serials.size)
     .sorted_by(index => (-cells[index].capacity, cells[index].resistance))[..needed]
   matcher = Matcher { capacities: chosen.map(index => Int(cells[index].capacity)) }
-  order = matcher.evened(indexes(needed).sorted_by(rank => chosen[rank]), simplified(levels))
+  order = matcher.evened(indexes(needed).sorted_by(rank => chosen[rank]), shapes.of_recipe(levels))
   arrange.filled(bench.tray, bench.screening, order.map(rank => serials[chosen[rank]]), levels)
 }
 
 fn indexes(count: Size) -> List<Size> { List.filled_by(count, index => Size(index)) }
 
-// The same circuit, in levels whose wiring alternates. Two pairs in parallel are just four cells.
-fn simplified(levels: [Level]) -> List<Level> {
-  var shape = List<Level>()
-  for level in levels {
-    if level.count == 1 { continue }
-    if shape.last()?.wiring == level.wiring {
-      shape[shape.size - 1].count *= level.count
-    } else {
-      shape.push(level)
-    }
-  }
-
-  shape
-}
-
-// Its methods take and return cells in the outline's order, for a `shape` that's been simplified.
+// Its methods take and return cells in the outline's order, for a `shape` from shapes.stet.
 type Matcher { capacities: List<Int> }
 
 // Orders the cells twice: afresh from their ranks, and by only improving on the `given` order. The

@@ -4,8 +4,8 @@ import ./arrange { Level, cells_needed }
 import ./bench { Bench }
 import ./cell { Cell, Tray }
 import ./circuit { Circuit }
-import ./layout { Part }
 import ./matching
+import ./shapes
 
 // The swaps are to be made in order, and give the same circuit as `goal`.
 pub data Plan { swaps: List<(Text, Text)>, goal: Circuit }
@@ -14,8 +14,8 @@ pub data Plan { swaps: List<(Text, Text)>, goal: Circuit }
 // that has strings in parallel. It may bring in any of these `spares`.
 pub fn toward_matched(pack: Circuit, spares: [Text]) -> Plan? {
   (bench, cells) = (pack.bench, pack.cells())
-  shape = try shape_of(:group(bench.pack))
-  if (try shape.last()).wiring == :series and shape.size <= 2 { return none }
+  shape = try shapes.of_part(:group(bench.pack))
+  if not shapes.has_strings_in_parallel(shape) { return none }
   if cells.any(cell => cell.nominal != cells[0].nominal) { return none }
 
   serials = bench.pack.serials() + spares
@@ -30,20 +30,6 @@ pub fn toward_matched(pack: Circuit, spares: [Text]) -> Plan? {
   wanted =
     aligned(goal.cells(), cells, shape).chunks(shape[0].count).list().map(group => group.list())
   Plan { swaps: swaps_to(wanted, serials, tray), goal }
-}
-
-// The recipe for a part, in levels whose wiring alternates, unless its branches differ in shape.
-fn shape_of(part: Part) -> List<Level>? {
-  :group(group) = part else return []
-  var shapes = List<List<Level>>(), count = 0
-  for inner in group.parts {
-    var shape = try shape_of(inner)
-    count += if shape.last()?.wiring == group.wiring { (try shape.pop()).count } else { 1 }
-    shapes.push(shape)
-  }
-
-  if shapes.any(shape => shape != shapes[0]) { return none }
-  if count == 1 { shapes[0] } else { shapes[0] + [Level { count, wiring: group.wiring }] }
 }
 
 // A group's parts can go in any order. This puts each of the goal's where it finds the most of its
