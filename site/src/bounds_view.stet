@@ -2,6 +2,7 @@
 import editing { Draft }
 import ./cell { MicroampHours, Microohms }
 import ./entry { kept_entry }
+import ./numbers { rounded }
 import ./screening { Bounds }
 import ./wording
 import ./workspace
@@ -46,7 +47,7 @@ fn draft_of(bound: Int?) -> Draft<F64> { Draft.of(F64(bound else return Draft<F6
 // A blank field is allowed, and means no bound. So that's `some(none)`, and a bad entry is none.
 fn bound_in(draft: Draft<F64>, allows: fn(Int) -> Bool) -> Int?? {
   if draft.text().is_blank() { return some(none) }
-  amount = ((try draft.value()) * 1e3).round().to_int_clamped(0, 1 << 50)
+  amount = rounded((try draft.value()) * 1e3)
   if allows(amount) { some(some(amount)) } else { none }
 }
 

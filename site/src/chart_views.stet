@@ -2,6 +2,7 @@
 import ./chart { Axis, TimeUnit }
 import ./discharge { Run }
 import ./figures
+import ./numbers { indexes }
 import ./outcome { Outcome }
 import ./playback
 import ./selection
@@ -10,8 +11,7 @@ pub view LoadChart(run: Run, outcome: Outcome) {
   live axis = chart.load_axis(run.frames)
   live first = outcome.duties.find_where(duty => duty.is_at_limit)
   live picked = outcome.duties.find_where(duty => duty.serial == selection.picked_cell)
-  live every_line =
-    chart.load_path(run.frames, List.filled_by(outcome.duties.size, index => Size(index)), @axis)
+  live every_line = chart.load_path(run.frames, indexes(outcome.duties.size), @axis)
 
   fn pick(event: PointerEvent) {
     (x, y) = (event.x / event.width * 100.0, event.y / event.height * 100.0)

@@ -2,6 +2,7 @@
 import ./cell { Cell }
 import ./discharge { Run }
 import ./flow { Source, nanoamps }
+import ./numbers { indexes }
 
 // About how many cells' currents are worked out for one ranking. It's enough to try every swap in a
 // pack of 40 cells. A larger pack tries its most strained cells against its least.
@@ -96,9 +97,8 @@ fn Lineup.rates(self, run: Run) -> List<F64> {
 // Pairs the most strained cells with the least strained, and with the largest spares.
 fn Lineup.pairs_to_try(self, rates: [F64]) -> List<(Size, Size)> {
   breadth = (budget / F64(@placed)).sqrt().to_int_clamped(1, 1000)
-  by_rate =
-    List.filled_by(@placed, index => Size(index)).sorted_by(index => (-rates[index]).sort_key())
-  spares = List.filled_by(@cells.size - @placed, index => Size(@placed + index))
+  by_rate = indexes(@placed).sorted_by(index => (-rates[index]).sort_key())
+  spares = indexes(@cells.size)[@placed..]
   var pairs = List<(Size, Size)>()
   for rank, strained in by_rate[..min(breadth, @placed)] {
     partners = @first_alike(strained, by_rate[rank + 1..].reversed(), breadth)

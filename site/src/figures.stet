@@ -1,4 +1,5 @@
 // How numbers are written on the page.
+import ./numbers { rounded }
 
 // Writes a count of thousandths with no more decimals than it needs, as in "3012.4".
 pub fn thousandths(count: Int) -> Text {
@@ -34,7 +35,7 @@ pub fn milliamp_hours(amp_hours: F64) -> Text { (amp_hours * 1000.0).to_fixed(1)
 pub fn percent(share: F64) -> Text { "{(share * 100.0).to_fixed(1)}%" }
 
 pub fn duration(hours: F64) -> Text {
-  seconds = (hours * 3600.0).round().to_int_clamped(0, 1 << 50)
+  seconds = rounded(hours * 3600.0)
   if seconds < 60 { return "{seconds} s" }
   if seconds < 3600 { return "{seconds / 60} min {(seconds % 60).zero_pad(2)} s" }
   "{(seconds / 3600).with_commas()} h {(seconds / 60 % 60).zero_pad(2)} min {(seconds % 60).zero_pad(2)} s"

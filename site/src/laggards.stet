@@ -3,6 +3,7 @@
 import ./cell { Cell, Tray }
 import ./discharge { Run }
 import ./layout { Group, Route }
+import ./numbers { indexes }
 import ./placement
 
 // How many cells are suspected at a time.
@@ -54,14 +55,11 @@ fn endings_of(run: Run) -> List<Ending> {
 // largest drop first.
 fn suspects(pack: Group, endings: [Ending]) -> List<Ending> {
   first = endings.min_by(ending => ending.level.sort_key()) else panic("a circuit has a cell")
-  depth = List
-      .filled_by(first.route.size, depth => depth)
-      .find_where(
-        depth => pack.part_at(first.route[..depth]) is some(:group(group))
-          and group.wiring == :parallel
-          and group.parts.size > 1
-      )
-    else return []
+  depth = indexes(first.route.size).find_where(
+    depth => pack.part_at(first.route[..depth]) is some(:group(group))
+      and group.wiring == :parallel
+      and group.parts.size > 1
+  ) else return []
 
   median = endings.sorted_by(ending => ending.cell.resistance)[(endings.size - 1) / 2].cell
   var sharing = endings

@@ -4,6 +4,7 @@ import ./balance { Branch }
 import ./bench { Bench }
 import ./cell { Millivolts }
 import ./circuit { is_sound }
+import ./numbers { indexes }
 import ./shapes
 
 // A chosen cell's place among the rest, where 0 is the best.
@@ -44,8 +45,6 @@ pub fn matched(bench: Bench, nominal: Millivolts, levels: [Level]) -> Bench? {
   order = matcher.evened(indexes(needed).sorted_by(rank => chosen[rank]), shapes.of_recipe(levels))
   arrange.filled(bench.tray, bench.screening, order.map(rank => serials[chosen[rank]]), levels)
 }
-
-fn indexes(count: Size) -> List<Size> { List.filled_by(count, index => Size(index)) }
 
 // Its methods take and return cells in the outline's order, for a `shape` from shapes.stet.
 type Matcher { capacities: List<Int> }

@@ -5,6 +5,7 @@ import ./cell { Cell, MicroampHours, Microohms, Millivolts, Tray, max_cells }
 import ./columns { Column, Unit }
 import ./figures { thousandths }
 import ./heading { Field, says_nominal_or_rated }
+import ./numbers { far_too_large, rounded }
 import ./serials { has_no_lookalikes, serial_key }
 import ./splitting { Line }
 import ./wording
@@ -164,7 +165,7 @@ spec fn gives(line: Line, index: Int, cell: Cell) -> Bool {
   line.texts.get(index) is some(text)
     and measurement(text) is some((number, _))
     and any unit: Unit {
-      cell.nominal == (number * unit.scale).round().to_int_clamped(0, 1 << 50)
+      cell.nominal == (number * unit.scale).round().to_int_clamped(0, far_too_large)
     }
 }
 
@@ -314,7 +315,7 @@ fn Sheet.amount(self, line: Line, usual: Unit) -> Int {
   (number, own_unit) = measurement(text) else fail unreadable
   unit = own_unit else @columns[field].unit else usual
   if unit.field != field { fail unreadable }
-  (number * unit.scale).round().to_int_clamped(0, 1 << 50)
+  rounded(number * unit.scale)
 }
 
 // Reads a number with or without a unit, such as "3,012.4 mAh".

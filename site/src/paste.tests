@@ -1,4 +1,5 @@
 import ./helpers { headed, read_as, read_paste, tray_of }
+import ./numbers { indexes }
 
 const written_headings = headed(["Serial", "Capacity (mAh)", "Resistance (mΩ)", "Nominal (V)"])
 
@@ -116,7 +117,7 @@ test "a batch fills the tray to a thousand cells, and no further" {
 }
 
 test "a batch of new cells is read as any paste is" (cells: List<Cell>) {
-  batch = Map.of(List.filled_by(cells.size, index => index), index => ("N{index}", cells[index]))
+  batch = Map.of(indexes(cells.size), index => ("N{index}", cells[index]))
   reading = read_beside(helpers.uneven().tray, write_tray(batch))
   expect reading == Reading { tray: batch, origins: written_headings }
     and reading.tray.keys() == batch.keys()

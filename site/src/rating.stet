@@ -2,6 +2,7 @@
 import ./cell { Tray }
 import ./circuit { Circuit }
 import ./layout { Group, Part, Route }
+import ./numbers { indexes }
 
 // `capacity` is in µAh and `resistance` in µΩ. A group of one part has no spreads. `smallest` has
 // the indexes of the parts that hold a series group back, unless they're all the same.
@@ -41,7 +42,6 @@ fn rate(group: Group, tray: Tray, route: [Size]) -> List<Rating> {
 
   is_series = group.wiring == :series
   least = capacities.min() else panic("a circuit has no empty group")
-  indexes = List.filled_by(capacities.size, index => Size(index))
   own = Rating {
     route,
     number: group.number,
@@ -55,7 +55,7 @@ fn rate(group: Group, tray: Tray, route: [Size]) -> List<Rating> {
     capacity_spread: spread(capacities.map(capacity => F64(capacity))),
     resistance_spread: spread(resistances),
     smallest: if is_series and capacities.any(capacity => capacity != least) {
-      indexes.filter(index => capacities[index] == least)
+      indexes(capacities.size).filter(index => capacities[index] == least)
     } else {
       []
     },

@@ -5,6 +5,7 @@ import ./bench { Bench }
 import ./cell { Cell, Tray }
 import ./circuit { Circuit }
 import ./matching
+import ./numbers { indexes }
 import ./shapes
 
 // The swaps are to be made in order, and give the same circuit as `goal`.
@@ -78,8 +79,7 @@ fn swaps_to(wanted: [List<Cell>], serials: [Text], tray: Tray) -> List<(Text, Te
       - smallest(seats[group * size..(group + 1) * size].map(seat => seat.cell))
   })
 
-  order = List
-    .filled_by(wanted.size * size, at => Size(at))
+  order = indexes(wanted.size * size)
     .sorted_by(at => (-gains[at / size], at / size, seats[at].cell.capacity))
   var swaps = List<(Text, Text)>()
   for at in order {
